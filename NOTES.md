@@ -1,0 +1,13 @@
+# Notes
+
+## Open questions
+- SPEC.md gives no sizes. Blocks are 512 by 512 bits and a row's code corrects three errors, which is close to the code that optical networks use (ITU-T G.709.2), but doesn't interoperate with it.
+- SPEC.md doesn't say which checks flag a block. Both its rows and its columns do, so a block whose own bits are right can be flagged for a neighbor's errors.
+
+## Rules that must always hold
+1. What I send is what comes out, unless the fiber's noise is more than the code can correct.
+2. Every bit of my feed is protected by a row and by a column.
+3. Blocks come out once each and in order, a fixed number of blocks after they went in.
+4. A block that has come out is never revised: a correction that points into it is rejected.
+5. The decoder's stored checks always match the bits that it holds.
+6. A block that comes out with an unresolved check is flagged.
