@@ -8,16 +8,22 @@ import ./field { Element }
 
 pub const length = 1024
 pub const parity_bits = 32
+pub const max_errors = 3
 
 pub type Position = Int where 0 <= it < length
+pub type ErrorCount = Int where 0 <= it <= max_errors
 
 // A word's check is the XOR of the signatures of its set bits, and is 0 for a codeword. From its
 // lowest bit, it holds the sums of the locators, of their cubes and of their fifth powers, in ten
 // bits each, and then the parities of the even and of the odd positions.
 pub type Check = u32
 
+// The positions of up to three wrong bits. Only the first `count` have a meaning.
+pub data Correction { count: ErrorCount, positions: [Position; max_errors] }
+
 const signatures = list_signatures()
 const parities = list_parities()
+const positions_by_locator = list_positions()
 
 // Returns what flipping the bit at this position does to a word's check.
 pub fn signature(position: Position) -> Check { signatures[position] }
@@ -28,6 +34,50 @@ pub fn parity_for(check: Check) -> u32 {
   for byte in 0..4 { parity ^= parities[byte][u8.wrap(check >> (8 * byte))] }
   parity
 }
+
+// Returns the three or fewer errors that have this check, or none if it would take more.
+pub fn locate(check: Check) -> Correction? {
+  claim if result is some(correction) { correction.check() == check }
+
+  correction = guess_errors(check)
+  if correction.check() == check { correction } else { none }
+}
+
+// Returns what making this correction does to a word's check.
+pub fn Correction.check(self) -> Check {
+  var check: Check = 0
+  for n in 0..@count { check ^= signature(@positions[n]) }
+  check
+}
+
+// Solves for the errors, on the assumption that there are at most three (Peterson's method).
+fn guess_errors(check: Check) -> Correction {
+  if check == 0 { return Correction { count: 0, positions: [0, 0, 0] } }
+
+  // Adding the sum of the locators to each of them leaves offsets that add up to 0. These are the
+  // sums of the offsets' cubes and fifth powers.
+  sum = Element(check & 1023)
+  third = Element((check >> 10) & 1023) ^ field.cube(sum)
+  fifth = Element((check >> 20) & 1023) ^ field.fifth_power(sum)
+  is_odd = (check >> 30) & 1 != check >> 31
+
+  if third == 0 {
+    // An error at position 0 shows only in the parity.
+    return Correction { count: if is_odd { 1 } else { 2 }, positions: [position_of(sum), 0, 0] }
+  }
+
+  if not is_odd {
+    if sum == 0 { return Correction { count: 0, positions: [0, 0, 0] } }
+    first = field.multiply(sum, field.quadratic_root(field.divide(third, field.cube(sum))))
+    return Correction { count: 2, positions: [position_of(first), position_of(first ^ sum), 0] }
+  }
+
+  (a, b) = field.cubic_roots(field.divide(fifth, third), third)
+  positions = [position_of(sum ^ a), position_of(sum ^ b), position_of(sum ^ a ^ b)]
+  Correction { count: 3, positions }
+}
+
+fn position_of(element: Element) -> Position { positions_by_locator[element] }
 
 fn locator(position: Position) -> Element {
   if position == 0 { 0 } else { field.power_of_x(length - 1 - position) }
@@ -42,6 +92,12 @@ fn list_signatures() -> [Check; length] {
     listed[position] = first | (third << 10) | (fifth << 20) | (u32(1) << (30 + position % 2))
   }
 
+  listed
+}
+
+fn list_positions() -> [Element; field.size] {
+  var listed = [Element(0); field.size]
+  for position in 0..length { listed[locator(position)] = Element(position) }
   listed
 }
 

@@ -19,6 +19,42 @@ type Logarithm = u16 where it <= log_of_zero
 
 const powers = list_powers()
 const logarithms = list_logarithms()
+const cubes = tabulate(a => multiply(a, multiply(a, a)))
+const fifth_powers = tabulate(a => multiply(cube(a), multiply(a, a)))
+const square_roots = invert(a => multiply(a, a))
+const cube_roots = invert(a => cube(a))
+const quadratic_roots = invert(z => multiply(z, z) ^ z)
+const cubic_root_pairs = list_cubic_root_pairs()
+
+pub fn power_of_x(exponent: Size) -> Element { powers[exponent % order] }
+
+pub fn multiply(a: Element, b: Element) -> Element { powers[logarithms[a] + logarithms[b]] }
+
+pub fn divide(a: Element, b: Element) -> Element {
+  require b != 0
+
+  powers[logarithms[a] + order - logarithms[b]]
+}
+
+pub fn cube(a: Element) -> Element { cubes[a] }
+
+pub fn fifth_power(a: Element) -> Element { fifth_powers[a] }
+
+// Returns a root of z^2 + z + k, if it has any. The other is then this one plus 1.
+pub fn quadratic_root(k: Element) -> Element { quadratic_roots[k] }
+
+// Returns two roots of y^3 + p y + q, if it has three different ones. The third is then their sum.
+pub fn cubic_roots(p: Element, q: Element) -> (Element, Element) {
+  if p == 0 {
+    root = cube_roots[q]
+    return (root, multiply(root, power_of_x(order / 3)))
+  }
+
+  // Putting y = scale * z leaves z^3 + z + k, whose roots are listed for each k.
+  scale = square_roots[p]
+  (a, b) = cubic_root_pairs[divide(q, cube(scale))]
+  (multiply(scale, a), multiply(scale, b))
+}
 
 fn list_powers() -> [Element; 2 * log_of_zero + 1] {
   var listed = [Element(0); 2 * log_of_zero + 1], power = 1
@@ -37,16 +73,26 @@ fn list_logarithms() -> [Logarithm; size] {
   listed
 }
 
-pub fn power_of_x(exponent: Size) -> Element { powers[exponent % order] }
-
-pub fn multiply(a: Element, b: Element) -> Element { powers[logarithms[a] + logarithms[b]] }
-
-pub fn divide(a: Element, b: Element) -> Element {
-  require b != 0
-
-  powers[logarithms[a] + order - logarithms[b]]
+fn tabulate(f: fn(Element) -> Element) -> [Element; size] {
+  var listed = [Element(0); size]
+  for a in 0..size { listed[a] = f(Element(a)) }
+  listed
 }
 
-pub fn cube(a: Element) -> Element { multiply(a, multiply(a, a)) }
+// Lists an argument for each result of f. What's never a result is given 0.
+fn invert(f: fn(Element) -> Element) -> [Element; size] {
+  var listed = [Element(0); size]
+  for a in 0..size { listed[f(Element(a))] = Element(a) }
+  listed
+}
 
-pub fn fifth_power(a: Element) -> Element { multiply(cube(a), multiply(a, a)) }
+fn list_cubic_root_pairs() -> [(Element, Element); size] {
+  var listed = [(Element(0), Element(0)); size]
+  for n in 0..size {
+    z = Element(n)
+    k = cube(z) ^ z
+    listed[k] = (z, listed[k].0)
+  }
+
+  listed
+}

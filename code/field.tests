@@ -28,3 +28,20 @@ test "the powers of x are all the nonzero elements" {
 }
 
 expect cube(2) == 8 and fifth_power(2) == 32 and fifth_power(4) == 9
+
+test "a quadratic's root is found" (root: Element) {
+  expect quadratic_root(multiply(root, root) ^ root) | 1 == root | 1
+}
+
+test "a cubic's roots are found" (a: Element, b: Element) {
+  c = a ^ b
+  if a == 0 or b == 0 or c == 0 { return }
+  p = multiply(a, b) ^ multiply(a, c) ^ multiply(b, c)
+  (first, second) = cubic_roots(p, multiply(a, multiply(b, c)))
+  expect [first, second, first ^ second].sorted() == [a, b, c].sorted()
+}
+
+test "the roots of y^3 + 1 are found" {
+  (a, b) = cubic_roots(0, 1)
+  expect a != b and cube(a) == 1 and cube(b) == 1
+}
