@@ -1,0 +1,46 @@
+// How a block is written as bytes. A frame is the block's rows in order, each as 60 bytes of
+// payload and then 4 of parity. A row's columns count up from the lowest bit of its first byte.
+
+import ./bch
+import ./block { Block, Line, side, words_per_line }
+
+pub const row_size = side / 8
+pub const row_payload_size = row_size - bch.parity_bits / 8
+pub const frame_size = side * row_size
+pub const payload_size = side * row_payload_size
+
+// The parity is the upper half of this word of a row.
+const last_word = words_per_line - 1
+
+// A payload or a frame had `actual` bytes.
+pub data WrongSize { expected: Size, actual: Size }
+
+WrongSize is Shown {
+  fn text(self) -> Text { "expected {@expected} bytes, but was given {@actual}" }
+}
+
+// Fills a block with a payload, and leaves its parity bits 0.
+pub simd fn read_payload(payload: [u8], edit block: Block) {
+  require payload.size == payload_size
+
+  for row in 0..side {
+    start = row * row_payload_size
+    for word in 0..last_word { block[row][word] = payload.load_le64(start + 8 * word) }
+    block[row][last_word] = payload.load_le32(start + 8 * last_word)
+  }
+}
+
+pub fn set_parity(edit row: Line, parity: u32) {
+  row[last_word] = (row[last_word] & 0xffff_ffff) | (u64(parity) << 32)
+}
+
+pub simd fn frame_of(block: Block) -> List<u8> {
+  var frame = List.filled(frame_size, u8(0))
+  for row in 0..side {
+    for word in 0..words_per_line {
+      frame.store_le64(row * row_size + 8 * word, block[row][word])
+    }
+  }
+
+  frame
+}
