@@ -2,8 +2,10 @@
 
 pub module
 
+import ./code/decoder
 import ./code/encoder
 import ./code/layout
+import ./code/report
 
 // Each block carries this many bytes of the feed: 30,720.
 pub const payload_size = layout.payload_size
@@ -12,4 +14,9 @@ pub const payload_size = layout.payload_size
 pub const frame_size = layout.frame_size
 
 pub type Encoder = encoder.Encoder
+pub type Decoder = decoder.Decoder
+pub type Delay = decoder.Delay
+pub type Released = report.Released
+pub type Payload = report.Payload
+pub type Statistics = report.Statistics
 pub type WrongSize = layout.WrongSize

@@ -30,6 +30,16 @@ pub simd fn read_payload(payload: [u8], edit block: Block) {
   }
 }
 
+pub simd fn read_frame(frame: [u8], edit block: Block) {
+  require frame.size == frame_size
+
+  for row in 0..side {
+    for word in 0..words_per_line {
+      block[row][word] = frame.load_le64(row * row_size + 8 * word)
+    }
+  }
+}
+
 pub fn set_parity(edit row: Line, parity: u32) {
   row[last_word] = (row[last_word] & 0xffff_ffff) | (u64(parity) << 32)
 }
@@ -43,4 +53,15 @@ pub simd fn frame_of(block: Block) -> List<u8> {
   }
 
   frame
+}
+
+pub simd fn payload_of(block: Block) -> List<u8> {
+  var payload = List.filled(payload_size, u8(0))
+  for row in 0..side {
+    start = row * row_payload_size
+    for word in 0..last_word { payload.store_le64(start + 8 * word, block[row][word]) }
+    payload.store_le32(start + 8 * last_word, u32.wrap(block[row][last_word]))
+  }
+
+  payload
 }

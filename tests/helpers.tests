@@ -1,5 +1,5 @@
 import random
-import ../staircase { Encoder, payload_size }
+import ../staircase { Decoder, Encoder, Released, payload_size }
 
 pub data Feed { payloads: List<List<u8>>, frames: List<List<u8>> }
 
@@ -11,4 +11,29 @@ pub fn random_feed(seed: Int, blocks: Size) -> Feed {
 
 pub fn bit_at(frame: [u8], row: Int, column: Int) -> Bool {
   (frame[64 * row + column / 8] >> (column % 8)) & 1 == 1
+}
+
+pub fn flip(edit frame: [u8], row: Int, column: Int) {
+  frame[64 * row + column / 8] ^= u8(1) << (column % 8)
+}
+
+// Flips the bits where these rows and columns cross. Four of each are more than any row or column
+// can correct.
+pub fn flip_grid(edit frame: [u8], rows: [Int], columns: [Int]) {
+  for row in rows {
+    for column in columns { flip(edit frame, row, column) }
+  }
+}
+
+pub fn push_all(edit decoder: Decoder, frames: [List<u8>]) -> List<Released> {
+  frames.filter_map(frame => decoder.push(frame))
+}
+
+pub fn decode(frames: [List<u8>], delay: Int) -> List<Released> {
+  var decoder = Decoder.new(delay)
+  push_all(edit decoder, frames)
+}
+
+pub fn flagged_indexes(blocks: [Released]) -> List<Int> {
+  blocks.filter(block => block.payload is :flagged(_)).map(block => block.index)
 }

@@ -1,0 +1,19 @@
+// What the decoder hands over with each block.
+
+// A block that has left the decoder. The feed's first has the index 0.
+pub data Released { index: Int, payload: Payload, statistics: Statistics }
+
+// A block is flagged if the check of any of its rows or columns was unresolved when it left. Its
+// bytes are then only the decoder's best attempt.
+pub type Payload = clean(List<u8>) | flagged(List<u8>)
+
+pub data Statistics {
+  // How many of the block's 512 rows, and of its 512 columns, failed their checks when it left.
+  unresolved_rows: Size = 0,
+  unresolved_columns: Size = 0,
+}
+
+pub fn Released.new(index: Int, take bytes: List<u8>, statistics: Statistics) -> Released {
+  is_resolved = statistics.unresolved_rows == 0 and statistics.unresolved_columns == 0
+  Released { index, payload: if is_resolved { :clean(bytes) } else { :flagged(bytes) }, statistics }
+}
