@@ -16,6 +16,7 @@ pub const frame_size = layout.frame_size
 pub type Encoder = encoder.Encoder
 pub type Decoder = decoder.Decoder
 pub type Delay = decoder.Delay
+pub type SweepLimit = decoder.SweepLimit
 pub type Released = report.Released
 pub type Payload = report.Payload
 pub type Statistics = report.Statistics

@@ -11,6 +11,12 @@ pub data Statistics {
   // How many of the block's 512 rows, and of its 512 columns, failed their checks when it left.
   unresolved_rows: Size = 0,
   unresolved_columns: Size = 0,
+
+  // How often one of its rows asked to change the block before it, once that had been released.
+  rejected_corrections: Int = 0,
+
+  // How often one of its rows was decoded, which measures the decoder's work.
+  rows_decoded: Int = 0,
 }
 
 pub fn Released.new(index: Int, take bytes: List<u8>, statistics: Statistics) -> Released {

@@ -1,14 +1,31 @@
 // The blocks that the decoder holds, with the check of each of their rows.
 
-import ./block { Block, side }
+import masks
+import ./bch { Correction }
+import ./block { Block, Index, Line, blank_line, flip_bit, side, words_per_line }
 import ./checks { Checks }
 import ./layout
 import ./report { Released, Statistics }
 
 // A block's row checks are also the column checks of the block before it.
-type Slot { bits: Box<Block>, checks: Checks }
+type Slot {
+  bits: Box<Block>,
+  checks: Checks,
 
-fn Slot.new() -> Slot { Slot { bits: block.blank(), checks: [0; side] } }
+  // Has a bit for each row whose check has changed since the row was last visited.
+  touched: Line,
+  statistics: Statistics,
+}
+
+fn Slot.new() -> Slot {
+  Slot { bits: block.blank(), checks: [0; side], touched: blank_line, statistics: Statistics {} }
+}
+
+// Records that a bit of this row's codeword has been flipped.
+inline fn Slot.touch(edit self, row: Index, position: bch.Position) {
+  @checks[row] ^= bch.signature(position)
+  @touched[row / 64] |= u64(1) << (row % 64)
+}
 
 fn Slot.unresolved_rows(self) -> Size { @checks.count(check => check != 0) }
 
@@ -28,11 +45,61 @@ pub fn Window.admit(edit self, frame: [u8]) {
   if @slots.size == @size + 2 { @slots.push(Slot.new()) }
   @size += 1
   layout.read_frame(frame, edit @slots[@size].bits.value)
-  check_rows(@slots[@size - 1], edit @slots[@size], edit @scratch.value)
+  start_checks(@slots[@size - 1], edit @slots[@size], edit @scratch.value)
 }
 
-fn check_rows(previous: Slot, edit slot: Slot, edit scratch: Block) {
+fn start_checks(previous: Slot, edit slot: Slot, edit scratch: Block) {
   checks.compute(previous.bits.value, slot.bits.value, edit scratch, edit slot.checks)
+  slot.touched = [u64.max_value(); words_per_line]
+  slot.statistics = Statistics {}
+}
+
+// Visits the touched rows of each block, from the oldest to the newest. Returns whether there were
+// any. Their corrections touch other rows, so it takes several sweeps for the window to settle.
+pub fn Window.sweep(edit self) -> Bool {
+  var found_any = false
+  for n in 1..=@size {
+    if @slots[n].touched == blank_line { continue }
+    found_any = true
+    correct_rows(edit @slots[n - 1], edit @slots[n], edit @slots[n + 1], follows_released: n == 1)
+  }
+
+  found_any
+}
+
+// If `next` is a spare slot, what's recorded there is overwritten when its block arrives.
+fn correct_rows(edit previous: Slot, edit slot: Slot, edit next: Slot, follows_released: Bool) {
+  for word in 0..words_per_line {
+    var rows = replace(edit slot.touched[word], 0)
+    while rows != 0 {
+      row = 64 * word + masks.first_set_bit(rows)
+      rows = masks.clear_first_set_bit(rows)
+      if slot.checks[row] == 0 { continue }
+      slot.statistics.rows_decoded += 1
+      correction = bch.locate(slot.checks[row]) else continue
+
+      // None of it is made, since the rest is only right if that part is.
+      if follows_released and reaches_previous_block(correction) {
+        slot.statistics.rejected_corrections += 1
+        continue
+      }
+
+      slot.checks[row] = 0
+      for position in correction.positions[..correction.count] {
+        if position < side {
+          flip_bit(edit previous.bits.value[position], row)
+          previous.touch(position, side + row)
+        } else {
+          flip_bit(edit slot.bits.value[row], position - side)
+          next.touch(position - side, row)
+        }
+      }
+    }
+  }
+}
+
+fn reaches_previous_block(correction: Correction) -> Bool {
+  correction.positions[..correction.count].any(position => position < side)
 }
 
 // Lets the oldest block go.
@@ -40,6 +107,7 @@ pub fn Window.release(edit self, index: Int) -> Released {
   require @size >= 2
 
   statistics = Statistics {
+    ..@slots[1].statistics,
     unresolved_rows: @slots[1].unresolved_rows(),
     unresolved_columns: @slots[2].unresolved_rows(),
   }

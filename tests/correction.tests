@@ -1,0 +1,87 @@
+import ../staircase { Decoder, Released, Statistics }
+import ./helpers { Feed, decode, flagged_indexes, flip, flip_grid, push_all, random_feed }
+
+type Index = Int where 0 <= it < 512
+
+fn is_intact(blocks: [Released], feed: Feed) -> Bool {
+  not blocks.is_empty() and blocks.all(block => block.payload == :clean(feed.payloads[block.index]))
+}
+
+test "a feed with no errors needs no decoding" {
+  blocks = decode(random_feed(1, 8).frames, delay: 3)
+  expect blocks.map(block => block.statistics) == List.filled(5, Statistics {})
+}
+
+test "any one wrong bit is corrected, by decoding one row once" (row: Index, column: Index) {
+  var feed = random_feed(2, 4)
+  flip(edit feed.frames[1], row, column)
+  blocks = decode(feed.frames, delay: 1)
+  expect is_intact(blocks, feed)
+  expect blocks.map(block => block.statistics.rows_decoded) == [0, 1, 0]
+}
+
+test "three whole rows are corrected by their columns" {
+  var feed = random_feed(3, 8)
+  flip_grid(edit feed.frames[2], [100, 101, 102], List.filled_by(512, n => n))
+  expect is_intact(decode(feed.frames, delay: 3), feed)
+}
+
+test "three whole columns are corrected by their rows" {
+  var feed = random_feed(4, 8)
+  flip_grid(edit feed.frames[2], List.filled_by(512, n => n), [0, 255, 511])
+  expect is_intact(decode(feed.frames, delay: 3), feed)
+}
+
+test "rows and columns take turns at a pattern that's one bit short of a grid" {
+  var feed = random_feed(5, 8)
+  flip_grid(edit feed.frames[2], [1, 2, 3, 4], [10, 20, 30, 40])
+  flip(edit feed.frames[2], 4, 40)
+  expect is_intact(decode(feed.frames, delay: 3), feed)
+}
+
+test "a row that can't be corrected isn't visited again until it's touched" {
+  var feed = random_feed(6, 12)
+  flip_grid(edit feed.frames[2], [1, 2, 3, 4], [10, 20, 30, 40])
+  blocks = decode(feed.frames, delay: 6)
+  expect blocks.map(block => block.statistics.rows_decoded) == [0, 0, 4, 4, 0, 0]
+}
+
+// Row 7 of block 2 has four errors. Their columns are rows of block 3, which have four errors of
+// their own, and those can only be corrected once block 4 has arrived.
+fn feed_that_needs_two_more_blocks() -> Feed {
+  var feed = random_feed(7, 9)
+  flip_grid(edit feed.frames[2], [7], [10, 20, 30, 40])
+  for row in [10, 20, 30, 40] {
+    flip_grid(edit feed.frames[3], [row], [row + 1, row + 2, row + 3])
+  }
+
+  feed
+}
+
+test "a correction that arrives in time reaches back across blocks" {
+  feed = feed_that_needs_two_more_blocks()
+  expect is_intact(decode(feed.frames, delay: 3), feed)
+
+  // With one less, block 2 is still mended, but block 1 leaves while they share a failing check.
+  blocks = decode(feed.frames, delay: 2)
+  expect flagged_indexes(blocks) == [1]
+  expect blocks[2].payload == :clean(feed.payloads[2])
+}
+
+test "a correction that points into a released block is rejected" {
+  feed = feed_that_needs_two_more_blocks()
+  blocks = decode(feed.frames, delay: 1)
+  expect flagged_indexes(blocks) == [1, 2, 3]
+  expect blocks[2].payload != :flagged(feed.payloads[2])
+  expect blocks[3].statistics.rejected_corrections == 4
+  expect blocks[3].statistics.unresolved_rows == 4
+  expect blocks[3].payload == :flagged(feed.payloads[3])
+}
+
+test "rows that the sweep limit leaves over are visited with the next frame" {
+  feed = feed_that_needs_two_more_blocks()
+  var hurried = Decoder.new(delay: 3, max_sweeps: 1)
+  expect flagged_indexes(push_all(edit hurried, feed.frames)) == [1]
+  var patient = Decoder.new(delay: 4, max_sweeps: 1)
+  expect is_intact(push_all(edit patient, feed.frames), feed)
+}
