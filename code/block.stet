@@ -23,6 +23,16 @@ pub fn has_bit(line: Line, n: Index) -> Bool { (line[n / 64] >> (n % 64)) & 1 ==
 
 pub fn flip_bit(edit line: Line, n: Index) { line[n / 64] ^= u64(1) << (n % 64) }
 
+pub simd fn count_differences(a: Block, b: Block) -> Size {
+  simd512.enable()
+  var count: u64 = 0
+  for n in 0..side {
+    for word in 0..words_per_line { count += u64((a[n][word] ^ b[n][word]).count_ones()) }
+  }
+
+  Size(count)
+}
+
 // Writes each column of the block as a line of `columns`.
 pub fn transpose(block: Block, edit columns: Block) {
   for n in 0..band_lines { transpose_words(block, n, edit columns) }

@@ -8,6 +8,10 @@ pub data Released { index: Int, payload: Payload, statistics: Statistics }
 pub type Payload = clean(List<u8>) | flagged(List<u8>)
 
 pub data Statistics {
+  // How many of the frame's 262,144 bits the decoder changed. For a clean block, that's how many
+  // the fiber flipped.
+  corrected_bits: Size = 0,
+
   // How many of the block's 512 rows, and of its 512 columns, failed their checks when it left.
   unresolved_rows: Size = 0,
   unresolved_columns: Size = 0,

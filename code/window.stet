@@ -10,6 +10,9 @@ import ./report { Released, Statistics }
 // A block's row checks are also the column checks of the block before it.
 type Slot {
   bits: Box<Block>,
+
+  // The bits as they arrived, so that a correction that's later undone isn't counted.
+  received: Box<Block>,
   checks: Checks,
 
   // Has a bit for each row whose check has changed since the row was last visited.
@@ -18,7 +21,13 @@ type Slot {
 }
 
 fn Slot.new() -> Slot {
-  Slot { bits: block.blank(), checks: [0; side], touched: blank_line, statistics: Statistics {} }
+  Slot {
+    bits: block.blank(),
+    received: block.blank(),
+    checks: [0; side],
+    touched: blank_line,
+    statistics: Statistics {},
+  }
 }
 
 // Records that a bit of this row's codeword has been flipped.
@@ -45,11 +54,12 @@ pub fn Window.admit(edit self, frame: [u8]) {
   if @slots.size == @size + 2 { @slots.push(Slot.new()) }
   @size += 1
   layout.read_frame(frame, edit @slots[@size].bits.value)
-  start_checks(@slots[@size - 1], edit @slots[@size], edit @scratch.value)
+  start_block(@slots[@size - 1], edit @slots[@size], edit @scratch.value)
 }
 
-fn start_checks(previous: Slot, edit slot: Slot, edit scratch: Block) {
+fn start_block(previous: Slot, edit slot: Slot, edit scratch: Block) {
   checks.compute(previous.bits.value, slot.bits.value, edit scratch, edit slot.checks)
+  slot.received.value[..].copy_from(slot.bits.value)
   slot.touched = [u64.max_value(); words_per_line]
   slot.statistics = Statistics {}
 }
@@ -108,6 +118,7 @@ pub fn Window.release(edit self, index: Int) -> Released {
 
   statistics = Statistics {
     ..@slots[1].statistics,
+    corrected_bits: block.count_differences(@slots[1].bits.value, @slots[1].received.value),
     unresolved_rows: @slots[1].unresolved_rows(),
     unresolved_columns: @slots[2].unresolved_rows(),
   }

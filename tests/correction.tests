@@ -1,5 +1,7 @@
 import ../staircase { Decoder, Released, Statistics }
-import ./helpers { Feed, decode, flagged_indexes, flip, flip_grid, push_all, random_feed }
+import ./helpers {
+  Feed, add_noise, decode, flagged_indexes, flip, flip_grid, push_all, random_feed,
+}
 
 type Index = Int where 0 <= it < 512
 
@@ -84,4 +86,20 @@ test "rows that the sweep limit leaves over are visited with the next frame" {
   expect flagged_indexes(push_all(edit hurried, feed.frames)) == [1]
   var patient = Decoder.new(delay: 4, max_sweeps: 1)
   expect is_intact(push_all(edit patient, feed.frames), feed)
+}
+
+test "a noisy feed comes out intact, with an exact count of the fiber's errors" {
+  var feed = random_feed(8, 40)
+  flipped = add_noise(edit feed.frames, each(0.0001, 0.002, 0.004), seed: 1)
+  blocks = decode(feed.frames, delay: 6)
+  expect is_intact(blocks, feed)
+  expect blocks.map(block => Int(block.statistics.corrected_bits)) == flipped[..34]
+}
+
+test "however noisy the fiber is, a wrong block is flagged" {
+  var feed = random_feed(9, 24)
+  _ = add_noise(edit feed.frames, each(0.004, 0.005, 0.006, 0.02, 0.5), seed: 2)
+  for block in decode(feed.frames, delay: each(1, 3, 6)) {
+    if block.payload is :clean(bytes) { expect bytes == feed.payloads[block.index] }
+  }
 }

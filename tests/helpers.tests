@@ -1,4 +1,5 @@
 import random
+import ../fiber { Fiber }
 import ../staircase { Decoder, Encoder, Released, payload_size }
 
 pub data Feed { payloads: List<List<u8>>, frames: List<List<u8>> }
@@ -23,6 +24,13 @@ pub fn flip_grid(edit frame: [u8], rows: [Int], columns: [Int]) {
   for row in rows {
     for column in columns { flip(edit frame, row, column) }
   }
+}
+
+// Sends the frames down a fiber, and returns how many bits of each it flipped.
+pub fn add_noise(edit frames: [List<u8>], error_rate: F64, seed: Int) -> List<Int> {
+  var fiber = Fiber.new(error_rate, seed), flipped = List<Int>()
+  for edit frame in frames { flipped.push(fiber.carry(edit frame)) }
+  flipped
 }
 
 pub fn push_all(edit decoder: Decoder, frames: [List<u8>]) -> List<Released> {
