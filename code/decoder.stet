@@ -11,7 +11,7 @@ pub type Delay = Int where it >= 1
 // corrections forever, so there has to be a limit. Rows that are left over wait for the next frame.
 pub type SweepLimit = Int where it >= 1
 
-pub unique type Decoder {
+pub type Decoder {
   pub readonly delay: Delay,
   pub readonly max_sweeps: SweepLimit,
 
@@ -27,13 +27,43 @@ pub fn Decoder.new(delay: Delay = 6, max_sweeps: SweepLimit = 8) -> Decoder {
 // Takes the next frame off the fiber, and returns the block that arrived `delay` frames before it.
 // For the first `delay` frames, that's none.
 pub fn Decoder.push(edit self, frame: [u8]) -> Released? fails layout.WrongSize {
-  if frame.size != frame_size {
-    fail layout.WrongSize { expected: frame_size, actual: frame.size }
-  }
-
+  check_size(frame)
   @window.admit(frame)
   @settle()
   if @window.size <= @delay { return none }
+  @release()
+}
+
+// Ends the feed with the frame from `Encoder.finish`, and returns all the blocks that are still
+// held. The decoder is then ready for a new feed.
+pub fn Decoder.finish(edit self, closing_frame: [u8]) -> List<Released> fails layout.WrongSize {
+  check_size(closing_frame)
+
+  // No later block protects this one, but it needs little, since its payload is known.
+  @window.admit(layout.parity_only(closing_frame))
+  @drain(unreleased: 1)
+}
+
+// Ends a feed that broke off with no closing frame, and returns all the blocks that are still held.
+// The last is always flagged, since its columns can't be checked. The decoder is then ready for a
+// new feed.
+pub fn Decoder.abandon(edit self) -> List<Released> { @drain(unreleased: 0) }
+
+// Releases all but the newest `unreleased` blocks, and starts afresh.
+fn Decoder.drain(edit self, unreleased: Size) -> List<Released> {
+  var blocks = List<Released>()
+  while @window.size > unreleased {
+    @settle()
+    blocks.push(@release())
+  }
+
+  self = Decoder.new(@delay, @max_sweeps)
+  blocks
+}
+
+fn Decoder.release(edit self) -> Released {
+  require @window.size >= 1
+
   released = @window.release(@released)
   @released += 1
   released
@@ -42,5 +72,11 @@ pub fn Decoder.push(edit self, frame: [u8]) -> Released? fails layout.WrongSize 
 fn Decoder.settle(edit self) {
   for _ in 0..@max_sweeps {
     if not @window.sweep() { return }
+  }
+}
+
+fn check_size(frame: [u8]) {
+  if frame.size != frame_size {
+    fail layout.WrongSize { expected: frame_size, actual: frame.size }
   }
 }

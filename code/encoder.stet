@@ -7,7 +7,7 @@ import ./layout { payload_size }
 
 // `previous` is the last block that was sent, and is blank before the first. The other two are
 // working space.
-pub unique type Encoder { previous: Box<Block>, current: Box<Block>, scratch: Box<Block> }
+pub type Encoder { previous: Box<Block>, current: Box<Block>, scratch: Box<Block> }
 
 pub fn Encoder.new() -> Encoder {
   Encoder { previous: block.blank(), current: block.blank(), scratch: block.blank() }
@@ -24,6 +24,15 @@ pub fn Encoder.encode(edit self, payload: [u8]) -> List<u8> fails layout.WrongSi
 
   layout.read_payload(payload, edit @current.value)
   @complete_block()
+}
+
+// Ends the feed, and returns its closing frame, whose parity protects the columns of the last
+// block. Its payload is all zeros. The encoder is then ready for a new feed.
+pub fn Encoder.finish(edit self) -> List<u8> {
+  @current = block.blank()
+  closing_frame = @complete_block()
+  @previous = block.blank()
+  closing_frame
 }
 
 // Adds the parity to the current block, and returns its frame.

@@ -40,6 +40,15 @@ pub simd fn read_frame(frame: [u8], edit block: Block) {
   }
 }
 
+// Returns the frame with its payload set to zeros.
+pub fn parity_only(frame: [u8]) -> List<u8> {
+  require frame.size == frame_size
+
+  var cleared = copy frame
+  for start in 0..frame_size by row_size { cleared[start..start + row_payload_size].fill(0) }
+  cleared
+}
+
 pub fn set_parity(edit row: Line, parity: u32) {
   row[last_word] = (row[last_word] & 0xffff_ffff) | (u64(parity) << 32)
 }

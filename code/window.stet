@@ -112,15 +112,15 @@ fn reaches_previous_block(correction: Correction) -> Bool {
   correction.positions[..correction.count].any(position => position < side)
 }
 
-// Lets the oldest block go.
+// Lets the oldest block go. If no block follows it, none of its columns could be checked.
 pub fn Window.release(edit self, index: Int) -> Released {
-  require @size >= 2
+  require @size >= 1
 
   statistics = Statistics {
     ..@slots[1].statistics,
     corrected_bits: block.count_differences(@slots[1].bits.value, @slots[1].received.value),
     unresolved_rows: @slots[1].unresolved_rows(),
-    unresolved_columns: @slots[2].unresolved_rows(),
+    unresolved_columns: if @size >= 2 { @slots[2].unresolved_rows() } else { side },
   }
 
   released = Released(index, layout.payload_of(@slots[1].bits.value), statistics)

@@ -37,7 +37,8 @@ fn is_codeword(previous: [u8], frame: [u8], row: Int) -> Bool {
 }
 
 test "each row makes a codeword with a column of the block before" {
-  frames = [List.filled(frame_size, u8(0))] + random_feed(1, 3).frames
+  feed = random_feed(1, 3)
+  frames = [List.filled(frame_size, u8(0))] + feed.frames + [feed.closing_frame]
   for n in 1..frames.size {
     for row in 0..512 { expect is_codeword(frames[n - 1], frames[n], row) }
   }

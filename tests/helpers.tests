@@ -2,12 +2,13 @@ import random
 import ../fiber { Fiber }
 import ../staircase { Decoder, Encoder, Released, payload_size }
 
-pub data Feed { payloads: List<List<u8>>, frames: List<List<u8>> }
+pub data Feed { payloads: List<List<u8>>, frames: List<List<u8>>, closing_frame: List<u8> }
 
 pub fn random_feed(seed: Int, blocks: Size) -> Feed {
   var rng = random.new(seed), encoder = Encoder.new()
   payloads = List.filled_by(blocks, _ => rng.bytes(payload_size))
-  Feed { payloads, frames: payloads.map(payload => encoder.encode(payload)) }
+  frames = payloads.map(payload => encoder.encode(payload))
+  Feed { payloads, frames, closing_frame: encoder.finish() }
 }
 
 pub fn bit_at(frame: [u8], row: Int, column: Int) -> Bool {
