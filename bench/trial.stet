@@ -1,0 +1,51 @@
+// Sends a feed down one simulated fiber, and counts and times what comes out.
+
+import random
+import ../fiber { ErrorRate, Fiber }
+import ../staircase { Decoder, Encoder, Released, payload_size }
+
+// The feed repeats after this many payloads, so that making it takes no time.
+const distinct_payloads = 13
+
+pub data Trial {
+  blocks: Int = 0,
+  flagged: Int = 0,
+  wrong_bits: Int = 0,
+  wrong_but_clean: Int = 0,
+  encoding: Duration = 0s,
+  decoding: Duration = 0s,
+}
+
+pub fn run_trial(blocks: Size, error_rate: ErrorRate, take decoder: Decoder) -> Trial {
+  var rng = random.new(1), encoder = Encoder.new(), fiber = Fiber.new(error_rate, seed: 2)
+  payloads = List.filled_by(distinct_payloads, _ => rng.bytes(payload_size))
+  var trial = Trial {}
+  for n in 0..blocks {
+    sent_at = Clock.monotonic()
+    var frame = encoder.encode(payloads[n % distinct_payloads])
+    trial.encoding += Clock.monotonic() - sent_at
+    _ = fiber.carry(edit frame)
+
+    received_at = Clock.monotonic()
+    released = decoder.push(frame)
+    trial.decoding += Clock.monotonic() - received_at
+    if released is some(block) { trial.record(block, payloads) }
+  }
+
+  var closing_frame = encoder.finish()
+  _ = fiber.carry(edit closing_frame)
+  for block in decoder.finish(closing_frame) { trial.record(block, payloads) }
+  trial
+}
+
+fn Trial.record(edit self, block: Released, payloads: [List<u8>]) {
+  sent = payloads[block.index % distinct_payloads]
+  @blocks += 1
+  match block.payload {
+    :clean(bytes) => if bytes != sent { @wrong_but_clean += 1 }
+    :flagged(bytes) => {
+      @flagged += 1
+      for n, byte in bytes { @wrong_bits += (byte ^ sent[n]).count_ones() }
+    }
+  }
+}
