@@ -38,9 +38,7 @@ pub fn Decoder.push(edit self, frame: [u8]) -> Released? fails layout.WrongSize 
 // held. The decoder is then ready for a new feed.
 pub fn Decoder.finish(edit self, closing_frame: [u8]) -> List<Released> fails layout.WrongSize {
   check_size(closing_frame)
-
-  // No later block protects this one, but it needs little, since its payload is known.
-  @window.admit(layout.parity_only(closing_frame))
+  @window.admit_closing(closing_frame)
   @drain(unreleased: 1)
 }
 

@@ -55,6 +55,18 @@ pub fn Window.admit(edit self, frame: [u8]) {
   @size += 1
   layout.read_frame(frame, edit @slots[@size].bits.value)
   start_block(@slots[@size - 1], edit @slots[@size], edit @scratch.value)
+
+  // The new block's columns can't vouch for any bit yet.
+  @slots[@size + 1].checks.fill(u32.max_value())
+}
+
+// Takes in a feed's closing frame. No later block protects it, but it needs little, since its
+// payload is known to be zeros.
+pub fn Window.admit_closing(edit self, frame: [u8]) {
+  require frame.size == layout.frame_size
+
+  @admit(layout.parity_only(frame))
+  @slots[@size + 1].checks[..side - bch.parity_bits].fill(0)
 }
 
 fn start_block(previous: Slot, edit slot: Slot, edit scratch: Block) {
@@ -77,7 +89,8 @@ pub fn Window.sweep(edit self) -> Bool {
   found_any
 }
 
-// If `next` is a spare slot, what's recorded there is overwritten when its block arrives.
+// If `next` is a spare slot, its checks only say which columns are trusted, and are overwritten
+// when its block arrives.
 fn correct_rows(edit previous: Slot, edit slot: Slot, edit next: Slot, follows_released: Bool) {
   for word in 0..words_per_line {
     var rows = replace(edit slot.touched[word], 0)
@@ -94,6 +107,7 @@ fn correct_rows(edit previous: Slot, edit slot: Slot, edit next: Slot, follows_r
         continue
       }
 
+      if is_doubtful(correction, previous.checks, next.checks) { continue }
       slot.checks[row] = 0
       for position in correction.positions[..correction.count] {
         if position < side {
@@ -106,6 +120,14 @@ fn correct_rows(edit previous: Slot, edit slot: Slot, edit next: Slot, follows_r
       }
     }
   }
+}
+
+// A row with too many errors can pass for one with three others, but hardly ever for one with
+// fewer. Three aren't believed if the check that crosses any of them says that it's right.
+fn is_doubtful(correction: Correction, previous: Checks, next: Checks) -> Bool {
+  correction.count == bch.max_errors and correction.positions.any(position => {
+    (if position < side { previous[position] } else { next[position - side] }) == 0
+  })
 }
 
 fn reaches_previous_block(correction: Correction) -> Bool {

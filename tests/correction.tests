@@ -1,3 +1,4 @@
+import ../code/bch
 import ../staircase { Decoder, Released, Statistics }
 import ./helpers {
   Feed, add_noise, decode, flagged_indexes, flip, flip_grid, push_all, random_feed,
@@ -102,4 +103,46 @@ test "however noisy the fiber is, a wrong block is flagged" {
   for block in decode(feed.frames, delay: each(1, 3, 6)) {
     if block.payload is :clean(bytes) { expect bytes == feed.payloads[block.index] }
   }
+}
+
+// Blocks 4 and 7 lose half of their checks, so a few of their errors stay, and that flags 3 and 8.
+test "the decoder recovers after frames that are only noise" {
+  var feed = random_feed(10, 20)
+  _ = add_noise(edit feed.frames, 0.002, seed: 3)
+  _ = add_noise(edit feed.frames[5..7], 0.5, seed: 4)
+  blocks = decode(feed.frames, delay: 6)
+  expect flagged_indexes(blocks) == [3, 4, 5, 6, 7, 8]
+  expect is_intact(blocks[..3], feed) and is_intact(blocks[9..], feed)
+}
+
+test "a receiver can tune in partway through a feed" {
+  var feed = random_feed(11, 16)
+  _ = add_noise(edit feed.frames, 0.002, seed: 5)
+  blocks = decode(feed.frames[4..], delay: 6)
+  expect flagged_indexes(blocks) == [0, 1]
+  for block in blocks[2..] {
+    expect block.payload == :clean(feed.payloads[block.index + 4])
+  }
+}
+
+// Five columns whose errors pass for three others, at least one of them in the previous block.
+fn misleading_columns() -> List<Int> {
+  for last in 4..512 {
+    columns: List<Int> = [0, 1, 2, 3, last]
+    var check: bch.Check = 0
+    for column in columns { check ^= bch.signature(512 + column) }
+    if bch.locate(check) is some(guess) and guess.positions.any(position => position < 512) {
+      return columns
+    }
+  }
+
+  panic("about one in 12 is misleading")
+}
+
+test "a row that passes for having three errors doesn't spoil rows that are right" {
+  var feed = random_feed(12, 12)
+  flip_grid(edit feed.frames[2], [1, 2, 3, 4, 5], misleading_columns())
+  blocks = decode(feed.frames, delay: 6)
+  expect blocks.all(block => block.statistics.corrected_bits == 0)
+  expect blocks.map(block => block.statistics.rows_decoded) == [0, 0, 5, 5, 0, 0]
 }
