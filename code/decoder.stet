@@ -21,12 +21,26 @@ pub type Decoder {
 }
 
 pub fn Decoder.new(delay: Delay = 6, max_sweeps: SweepLimit = 8) -> Decoder {
+  claim result.is_fresh() and result.delay == delay
+
   Decoder { delay, max_sweeps, released: 0, window: Window.new() }
 }
 
 // Takes the next frame off the fiber, and returns the block that arrived `delay` frames before it.
 // For the first `delay` frames, that's none.
 pub fn Decoder.push(edit self, frame: [u8]) -> Released? fails layout.WrongSize {
+  claim fails == (frame.size != frame_size)
+  claim if fails { identical(self, old self) } else { @arrived() == (old self).arrived() + 1 }
+  claim @delay == old @delay
+  claim if succeeds { (result is not none) == ((old self).held() >= @delay) }
+  claim if succeeds {
+    if result is some(block) {
+      block.index == old @released and @released == block.index + 1
+    } else {
+      @released == old @released
+    }
+  }
+
   check_size(frame)
   @window.admit(frame)
   @settle()
@@ -37,6 +51,12 @@ pub fn Decoder.push(edit self, frame: [u8]) -> Released? fails layout.WrongSize 
 // Ends the feed with the frame from `Encoder.finish`, and returns all the blocks that are still
 // held. The decoder is then ready for a new feed.
 pub fn Decoder.finish(edit self, closing_frame: [u8]) -> List<Released> fails layout.WrongSize {
+  claim fails == (closing_frame.size != frame_size)
+  claim if fails { identical(self, old self) }
+  claim if succeeds {
+    @is_fresh() and are_numbered(result, old @released, (old self).arrived())
+  }
+
   check_size(closing_frame)
   @window.admit_closing(closing_frame)
   @drain(unreleased: 1)
@@ -45,12 +65,23 @@ pub fn Decoder.finish(edit self, closing_frame: [u8]) -> List<Released> fails la
 // Ends a feed that broke off with no closing frame, and returns all the blocks that are still held.
 // The last is always flagged, since its columns can't be checked. The decoder is then ready for a
 // new feed.
-pub fn Decoder.abandon(edit self) -> List<Released> { @drain(unreleased: 0) }
+pub fn Decoder.abandon(edit self) -> List<Released> {
+  claim @is_fresh() and are_numbered(result, old @released, (old self).arrived())
+
+  @drain(unreleased: 0)
+}
 
 // Releases all but the newest `unreleased` blocks, and starts afresh.
 fn Decoder.drain(edit self, unreleased: Size) -> List<Released> {
+  require unreleased <= @window.size
+  claim @is_fresh() and are_numbered(result, old @released, (old self).arrived() - unreleased)
+
   var blocks = List<Released>()
   while @window.size > unreleased {
+    invariant @arrived() == (old self).arrived() and @window.size >= unreleased
+    invariant are_numbered(blocks, old @released, @released)
+    decreases @window.size
+
     @settle()
     blocks.push(@release())
   }
@@ -77,4 +108,17 @@ fn check_size(frame: [u8]) {
   if frame.size != frame_size {
     fail layout.WrongSize { expected: frame_size, actual: frame.size }
   }
+}
+
+// How many blocks are waiting to be released.
+pub spec fn Decoder.held(self) -> Int { @window.size }
+
+// How many frames of this feed have been pushed.
+pub spec fn Decoder.arrived(self) -> Int { @released + @held() }
+
+pub spec fn Decoder.is_fresh(self) -> Bool { @released == 0 and @held() == 0 }
+
+// Whether these are blocks `first..end` of a feed, once each and in order.
+pub spec fn are_numbered(blocks: [Released], first: Int, end: Int) -> Bool {
+  blocks.size == end - first and every n, block in blocks { block.index == first + n }
 }

@@ -43,6 +43,7 @@ pub simd fn read_frame(frame: [u8], edit block: Block) {
 // Returns the frame with its payload set to zeros.
 pub fn parity_only(frame: [u8]) -> List<u8> {
   require frame.size == frame_size
+  claim result.size == frame_size
 
   var cleared = copy frame
   for start in 0..frame_size by row_size { cleared[start..start + row_payload_size].fill(0) }

@@ -38,18 +38,26 @@ inline fn Slot.touch(edit self, row: Index, position: bch.Position) {
 
 fn Slot.unresolved_rows(self) -> Size { @checks.count(check => check != 0) }
 
+spec fn Slot.is_resolved(self) -> Bool {
+  every check in @checks { check == 0 }
+}
+
 // Slot 0 has the last block that was released, or the blank one that a feed starts from. The next
 // `size` have the blocks that are held, oldest first. The rest are spare, and there's always one.
 pub type Window { slots: List<Slot>, pub readonly size: Size, scratch: Box<Block> }
   where size + 2 <= slots.size
 
 pub fn Window.new() -> Window {
+  claim result.size == 0
+
   Window { slots: [Slot.new(), Slot.new()], size: 0, scratch: block.blank() }
 }
 
 // Takes in the next block.
 pub fn Window.admit(edit self, frame: [u8]) {
   require frame.size == layout.frame_size
+  claim @size == old @size + 1
+  claim identical(@slots[0], old @slots[0])
 
   if @slots.size == @size + 2 { @slots.push(Slot.new()) }
   @size += 1
@@ -64,6 +72,8 @@ pub fn Window.admit(edit self, frame: [u8]) {
 // payload is known to be zeros.
 pub fn Window.admit_closing(edit self, frame: [u8]) {
   require frame.size == layout.frame_size
+  claim @size == old @size + 1
+  claim identical(@slots[0], old @slots[0])
 
   @admit(layout.parity_only(frame))
   @slots[@size + 1].checks[..side - bch.parity_bits].fill(0)
@@ -79,6 +89,11 @@ fn start_block(previous: Slot, edit slot: Slot, edit scratch: Block) {
 // Visits the touched rows of each block, from the oldest to the newest. Returns whether there were
 // any. Their corrections touch other rows, so it takes several sweeps for the window to settle.
 pub fn Window.sweep(edit self) -> Bool {
+  claim @size == old @size
+
+  // The released block is never revised.
+  claim identical(@slots[0], old @slots[0])
+
   var found_any = false
   for n in 1..=@size {
     if @slots[n].touched == blank_line { continue }
@@ -92,6 +107,8 @@ pub fn Window.sweep(edit self) -> Bool {
 // If `next` is a spare slot, its checks only say which columns are trusted, and are overwritten
 // when its block arrives.
 fn correct_rows(edit previous: Slot, edit slot: Slot, edit next: Slot, follows_released: Bool) {
+  claim if follows_released { identical(previous, old previous) }
+
   for word in 0..words_per_line {
     var rows = replace(edit slot.touched[word], 0)
     while rows != 0 {
@@ -137,6 +154,14 @@ fn reaches_previous_block(correction: Correction) -> Bool {
 // Lets the oldest block go. If no block follows it, none of its columns could be checked.
 pub fn Window.release(edit self, index: Int) -> Released {
   require @size >= 1
+  claim @size == old @size - 1 and result.index == index
+
+  // The block that left is the one that's now kept from revision, and the others stay in order.
+  claim every n in 0..=@size { identical(@slots[n], (old @slots)[n + 1]) }
+
+  // It's clean exactly when the stored checks of all its rows and columns are resolved.
+  claim (result.payload is :clean(_))
+    == (@size >= 1 and @slots[0].is_resolved() and @slots[1].is_resolved())
 
   statistics = Statistics {
     ..@slots[1].statistics,
@@ -146,7 +171,8 @@ pub fn Window.release(edit self, index: Int) -> Released {
   }
 
   released = Released(index, layout.payload_of(@slots[1].bits.value), statistics)
-  for n in 1..@slots.size { @slots.swap(n - 1, n) }
   @size -= 1
+  spare = @slots.remove(0)
+  @slots.push(spare)
   released
 }
