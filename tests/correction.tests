@@ -146,3 +146,13 @@ test "a row that passes for having three errors doesn't spoil rows that are righ
   expect blocks.all(block => block.statistics.corrected_bits == 0)
   expect blocks.map(block => block.statistics.rows_decoded) == [0, 0, 5, 5, 0, 0]
 }
+
+test "a frame that never arrives flags the blocks around the gap" {
+  feed = random_feed(13, 12)
+  blocks = decode(feed.frames[..4] + feed.frames[5..], delay: 3)
+  expect flagged_indexes(blocks) == [3, 4]
+  expect is_intact(blocks[..3], feed)
+  for block in blocks[5..] {
+    expect block.payload == :clean(feed.payloads[block.index + 1])
+  }
+}
