@@ -11,3 +11,13 @@
 4. A block that has come out is never revised: a correction that points into it is rejected.
 5. The decoder's stored checks always match the bits that it holds.
 6. A block that comes out with an unresolved check is flagged.
+
+## Other rules
+- A correction that points partly into a released block is rejected whole. So a block that left with errors also flags the next one.
+- A correction of three bits is held back if the crossing check of any of them is resolved, since the row probably has five errors or more.
+- Rows that are still waiting at the sweep limit are visited with the next frame.
+- A receiver may tune in at any frame. Its indexes count from there, and its first few blocks are flagged.
+- A frame that never arrives isn't noticed as missing: later indexes are one lower, and the blocks around the gap are flagged.
+- The closing frame's parity has only its rows to protect it. At an error rate of 0.004, that flags the last block of about one feed in 250.
+- After `finish` or `abandon`, the encoder or decoder starts a new feed, from index 0.
+- `corrected_bits` counts parity bits too, and leaves out a correction that was undone.

@@ -1,3 +1,78 @@
 # staircase
 
-A streaming error-correcting code for a one-way fiber. SPEC.md says what it's to do.
+Forward error correction for a live feed that can't be sent again. For 6.7% more bytes, it cleans a fiber that flips up to about 1 bit in 210, and hands each block over after a fixed delay.
+
+The feed is cut into blocks of 512 by 512 bits. Each row, together with a column of the block before, is a BCH codeword that can correct three errors, so every bit is in two codewords. The decoder sweeps a window of recent blocks, and visits a row again only when a correction has touched it.
+
+## Using it
+Add the package with `stet add PATH broadcast/staircase`.
+
+```stet
+import broadcast/staircase { Decoder, Encoder, Released, payload_size }
+import broadcast/staircase/fiber { Fiber }
+
+fn play(block: Released) {
+  match block.payload {
+    :clean(bytes) => Console.print("{bytes[0]}: {block.statistics.corrected_bits} bits corrected")
+    :flagged(_) => Console.print("block {block.index} may be damaged")
+  }
+}
+
+fn main() {
+  var encoder = Encoder.new(), fiber = Fiber.new(0.004), decoder = Decoder.new(delay: 6)
+  for n in 0..10 {
+    var frame = encoder.encode(List.filled(payload_size, u8(n)))
+    _ = fiber.carry(edit frame)
+    if decoder.push(frame) is some(block) { play(block) }
+  }
+
+  for block in decoder.finish(encoder.finish()) { play(block) }
+}
+```
+
+| Call | What it does |
+|-|-|
+| `encoder.encode(payload)` | Turns 30,720 bytes (`payload_size`) into a frame of 32,768 (`frame_size`). |
+| `encoder.finish()` | Returns the closing frame, which protects the last block. |
+| `Decoder.new(delay: 6, max_sweeps: 8)` | Sets how many frames a block waits, and the most sweeps for each frame. The decoder needs about 70 KB for each frame of delay. Delays under 6 correct less. |
+| `decoder.push(frame)` | Returns the block that arrived `delay` frames earlier, once there is one. |
+| `decoder.finish(closing_frame)` | Returns the blocks that are still held. |
+| `decoder.abandon()` | Does the same for a feed that broke off, and flags the last block. |
+| `fiber.carry(edit bytes)` | Flips bits at random, to simulate a fiber. |
+
+A released block has its `index`, its `payload`, which is `:clean` or `:flagged`, and `statistics`: `corrected_bits`, `unresolved_rows`, `unresolved_columns`, `rejected_corrections` and `rows_decoded`. Bytes of the wrong size fail with `WrongSize`, and change nothing.
+
+The caller pads the last payload, and finds where frames begin. code/layout.stet and code/bch.stet describe the format.
+
+**A flag is cautious.** Neighboring blocks share checks, so a frame that's wiped out also flags about two blocks on each side, and more when the fiber is near its limit. **Clean means that every check passed.** A wrong bit only gets past that if both of its codewords have eight or more errors, in just the right places. It's no defense against tampering.
+
+demo/main.stet sends a song competition's final down a fiber that drops out. Build it with `stet build demo/main.stet -o tmp/demo`, and run `tmp/demo`.
+
+## How well it does
+Build the benchmark with `stet build bench/main.stet -o tmp/bench`. These are from `tmp/bench 100000`, which sends 3 GB down each fiber, on one core of a Xeon with AVX-512. Encoding ran at 30 Gbit/s of payload. Timings vary by a third on a shared machine, and AVX2 alone is up to a third slower.
+
+| Fiber's bit error rate | Blocks flagged | Wrong bits that came out | Decoding, Gbit/s |
+|-|-:|-:|-:|
+| 0 | 0 | 0 | 24 |
+| 0.001 | 0 | 0 | 18 |
+| 0.004 | 0 | 0 | 8.7 |
+| 0.0046 | 0 | 0 | 6.9 |
+| 0.0048 | 1 | 0 | 6.1 |
+| 0.005 | 99,987 | 75 million | 7.5 |
+
+No wrong block came out as clean.
+
+## What's proved
+These hold for any frames, however damaged, in calls that return.
+- Block n is released by the push of frame n + delay, and `finish` or `abandon` releases the rest, so each index comes out once and in order. That a block carries the right frame's bytes is only tested.
+- Neither a sweep nor a new frame changes the last block that was released, which is the only one that a correction could reach.
+- The window releases a block as clean exactly when a block follows it, and the stored checks of all its rows and columns are resolved.
+- `encode`, `push` and the decoder's `finish` refuse exactly the wrong sizes, and a refusal changes nothing.
+
+That a row's correction cancels its check is checked on every call.
+
+## What's only tested
+- **Stored checks match the current bits.** They're worked out afresh after each step of random runs, from no noise to garbage.
+- **Every bit is in a row's and a column's codeword.** Frames are divided by the textbook generator polynomial, and the vector code is compared with bit-by-bit versions.
+- **Errors are corrected.** All 179 million patterns of up to three errors in a row are located. The decoder is compared with a plain one, including its flags and what it rejects, and a feed of 600 MB is sent down a noisy fiber.
+- **Nothing panics.** A few guards in the field arithmetic and the checks remain at run time.

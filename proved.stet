@@ -19,6 +19,8 @@ pub fn receive_feed(
   for pushed, frame in frames {
     invariant receiver.delay == delay and receiver.arrived() == pushed
     invariant receiver.released == max(pushed - delay, 0)
+
+    // This is the fixed delay: all but the last `delay` frames have come out.
     invariant are_numbered(blocks, 0, max(pushed - delay, 0))
 
     if receiver.push(frame) is some(block) { blocks.push(block) }
