@@ -77,11 +77,8 @@ fn Decoder.drain(edit self, unreleased: Size) -> List<Released> {
   claim @is_fresh() and are_numbered(result, old @released, (old self).arrived() - unreleased)
 
   var blocks = List<Released>()
-  while @window.size > unreleased {
-    invariant @arrived() == (old self).arrived() and @window.size >= unreleased
-    invariant are_numbered(blocks, old @released, @released)
-    decreases @window.size
-
+  count = @window.size - unreleased
+  for _ in 0..count {
     @settle()
     blocks.push(@release())
   }
