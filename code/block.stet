@@ -1,6 +1,5 @@
 // A square of 512 by 512 bits, and its transpose.
 
-import hint
 import cpu/simd512
 
 pub const side = 512
@@ -33,7 +32,8 @@ pub simd fn count_differences(a: Block, b: Block) -> Size {
   Size(count)
 }
 
-// Writes each column of the block as a line of `columns`.
+// Writes each column of the block as a line of `columns`. As a `simd fn`, this would inline its
+// helpers and unroll its loops, into more code than the instruction cache holds.
 pub fn transpose(block: Block, edit columns: Block) {
   for n in 0..band_lines { transpose_words(block, n, edit columns) }
   for first in 0..side by band_lines { transpose_squares(edit columns[first..first + band_lines]) }
@@ -44,8 +44,6 @@ pub fn transpose(block: Block, edit columns: Block) {
 simd fn transpose_words(block: Block, n: Int, edit columns: Block) {
   require 0 <= n < band_lines
 
-  // Inlining would unroll the caller's loop, into more code than the instruction cache holds.
-  hint.no_inline()
   simd512.enable()
   var group = [blank_line; 8], next = [blank_line; 8]
   for band in 0..8 { group[band] = block[band_lines * band + n] }
@@ -67,7 +65,6 @@ simd fn transpose_words(block: Block, n: Int, edit columns: Block) {
 pub simd fn transpose_squares(edit band: [Line]) {
   require band.size == band_lines
 
-  hint.no_inline()
   simd512.enable()
   var group = [blank_line; 8]
   for first in 0..8 {

@@ -5,7 +5,6 @@
 // for every one of them. Position p of the codewords is then line p of the previous block, and
 // position 512 + p is line p of this block's transpose.
 
-import hint
 import cpu/simd512
 import ./bch { Check }
 import ./block { Block, Line, band_lines, blank_line, side, words_per_line }
@@ -32,7 +31,6 @@ pub fn compute(previous: Block, current: Block, edit scratch: Block, edit checks
 
 // Extends the codewords by 512 positions.
 simd fn absorb(lines: [Line], edit planes: [Line; band_lines]) {
-  hint.no_inline()
   simd512.enable()
   absorb_power(lines, 1, edit planes[0..10])
   absorb_power(lines, 3, edit planes[10..20])
