@@ -4,11 +4,15 @@ import ../staircase { Decoder, Encoder, Released, payload_size }
 
 pub data Feed { payloads: List<List<u8>>, frames: List<List<u8>>, closing_frame: List<u8> }
 
-pub fn random_feed(seed: Int, blocks: Size) -> Feed {
-  var rng = random.new(seed), encoder = Encoder.new()
-  payloads = List.filled_by(blocks, _ => rng.bytes(payload_size))
+pub fn feed_of(take payloads: List<List<u8>>) -> Feed {
+  var encoder = Encoder.new()
   frames = payloads.map(payload => encoder.encode(payload))
   Feed { payloads, frames, closing_frame: encoder.finish() }
+}
+
+pub fn random_feed(seed: Int, blocks: Size) -> Feed {
+  var rng = random.new(seed)
+  feed_of(List.filled_by(blocks, _ => rng.bytes(payload_size)))
 }
 
 pub fn bit_at(frame: [u8], row: Int, column: Int) -> Bool {
