@@ -2,6 +2,7 @@
 // import it.
 
 import ./code/decoder { are_numbered }
+import ./code/layout { is_stuck }
 import ./staircase { Decoder, Delay, Released, SweepLimit, frame_size }
 
 // Whatever the frames hold, block n is released by the push of frame n + delay, and finishing
@@ -14,6 +15,11 @@ pub fn receive_feed(
 ) -> List<Released> {
   require closing_frame.size == frame_size, every frame in frames { frame.size == frame_size }
   claim succeeds and are_numbered(result, 0, frames.size)
+
+  // A fiber that's stuck at zeros or at ones never gives a clean block.
+  claim succeeds and every n, frame in frames {
+    if is_stuck(frame) { result[n].payload is :flagged(_) }
+  }
 
   var receiver = Decoder.new(delay, max_sweeps), blocks = List<Released>()
   for pushed, frame in frames {

@@ -19,6 +19,11 @@ WrongSize is Shown {
   fn text(self) -> Text { "expected {@expected} bytes, but was given {@actual}" }
 }
 
+// Whether this is what a fiber gives when it's stuck at zeros or at ones.
+pub spec fn is_stuck(frame: [u8]) -> Bool {
+  (every byte in frame { byte == 0 }) or (every byte in frame { byte == 255 })
+}
+
 // Fills a block with a payload, and leaves its parity bits 0.
 pub simd fn read_payload(payload: [u8], edit block: Block) {
   require payload.size == payload_size

@@ -1,7 +1,8 @@
 // A fiber that has lost its light gives all zeros, and a receiver that's stuck may give all ones.
 
 import ../staircase { Decoder, Released, payload_size }
-import ./helpers { Feed, add_noise, feed_of, push_all }
+import ./helpers { Feed, add_noise, feed_of, push_all, random_feed }
+import ./mimic { mimic_index, payloads_that_mimic }
 
 // Frames `first..end` arrive with every byte set to `level`. The closing frame comes last.
 data Outage { first: Int, end: Int, level: u8 }
@@ -87,4 +88,92 @@ test "an outage shows during silence" {
   blocks = receive(feed, [Outage { first: 15, end: 25, level: each(0, 255) }])
   expect are_flagged(blocks[15..25])
   expect are_exact(blocks[..12], feed) and are_exact(blocks[28..], feed)
+}
+
+type Content = random | counting | silence | all_ones | steady(u8)
+
+fn feed_with(content: Content, blocks: Size, seed: Int) -> Feed {
+  match content {
+    :random => random_feed(seed, blocks)
+    :counting => counting_feed(blocks)
+    :silence => steady_feed(blocks, 0)
+    :all_ones => steady_feed(blocks, 255)
+    :steady(byte) => steady_feed(blocks, byte)
+  }
+}
+
+table Noise | error_rate: F64 {
+  quiet     | 0.0
+  faint     | 0.00001
+  light     | 0.001
+  usual     | 0.003
+  heavy     | 0.0046
+}
+
+type Frames = Int where 0 <= it <= 8
+type Wait = Int where 1 <= it <= 10
+
+// The fiber works, is stuck at one level, is stuck at the other, and works again. Any of those can
+// last for no frames, and the last frame of all is the closing one.
+test "in any outage, the lost blocks are flagged and no block is clean but wrong" (
+  content: Content,
+  lengths: [Frames; 4],
+  starts_dark: Bool,
+  delay: Wait,
+  noise: Noise,
+  seed: u8,
+) {
+  [before, stuck, reversed, after] = lengths
+  turn = before + stuck
+  end = turn + reversed
+  level: u8 = if starts_dark { 0 } else { 255 }
+  outages = [Outage { first: before, end: turn, level }, Outage { first: turn, end, level: ~level }]
+
+  feed = feed_with(content, max(end + after - 1, 0), seed)
+  blocks = receive(feed, outages, delay, noise.error_rate, seed)
+  expect clean_but_wrong(blocks, feed) == []
+  expect are_flagged(blocks.filter(block => before <= block.index < end))
+}
+
+test "at any delay, the decoder recovers when the light returns" (
+  content: Content,
+  first: Frames,
+  length: Frames,
+  is_dark: Bool,
+  delay: Wait,
+  seed: u8,
+) {
+  end = first + length
+  feed = feed_with(content, end + 6, seed)
+  blocks = receive(feed, [Outage { first, end, level: if is_dark { 0 } else { 255 } }], delay)
+  expect are_exact(blocks[..max(first - 3, 0)], feed) and are_exact(blocks[end + 3..], feed)
+}
+
+test "a receiver that repeats any one byte gives no clean block" {
+  feed = steady_feed(4, 0)
+  for level in 0..256 {
+    expect are_flagged(receive(feed, [Outage { first: 0, end: 5, level: u8(level) }], delay: 2))
+  }
+}
+
+fn mimicking_feed(level: u8) -> Feed {
+  feed = feed_of(payloads_that_mimic(level) + random_feed(1, 4).payloads)
+  expect feed.frames[mimic_index].sum(byte => (byte ^ level).count_ones()) <= 4
+  feed
+}
+
+test "payloads that mimic a stuck fiber come out clean" {
+  feed = mimicking_feed(each(0, 255))
+  for delay in [1, 6] { expect are_exact(receive(feed, [], delay), feed) }
+}
+
+test "an outage shows even where the payloads mimic it" {
+  level: u8 = each(0, 255)
+  feed = mimicking_feed(level)
+  outage = Outage { first: mimic_index, end: mimic_index + 1, level }
+  for noise in Noise.all {
+    for delay in [1, 6] {
+      expect receive(feed, [outage], delay, noise.error_rate)[mimic_index].payload is :flagged(_)
+    }
+  }
 }

@@ -1,0 +1,94 @@
+// Works out the worst payloads there are: ones that steer the encoder, parity bits and all, into
+// sending a frame that's as near to a stuck fiber as a frame can be.
+
+import ../code/bch { Check }
+import ../code/block { Block, flip_bit, has_bit, side }
+import ../code/checks
+import ../code/layout
+
+// It takes this many blocks to steer the encoder from its blank start.
+pub const mimic_index = 61
+
+// Returns the payloads up to the one whose frame has nearly every byte set to `level`.
+pub fn payloads_that_mimic(level: u8) -> List<List<u8>> {
+  var wanted = block.blank(), payloads = List<List<u8>>()
+  layout.read_frame(List.filled(layout.frame_size, level), edit wanted.value)
+  even_out(edit wanted.value)
+  for _ in 0..=mimic_index {
+    payloads.push(layout.payload_of(wanted.value))
+    wanted = block_before(wanted.value)
+  }
+
+  payloads.reversed()
+}
+
+// In any block, the even or the odd rows have an even number of ones in the even or the odd
+// columns. This flips the four bits or fewer that it takes to make that so.
+fn even_out(edit bits: Block) {
+  var is_odd = [false; 4]
+  for row in 0..side {
+    for column in 0..side {
+      quarter = 2 * (row % 2) + column % 2
+      is_odd[quarter] = is_odd[quarter] != has_bit(bits[row], column)
+    }
+  }
+
+  for quarter in 0..4 {
+    if is_odd[quarter] { flip_bit(edit bits[quarter / 2], quarter % 2) }
+  }
+}
+
+// Returns a block whose columns make codewords with this one's rows, and that's a step nearer to
+// a blank one. Rows 1 to 32 are enough for the codewords. But the code is cyclic, so they'd only
+// pass each check on, moved by 512 positions. Row 0 is outside the cycle, and its bit is the first
+// of the 30 that cancel a check's sums of locators over 30 such moves.
+fn block_before(bits: Block) -> Box<Block> {
+  sums: Check = 0x3fff_ffff
+  moves = Solver(List.filled_by(30, n => bch.signature(1023 - side * n % 1023) & sums))
+  rows = Solver(List.filled_by(32, n => bch.signature(1 + n)))
+
+  var before = block.blank(), scratch = block.blank(), row_checks = [Check(0); side]
+  checks.compute(before.value, bits, edit scratch.value, edit row_checks)
+  for column in 0..side {
+    var check = row_checks[column]
+    if moves.solve(check & sums) & 1 == 1 {
+      flip_bit(edit before.value[0], column)
+      check ^= bch.signature(0)
+    }
+
+    chosen = rows.solve(check)
+    for n in 0..32 {
+      if (chosen >> n) & 1 == 1 { flip_bit(edit before.value[1 + n], column) }
+    }
+  }
+
+  before
+}
+
+// Finds which of some checks add up to another, by Gaussian elimination.
+type Solver { basis: List<Sum> }
+
+// `chosen` has a bit for each of the solver's checks.
+data Sum { chosen: u32, check: Check }
+
+fn Solver.new(terms: [Check]) -> Solver {
+  var solver = Solver { basis: [] }
+  for n, check in terms {
+    solver.basis.push(solver.reduce(Sum { chosen: u32(1) << n, check }))
+  }
+
+  solver
+}
+
+fn Solver.solve(self, check: Check) -> u32 { @reduce(Sum { chosen: 0, check }).chosen }
+
+fn Solver.reduce(self, take sum: Sum) -> Sum {
+  for other in @basis {
+    if (sum.check ^ other.check) < sum.check {
+      sum.chosen ^= other.chosen
+      sum.check ^= other.check
+    }
+  }
+
+  sum
+}
