@@ -1,8 +1,12 @@
 // How a block is written as bytes. A frame is the block's rows in order, each as 60 bytes of
 // payload and then 4 of parity. A row's columns count up from the lowest bit of its first byte.
+//
+// All zeros and all ones are both codewords, so a stuck fiber would pass every check. To make it
+// fail them, a frame's parity is XORed with a mask. The mask is the same for every frame, so that
+// a receiver can tune in anywhere.
 
 import ./bch
-import ./block { Block, Line, side, words_per_line }
+import ./block { Block, Index, Line, side, words_per_line }
 
 pub const row_size = side / 8
 pub const row_payload_size = row_size - bch.parity_bits / 8
@@ -11,6 +15,9 @@ pub const payload_size = side * row_payload_size
 
 // The parity is the upper half of this word of a row.
 const last_word = words_per_line - 1
+
+// What's XORed with the last word of each row.
+const masks = list_masks()
 
 // A payload or a frame had `actual` bytes.
 pub data WrongSize { expected: Size, actual: Size }
@@ -40,7 +47,7 @@ pub simd fn read_frame(frame: [u8], edit block: Block) {
 
   for row in 0..side {
     for word in 0..words_per_line {
-      block[row][word] = frame.load_le64(row * row_size + 8 * word)
+      block[row][word] = frame.load_le64(row * row_size + 8 * word) ^ mask(row, word)
     }
   }
 }
@@ -63,7 +70,7 @@ pub simd fn frame_of(block: Block) -> List<u8> {
   var frame = List.filled(frame_size, u8(0))
   for row in 0..side {
     for word in 0..words_per_line {
-      frame.store_le64(row * row_size + 8 * word, block[row][word])
+      frame.store_le64(row * row_size + 8 * word, block[row][word] ^ mask(row, word))
     }
   }
 
@@ -79,4 +86,22 @@ pub simd fn payload_of(block: Block) -> List<u8> {
   }
 
   payload
+}
+
+inline fn mask(row: Index, word: Int) -> u64 {
+  if word == last_word { masks[row] } else { 0 }
+}
+
+// Marsaglia's xorshift32, from his own seed. The masks have to have an odd number of ones in all.
+// Every block has an even number, so no payload can then make a frame all zeros or all ones.
+fn list_masks() -> [u64; side] {
+  var listed = [u64(0); side], state: u32 = 2_463_534_242
+  for row in 0..side {
+    state ^= state <<% 13
+    state ^= state >> 17
+    state ^= state <<% 5
+    listed[row] = u64(state) << 32
+  }
+
+  listed
 }

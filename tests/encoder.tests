@@ -1,5 +1,5 @@
 import ../staircase { Encoder, WrongSize, frame_size, payload_size }
-import ./helpers { bit_at, random_feed }
+import ./helpers { bit_at, feed_of, random_feed }
 
 fn polynomial_product(factors: [Int]) -> Int {
   var product = 1
@@ -36,9 +36,31 @@ fn is_codeword(previous: [u8], frame: [u8], row: Int) -> Bool {
   remainder == 0 and ones.all(count => count % 2 == 0)
 }
 
+// A blank block has no parity of its own, so its frame is just the mask.
+fn mask() -> List<u8> { feed_of([]).closing_frame }
+
+fn unmasked(frame: [u8]) -> List<u8> {
+  var bytes = mask()
+  for n, byte in frame { bytes[n] ^= byte }
+  bytes
+}
+
+test "the mask is the output of xorshift32, in each row's parity" {
+  rows = mask().chunks(64).map(row => copy row)
+  expect rows.all(row => row[..60].all(byte => byte == 0))
+  expect [0, 1, 511].map(n => rows[n].load_le32(60)) == [0x2b1f_4d63, 0x94da_cb7a, 0x37e0_e086]
+}
+
+test "every frame has an odd number of ones, so none is all zeros or all ones" (seed: u8) {
+  feed = random_feed(seed, 3)
+  for frame in feed.frames + [feed.closing_frame] {
+    expect frame.sum(byte => byte.count_ones()) % 2 == 1
+  }
+}
+
 test "each row makes a codeword with a column of the block before" {
   feed = random_feed(1, 3)
-  frames = [List.filled(frame_size, u8(0))] + feed.frames + [feed.closing_frame]
+  frames = [List.filled(frame_size, u8(0))] + (feed.frames + [feed.closing_frame]).map(unmasked)
   for n in 1..frames.size {
     for row in 0..512 { expect is_codeword(frames[n - 1], frames[n], row) }
   }
