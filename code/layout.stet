@@ -31,6 +31,19 @@ pub spec fn is_stuck(frame: [u8]) -> Bool {
   (every byte in frame { byte == 0 }) or (every byte in frame { byte == 255 })
 }
 
+// Whether this block's frame is within `distance` bits of all zeros or of all ones. Most frames are
+// ruled out in their first few rows.
+pub fn is_nearly_stuck(block: Block, distance: Int) -> Bool {
+  var ones = 0
+  for row in 0..side {
+    for word in 0..words_per_line { ones += (block[row][word] ^ mask(row, word)).count_ones() }
+    zeros = (row + 1) * side - ones
+    if ones > distance and zeros > distance { return false }
+  }
+
+  true
+}
+
 // Fills a block with a payload, and leaves its parity bits 0.
 pub simd fn read_payload(payload: [u8], edit block: Block) {
   require payload.size == payload_size

@@ -13,6 +13,7 @@ pub data Statistics {
   corrected_bits: Size = 0,
 
   // How many of the block's 512 rows, and of its 512 columns, failed their checks when it left.
+  // Every row counts as failed if a stuck fiber explains the frame as well as the corrections do.
   unresolved_rows: Size = 0,
   unresolved_columns: Size = 0,
 

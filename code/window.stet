@@ -38,6 +38,13 @@ inline fn Slot.touch(edit self, row: Index, position: bch.Position) {
 
 fn Slot.unresolved_rows(self) -> Size { @checks.count(check => check != 0) }
 
+// Whether a stuck fiber explains the frame about as well as the corrections do. The checks show
+// that for ordinary payloads, but some can bring a real frame within a few bits of a stuck one. The
+// factor of 2 allows for noise that happens to fall on some of those bits.
+fn Slot.may_be_lost(self, corrected_bits: Size) -> Bool {
+  layout.is_nearly_stuck(@received.value, 2 * corrected_bits)
+}
+
 spec fn Slot.is_resolved(self) -> Bool {
   every check in @checks { check == 0 }
 }
@@ -151,7 +158,8 @@ fn reaches_previous_block(correction: Correction) -> Bool {
   correction.positions[..correction.count].any(position => position < side)
 }
 
-// Lets the oldest block go. If no block follows it, none of its columns could be checked.
+// Lets the oldest block go. If no block follows it, none of its columns could be checked. If its
+// frame may have been lost, none of its rows could.
 pub fn Window.release(edit self, index: Int) -> Released {
   require @size >= 1
   claim @size == old @size - 1 and result.index == index
@@ -159,14 +167,24 @@ pub fn Window.release(edit self, index: Int) -> Released {
   // The block that left is the one that's now kept from revision, and the others stay in order.
   claim every n in 0..=@size { identical(@slots[n], (old @slots)[n + 1]) }
 
-  // It's clean exactly when the stored checks of all its rows and columns are resolved.
+  // It's clean exactly when the stored checks of all its rows and columns are resolved, and its
+  // frame can't have been lost.
   claim (result.payload is :clean(_))
-    == (@size >= 1 and @slots[0].is_resolved() and @slots[1].is_resolved())
+    == (@size >= 1
+      and @slots[0].is_resolved()
+      and @slots[1].is_resolved()
+      and not @slots[0].may_be_lost(result.statistics.corrected_bits))
 
+  oldest = @slots[1]
+  corrected_bits = block.count_differences(oldest.bits.value, oldest.received.value)
   statistics = Statistics {
-    ..@slots[1].statistics,
-    corrected_bits: block.count_differences(@slots[1].bits.value, @slots[1].received.value),
-    unresolved_rows: @slots[1].unresolved_rows(),
+    ..oldest.statistics,
+    corrected_bits,
+    unresolved_rows: if oldest.may_be_lost(corrected_bits) {
+      side
+    } else {
+      oldest.unresolved_rows()
+    },
     unresolved_columns: if @size >= 2 { @slots[2].unresolved_rows() } else { side },
   }
 
