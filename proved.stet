@@ -29,6 +29,12 @@ pub fn receive_feed(
     // This is the fixed delay: all but the last `delay` frames have come out.
     invariant are_numbered(blocks, 0, max(pushed - delay, 0))
 
+    invariant every n in 0..pushed {
+      if is_stuck(frames[n]) {
+        if n < blocks.size { blocks[n].payload is :flagged(_) } else { receiver.holds_stuck(n) }
+      }
+    }
+
     if receiver.push(frame) is some(block) { blocks.push(block) }
   }
 

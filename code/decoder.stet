@@ -41,6 +41,13 @@ pub fn Decoder.push(edit self, frame: [u8]) -> Released? fails layout.WrongSize 
     }
   }
 
+  claim if succeeds and layout.is_stuck(frame) { @holds_stuck((old self).arrived()) }
+  claim every index in @released..(old self).arrived() {
+    @holds_stuck(index) == (old self).holds_stuck(index)
+  }
+
+  claim if succeeds and result is some(block) { (old self).flags_if_stuck(block) }
+
   check_size(frame)
   @window.admit(frame)
   @settle()
@@ -57,6 +64,10 @@ pub fn Decoder.finish(edit self, closing_frame: [u8]) -> List<Released> fails la
     @is_fresh() and are_numbered(result, old @released, (old self).arrived())
   }
 
+  claim if succeeds {
+    every block in result { (old self).flags_if_stuck(block) }
+  }
+
   check_size(closing_frame)
   @window.admit_closing(closing_frame)
   @drain(unreleased: 1)
@@ -67,6 +78,7 @@ pub fn Decoder.finish(edit self, closing_frame: [u8]) -> List<Released> fails la
 // new feed.
 pub fn Decoder.abandon(edit self) -> List<Released> {
   claim @is_fresh() and are_numbered(result, old @released, (old self).arrived())
+  claim every block in result { (old self).flags_if_stuck(block) }
 
   @drain(unreleased: 0)
 }
@@ -75,10 +87,16 @@ pub fn Decoder.abandon(edit self) -> List<Released> {
 fn Decoder.drain(edit self, unreleased: Size) -> List<Released> {
   require unreleased <= @window.size
   claim @is_fresh() and are_numbered(result, old @released, (old self).arrived() - unreleased)
+  claim every block in result { (old self).flags_if_stuck(block) }
 
   var blocks = List<Released>()
   count = @window.size - unreleased
   for _ in 0..count {
+    invariant every block in blocks { (old self).flags_if_stuck(block) }
+    invariant every index in @released..(old self).arrived() {
+      @holds_stuck(index) == (old self).holds_stuck(index)
+    }
+
     @settle()
     blocks.push(@release())
   }
@@ -114,6 +132,13 @@ pub spec fn Decoder.held(self) -> Int { @window.size }
 pub spec fn Decoder.arrived(self) -> Int { @released + @held() }
 
 pub spec fn Decoder.is_fresh(self) -> Bool { @released == 0 and @held() == 0 }
+
+// Whether the block with this index is still held, and arrived as a stuck frame.
+pub spec fn Decoder.holds_stuck(self, index: Int) -> Bool { @window.holds_stuck(index - @released) }
+
+spec fn Decoder.flags_if_stuck(self, block: Released) -> Bool {
+  if @holds_stuck(block.index) { block.payload is :flagged(_) }
+}
 
 // Whether these are blocks `first..end` of a feed, once each and in order.
 pub spec fn are_numbered(blocks: [Released], first: Int, end: Int) -> Bool {

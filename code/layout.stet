@@ -31,12 +31,35 @@ pub spec fn is_stuck(frame: [u8]) -> Bool {
   (every byte in frame { byte == 0 }) or (every byte in frame { byte == 255 })
 }
 
+// Whether this is the block that's read from such a frame.
+pub spec fn is_stuck_block(block: Block) -> Bool {
+  are_rows_sent_as(block, side, 0) or are_rows_sent_as(block, side, u64.max_value())
+}
+
+// Whether each word of the block's first `count` rows is `level` once it's masked.
+spec fn are_rows_sent_as(block: Block, count: Int, level: u64) -> Bool {
+  every row in 0..min(count, side) {
+    every word in 0..words_per_line { block[row][word] ^ mask(row, word) == level }
+  }
+}
+
 // Whether this block's frame is within `distance` bits of all zeros or of all ones. Most frames are
 // ruled out in their first few rows.
 pub fn is_nearly_stuck(block: Block, distance: Int) -> Bool {
+  claim if is_stuck_block(block) and distance >= 0 { result }
+
   var ones = 0
   for row in 0..side {
-    for word in 0..words_per_line { ones += (block[row][word] ^ mask(row, word)).count_ones() }
+    invariant if are_rows_sent_as(block, side, 0) { ones == 0 }
+    invariant if are_rows_sent_as(block, side, u64.max_value()) { ones == row * side }
+
+    for word in 0..words_per_line {
+      invariant if are_rows_sent_as(block, side, 0) { ones == 0 }
+      invariant if are_rows_sent_as(block, side, u64.max_value()) { ones == row * side + 64 * word }
+
+      ones += (block[row][word] ^ mask(row, word)).count_ones()
+    }
+
     zeros = (row + 1) * side - ones
     if ones > distance and zeros > distance { return false }
   }
@@ -57,9 +80,17 @@ pub simd fn read_payload(payload: [u8], edit block: Block) {
 
 pub simd fn read_frame(frame: [u8], edit block: Block) {
   require frame.size == frame_size
+  claim if is_stuck(frame) { is_stuck_block(block) }
 
   for row in 0..side {
+    invariant if is_stuck(frame) { are_rows_sent_as(block, row, frame.load_le64(0)) }
+
     for word in 0..words_per_line {
+      invariant if is_stuck(frame) { are_rows_sent_as(block, row, frame.load_le64(0)) }
+      invariant if is_stuck(frame) {
+        every n in 0..word { block[row][n] ^ mask(row, n) == frame.load_le64(0) }
+      }
+
       block[row][word] = frame.load_le64(row * row_size + 8 * word) ^ mask(row, word)
     }
   }

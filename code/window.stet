@@ -60,11 +60,18 @@ pub fn Window.new() -> Window {
   Window { slots: [Slot.new(), Slot.new()], size: 0, scratch: block.blank() }
 }
 
+// Whether the block that's held in this place, counting from 0, arrived as a stuck frame.
+pub spec fn Window.holds_stuck(self, n: Int) -> Bool {
+  0 <= n < @size and layout.is_stuck_block(@slots[n + 1].received.value)
+}
+
 // Takes in the next block.
 pub fn Window.admit(edit self, frame: [u8]) {
   require frame.size == layout.frame_size
   claim @size == old @size + 1
   claim identical(@slots[0], old @slots[0])
+  claim if layout.is_stuck(frame) { @holds_stuck(old @size) }
+  claim every n in 0..old @size { @holds_stuck(n) == (old self).holds_stuck(n) }
 
   if @slots.size == @size + 2 { @slots.push(Slot.new()) }
   @size += 1
@@ -97,6 +104,7 @@ fn start_block(previous: Slot, edit slot: Slot, edit scratch: Block) {
 // any. Their corrections touch other rows, so it takes several sweeps for the window to settle.
 pub fn Window.sweep(edit self) -> Bool {
   claim @size == old @size
+  claim every n in 0..@size { @holds_stuck(n) == (old self).holds_stuck(n) }
 
   // The released block is never revised.
   claim identical(@slots[0], old @slots[0])
@@ -174,6 +182,8 @@ pub fn Window.release(edit self, index: Int) -> Released {
       and @slots[0].is_resolved()
       and @slots[1].is_resolved()
       and not @slots[0].may_be_lost(result.statistics.corrected_bits))
+
+  claim if (old self).holds_stuck(0) { result.payload is :flagged(_) }
 
   oldest = @slots[1]
   corrected_bits = block.count_differences(oldest.bits.value, oldest.received.value)
