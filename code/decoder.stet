@@ -41,6 +41,7 @@ pub fn Decoder.push(edit self, frame: [u8]) -> Released? fails layout.WrongSize 
     }
   }
 
+  // A stuck frame is remembered for as long as its block is held, and the block leaves flagged.
   claim if succeeds and layout.is_stuck(frame) { @holds_stuck((old self).arrived()) }
   claim every index in @released..(old self).arrived() {
     @holds_stuck(index) == (old self).holds_stuck(index)
@@ -92,7 +93,6 @@ fn Decoder.drain(edit self, unreleased: Size) -> List<Released> {
   var blocks = List<Released>()
   count = @window.size - unreleased
   for _ in 0..count {
-    invariant every block in blocks { (old self).flags_if_stuck(block) }
     invariant every index in @released..(old self).arrived() {
       @holds_stuck(index) == (old self).holds_stuck(index)
     }

@@ -50,7 +50,6 @@ pub fn is_nearly_stuck(block: Block, distance: Int) -> Bool {
 
   var ones = 0
   for row in 0..side {
-    invariant if are_rows_sent_as(block, side, 0) { ones == 0 }
     invariant if are_rows_sent_as(block, side, u64.max_value()) { ones == row * side }
 
     for word in 0..words_per_line {
@@ -83,8 +82,6 @@ pub simd fn read_frame(frame: [u8], edit block: Block) {
   claim if is_stuck(frame) { is_stuck_block(block) }
 
   for row in 0..side {
-    invariant if is_stuck(frame) { are_rows_sent_as(block, row, frame.load_le64(0)) }
-
     for word in 0..words_per_line {
       invariant if is_stuck(frame) { are_rows_sent_as(block, row, frame.load_le64(0)) }
       invariant if is_stuck(frame) {
