@@ -1,6 +1,6 @@
 // A fiber that has lost its light gives all zeros, and a receiver that's stuck may give all ones.
 
-import ../staircase { Decoder, Released, payload_size }
+import ../staircase { Decoder, Released, frame_size, payload_size }
 import ./helpers { Feed, add_noise, feed_of, push_all, random_feed }
 import ./mimic { mimic_index, payloads_that_mimic }
 
@@ -176,4 +176,31 @@ test "an outage shows even where the payloads mimic it" {
       expect receive(feed, [outage], delay, noise.error_rate)[mimic_index].payload is :flagged(_)
     }
   }
+}
+
+test "no block is clean but wrong when an outage covers only part of a frame" (
+  content: Content,
+  first_byte: u16,
+  length: u16,
+  is_dark: Bool,
+  delay: Wait,
+  noise: Noise,
+) {
+  var feed = feed_with(content, 6, seed: 1)
+  for n in Int(first_byte)..Int(first_byte) + length {
+    feed.frames[n / frame_size][n % frame_size] = if is_dark { 0 } else { 255 }
+  }
+
+  expect clean_but_wrong(receive(feed, [], delay, noise.error_rate), feed) == []
+}
+
+// README.md warns of this. Nothing in a frame says which feed it's from, or where it belongs.
+// Blocks 6 and 13 go either way, depending on whether a row at the join is wrongly corrected.
+test "another feed's frames, or a repeated frame of silence, are only flagged at the joins" {
+  var feed = counting_feed(20)
+  other = each(random_feed(1, 20).frames, List.filled(20, steady_feed(1, 0).frames[0]))
+  for n in 5..15 { feed.frames[n] = other[n] }
+  blocks = receive(feed, [])
+  expect are_flagged(blocks[4..6]) and are_flagged(blocks[14..16])
+  expect clean_but_wrong(blocks[7..13], feed) == [7, 8, 9, 10, 11, 12]
 }
