@@ -1,8 +1,7 @@
 # Notes
 
 ## Open questions
-- SPEC.md gives no sizes. Blocks are 512 by 512 bits and a row's code corrects three errors, which is close to the code that optical networks use (ITU-T G.709.2), but doesn't interoperate with it.
-- SPEC.md doesn't say which checks flag a block. Both its rows and its columns do, so a block whose own bits are right can be flagged for a neighbor's errors.
+None.
 
 ## Rules that must always hold
 1. What I send is what comes out, unless the fiber's noise is more than the code can correct.
@@ -11,13 +10,18 @@
 4. A block that has come out is never revised: a correction that points into it is rejected.
 5. The decoder's stored checks always match the bits that it holds.
 6. A block that comes out with an unresolved check is flagged.
+7. A fiber that's stuck at zeros or at ones never gives me a clean block.
+8. Whatever my payload holds, it comes out clean and exact over a fiber with no errors.
 
 ## Other rules
+- Frames needn't interoperate with ITU-T G.709.2, whose code is similar.
+- A block is flagged by its rows or by its columns, so one whose own bits are right can be flagged for a neighbor's errors.
+- A block is flagged, with all 512 rows counted as unresolved, if its frame arrived no further from all zeros or all ones than twice its `corrected_bits`. It takes specially worked-out payloads to send a frame that near, and on a noisy fiber it's flagged even if it was corrected, since it can't be told from an outage.
 - A correction that points partly into a released block is rejected whole. So a block that left with errors also flags the next one.
 - A correction of three bits is held back if the crossing check of any of them is resolved, since the row probably has five errors or more.
 - Rows that are still waiting at the sweep limit are visited with the next frame.
-- A receiver may tune in at any frame. Its indexes count from there, and its first few blocks are flagged.
-- A frame that never arrives isn't noticed as missing: later indexes are one lower, and the blocks around the gap are flagged.
+- A receiver may tune in at any frame. Its indexes count from there, and its first few blocks are flagged, except in silence.
+- A frame that never arrives isn't noticed as missing: later indexes are one lower, and the blocks around the gap are flagged, unless the frames there repeat, as in silence.
 - The closing frame's parity has only its rows to protect it. At an error rate of 0.004, that flags the last block of about one feed in 250.
 - After `finish` or `abandon`, the encoder or decoder starts a new feed, from index 0.
 - `corrected_bits` counts parity bits too, and leaves out a correction that was undone.

@@ -44,7 +44,15 @@ A released block has its `index`, its `payload`, which is `:clean` or `:flagged`
 
 The caller pads the last payload, and finds where frames begin. code/layout.stet and code/bch.stet describe the format.
 
-**A flag is cautious.** Neighboring blocks share checks, so a frame that's wiped out also flags about two blocks on each side, and more when the fiber is near its limit. **Clean means that every check passed.** A wrong bit only gets past that if both of its codewords have eight or more errors, in just the right places. It's no defense against tampering.
+**A flag is cautious.** Neighboring blocks share checks, so a frame that's wiped out also flags about two blocks on each side, and more when the fiber is near its limit.
+
+**An outage is flagged.** A frame that's lost to a fiber stuck at zeros or ones gives a flagged block, on time, with or without noise on top, and during silence too. Payloads that really are all zeros or all ones come out clean.
+
+**Clean means that every check passed,** and not that the bytes are surely yours. These can still get past as clean:
+- **Well-formed frames in the wrong place.** A frame carries no number and doesn't name its feed. So a stretch of another feed, or a replay of this one, is flagged only around the joins.
+- **A receiver that repeats its last frame,** if the encoder could have repeated that frame too, as it does for silence and for some other steady payloads. For the same reason, frames that go missing from such a stretch raise no flag.
+- **Errors that make another codeword.** Both of a wrong bit's codewords need eight or more errors, in just the right places.
+- **Tampering.** Anyone can make frames that pass.
 
 demo/main.stet sends a song competition's final down a fiber that drops out. Build it with `stet build demo/main.stet -o tmp/demo`, and run `tmp/demo`.
 
@@ -66,13 +74,16 @@ No wrong block came out as clean.
 These hold for any frames, however damaged, in calls that return.
 - Block n is released by the push of frame n + delay, and `finish` or `abandon` releases the rest, so each index comes out once and in order. That a block carries the right frame's bytes is only tested.
 - Neither a sweep nor a new frame changes the last block that was released, which is the only one that a correction could reach.
-- The window releases a block as clean exactly when a block follows it, and the stored checks of all its rows and columns are resolved.
+- If frame n arrives as all zeros or all ones, block n is flagged, at any delay and whatever the other frames hold.
+- The window releases a block as clean exactly when a block follows it, the stored checks of all its rows and columns are resolved, and its frame isn't judged to be nearly stuck. For a frame that isn't exactly stuck, that judgment is only tested.
 - `encode`, `push` and the decoder's `finish` refuse exactly the wrong sizes, and a refusal changes nothing.
 
 That a row's correction cancels its check is checked on every call.
 
 ## What's only tested
 - **Stored checks match the current bits.** They're worked out afresh after each step of random runs, from no noise to garbage.
-- **Every bit is in a row's and a column's codeword.** Frames are divided by the textbook generator polynomial, and the vector code is compared with bit-by-bit versions.
+- **Every bit is in a row's and a column's codeword.** Frames are unmasked and divided by the textbook generator polynomial, and the vector code is compared with bit-by-bit versions.
 - **Errors are corrected.** All 179 million patterns of up to three errors in a row are located. The decoder is compared with a plain one, including its flags and what it rejects, and a feed of 600 MB is sent down a noisy fiber.
+- **An outage with noise on top is flagged, and the decoder recovers.** Outages are drawn with random places, lengths, delays and payloads.
+- **Any payload comes out clean and exact over a fiber with no errors.** That includes payloads that are worked out to bring a frame within a few bits of a stuck one.
 - **Nothing panics.** A few guards in the field arithmetic and the checks remain at run time.
