@@ -52,6 +52,7 @@ The caller pads the last payload, and finds where frames begin. code/layout.stet
 - **Well-formed frames in the wrong place.** A frame carries no number and doesn't name its feed. So a stretch of another feed, or a replay of this one, is flagged only around the joins.
 - **A receiver that repeats its last frame,** if the encoder could have repeated that frame too, as it does for silence and for some other steady payloads. For the same reason, frames that go missing from such a stretch raise no flag.
 - **Errors that make another codeword.** Both of a wrong bit's codewords need eight or more errors, in just the right places.
+- **Noise that turns a stuck frame into a well-formed one.** That takes payloads that were worked out to bring a frame within a few bits of a stuck one, and then noise on just those bits.
 - **Tampering.** Anyone can make frames that pass.
 
 demo/main.stet sends a song competition's final down a fiber that drops out. Build it with `stet build demo/main.stet -o tmp/demo`, and run `tmp/demo`.
