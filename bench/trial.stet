@@ -4,8 +4,9 @@ import random
 import ../fiber { ErrorRate, Fiber }
 import ../staircase { Decoder, Encoder, Released, payload_size }
 
-// The feed repeats after this many payloads, so that making it takes no time.
-const distinct_payloads = 13
+// Each payload starts at a different place in one stretch of random bytes, so that making the feed
+// takes no time.
+const distinct_payloads = 200_003
 
 pub data Trial {
   blocks: Int = 0,
@@ -13,33 +14,40 @@ pub data Trial {
   wrong_bits: Int = 0,
   wrong_but_clean: Int = 0,
   encoding: Duration = 0s,
+  carrying: Duration = 0s,
   decoding: Duration = 0s,
 }
 
 pub fn run_trial(blocks: Size, error_rate: ErrorRate, take decoder: Decoder) -> Trial {
   var rng = random.new(1), encoder = Encoder.new(), fiber = Fiber.new(error_rate, seed: 2)
-  payloads = List.filled_by(distinct_payloads, _ => rng.bytes(payload_size))
+  source = rng.bytes(distinct_payloads + payload_size)
   var trial = Trial {}
   for n in 0..blocks {
     sent_at = Clock.monotonic()
-    var frame = encoder.encode(payloads[n % distinct_payloads])
-    trial.encoding += Clock.monotonic() - sent_at
+    var frame = encoder.encode(payload_at(n, source))
+    encoded_at = Clock.monotonic()
     _ = fiber.carry(edit frame)
-
     received_at = Clock.monotonic()
     released = decoder.push(frame)
     trial.decoding += Clock.monotonic() - received_at
-    if released is some(block) { trial.record(block, payloads) }
+    trial.carrying += received_at - encoded_at
+    trial.encoding += encoded_at - sent_at
+    if released is some(block) { trial.record(block, source) }
   }
 
   var closing_frame = encoder.finish()
   _ = fiber.carry(edit closing_frame)
-  for block in decoder.finish(closing_frame) { trial.record(block, payloads) }
+  for block in decoder.finish(closing_frame) { trial.record(block, source) }
   trial
 }
 
-fn Trial.record(edit self, block: Released, payloads: [List<u8>]) {
-  sent = payloads[block.index % distinct_payloads]
+fn payload_at(index: Int, source: [u8]) -> [u8] {
+  start = index * payload_size % distinct_payloads
+  source[start..start + payload_size]
+}
+
+fn Trial.record(edit self, block: Released, source: [u8]) {
+  sent = payload_at(block.index, source)
   @blocks += 1
   match block.payload {
     :clean(bytes) => if bytes != sent { @wrong_but_clean += 1 }

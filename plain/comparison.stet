@@ -1,0 +1,69 @@
+// Sends the same feeds through the real codec and the plain one, and compares all that they return.
+
+import random
+import ../fiber { ErrorRate, Fiber }
+import ../staircase { Decoder, Delay, Encoder, Released, SweepLimit, frame_size, payload_size }
+import ./codec as plain
+
+// What happens to one block, besides the fiber's noise.
+pub type Event = ordinary | steady(u8) | stuck(Bool) | burst(u8) | garbled | dropped
+
+pub data Broadcast { events: List<Event>, error_rate: ErrorRate, is_abandoned: Bool = false }
+
+pub type Difference = frame(Int) | block(Int) | closing_frame | last_blocks
+
+pub type Comparison {
+  encoder: Encoder,
+  decoder: Decoder,
+  plain_encoder: plain.Encoder,
+  plain_decoder: plain.Decoder,
+  rng: random.Rng,
+}
+
+pub fn Comparison.new(delay: Delay, max_sweeps: SweepLimit, seed: Int) -> Comparison {
+  Comparison {
+    encoder: Encoder.new(),
+    decoder: Decoder.new(delay, max_sweeps),
+    plain_encoder: plain.Encoder.new(),
+    plain_decoder: plain.Decoder.new(delay, max_sweeps),
+    rng: random.new(seed),
+  }
+}
+
+pub fn Comparison.send(edit self, broadcast: Broadcast) {
+  var fiber = Fiber.new(broadcast.error_rate, seed: @rng.below(1 << 32))
+  for n, event in broadcast.events {
+    payload = if event is :steady(byte) {
+      List.filled(payload_size, byte)
+    } else {
+      @rng.bytes(payload_size)
+    }
+
+    var frame = @encoder.encode(payload)
+    if frame != @plain_encoder.encode(payload) { fail Difference.frame(n) }
+    match event {
+      :ordinary | :steady(_) => {}
+      :stuck(is_dark) => frame.fill(if is_dark { 0 } else { 255 })
+      :burst(size) => {
+        start = @rng.below(frame_size - Int(size) + 1)
+        frame[start..start + size].copy_from(@rng.bytes(size))
+      }
+      :garbled => frame = @rng.bytes(frame_size)
+      :dropped => continue
+    }
+
+    _ = fiber.carry(edit frame)
+    if @decoder.push(frame) != @plain_decoder.push(frame) { fail Difference.block(n) }
+  }
+
+  var closing_frame = @encoder.finish()
+  if closing_frame != @plain_encoder.finish() { fail Difference.closing_frame }
+  _ = fiber.carry(edit closing_frame)
+  is_same = if broadcast.is_abandoned {
+    @decoder.abandon() == @plain_decoder.abandon()
+  } else {
+    @decoder.finish(closing_frame) == @plain_decoder.finish(closing_frame)
+  }
+
+  if not is_same { fail Difference.last_blocks }
+}

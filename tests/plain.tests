@@ -1,0 +1,30 @@
+import ../plain/comparison { Broadcast, Comparison, Event }
+
+table Noise | error_rate: F64 {
+  quiet     | 0.0
+  light     | 0.0001
+  usual     | 0.003
+  heavy     | 0.0046
+  too_heavy | 0.0055
+}
+
+type Small = Int where 1 <= it <= 8
+
+test "any feed gives the plain codec's frames, blocks and statistics" (
+  events: [Event; 6],
+  noise: Noise,
+  is_abandoned: Bool,
+  delay: Small,
+  max_sweeps: Small,
+  seed: u8,
+) {
+  var comparison = Comparison.new(delay, max_sweeps, seed)
+  comparison.send(Broadcast { events: events.list(), error_rate: noise.error_rate, is_abandoned })
+}
+
+test "so does a longer feed at the default delay, and the next feed after it" {
+  var comparison = Comparison.new(delay: 6, max_sweeps: 8, seed: 1)
+  error_rate = each(Noise.all).error_rate
+  comparison.send(Broadcast { events: List.filled(12, Event.ordinary), error_rate })
+  comparison.send(Broadcast { events: [:ordinary, :ordinary], error_rate })
+}
