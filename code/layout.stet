@@ -6,7 +6,7 @@
 // a receiver can tune in anywhere.
 
 import ./bch
-import ./block { Block, Index, Line, side, words_per_line }
+import ./block { Block, Index, side, words_per_line }
 
 pub const row_size = side / 8
 pub const row_payload_size = row_size - bch.parity_bits / 8
@@ -16,8 +16,8 @@ pub const payload_size = side * row_payload_size
 // The parity is the upper half of this word of a row.
 const last_word = words_per_line - 1
 
-// What's XORed with the last word of each row.
-const masks = list_masks()
+// What's XORed with the parity of each row.
+pub const masks = list_masks()
 
 // A payload or a frame had `actual` bytes.
 pub data WrongSize { expected: Size, actual: Size }
@@ -66,17 +66,6 @@ pub fn is_nearly_stuck(block: Block, distance: Int) -> Bool {
   true
 }
 
-// Fills a block with a payload, and leaves its parity bits 0.
-pub simd fn read_payload(payload: [u8], edit block: Block) {
-  require payload.size == payload_size
-
-  for row in 0..side {
-    start = row * row_payload_size
-    for word in 0..last_word { block[row][word] = payload.load_le64(start + 8 * word) }
-    block[row][last_word] = payload.load_le32(start + 8 * last_word)
-  }
-}
-
 pub simd fn read_frame(frame: [u8], edit block: Block) {
   require frame.size == frame_size
   claim if is_stuck(frame) { is_stuck_block(block) }
@@ -103,16 +92,11 @@ pub fn parity_only(frame: [u8]) -> List<u8> {
   cleared
 }
 
-pub fn set_parity(edit row: Line, parity: u32) {
-  row[last_word] = (row[last_word] & 0xffff_ffff) | (u64(parity) << 32)
-}
-
-pub simd fn frame_of(block: Block) -> List<u8> {
+// Returns the frame of a block whose bits are all 0.
+pub fn blank_frame() -> List<u8> {
   var frame = List.filled(frame_size, u8(0))
   for row in 0..side {
-    for word in 0..words_per_line {
-      frame.store_le64(row * row_size + 8 * word, block[row][word] ^ mask(row, word))
-    }
+    frame.store_le32(row * row_size + row_payload_size, masks[row])
   }
 
   frame
@@ -130,18 +114,18 @@ pub simd fn payload_of(block: Block) -> List<u8> {
 }
 
 inline fn mask(row: Index, word: Int) -> u64 {
-  if word == last_word { masks[row] } else { 0 }
+  if word == last_word { u64(masks[row]) << 32 } else { 0 }
 }
 
 // Marsaglia's xorshift32, from his own seed. The masks have to have an odd number of ones in all.
 // Every block has an even number, so no payload can then make a frame all zeros or all ones.
-fn list_masks() -> [u64; side] {
-  var listed = [u64(0); side], state: u32 = 2_463_534_242
+fn list_masks() -> [u32; side] {
+  var listed = [u32(0); side], state: u32 = 2_463_534_242
   for row in 0..side {
     state ^= state <<% 13
     state ^= state >> 17
     state ^= state <<% 5
-    listed[row] = u64(state) << 32
+    listed[row] = state
   }
 
   listed

@@ -1,0 +1,75 @@
+// Transposes 32 planes of 512 bits into 512 numbers of 32 bits.
+
+import ./vectors { Bytes, Halves, Shorts, Words, as_bytes, bytes, halves, shorts, words }
+
+// Bit n of `plane(p)` becomes bit p of `numbers[n]`.
+pub inline fn transpose(plane: fn(Int) -> Words, edit numbers: [u32; 512]) {
+  // Lane k of `digits[byte][n]` is to have that byte of number 8k + n.
+  var digits = [[[u64(0); 8]; 8]; 4], group = [[u64(0); 8]; 8]
+  for byte in 0..4 {
+    for bit in 0..8 { group[bit] = plane(8 * byte + bit) }
+    swap_corners(edit group, 4, 0x0f0f_0f0f_0f0f_0f0f)
+    swap_corners(edit group, 2, 0x3333_3333_3333_3333)
+    swap_corners(edit group, 1, 0x5555_5555_5555_5555)
+    for n in 0..8 { digits[byte][n] = group[n] }
+  }
+
+  var low = [[u16(0); 32]; 8], high = [[u16(0); 32]; 8], whole = [[u32(0); 16]; 8]
+  for half in 0..2 {
+    for n in 0..8 {
+      low[n] = join_bytes(as_bytes(digits[0][n]), as_bytes(digits[1][n]), half)
+      high[n] = join_bytes(as_bytes(digits[2][n]), as_bytes(digits[3][n]), half)
+    }
+
+    for quarter in 0..2 {
+      for n in 0..8 { whole[n] = join_shorts(low[n], high[n], quarter) }
+      interleave(edit whole)
+      for n in 0..8 {
+        first = 128 * (n / 2) + 64 * half + 32 * quarter + 16 * (n % 2)
+        for k in 0..16 { numbers[first + k] = whole[n][k] }
+      }
+    }
+  }
+}
+
+// In each pair of vectors that are `distance` apart, swaps the second's bits under the mask with
+// the first's bits that are `distance` higher.
+inline fn swap_corners(edit group: [Words; 8], distance: Int, mask: u64) {
+  for pair in 0..4 {
+    n = pair / distance * 2 * distance + pair % distance
+    (upper, lower) = (words(k => group[n][k]), words(k => group[n + distance][k]))
+    group[n] = words(k => (upper[k] & mask) | ((lower[k] <<% distance) & ~mask))
+    group[n + distance] = words(k => ((upper[k] >> distance) & mask) | (lower[k] & ~mask))
+  }
+}
+
+// These two take the first or the second half of every 16 bytes, which is the cheapest shuffle.
+inline fn join_bytes(low: Bytes, high: Bytes, half: Int) -> Shorts {
+  zipped = bytes(k => {
+    lane = k / 16 * 16 + 8 * half + k % 16 / 2
+    if k % 2 == 0 { low[lane] } else { high[lane] }
+  })
+
+  shorts(k => u16(zipped[2 * k]) | (u16(zipped[2 * k + 1]) << 8))
+}
+
+inline fn join_shorts(low: Shorts, high: Shorts, half: Int) -> Halves {
+  zipped = shorts(k => {
+    lane = k / 8 * 8 + 4 * half + k % 8 / 2
+    if k % 2 == 0 { low[lane] } else { high[lane] }
+  })
+
+  halves(k => u32(zipped[2 * k]) | (u32(zipped[2 * k + 1]) << 16))
+}
+
+// Lists lane 0 of each vector, then lane 1 of each, and so on.
+inline fn interleave(edit group: [Halves; 8]) {
+  var next = [[u32(0); 16]; 8]
+  for _ in 0..3 {
+    for n in 0..8 {
+      next[n] = halves(k => group[n / 2 + k % 2 * 4][n % 2 * 8 + k / 2])
+    }
+
+    for n in 0..8 { group[n] = next[n] }
+  }
+}

@@ -1,0 +1,52 @@
+// Vectors of 64 bytes. Each function here compiles to one instruction, or to none.
+
+pub type Bytes = [u8; 64]
+pub type Shorts = [u16; 32]
+pub type Halves = [u32; 16]
+pub type Words = [u64; 8]
+
+// These four make a vector from a function of the lane. `arrays.filled_by` would work out the first
+// lane by itself.
+pub inline fn bytes(lane: fn(Int) -> u8) -> Bytes {
+  var vector = [u8(0); 64]
+  for k in 0..64 { vector[k] = lane(k) }
+  vector
+}
+
+pub inline fn shorts(lane: fn(Int) -> u16) -> Shorts {
+  var vector = [u16(0); 32]
+  for k in 0..32 { vector[k] = lane(k) }
+  vector
+}
+
+pub inline fn halves(lane: fn(Int) -> u32) -> Halves {
+  var vector = [u32(0); 16]
+  for k in 0..16 { vector[k] = lane(k) }
+  vector
+}
+
+pub inline fn words(lane: fn(Int) -> u64) -> Words {
+  var vector = [u64(0); 8]
+  for k in 0..8 { vector[k] = lane(k) }
+  vector
+}
+
+pub inline fn load(source: [u8], at: Int) -> Words {
+  require 0 <= at <= source.size - 64
+
+  words(k => source.load_le64(at + 8 * k))
+}
+
+pub inline fn xor(a: Words, b: Words) -> Words { words(k => a[k] ^ b[k]) }
+
+pub inline fn as_bytes(vector: Words) -> Bytes {
+  bytes(k => u8.wrap(vector[k / 8] >> (8 * (k % 8))))
+}
+
+pub inline fn as_halves(vector: Words) -> Halves {
+  halves(k => u32.wrap(vector[k / 2] >> (32 * (k % 2))))
+}
+
+pub inline fn halves_as_bytes(vector: Halves) -> Bytes {
+  bytes(k => u8.wrap(vector[k / 4] >> (8 * (k % 4))))
+}
