@@ -28,6 +28,12 @@ const cubic_root_pairs = list_cubic_root_pairs()
 
 pub fn power_of_x(exponent: Size) -> Element { powers[exponent % order] }
 
+pub fn log(a: Element) -> Int {
+  require a != 0
+
+  logarithms[a]
+}
+
 pub fn multiply(a: Element, b: Element) -> Element { powers[logarithms[a] + logarithms[b]] }
 
 pub fn divide(a: Element, b: Element) -> Element {

@@ -50,3 +50,6 @@ pub inline fn as_halves(vector: Words) -> Halves {
 pub inline fn halves_as_bytes(vector: Halves) -> Bytes {
   bytes(k => u8.wrap(vector[k / 4] >> (8 * (k % 4))))
 }
+
+// Only the index's low six bits count, as in the instruction that does this for every lane.
+pub inline fn look_up(table: Bytes, index: u8) -> u8 { table[index & 63] }
