@@ -6,8 +6,7 @@
 import arrays
 import cpu/simd512
 import ./bch { Check }
-import ./block { side }
-import ./layout { row_size }
+import ./layout { row_size, side }
 import ./transpose { transpose }
 import ./vectors { Words, load, xor }
 

@@ -52,7 +52,7 @@ pub fn Decoder.push(edit self, frame: [u8]) -> Released? fails layout.WrongSize 
   check_size(frame)
   @window.admit(frame)
   @settle()
-  if @window.size <= @delay { return none }
+  if @window.size() <= @delay { return none }
   @release()
 }
 
@@ -86,12 +86,12 @@ pub fn Decoder.abandon(edit self) -> List<Released> {
 
 // Releases all but the newest `unreleased` blocks, and starts afresh.
 fn Decoder.drain(edit self, unreleased: Size) -> List<Released> {
-  require unreleased <= @window.size
+  require unreleased <= @window.size()
   claim @is_fresh() and are_numbered(result, old @released, (old self).arrived() - unreleased)
   claim every block in result { (old self).flags_if_stuck(block) }
 
   var blocks = List<Released>()
-  count = @window.size - unreleased
+  count = @window.size() - unreleased
   for _ in 0..count {
     invariant every index in @released..(old self).arrived() {
       @holds_stuck(index) == (old self).holds_stuck(index)
@@ -106,7 +106,7 @@ fn Decoder.drain(edit self, unreleased: Size) -> List<Released> {
 }
 
 fn Decoder.release(edit self) -> Released {
-  require @window.size >= 1
+  require @window.size() >= 1
 
   released = @window.release(@released)
   @released += 1
@@ -126,7 +126,7 @@ fn check_size(frame: [u8]) {
 }
 
 // How many blocks are waiting to be released.
-pub spec fn Decoder.held(self) -> Int { @window.size }
+pub spec fn Decoder.held(self) -> Int { @window.size() }
 
 // How many frames of this feed have been pushed.
 pub spec fn Decoder.arrived(self) -> Int { @released + @held() }

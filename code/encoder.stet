@@ -1,9 +1,8 @@
 // The sending end.
 
 import cpu/simd512
-import ./block { side }
 import ./columns { band_rows }
-import ./layout { frame_size, payload_size, row_payload_size }
+import ./layout { frame_size, payload_size, row_payload_size, side }
 import ./rows { group_size }
 import ./vectors { Words, as_halves, halves, halves_as_bytes, load, words }
 

@@ -53,3 +53,9 @@ pub inline fn halves_as_bytes(vector: Halves) -> Bytes {
 
 // Only the index's low six bits count, as in the instruction that does this for every lane.
 pub inline fn look_up(table: Bytes, index: u8) -> u8 { table[index & 63] }
+
+pub inline fn load_shorts(source: [u16], at: Int) -> Shorts {
+  require 0 <= at <= source.size - 32
+
+  shorts(k => source[at + k])
+}

@@ -1,14 +1,17 @@
 import random
+import ../tests/helpers { blank_block, flip, masked }
+import ./corrections { flips_in, next_rows, own_rows }
 import ./encoder { Encoder }
 
-fn Window.checks_match_bits(self) -> Bool {
-  var scratch = block.blank(), fresh = [bch.Check(0); side]
-  for n in 1..=@size {
-    checks.compute(@slots[n - 1].bits.value, @slots[n].bits.value, edit scratch.value, edit fresh)
-    if fresh != @slots[n].checks { return false }
+// Makes a log's flips, in its own block and the one before.
+fn make_flips(log: Log, edit previous: [u8], edit bits: [u8]) {
+  for (row, crossing) in flips_in(log) {
+    if crossing < own_rows {
+      flip(edit previous, crossing, row)
+    } else {
+      flip(edit bits, row, crossing - next_rows)
+    }
   }
-
-  true
 }
 
 // The code can correct about 1,200 errors a block, so these fall on both sides of that.
@@ -24,24 +27,47 @@ type Step = admit(Noise) | sweep | release
 
 fn run_steps(seed: Int, steps: [Step]) {
   var rng = random.new(seed), encoder = Encoder.new(), window = Window.new()
+
+  // The last block that was released and those that are held, without the window's logged flips.
+  var blocks: List<List<u8>> = [blank_block()], released_bits = blank_block()
   for step in steps {
-    var released_bits = copy window.slots[0].bits
     match step {
       :admit(noise) => {
         var frame = encoder.encode(rng.bytes(layout.payload_size))
         for _ in 0..noise.errors { frame[rng.below(frame.size)] ^= u8(1) << rng.below(8) }
         window.admit(frame)
+        blocks.push(masked(frame))
       }
       :sweep => _ = window.sweep()
-      :release => if window.size >= 2 {
-        released_bits = copy window.slots[1].bits
-        _ = window.release(0)
+      :release => if window.size() >= 2 {
+        released_bits = window.current_bits(blocks)[1]
+        make_flips(window.slots[0].log, edit blocks[0], edit blocks[1])
+        blocks.remove(0)
+        (:clean(payload) | :flagged(payload)) = window.release(0).payload
+        expect payload == released_bits.chunks(64).map(row => copy row[..60]).flatten()
       }
     }
 
-    expect window.checks_match_bits()
-    expect window.slots[0].bits == released_bits
+    bits = window.current_bits(blocks)
+    expect bits[0] == released_bits
+    expect window.checks_match(bits)
   }
+}
+
+fn Window.current_bits(self, take blocks: List<List<u8>>) -> List<List<u8>> {
+  for n, slot in @slots { make_flips(slot.log, edit blocks[n], edit blocks[n + 1]) }
+  blocks
+}
+
+fn Window.checks_match(self, blocks: [List<u8>]) -> Bool {
+  var column_checks = [Check(0); side]
+  for n, bits in blocks {
+    var fresh = [Check(0); side]
+    _ = Received(masked(bits), edit fresh, edit column_checks)
+    if n > 0 and fresh != @checks_of(n - 1) { return false }
+  }
+
+  true
 }
 
 test "after any step, the checks match the bits and the released block is as it left" (
@@ -58,4 +84,8 @@ test "the same holds through a long feed" {
   }
 
   run_steps(1, steps)
+}
+
+test "and when a log is nearly full as its block leaves" {
+  run_steps(205, [:admit(:light), :admit(:light), :sweep, :sweep, :sweep, :sweep, :release])
 }

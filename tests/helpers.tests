@@ -1,4 +1,5 @@
 import random
+import ../code/layout
 import ../fiber { Fiber }
 import ../staircase { Decoder, Encoder, Released, payload_size }
 
@@ -13,6 +14,17 @@ pub fn feed_of(take payloads: List<List<u8>>) -> Feed {
 pub fn random_feed(seed: Int, blocks: Size) -> Feed {
   var rng = random.new(seed)
   feed_of(List.filled_by(blocks, _ => rng.bytes(payload_size)))
+}
+
+pub fn blank_block() -> List<u8> { List.filled(layout.frame_size, u8(0)) }
+
+// Turns a block's bits into its frame, or a frame into its block's bits.
+pub fn masked(take bytes: List<u8>) -> List<u8> {
+  for row, mask in layout.masks {
+    bytes.store_le32(64 * row + 60, bytes.load_le32(64 * row + 60) ^ mask)
+  }
+
+  bytes
 }
 
 pub fn bit_at(frame: [u8], row: Int, column: Int) -> Bool {

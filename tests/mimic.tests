@@ -2,21 +2,20 @@
 // sending a frame that's as near to a stuck fiber as a frame can be.
 
 import ../code/bch { Check }
-import ../code/block { Block, flip_bit, has_bit, side }
-import ../code/checks
-import ../code/layout
+import ../code/layout { side }
+import ../plain/codec as plain
+import ./helpers { bit_at, blank_block, flip, masked }
 
 // It takes this many blocks to steer the encoder from its blank start.
 pub const mimic_index = 61
 
 // Returns the payloads up to the one whose frame has nearly every byte set to `level`.
 pub fn payloads_that_mimic(level: u8) -> List<List<u8>> {
-  var wanted = block.blank(), payloads = List<List<u8>>()
-  layout.read_frame(List.filled(layout.frame_size, level), edit wanted.value)
-  even_out(edit wanted.value)
+  var wanted = masked(List.filled(layout.frame_size, level)), payloads = List<List<u8>>()
+  even_out(edit wanted)
   for _ in 0..=mimic_index {
-    payloads.push(layout.payload_of(wanted.value))
-    wanted = block_before(wanted.value)
+    payloads.push(wanted.chunks(64).map(row => copy row[..60]).flatten())
+    wanted = block_before(wanted)
   }
 
   payloads.reversed()
@@ -24,17 +23,17 @@ pub fn payloads_that_mimic(level: u8) -> List<List<u8>> {
 
 // In any block, the even or the odd rows have an even number of ones in the even or the odd
 // columns. This flips the four bits or fewer that it takes to make that so.
-fn even_out(edit bits: Block) {
+fn even_out(edit bits: [u8]) {
   var is_odd = [false; 4]
   for row in 0..side {
     for column in 0..side {
       quarter = 2 * (row % 2) + column % 2
-      is_odd[quarter] = is_odd[quarter] != has_bit(bits[row], column)
+      is_odd[quarter] = is_odd[quarter] != bit_at(bits, row, column)
     }
   }
 
   for quarter in 0..4 {
-    if is_odd[quarter] { flip_bit(edit bits[quarter / 2], quarter % 2) }
+    if is_odd[quarter] { flip(edit bits, quarter / 2, quarter % 2) }
   }
 }
 
@@ -42,23 +41,23 @@ fn even_out(edit bits: Block) {
 // a blank one. Rows 1 to 32 are enough for the codewords. But the code is cyclic, so they'd only
 // pass each check on, moved by 512 positions. Row 0 is outside the cycle, and its bit is the first
 // of the 30 that cancel a check's sums of locators over 30 such moves.
-fn block_before(bits: Block) -> Box<Block> {
+fn block_before(bits: [u8]) -> List<u8> {
   sums: Check = 0x3fff_ffff
   moves = Solver(List.filled_by(30, n => bch.signature(1023 - side * n % 1023) & sums))
   rows = Solver(List.filled_by(32, n => bch.signature(1 + n)))
 
-  var before = block.blank(), scratch = block.blank(), row_checks = [Check(0); side]
-  checks.compute(before.value, bits, edit scratch.value, edit row_checks)
+  var before = blank_block()
+  row_checks = plain.checks_of(before, bits)
   for column in 0..side {
     var check = row_checks[column]
     if moves.solve(check & sums) & 1 == 1 {
-      flip_bit(edit before.value[0], column)
+      flip(edit before, 0, column)
       check ^= bch.signature(0)
     }
 
     chosen = rows.solve(check)
     for n in 0..32 {
-      if (chosen >> n) & 1 == 1 { flip_bit(edit before.value[1 + n], column) }
+      if (chosen >> n) & 1 == 1 { flip(edit before, 1 + n, column) }
     }
   }
 

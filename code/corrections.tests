@@ -1,0 +1,62 @@
+import random
+import ../tests/helpers { flip }
+
+// Returns a row and a crossing for each time that the log flips a bit.
+pub fn flips_in(log: Log) -> List<(Int, Int)> {
+  log.crossings
+    .flat_map(crossings => List.filled_by(log.size, n => (Int(log.rows[n]), Int(crossings[n]))))
+    .filter(((_, crossing)) => not own_rows <= crossing < next_rows)
+}
+
+// With so few rows and columns, most bits are flipped many times. The last two are parity columns.
+const places: [u16; 6] = [0, 7, 8, 479, 480, 511]
+
+fn random_proposals(edit rng: random.Rng) -> Proposals {
+  var proposals = Proposals { rows: [0; batch.size], crossings: [[0; batch.size]; max_errors] }
+  for k in 0..batch.size {
+    proposals.rows[k] = places[rng.below(6)]
+    for edit crossings in proposals.crossings {
+      crossings[k] = u16(side * rng.below(3)) + places[rng.below(6)]
+    }
+  }
+
+  proposals
+}
+
+test "a bit that's flipped back isn't counted, and doesn't make a log grow for ever" {
+  var rng = random.new(1), logs = [Log.new(), Log.new()], bits = List.filled(frame_size, u8(0))
+  for round in 0..each(0, 1, 2, 5, 1000) {
+    proposals = random_proposals(edit rng)
+    accepted = rng.next()
+    logs[round % 2].add(proposals, accepted)
+    for k, row in proposals.rows {
+      if (accepted >> k) & 1 == 0 { continue }
+      for crossings in proposals.crossings {
+        crossing = Int(crossings[k])
+        if round % 2 == 0 and crossing >= next_rows { flip(edit bits, row, crossing - next_rows) }
+        if round % 2 == 1 and crossing < own_rows { flip(edit bits, crossing, row) }
+      }
+    }
+  }
+
+  var flips = Flips.new(), payload = List.filled(payload_size, u8(0x5a))
+  flips.add_by_rows(logs[0])
+  flips.add_by_columns(logs[1])
+  expect flips.apply(edit payload) == bits.sum(byte => byte.count_ones())
+  expect payload == bits.chunks(64).map(row => row[..60].map(byte => byte ^ 0x5a)).flatten()
+  expect logs.all(log => log.rows.size <= 2 * long_log)
+}
+
+test "a log of any length can be read in whole vectors" {
+  var rng = random.new(1), log = Log.new(), flips = Flips.new()
+  for count in [each(0..64), 64, 64, 64] {
+    log.add(
+      random_proposals(edit rng),
+      if count == 0 { 0 } else { u64.max_value() >> (64 - count) },
+    )
+    flips = Flips.new()
+    flips.add_by_rows(log)
+    flips.add_by_columns(log)
+    expect flips.size == flips_in(log).size
+  }
+}

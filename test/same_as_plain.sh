@@ -1,0 +1,2 @@
+#!/bin/sh
+exec trials/run.sh same_as_plain
