@@ -1,16 +1,17 @@
-// Sends the same feeds through the real codec and the plain one, and compares all that they return.
+// Sends the same feeds through the real code and the plain code, and compares all that they return.
 
 import random
 import ../fiber { ErrorRate, Fiber }
 import ../staircase { Decoder, Delay, Encoder, Released, SweepLimit, frame_size, payload_size }
 import ./codec as plain
+import ./fiber as plain_fiber
 
 // What happens to one block, besides the fiber's noise.
 pub type Event = ordinary | steady(u8) | stuck(Bool) | burst(u8) | garbled | dropped
 
 pub data Broadcast { events: List<Event>, error_rate: ErrorRate, is_abandoned: Bool = false }
 
-pub type Difference = frame(Int) | block(Int) | closing_frame | last_blocks
+pub type Difference = frame(Int) | block(Int) | closing_frame | last_blocks | errors(Int)
 
 pub type Comparison {
   encoder: Encoder,
@@ -66,4 +67,16 @@ pub fn Comparison.send(edit self, broadcast: Broadcast) {
   }
 
   if not is_same { fail Difference.last_blocks }
+}
+
+// Each call has an error rate and a number of bytes.
+pub fn compare_fibers(seed: Int, calls: [(ErrorRate, Size)]) {
+  var real = Fiber.new(0.0, seed), model = plain_fiber.Fiber.new(0.0, seed)
+  for n, (error_rate, size) in calls {
+    real.error_rate = error_rate
+    model.error_rate = error_rate
+    var bytes = List.filled(size, u8(0x5a)), expected = List.filled(size, u8(0x5a))
+    is_same_count = real.carry(edit bytes) == model.carry(edit expected)
+    if not is_same_count or bytes != expected { fail Difference.errors(n) }
+  }
 }
