@@ -30,6 +30,8 @@ pub simd fn Fiber.carry(edit self, edit bytes: [u8]) -> Int {
   end = 8 * bytes.size
   var next_bit = 0, flipped = 0
   while next_bit < end {
+    decreases end - next_bit
+
     if @used == batch_size { @draw() }
     if spacing.can_estimate() and F64(end - next_bit) * @error_rate > few_errors {
       count = spacing.flip_batch(@draws, @used, edit bytes, edit next_bit)

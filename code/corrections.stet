@@ -1,13 +1,14 @@
 // A correction changes the checks at once, but its bits are only noted. They're flipped together as
 // their block leaves, so that a sweep never has to bring a block into the cache.
 
+import hint
 import masks
 import cpu/filters
 import cpu/simd512
 import ./batch
 import ./bch { max_errors }
 import ./layout { frame_size, payload_size, row_payload_size, side }
-import ./vectors { shorts }
+import ./vectors { half_of_mask, load_shorts, shorts }
 
 // A row names one of its bits by the other row that the bit is in. The previous block's rows are
 // numbered from 0, and the next block's from `next_rows`. Its own block's are in between, and stand
@@ -18,25 +19,58 @@ pub type Row = u16 where it < side
 pub const own_rows = side
 pub const next_rows = 2 * side
 
-// A batch of rows, with the bits that each would flip.
+pub inline fn is_a_bit(crossing: u16) -> Bool { not own_rows <= crossing < next_rows }
+
+// A row, with the bits that it would flip.
+pub data Proposal { row: Row, crossings: [Crossing; max_errors] }
+
+// A batch of those, one to a lane.
 pub data Proposals { rows: [Row; batch.size], crossings: [[Crossing; batch.size]; max_errors] }
 
-// A log only gets this long if rows and columns keep undoing each other's corrections.
-const long_log = 8 * side
+pub inline fn Proposals.at(self, k: Int) -> Proposal {
+  Proposal { row: @rows[k], crossings: [@crossings[0][k], @crossings[1][k], @crossings[2][k]] }
+}
 
-// The corrections that one block's rows have made. The lists go on past `size`, for a whole number
-// of vectors.
-pub type Log { pub readonly size: Size, rows: List<u16>, crossings: [List<u16>; max_errors] }
+// A log only gets this long if rows and columns keep undoing each other's corrections, which they
+// can do for as long as the sweeps go on. It's then folded into a fixed space.
+const long_log = 4 * side
+const crossing_words = 3 * side / 64
 
-pub fn Log.new() -> Log { Log { size: 0, rows: [], crossings: [[], [], []] } }
+// The corrections that one block's rows have made.
+pub type Log {
+  // The lists go on past `size`, for a whole number of vectors.
+  size: Size,
+  rows: List<u16>,
+  crossings: [List<u16>; max_errors],
 
-pub fn Log.clear(edit self) { @size = 0 }
+  // For each row, the crossings that earlier corrections flipped an odd number of times.
+  folded: List<[u64; crossing_words]>,
+}
+
+pub fn Log.new() -> Log {
+  Log { size: 0, rows: [], crossings: [[], [], []], folded: [] }
+}
+
+pub fn Log.clear(edit self) {
+  @size = 0
+  @folded = []
+}
+
+// The log flips no more than this many bits of any one block.
+pub fn Log.most_flips(self) -> Int { max_errors * @size + side * @folded.size }
+
+pub inline fn Log.add(edit self, proposal: Proposal) {
+  if @rows.size == @size { @make_room() }
+  @rows[@size] = proposal.row
+  for n in 0..max_errors { @crossings[n][@size] = proposal.crossings[n] }
+  @size += 1
+}
 
 // Adds the proposals whose bits are set in `accepted`.
-pub inline fn Log.add(edit self, proposals: Proposals, accepted: u64) {
+pub inline fn Log.add_batch(edit self, proposals: Proposals, accepted: u64) {
   if @rows.size - @size < batch.size { @make_room() }
   for half in 0..2 {
-    chosen = (accepted >> (32 * half)) & 0xffff_ffff
+    chosen = half_of_mask(accepted, half)
     for n in 0..max_errors {
       crossings = shorts(k => proposals.crossings[n][32 * half + k])
       _ = filters.append_selected_u16(crossings, chosen, edit @crossings[n], @size)
@@ -48,44 +82,63 @@ pub inline fn Log.add(edit self, proposals: Proposals, accepted: u64) {
 }
 
 fn Log.make_room(edit self) {
-  is_long = @size >= long_log
-  if is_long { @drop_undone() }
-  room = ((if is_long { 2 * @size } else { @size }) + batch.size).round_up(batch.size)
+  hint.no_inline()
+  if @size >= long_log { @fold() }
+  room = (@size + batch.size).round_up(batch.size)
   @rows.grow_to(room, 0)
   for edit crossings in @crossings { crossings.grow_to(room, 0) }
 }
 
-// Leaves one entry for each bit that a row has flipped an odd number of times.
-fn Log.drop_undone(edit self) {
-  var flipped = Set<(u16, u16)>()
+fn Log.fold(edit self) {
+  @folded.grow_to(side, [0; crossing_words])
+  rows = @rows[..@size]
   for crossings in @crossings {
-    for n in 0..@size {
-      bit = (@rows[n], crossings[n])
-      if flipped.has(bit) { _ = flipped.swap_remove(bit) } else { flipped.add(bit) }
+    for n, crossing in crossings[..@size] {
+      if is_a_bit(crossing) { @folded[rows[n]][crossing / 64] ^= u64(1) << (crossing % 64) }
     }
   }
 
-  unused = List.filled(flipped.size, u16(own_rows))
-  @size = flipped.size
-  @rows = flipped.map(bit => bit.0)
-  @crossings = [flipped.map(bit => bit.1), unused, unused]
+  @size = 0
+}
+
+// Calls `visit` with each folded flip's row, and the row that it crosses, for the block whose rows
+// start at `first`.
+fn Log.each_folded(self, first: Int, visit: fn(u16, u16)) {
+  for row, words in @folded {
+    for n, word in words[first / 64..(first + side) / 64] {
+      var left = word
+      while left != 0 {
+        visit(u16(row), u16(64 * n + masks.first_set_bit(left)))
+        left = masks.clear_first_set_bit(left)
+      }
+    }
+  }
 }
 
 // The bits to flip in the block that's leaving. It's kept between blocks for its lists' room.
-pub type Flips { size: Size, rows: List<u16>, columns: List<u16>, arrived: List<u8> }
+pub type Flips { size: Size, rows: List<u16>, columns: List<u16>, seen: List<u8> }
 
-pub fn Flips.new() -> Flips { Flips { size: 0, rows: [], columns: [], arrived: [] } }
+pub fn Flips.new() -> Flips { Flips { size: 0, rows: [], columns: [], seen: [] } }
 
 // Adds a block's flips from its own rows' log.
 pub simd fn Flips.add_by_rows(edit self, log: Log) {
   simd512.enable()
   @size = select(log, next_rows, edit @rows, edit @columns, @size)
+  log.each_folded(next_rows, (row, column) => @add(row, column))
 }
 
 // Adds a block's flips from the next block's log, whose rows are its columns.
 pub simd fn Flips.add_by_columns(edit self, log: Log) {
   simd512.enable()
   @size = select(log, 0, edit @columns, edit @rows, @size)
+  log.each_folded(0, (column, row) => @add(row, column))
+}
+
+fn Flips.add(edit self, row: u16, column: u16) {
+  @rows.grow_to(@size + 1, 0)
+  @columns.grow_to(@size + 1, 0)
+  (@rows[@size], @columns[@size]) = (row, column)
+  @size += 1
 }
 
 // Appends the log's bits that cross the block whose rows start at `first`, and returns the new end.
@@ -101,9 +154,9 @@ inline fn select(
     rows.grow_to(end + 32 * max_errors, 0)
     crossed.grow_to(end + 32 * max_errors, 0)
     logged = (u64(1) << min(log.size - at, 32)) - 1
-    by = vectors.load_shorts(log.rows, at)
+    by = load_shorts(log.rows, at)
     for n in 0..max_errors {
-      crossings = vectors.load_shorts(log.crossings[n], at)
+      crossings = load_shorts(log.crossings[n], at)
       others = shorts(k => crossings[k] ^ first)
       chosen = logged & u64(masks.bitmask_x32(k => others[k] < side))
       _ = filters.append_selected_u16(by, chosen, edit rows, end)
@@ -120,14 +173,14 @@ pub simd fn Flips.apply(edit self, edit payload: List<u8>) -> Size {
 
   simd512.enable()
   size = replace(edit @size, 0)
-  @arrived.grow_to(size, 0)
+  @seen.grow_to(2 * size, 0)
 
   // The parity bits are only flipped to be counted, so they may as well start as zeros.
   payload.grow_to(frame_size, 0)
   find_bytes(edit @rows[..size], edit @columns[..size])
-  changed = flip_bits(edit payload, @rows[..size], @columns[..size], edit @arrived[..size])
+  undone = flip_bits(edit payload, @rows[..size], @columns[..size], edit @seen[..2 * size])
   payload.truncate(payload_size)
-  changed
+  size - 2 * undone
 }
 
 // Replaces each row with the offset of its bit's byte, and each column with the bit's mask. The
@@ -147,18 +200,20 @@ inline fn find_bytes(edit rows: [u16], edit columns: [u16]) {
   }
 }
 
-inline fn flip_bits(edit bytes: [u8], offsets: [u16], bits: [u16], edit arrived: [u8]) -> Size {
-  require bits.size == offsets.size, arrived.size == offsets.size
+// Returns how many of the flips changed a bit back to how it arrived. `seen` is working space.
+inline fn flip_bits(edit bytes: [u8], offsets: [u16], bits: [u16], edit seen: [u8]) -> Int {
+  require bits.size == offsets.size, seen.size == 2 * offsets.size
 
-  for n, offset in offsets { arrived[n] = bytes[offset] }
+  seen.edit_split(offsets.size, (edit arrived, edit flipped) => {
+    for n, offset in offsets { arrived[n] = bytes[offset] }
+    for n, offset in offsets {
+      byte = bytes[offset] ^ u8.wrap(bits[n])
+      (bytes[offset], flipped[n]) = (byte, byte)
+    }
 
-  var undone = 0
-  for n, offset in offsets {
-    bit = u8.wrap(bits[n])
-    flipped = bytes[offset] ^ bit
-    bytes[offset] = flipped
-    if (flipped ^ arrived[n]) & bit == 0 { undone += 1 }
-  }
-
-  offsets.size - 2 * undone
+    // As a loop of its own, this is vectorized.
+    var undone = 0
+    for n, bit in bits { undone += Int((arrived[n] ^ flipped[n]) & u8.wrap(bit) == 0) }
+    undone
+  })
 }

@@ -3,9 +3,11 @@ import ../tests/helpers { flip }
 
 // Returns a row and a crossing for each time that the log flips a bit.
 pub fn flips_in(log: Log) -> List<(Int, Int)> {
+  require log.folded.is_empty()
+
   log.crossings
     .flat_map(crossings => List.filled_by(log.size, n => (Int(log.rows[n]), Int(crossings[n]))))
-    .filter(((_, crossing)) => not own_rows <= crossing < next_rows)
+    .filter(((_, crossing)) => is_a_bit(u16(crossing)))
 }
 
 // With so few rows and columns, most bits are flipped many times. The last two are parity columns.
@@ -28,9 +30,10 @@ test "a bit that's flipped back isn't counted, and doesn't make a log grow for e
   for round in 0..each(0, 1, 2, 5, 1000) {
     proposals = random_proposals(edit rng)
     accepted = rng.next()
-    logs[round % 2].add(proposals, accepted)
+    logs[round % 2].add_batch(proposals, accepted & ~u64(255))
     for k, row in proposals.rows {
       if (accepted >> k) & 1 == 0 { continue }
+      if k < 8 { logs[round % 2].add(proposals.at(k)) }
       for crossings in proposals.crossings {
         crossing = Int(crossings[k])
         if round % 2 == 0 and crossing >= next_rows { flip(edit bits, row, crossing - next_rows) }
@@ -42,15 +45,20 @@ test "a bit that's flipped back isn't counted, and doesn't make a log grow for e
   var flips = Flips.new(), payload = List.filled(payload_size, u8(0x5a))
   flips.add_by_rows(logs[0])
   flips.add_by_columns(logs[1])
+  expect flips.size <= logs.sum(log => log.most_flips())
   expect flips.apply(edit payload) == bits.sum(byte => byte.count_ones())
   expect payload == bits.chunks(64).map(row => row[..60].map(byte => byte ^ 0x5a)).flatten()
   expect logs.all(log => log.rows.size <= 2 * long_log)
+
+  logs[0].clear()
+  flips.add_by_rows(logs[0])
+  expect flips.apply(edit payload) == 0
 }
 
 test "a log of any length can be read in whole vectors" {
   var rng = random.new(1), log = Log.new(), flips = Flips.new()
   for count in [each(0..64), 64, 64, 64] {
-    log.add(
+    log.add_batch(
       random_proposals(edit rng),
       if count == 0 { 0 } else { u64.max_value() >> (64 - count) },
     )

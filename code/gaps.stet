@@ -65,7 +65,13 @@ pub inline fn Gaps.flip_batch(
   }
 
   edit rest = bytes[next_bit / 8..]
-  for k in used..stop { rest[offsets[k]] ^= u8.wrap(bits[k]) }
+  if used == 0 and stop == batch_size {
+    // With a fixed count, this is unrolled.
+    for k in 0..batch_size { rest[offsets[k]] ^= u8.wrap(bits[k]) }
+  } else {
+    for k in used..stop { rest[offsets[k]] ^= u8.wrap(bits[k]) }
+  }
+
   next_bit += errors[stop - 1] + 1
   stop - used
 }

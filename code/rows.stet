@@ -6,7 +6,7 @@
 
 import cpu/simd512 { clmul_hh_x4, clmul_ll_x4 }
 import ./bch
-import ./vectors { Halves, Words, as_halves, halves, words, xor }
+import ./vectors { Halves, Words, as_halves, blend, halves, words, xor }
 
 // This many rows are done at once.
 pub const group_size = 16
@@ -20,6 +20,8 @@ const inverses: Words = [invert_generator(); 8]
 const weights = words(k => power_of_y(64 * k - 480 + 64))
 const swapped_weights = words(k => weights[k ^ 4])
 
+const first_half = vectors.first_bytes(32)
+
 // Returns the remainders of a group of rows. `straddle(n)` is the second half of `row(n)`, followed
 // by the first half of the next row.
 pub inline fn remainders(row: fn(Int) -> Words, straddle: fn(Int) -> Words) -> Halves {
@@ -27,8 +29,7 @@ pub inline fn remainders(row: fn(Int) -> Words, straddle: fn(Int) -> Words) -> H
   var pairs = [[u64(0); 8]; 8], fours = [[u64(0); 8]; 4]
   for four in 0..4 {
     for pair in 2 * four..2 * four + 2 {
-      (first, second) = (row(2 * pair), row(2 * pair + 1))
-      ends = words(k => if k < 4 { first[k] } else { second[k] })
+      ends = blend(first_half, row(2 * pair), row(2 * pair + 1))
       pairs[pair] = xor(weigh(ends, weights), weigh(straddle(2 * pair), swapped_weights))
     }
 

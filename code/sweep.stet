@@ -1,114 +1,218 @@
 // Visits the touched rows of one block.
 
+import hint
 import masks
 import cpu/filters
 import cpu/simd
 import cpu/simd512
 import ./batch
 import ./bch { Check, max_errors }
-import ./corrections { Crossing, Log, Proposals, Row, next_rows, own_rows }
+import ./corrections { Crossing, Log, Proposal, Proposals, Row, is_a_bit, next_rows, own_rows }
 import ./layout { side }
 import ./report { Statistics }
-import ./vectors { shorts }
+import ./vectors { half_of_mask, load_shorts, shorts }
 
-// Working space for a list of a block's rows, with room for a whole vector after the last.
-pub type Queue = [u16; side + 32]
+// Up to this many rows are quicker to locate one at a time than in a batch.
+const few_rows = 6
 
-// `checks` and `touched` cover three blocks: the previous one, this one and the next. A row's
-// correction only changes the checks of the other two, so the rows can all be located first.
-pub simd fn correct_rows(
+// A block's rows have a bit each, in this many words, to say which are touched.
+pub const mark_words = side / 64
+
+// Working space for batches. `queue` has room for a whole vector after a block's last row.
+// `crossed` has a byte for each row that a batch may touch, which is quicker to set than a bit.
+pub type Scratch { queue: [u16; side + 32], crossed: [u8; 3 * side] }
+
+pub fn Scratch.new() -> Scratch { Scratch { queue: [0; side + 32], crossed: [0; 3 * side] } }
+
+// `checks` and `touched` cover three blocks: the previous one, this one and the next. Returns
+// whether any of this one's rows were touched.
+pub inline fn correct_rows(
   edit checks: [Check],
-  edit touched: [u8],
+  edit touched: [u64],
   edit log: Log,
   edit statistics: Statistics,
-  edit queue: Queue,
+  edit scratch: Scratch,
   follows_released: Bool,
-) {
-  require checks.size == 3 * side, touched.size == 3 * side
+) -> Bool {
+  require checks.size == 3 * side, touched.size == 3 * mark_words
   tested claim if follows_released { checks[..own_rows] == (old checks)[..own_rows] }
 
+  var count = 0
+  for word in 0..mark_words { count += touched[mark_words + word].count_ones() }
+  if count == 0 { return false }
+  if count <= few_rows {
+    correct_singly(edit checks, edit touched, edit log, edit statistics, follows_released)
+  } else {
+    correct_in_batches(
+      edit checks,
+      edit touched,
+      edit log,
+      edit statistics,
+      edit scratch,
+      follows_released,
+    )
+  }
+
+  touched.chunk(1, mark_words).fill(0)
+  true
+}
+
+inline fn correct_singly(
+  edit checks: [Check],
+  edit touched: [u64],
+  edit log: Log,
+  edit statistics: Statistics,
+  follows_released: Bool,
+) {
+  var marks = [u64(0); mark_words], marked_words: u64 = 0
+  for word in 0..mark_words {
+    marks[word] = touched[mark_words + word]
+    marked_words |= u64(marks[word] != 0) << word
+  }
+
+  while marked_words != 0 {
+    word = masks.first_set_bit(marked_words)
+    row = Row(64 * word + masks.first_set_bit(marks[word]))
+    marks[word] = masks.clear_first_set_bit(marks[word])
+    marked_words ^= u64(marks[word] == 0) << word
+
+    if checks[own_rows + row] == 0 { continue }
+    statistics.rows_decoded += 1
+    proposal = propose(row, bch.locate(checks[own_rows + row]) else continue)
+    if try_to_make(proposal, follows_released, edit checks, edit statistics) {
+      for crossing in proposal.crossings { touched[crossing / 64] |= u64(1) << (crossing % 64) }
+      log.add(proposal)
+    }
+  }
+}
+
+// A correction changes no other check of its own block, so the rows can be located side by side.
+// The corrections are still made in order, since one can cast doubt on the next.
+simd fn correct_in_batches(
+  edit checks: [Check],
+  edit touched: [u64],
+  edit log: Log,
+  edit statistics: Statistics,
+  edit scratch: Scratch,
+  follows_released: Bool,
+) {
+  require checks.size == 3 * side, touched.size == 3 * mark_words
+
+  hint.no_inline()
   simd512.enable()
   simd.enable_gathers()
-  count = take_touched(edit touched[own_rows..next_rows], edit queue)
+  count = list_rows(touched.chunk(1, mark_words), edit scratch.queue)
   for first in 0..count by batch.size {
-    var rows = [Row(0); batch.size], own = [Check(0); batch.size]
-    for k in 0..batch.size { rows[k] = queue[first + k] }
+    queued = u64.max_value() >> max(first + batch.size - count, 0)
+    rows = rows_from(scratch.queue, first)
+    var own = [Check(0); batch.size], positions = [[u16(0); batch.size]; max_errors]
     for k in 0..batch.size { own[k] = checks[own_rows + Int(rows[k])] }
-    queued = u64.max_value() >> max(batch.size - (count - first), 0)
     statistics.rows_decoded += (queued & masks.bitmask_x64(k => own[k] != 0)).count_ones()
-
-    var positions = [[u16(0); batch.size]; max_errors]
     located = queued & batch.locate(own, edit positions)
     if located == 0 { continue }
-    proposals = propose(rows, positions)
-    allowed = if follows_released { located & ~reach_previous_block(proposals) } else { located }
-    statistics.rejected_corrections += (located ^ allowed).count_ones()
-    log.add(proposals, make_corrections(proposals, allowed, edit checks, edit touched))
-  }
 
-  touched[own_rows..next_rows].fill(0)
-}
-
-inline fn take_touched(edit touched: [u8], edit queue: Queue) -> Int {
-  var count = 0
-  for first in 0..side by 32 {
-    chosen = masks.bitmask_x32(k => touched[first + k] != 0)
-    count = filters.append_selected_u16(shorts(k => u16(first + k)), chosen, edit queue, count)
-  }
-
-  count
-}
-
-inline fn propose(rows: [Row; batch.size], positions: batch.Positions) -> Proposals {
-  var crossings = [[Crossing(0); batch.size]; max_errors]
-  for n in 0..max_errors {
-    for k in 0..batch.size {
-      position = positions[n][k]
-      crossings[n][k] = if position < bch.length {
-        position + (position & side)
+    proposals = propose_batch(rows, positions)
+    var left = located, made = located
+    while left != 0 {
+      k = masks.first_set_bit(left)
+      left = masks.clear_first_set_bit(left)
+      proposal = proposals.at(k)
+      if try_to_make(proposal, follows_released, edit checks, edit statistics) {
+        for crossing in proposal.crossings { scratch.crossed[crossing] = 1 }
       } else {
-        own_rows + rows[k]
+        made ^= u64(1) << k
       }
     }
+
+    log.add_batch(proposals, made)
+  }
+
+  mark_crossed(edit scratch.crossed.chunk(0, side), edit touched.chunk(0, mark_words))
+  mark_crossed(edit scratch.crossed.chunk(2, side), edit touched.chunk(2, mark_words))
+}
+
+// Updates the checks for a correction and returns true, unless it's rejected or held back.
+inline fn try_to_make(
+  proposal: Proposal,
+  follows_released: Bool,
+  edit checks: [Check],
+  edit statistics: Statistics,
+) -> Bool {
+  row = Int(proposal.row)
+  [a, b, c] = proposal.crossings
+
+  // None of it is made, since the rest is only right if that part is.
+  if follows_released and min(a, min(b, c)) < own_rows {
+    statistics.rejected_corrections += 1
+    return false
+  }
+
+  // A row with too many errors can pass for one with three others, but hardly ever for one with
+  // fewer. Three aren't believed if the check that crosses any of them says that it's right.
+  (at_a, at_b, at_c) = (checks[a], checks[b], checks[c])
+  if (at_a == 0 or at_b == 0 or at_c == 0) and is_a_bit(a) and is_a_bit(b) and is_a_bit(c) {
+    return false
+  }
+
+  (in_previous, in_next) = (bch.signature(side + row), bch.signature(row))
+  checks[a] = at_a ^ if a < own_rows { in_previous } else { in_next }
+  checks[b] = at_b ^ if b < own_rows { in_previous } else { in_next }
+  checks[c] = at_c ^ if c < own_rows { in_previous } else { in_next }
+  checks[own_rows + row] = 0
+  true
+}
+
+inline fn propose(row: Row, correction: bch.Correction) -> Proposal {
+  var crossings = [Crossing(0); max_errors]
+  for n in 0..max_errors {
+    position = if n < correction.count { correction.positions[n] } else { bch.length }
+    crossings[n] = crossing_at(u16(position), row)
+  }
+
+  Proposal { row, crossings }
+}
+
+inline fn propose_batch(rows: [Row; batch.size], positions: batch.Positions) -> Proposals {
+  var crossings = [[Crossing(0); batch.size]; max_errors]
+  for n in 0..max_errors {
+    for k in 0..batch.size { crossings[n][k] = crossing_at(positions[n][k], rows[k]) }
   }
 
   Proposals { rows, crossings }
 }
 
-inline fn reach_previous_block(proposals: Proposals) -> u64 {
-  [a, b, c] = proposals.crossings
-  masks.bitmask_x64(k => min(a[k], min(b[k], c[k])) < own_rows)
+// A missing error crosses the row itself, whose check is about to be cleared. So every correction
+// can be made as if it had three, with no branch.
+inline fn crossing_at(position: u16, row: Row) -> Crossing {
+  if position < bch.length { position + (position & side) } else { own_rows + row }
 }
 
-inline fn make_corrections(
-  proposals: Proposals,
-  allowed: u64,
-  edit checks: [Check],
-  edit touched: [u8],
-) -> u64 {
-  var left = allowed, made = allowed
-  while left != 0 {
-    k = masks.first_set_bit(left)
-    left = masks.clear_first_set_bit(left)
-    row = Int(proposals.rows[k])
-    (a, b, c) = (
-      Int(proposals.crossings[0][k]),
-      Int(proposals.crossings[1][k]),
-      Int(proposals.crossings[2][k]),
-    )
-    (at_a, at_b, at_c) = (checks[a], checks[b], checks[c])
-    if (at_a == 0 or at_b == 0 or at_c == 0) and not [a, b, c].has(own_rows + row) {
-      made ^= u64(1) << k
-      continue
-    }
+// Moves a block's marks from bytes to bits.
+inline fn mark_crossed(edit crossed: [u8], edit marks: [u64]) {
+  for word in 0..mark_words {
+    marks[word] |= masks.bitmask_x64(k => crossed[64 * word + k] != 0)
+    for k in 0..64 { crossed[64 * word + k] = 0 }
+  }
+}
 
-    (in_previous, in_next) = (bch.signature(side + row), bch.signature(row))
-    checks[a] = at_a ^ if a < own_rows { in_previous } else { in_next }
-    checks[b] = at_b ^ if b < own_rows { in_previous } else { in_next }
-    checks[c] = at_c ^ if c < own_rows { in_previous } else { in_next }
-    checks[own_rows + row] = 0
-    (touched[a], touched[b], touched[c]) = (1, 1, 1)
+// Lists the rows that are marked, and returns how many there are.
+inline fn list_rows(marks: [u64], edit queue: [u16]) -> Int {
+  var count = 0
+  for part in 0..side / 32 {
+    rows = shorts(k => u16(32 * part + k))
+    chosen = half_of_mask(marks[part / 2], part % 2)
+    count = filters.append_selected_u16(rows, chosen, edit queue, count)
   }
 
-  made
+  count
+}
+
+inline fn rows_from(queue: [u16], first: Int) -> [Row; batch.size] {
+  var rows = [Row(0); batch.size]
+  for half in 0..2 {
+    listed = load_shorts(queue, first + 32 * half)
+    for k in 0..32 { rows[32 * half + k] = listed[k] }
+  }
+
+  rows
 }

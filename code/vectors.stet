@@ -59,3 +59,17 @@ pub inline fn load_shorts(source: [u16], at: Int) -> Shorts {
 
   shorts(k => source[at + k])
 }
+
+// Takes the bits under the mask from `a`, and the rest from `b`. Choosing by lane would make it a
+// shuffle, and those have to wait for the same unit as carry-less multiplication.
+pub inline fn blend(mask: Words, a: Words, b: Words) -> Words {
+  words(k => b[k] ^ ((a[k] ^ b[k]) & mask[k]))
+}
+
+// Returns a mask of a vector's first bytes.
+pub fn first_bytes(count: Int) -> Words {
+  load(bytes(k => if k < count { 255 } else { 0 }), 0)
+}
+
+// Returns the bits for the first or the last 32 of 64 lanes.
+pub inline fn half_of_mask(mask: u64, half: Int) -> u64 { (mask >> (32 * half)) & 0xffff_ffff }

@@ -7,8 +7,7 @@ import ./corrections { Flips, Log }
 import ./layout { side }
 import ./received { Received }
 import ./report { Released, Statistics }
-import ./sweep
-import ./vectors
+import ./sweep { mark_words }
 
 // A block's current bits are those that were received, with the flips in its log and the next's.
 type Slot { received: Received, log: Log, statistics: Statistics }
@@ -20,18 +19,20 @@ pub type Window {
   // The blocks that are held, oldest first.
   slots: List<Slot>,
 
-  // From `start`, these have an entry for each row of the last block that was released, of each
+  // From `start`, this has the check of each row of the last block that was released, of each
   // that's held, and of the one to come. A block's row checks are also the column checks of the
-  // block before it. A row is touched if its check has changed since it was last visited.
+  // block before it.
   checks: List<Check>,
-  touched: List<u8>,
   start: Size,
+
+  // Has a bit for each of those rows, which is set if its check has changed since it was visited.
+  touched: List<u64>,
 
   // What the newest block's columns, as they arrived, add to the checks of the one to come.
   column_checks: [Check; side],
 
   // Working space.
-  queue: sweep.Queue,
+  scratch: sweep.Scratch,
   flips: Flips,
   spare_log: Log,
 }
@@ -42,10 +43,10 @@ pub fn Window.new() -> Window {
   Window {
     slots: [],
     checks: List.filled(2 * side, unknown),
-    touched: List.filled(2 * side, u8(0)),
+    touched: List.filled(2 * mark_words, u64(0)),
     start: 0,
     column_checks: [0; side],
-    queue: [0; side + 32],
+    scratch: sweep.Scratch.new(),
     flips: Flips.new(),
     spare_log: Log.new(),
   }
@@ -73,7 +74,7 @@ pub fn Window.admit(edit self, frame: [u8]) {
 
   first = @first_row(@size())
   received = Received(frame, edit @checks[first..], edit @column_checks)
-  open_rows(edit @checks[first..], edit @touched[first..])
+  open_rows(edit @checks[first..], edit @touched.last_items(mark_words))
   @slots.push(Slot {
     received,
     log: replace(edit @spare_log, Log.new()),
@@ -81,16 +82,17 @@ pub fn Window.admit(edit self, frame: [u8]) {
   })
 
   @checks.grow_by(side, unknown)
-  @touched.grow_by(side, 0)
+  @touched.grow_by(mark_words, 0)
 }
 
-simd fn open_rows(edit checks: [Check], edit touched: [u8]) {
-  require checks.size == side, touched.size == side
+simd fn open_rows(edit checks: [Check], edit touched: [u64]) {
+  require checks.size == side, touched.size == mark_words
 
   simd512.enable()
-  for row in 0..side {
-    checks[row] ^= unknown
-    touched[row] = u8(checks[row] != 0)
+  for word in 0..mark_words {
+    edit part = checks.chunk(word, 64)
+    for k in 0..64 { part[k] ^= unknown }
+    touched[word] = masks.bitmask_x64(k => part[k] != 0)
   }
 }
 
@@ -115,34 +117,21 @@ pub simd fn Window.sweep(edit self) -> Bool {
   // The released block is never revised.
   tested claim @checks_of(-1) == (old self).checks_of(-1)
 
-  simd512.enable()
   var found_any = false
   for n in 0..@slots.size {
     first = @first_row(n)
-    if not has_any(@touched[first..first + side]) { continue }
-    found_any = true
     edit slot = @slots[n]
-    sweep.correct_rows(
+    found_any |= sweep.correct_rows(
       edit @checks[first - side..first + 2 * side],
-      edit @touched[first - side..first + 2 * side],
+      edit @touched[n * mark_words..(n + 3) * mark_words],
       edit slot.log,
       edit slot.statistics,
-      edit @queue,
+      edit @scratch,
       follows_released: n == 0,
     )
   }
 
   found_any
-}
-
-inline fn has_any(touched: [u8]) -> Bool {
-  var any = [u64(0); 8]
-  for at in 0..side by 64 {
-    any = vectors.words(k => any[k] | touched.load_le64(at + 8 * k))
-  }
-
-  bytes = vectors.as_bytes(any)
-  masks.bitmask_x64(k => bytes[k] != 0) != 0
 }
 
 // Lets the oldest block go. If no block follows it, none of its columns could be checked. If its
@@ -186,12 +175,12 @@ pub fn Window.release(edit self, index: Int) -> Released {
   Released(index, take oldest.received.payload, statistics)
 }
 
-// Moves `start` on by a block. The entries before it are only dropped now and then.
+// Moves on by a block. The checks before `start` are only dropped now and then.
 fn Window.slide(edit self) {
+  @touched.remove_range(0, mark_words)
   @start += side
   if 3 * @start < @checks.size { return }
   @checks.remove_range(0, @start)
-  @touched.remove_range(0, @start)
   @start = 0
 }
 
@@ -199,7 +188,7 @@ fn Window.slide(edit self) {
 fn Window.distance_from_stuck(self) -> Int {
   require @size() >= 1
 
-  most_corrected = bch.max_errors * @slots.first_items(2).sum(slot => slot.log.size)
+  most_corrected = @slots.first_items(2).sum(slot => slot.log.most_flips())
   @slots[0].received.distance_from_stuck(limit: 2 * most_corrected)
 }
 
