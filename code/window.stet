@@ -15,6 +15,9 @@ type Slot { received: Received, log: Log, statistics: Statistics }
 // A block's checks start as this, so that they don't vouch for any bit before the block arrives.
 const unknown = u32.max_value()
 
+// `checks` gets this long at the default delay. Doubling its way there would waste 48 KB.
+const usual_check_count = 12 * side
+
 pub type Window {
   // The blocks that are held, oldest first.
   slots: List<Slot>,
@@ -40,9 +43,12 @@ pub type Window {
 pub fn Window.new() -> Window {
   tested claim result.size() == 0
 
+  var checks = List<Check>()
+  checks.reserve_exact(usual_check_count)
+  checks.grow_to(2 * side, unknown)
   Window {
     slots: [],
-    checks: List.filled(2 * side, unknown),
+    checks,
     touched: List.filled(2 * mark_words, u64(0)),
     start: 0,
     column_checks: [0; side],
