@@ -15,8 +15,8 @@ pub fn Encoder.new() -> Encoder { Encoder { parities: [0; side] } }
 
 // Returns the frame to send for the feed's next `payload_size` bytes.
 pub fn Encoder.encode(edit self, payload: [u8]) -> List<u8> fails layout.WrongSize {
-  tested claim fails == (payload.size != payload_size)
-  tested claim if fails { identical(self, old self) } else { result.size == layout.frame_size }
+  claim fails == (payload.size != payload_size)
+  claim if fails { identical(self, old self) } else { result.size == layout.frame_size }
 
   if payload.size != payload_size {
     fail layout.WrongSize { expected: payload_size, actual: payload.size }

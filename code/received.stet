@@ -21,7 +21,7 @@ pub simd fn Received.new(
   edit column_checks: [Check; side],
 ) -> Received {
   require frame.size == frame_size, checks.size == side
-  tested claim if layout.is_stuck(frame) { result.is_stuck() }
+  claim if layout.is_stuck(frame) { result.is_stuck() }
 
   simd512.enable()
   var payload = List<u8>(), parity_ones = 0, sums = columns.Sums.new()
@@ -29,7 +29,15 @@ pub simd fn Received.new(
   // `Flips.apply` needs room for the parity bits too.
   payload.reserve_exact(frame_size)
   for band in 0..columns.bands {
+    invariant if layout.is_stuck(frame) {
+      are_rows_at(frame[0], band * band_rows, payload, parity_ones)
+    }
+
     for step in 0..band_rows / group_size {
+      invariant if layout.is_stuck(frame) {
+        are_rows_at(frame[0], band * band_rows + step * group_size, payload, parity_ones)
+      }
+
       first = band * band_rows + step * group_size
       group = frame[first * row_size..(first + group_size) * row_size]
       copy_payload(group, edit payload)
@@ -49,6 +57,11 @@ pub simd fn Received.new(
 
 // Sixteen rows of payload make fifteen whole vectors, which are faster to store than the rows.
 inline fn copy_payload(group: [u8], edit payload: List<u8>) {
+  require group.size == group_size * row_size
+  claim if are_all(group, group[0]) and are_all(old payload, group[0]) {
+    are_all(payload, group[0])
+  }
+
   var lines = [[u32(0); 16]; 15]
   for n in 0..15 {
     row = as_halves(load(group, n * row_size))
@@ -59,6 +72,10 @@ inline fn copy_payload(group: [u8], edit payload: List<u8>) {
 }
 
 inline fn count_parity_ones(group: [u8]) -> Int {
+  require group.size == group_size * row_size
+  claim if are_all(group, 0) { result == 0 }
+  claim if are_all(group, 255) { result == group_size * bch.parity_bits }
+
   var ones = 0
   for n in 0..group_size {
     ones += group.load_le32(n * row_size + row_payload_size).count_ones()
@@ -79,18 +96,23 @@ inline fn checks_of(remainders: Halves) -> Halves {
 }
 
 pub spec fn Received.is_stuck(self) -> Bool {
-  @is_all(0, 0) or @is_all(255, side * bch.parity_bits)
+  are_rows_at(0, side, @payload, @parity_ones) or are_rows_at(255, side, @payload, @parity_ones)
 }
 
-spec fn Received.is_all(self, level: u8, parity_ones: Int) -> Bool {
-  @parity_ones == parity_ones and every byte in @payload { byte == level }
+// Whether this is what's kept of `count` rows from a fiber that's stuck at `level`.
+spec fn are_rows_at(level: u8, count: Int, payload: [u8], parity_ones: Int) -> Bool {
+  are_all(payload, level) and parity_ones == if level == 0 { 0 } else { count * bch.parity_bits }
+}
+
+spec fn are_all(bytes: [u8], level: u8) -> Bool {
+  every byte in bytes { byte == level }
 }
 
 // Returns how many bits the frame was from all zeros or from all ones, whichever is nearer. It
 // stops counting once that's over the limit, which for most frames takes only a few rows.
 pub fn Received.distance_from_stuck(self, limit: Int) -> Int {
   require @payload.size == payload_size
-  tested claim if @is_stuck() { result == 0 }
+  claim if @is_stuck() { result == 0 }
 
   var ones = @parity_ones, zeros = side * bch.parity_bits - @parity_ones
   for word in 0..payload_size / 8 {

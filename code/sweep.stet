@@ -35,7 +35,7 @@ pub inline fn correct_rows(
   follows_released: Bool,
 ) -> Bool {
   require checks.size == 3 * side, touched.size == 3 * mark_words
-  tested claim if follows_released { checks[..own_rows] == (old checks)[..own_rows] }
+  claim if follows_released { checks[..own_rows] == (old checks)[..own_rows] }
 
   var count = 0
   for word in 0..mark_words { count += touched[mark_words + word].count_ones() }

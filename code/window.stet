@@ -39,9 +39,10 @@ pub type Window {
   flips: Flips,
   spare_log: Log,
 }
+  claim @checks.size == @start + (@slots.size + 2) * side
 
 pub fn Window.new() -> Window {
-  tested claim result.size() == 0
+  claim result.size() == 0
 
   var checks = List<Check>()
   checks.reserve_exact(usual_check_count)
@@ -73,10 +74,10 @@ pub spec fn Window.holds_stuck(self, n: Int) -> Bool {
 // Takes in the next block.
 pub fn Window.admit(edit self, frame: [u8]) {
   require frame.size == layout.frame_size
-  tested claim @size() == (old self).size() + 1
-  tested claim @checks_of(-1) == (old self).checks_of(-1)
-  tested claim if layout.is_stuck(frame) { @holds_stuck((old self).size()) }
-  tested claim every n in 0..(old self).size() { @holds_stuck(n) == (old self).holds_stuck(n) }
+  claim @size() == (old self).size() + 1
+  claim @checks_of(-1) == (old self).checks_of(-1)
+  claim if layout.is_stuck(frame) { @holds_stuck((old self).size()) }
+  claim every n in 0..(old self).size() { @holds_stuck(n) == (old self).holds_stuck(n) }
 
   first = @first_row(@size())
   received = Received(frame, edit @checks[first..], edit @column_checks)
@@ -106,8 +107,8 @@ simd fn open_rows(edit checks: [Check], edit touched: [u64]) {
 // payload is known to be zeros.
 pub fn Window.admit_closing(edit self, frame: [u8]) {
   require frame.size == layout.frame_size
-  tested claim @size() == (old self).size() + 1
-  tested claim @checks_of(-1) == (old self).checks_of(-1)
+  claim @size() == (old self).size() + 1
+  claim @checks_of(-1) == (old self).checks_of(-1)
 
   @admit(layout.parity_only(frame))
   first = @first_row(@size())
@@ -117,11 +118,11 @@ pub fn Window.admit_closing(edit self, frame: [u8]) {
 // Visits the touched rows of each block, from the oldest to the newest. Returns whether there were
 // any. Their corrections touch other rows, so it takes several sweeps for the window to settle.
 pub simd fn Window.sweep(edit self) -> Bool {
-  tested claim @size() == (old self).size()
-  tested claim every n in 0..@size() { @holds_stuck(n) == (old self).holds_stuck(n) }
+  claim @size() == (old self).size()
+  claim every n in 0..@size() { @holds_stuck(n) == (old self).holds_stuck(n) }
 
   // The released block is never revised.
-  tested claim @checks_of(-1) == (old self).checks_of(-1)
+  claim @checks_of(-1) == (old self).checks_of(-1)
 
   var found_any = false
   for n in 0..@slots.size {
@@ -144,27 +145,27 @@ pub simd fn Window.sweep(edit self) -> Bool {
 // frame may have been lost, none of its rows could.
 pub fn Window.release(edit self, index: Int) -> Released {
   require @size() >= 1
-  tested claim @size() == (old self).size() - 1 and result.index == index
+  claim @size() == (old self).size() - 1 and result.index == index
 
   // The block that left is the one that's now kept from revision, and the others stay in order.
-  tested claim every n in 0..@size() { identical(@slots[n], (old @slots)[n + 1]) }
-  tested claim @checks[@start..] == (old @checks)[(old self).first_row(0)..]
+  claim every n in 0..@size() { identical(@slots[n], (old @slots)[n + 1]) }
+  claim @checks[@start..] == (old @checks)[(old self).first_row(0)..]
 
   // It's clean exactly when the stored checks of all its rows and columns are resolved, and its
   // frame can't have been lost.
-  tested claim (result.payload is :clean(_))
+  claim (result.payload is :clean(_))
     == (@size() >= 1
       and are_resolved((old self).checks_of(0))
       and are_resolved((old self).checks_of(1))
       and not may_be_lost((old self).distance_from_stuck(), result.statistics.corrected_bits))
 
-  tested claim if (old self).holds_stuck(0) { result.payload is :flagged(_) }
+  claim if (old self).holds_stuck(0) { result.payload is :flagged(_) }
 
   distance = @distance_from_stuck()
   unresolved_rows = count_unresolved(@checks_of(0))
   unresolved_columns = if @size() >= 2 { count_unresolved(@checks_of(1)) } else { side }
 
-  var oldest = @slots.remove(0)
+  var oldest = @slide()
   @flips.add_by_rows(oldest.log)
   if @slots.first() is some(next) { @flips.add_by_columns(next.log) }
   corrected_bits = @flips.apply(edit oldest.received.payload)
@@ -175,19 +176,23 @@ pub fn Window.release(edit self, index: Int) -> Released {
     unresolved_columns,
   }
 
-  @slide()
   @spare_log = take oldest.log
   @spare_log.clear()
   Released(index, take oldest.received.payload, statistics)
 }
 
-// Moves on by a block. The checks before `start` are only dropped now and then.
-fn Window.slide(edit self) {
+// Removes the oldest block. The checks before `start` are only dropped now and then.
+fn Window.slide(edit self) -> Slot {
+  require @size() >= 1
+
   @touched.remove_range(0, mark_words)
   @start += side
-  if 3 * @start < @checks.size { return }
-  @checks.remove_range(0, @start)
-  @start = 0
+  if 3 * @start >= @checks.size {
+    @checks.remove_range(0, @start)
+    @start = 0
+  }
+
+  @slots.remove(0)
 }
 
 // How far the oldest block's frame was from a stuck one, counted only as far as could matter.
