@@ -1,4 +1,4 @@
-import ./plain/comparison { compare_fibers }
+import ./plain/comparison { fibers_agree }
 
 fn carried(error_rate: ErrorRate, seed: Int, size: Size) -> List<u8> {
   var fiber = Fiber.new(error_rate, seed), bytes = List.filled(size, u8(0))
@@ -36,11 +36,11 @@ test "any fiber counts the bits that it flips" (error_rate: ErrorRate, seed: Int
 }
 
 test "any calls get the plain fiber's errors" (seed: Int, calls: [(ErrorRate, u8); 6]) {
-  compare_fibers(seed, calls.map(((error_rate, size)) => (error_rate, Size(size))))
+  expect fibers_agree(seed, calls.map(((error_rate, size)) => (error_rate, Size(size))))
 }
 
 test "so do whole frames, down to rates that are too low to estimate" {
   error_rate: ErrorRate = each(1.0, 0.5, 0.0046, 0.0001, 2.7e-6, 2.6e-6, 1e-300)
   size = if error_rate < 0.0001 { 2_000_000 } else { 32_768 }
-  compare_fibers(1, [(error_rate, size), (0.5, 1), (error_rate, size), (0.5, 100)])
+  expect fibers_agree(1, [(error_rate, size), (0.5, 1), (error_rate, size), (0.5, 100)])
 }

@@ -76,6 +76,7 @@ inline fn locate_one(byte0: u8, byte1: u8, byte2: u8, byte3: u8) -> (Bool, Place
   b = place_of(sum.plus(second))
   c = place_of(sum.plus(first).plus(second))
 
+  // An even count needs a locator of 0 to leave out, or a single one that position 0 can join.
   has_zero = min(a.fine, min(b.fine, c.fine)) == 0
   is_solved = if is_single { fifth.is_zero() } else { has_roots }
   is_count_right = is_odd | (has_zero != is_single)
@@ -97,6 +98,7 @@ inline fn locate_one(byte0: u8, byte1: u8, byte2: u8, byte3: u8) -> (Bool, Place
 // A table's entry has this bit if the equation that it's for has no root.
 const no_root = 128
 
+// 21 is a third, modulo 31. A logarithm modulo 33 only has a third if its element is a cube.
 const times3_mod31 = bytes(log => u8(3 * log % 31))
 const times3_mod33 = bytes(log => u8(3 * log % 33))
 const times5_mod31 = bytes(log => u8(5 * log % 31))

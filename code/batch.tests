@@ -1,18 +1,19 @@
-import arrays
 import ../plain/locating { compare }
 
-test "any checks are located as the plain version does" (checks: [Check; size]) { compare(checks) }
+test "any checks are located as the plain version does" (checks: [Check; size]) {
+  compare(k => checks[k])
+}
 
 // Each lane has some of the errors, and each value of the two parities.
 fn compare_subsets(errors: [bch.Position; 4]) {
-  compare(arrays.filled_by(k => {
+  compare(k => {
     var check = Check(k / 16) << 30
     for n, position in errors {
       if (k >> n) & 1 == 1 { check ^= bch.signature(position) }
     }
 
     check
-  }))
+  })
 }
 
 test "so are up to four errors" (errors: [bch.Position; 4]) { compare_subsets(errors) }

@@ -3,7 +3,6 @@
 // All 512 columns are read side by side, one in each bit of a vector, so one XOR does a step for
 // every one of them. Such a vector is called a plane.
 
-import arrays
 import cpu/simd512
 import ./bch { Check }
 import ./layout { row_size, side }
@@ -26,8 +25,8 @@ const first_row = 32
 const plane_count = 33
 
 // What a set bit in each plane adds to its column's check, and to the parity that cancels that.
-const check_weights = list_weights()
-const parity_weights = arrays.map(check_weights, weight => bch.parity_for(weight))
+const check_weights = list_check_weights()
+const parity_weights = list_parity_weights()
 
 const sums_of_mask = Sums.of(layout.blank_frame())
 
@@ -120,7 +119,7 @@ inline fn weighted_sum(
   sum
 }
 
-fn list_weights() -> [Check; plane_count] {
+fn list_check_weights() -> [Check; plane_count] {
   var listed = [Check(0); plane_count]
   for sum, divisor in divisors {
     // A bit of the quotient stands for a copy of the divisor, cut off at the end of the column.
@@ -139,5 +138,11 @@ fn list_weights() -> [Check; plane_count] {
 
   // The divisions give position 0 the locator x^1023, which is 1, but its locator is 0.
   listed[first_row] = 1 | (1 << 10) | (1 << 20)
+  listed
+}
+
+fn list_parity_weights() -> [u32; plane_count] {
+  var listed = [u32(0); plane_count]
+  for n, weight in check_weights { listed[n] = bch.parity_for(weight) }
   listed
 }

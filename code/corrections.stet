@@ -1,7 +1,6 @@
 // A correction changes the checks at once, but its bits are only noted. They're flipped together as
 // their block leaves, so that a sweep never has to bring a block into the cache.
 
-import hint
 import masks
 import cpu/filters
 import cpu/simd512
@@ -82,7 +81,6 @@ pub inline fn Log.add_batch(edit self, proposals: Proposals, accepted: u64) {
 }
 
 fn Log.make_room(edit self) {
-  hint.no_inline()
   if @size >= long_log { @fold() }
   room = (@size + batch.size).round_up(batch.size)
   @rows.grow_to(room, 0)

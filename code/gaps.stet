@@ -72,7 +72,7 @@ pub inline fn Gaps.flip_batch(
     for k in used..stop { rest[offsets[k]] ^= u8.wrap(bits[k]) }
   }
 
-  next_bit += errors[stop - 1] + 1
+  next_bit += Size(errors[stop - 1]) + 1
   stop - used
 }
 

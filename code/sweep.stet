@@ -1,6 +1,5 @@
 // Visits the touched rows of one block.
 
-import hint
 import masks
 import cpu/filters
 import cpu/simd
@@ -41,7 +40,7 @@ pub inline fn correct_rows(
   for word in 0..mark_words { count += touched[mark_words + word].count_ones() }
   if count == 0 { return false }
   if count <= few_rows {
-    correct_singly(edit checks, edit touched, edit log, edit statistics, follows_released)
+    correct_singly(count, edit checks, edit touched, edit log, edit statistics, follows_released)
   } else {
     correct_in_batches(
       edit checks,
@@ -57,7 +56,9 @@ pub inline fn correct_rows(
   true
 }
 
+// Finding the `count` rows takes no branch, since one for each word would be hard to predict.
 inline fn correct_singly(
+  count: Int,
   edit checks: [Check],
   edit touched: [u64],
   edit log: Log,
@@ -70,7 +71,7 @@ inline fn correct_singly(
     marked_words |= u64(marks[word] != 0) << word
   }
 
-  while marked_words != 0 {
+  for _ in 0..count {
     word = masks.first_set_bit(marked_words)
     row = Row(64 * word + masks.first_set_bit(marks[word]))
     marks[word] = masks.clear_first_set_bit(marks[word])
@@ -98,7 +99,6 @@ simd fn correct_in_batches(
 ) {
   require checks.size == 3 * side, touched.size == 3 * mark_words
 
-  hint.no_inline()
   simd512.enable()
   simd.enable_gathers()
   count = list_rows(touched.chunk(1, mark_words), edit scratch.queue)

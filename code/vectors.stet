@@ -1,12 +1,11 @@
-// Vectors of 64 bytes. Each function here compiles to one instruction, or to none.
+// Vectors of 64 bytes. With AVX-512, each step here is one instruction, or none.
 
 pub type Bytes = [u8; 64]
 pub type Shorts = [u16; 32]
 pub type Halves = [u32; 16]
 pub type Words = [u64; 8]
 
-// These four make a vector from a function of the lane. `arrays.filled_by` would work out the first
-// lane by itself.
+// These four make a vector from a function of the lane.
 pub inline fn bytes(lane: fn(Int) -> u8) -> Bytes {
   var vector = [u8(0); 64]
   for k in 0..64 { vector[k] = lane(k) }

@@ -92,6 +92,7 @@ pub fn Window.admit(edit self, frame: [u8]) {
   @touched.grow_by(mark_words, 0)
 }
 
+// Takes `unknown` back out of a new block's checks, and marks the rows that need a visit.
 simd fn open_rows(edit checks: [Check], edit touched: [u64]) {
   require checks.size == side, touched.size == mark_words
 

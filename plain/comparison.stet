@@ -11,7 +11,7 @@ pub type Event = ordinary | steady(u8) | stuck(Bool) | burst(u8) | garbled | dro
 
 pub data Broadcast { events: List<Event>, error_rate: ErrorRate, is_abandoned: Bool = false }
 
-pub type Difference = frame(Int) | block(Int) | closing_frame | last_blocks | errors(Int)
+pub type Difference = frame(Int) | block(Int) | closing_frame | last_blocks
 
 pub type Comparison {
   encoder: Encoder,
@@ -70,13 +70,15 @@ pub fn Comparison.send(edit self, broadcast: Broadcast) {
 }
 
 // Each call has an error rate and a number of bytes.
-pub fn compare_fibers(seed: Int, calls: [(ErrorRate, Size)]) {
+pub fn fibers_agree(seed: Int, calls: [(ErrorRate, Size)]) -> Bool {
   var real = Fiber.new(0.0, seed), model = plain_fiber.Fiber.new(0.0, seed)
-  for n, (error_rate, size) in calls {
+  for (error_rate, size) in calls {
     real.error_rate = error_rate
     model.error_rate = error_rate
     var bytes = List.filled(size, u8(0x5a)), expected = List.filled(size, u8(0x5a))
     is_same_count = real.carry(edit bytes) == model.carry(edit expected)
-    if not is_same_count or bytes != expected { fail Difference.errors(n) }
+    if not is_same_count or bytes != expected { return false }
   }
+
+  true
 }

@@ -6,8 +6,9 @@ import ../code/bch { Check }
 
 pub data Disagreement { check: Check }
 
-pub fn compare(checks: [Check; batch.size]) {
-  var positions = [[u16(0); batch.size]; 3]
+pub fn compare(check_in_lane: fn(Int) -> Check) {
+  var checks = [Check(0); batch.size], positions = [[u16(0); batch.size]; 3]
+  for k in 0..batch.size { checks[k] = check_in_lane(k) }
   located = locate(checks, edit positions)
   for k, check in checks {
     is_located = (located >> k) & 1 == 1

@@ -1,7 +1,6 @@
 // Locates each of the 179 million patterns of one, two or three errors in a row's codeword, by
 // itself and in a batch.
 
-import arrays
 import ../code/batch
 import ../code/bch { Position }
 import ../plain/locating
@@ -22,9 +21,7 @@ fn try_pattern(errors: [Position]) {
 
 // Tries this check with one more error, at each position up to `end` at least.
 fn try_batches(check: bch.Check, end: Int) {
-  for first in 0..end by batch.size {
-    locating.compare(arrays.filled_by(k => check ^ bch.signature(first + k)))
-  }
+  for first in 0..end by batch.size { locating.compare(k => check ^ bch.signature(first + k)) }
 }
 
 fn main() {

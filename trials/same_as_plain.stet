@@ -3,7 +3,7 @@
 
 import random
 import ../code/gaps { Gaps }
-import ../plain/comparison { Broadcast, Comparison, Event, compare_fibers }
+import ../plain/comparison { Broadcast, Comparison, Event, fibers_agree }
 
 fn draw_event(edit rng: random.Rng) -> Event {
   byte = u8(rng.below(256))
@@ -30,6 +30,7 @@ fn compare_codecs() {
 }
 
 data BadEstimate { draw: u64 }
+data DifferentErrors { error_rate: F64 }
 
 // The first pass reaches every float that the estimate's polynomial can be given.
 fn compare_logarithms() {
@@ -50,6 +51,8 @@ fn main() {
   compare_codecs()
   compare_logarithms()
   for seed, error_rate in [0.00002, 0.0001, 0.003, 0.0046] {
-    compare_fibers(seed, List.filled(50_000, (error_rate, 32_768)))
+    if not fibers_agree(seed, List.filled(50_000, (error_rate, 32_768))) {
+      fail DifferentErrors { error_rate }
+    }
   }
 }
