@@ -68,3 +68,17 @@ test "a log of any length can be read in whole vectors" {
     expect flips.size == flips_in(log).size
   }
 }
+
+test "a long log whose flips are never undone keeps them all" {
+  var log = Log.new(), flips = Flips.new(), payload = List.filled(payload_size, u8(0))
+  for column in 0..24 by 3 {
+    first = u16(next_rows + column)
+    for row in 0..side {
+      log.add(Proposal { row: Row(row), crossings: [first, first + 1, first + 2] })
+    }
+  }
+
+  flips.add_by_rows(log)
+  expect flips.apply(edit payload) == 24 * side
+  expect payload == List.filled_by(payload_size, n => if n % 60 < 3 { u8(255) } else { 0 })
+}
