@@ -34,7 +34,7 @@ fn main() {
 |-|-|
 | `encoder.encode(payload)` | Turns 30,720 bytes (`payload_size`) into a frame of 32,768 (`frame_size`). |
 | `encoder.finish()` | Returns the closing frame, which protects the last block. |
-| `Decoder.new(delay: 6, max_sweeps: 8)` | Sets how many frames a block waits, and the most sweeps for each frame. The decoder needs about 70 KB for each frame of delay. Delays under 6 correct less. |
+| `Decoder.new(delay: 6, max_sweeps: 8)` | Sets how many frames a block waits, and the most sweeps for each frame. The decoder needs about 40 KB for each frame of delay. Delays under 6 correct less. |
 | `decoder.push(frame)` | Returns the block that arrived `delay` frames earlier, once there is one. |
 | `decoder.finish(closing_frame)` | Returns the blocks that are still held. |
 | `decoder.abandon()` | Does the same for a feed that broke off, and flags the last block. |
@@ -58,33 +58,43 @@ The caller pads the last payload, and finds where frames begin. code/layout.stet
 demo/main.stet sends a song competition's final down a fiber that drops out. Build it with `stet build demo/main.stet -o tmp/demo`, and run `tmp/demo`.
 
 ## How well it does
-Build the benchmark with `stet build bench/main.stet -o tmp/bench`. These are from `tmp/bench 100000`, which sends 3 GB down each fiber, on one core of a Xeon with AVX-512. Encoding ran at 30 Gbit/s of payload. Timings vary by a third on a shared machine, and AVX2 alone is up to a third slower.
+Build the benchmark with `stet build bench/main.stet -o tmp/bench`. These are from `tmp/bench 100000`, which sends 3 GB down each fiber, on one core of a Xeon with AVX-512. Encoding ran at 150 Gbit/s of payload. Each speed is the best of three runs, since a busy neighbor on a shared machine can nearly halve it. With AVX2 alone, both ends take two to three times as long.
 
 | Fiber's bit error rate | Blocks flagged | Wrong bits that came out | Decoding, Gbit/s |
 |-|-:|-:|-:|
-| 0 | 0 | 0 | 24 |
-| 0.001 | 0 | 0 | 18 |
-| 0.004 | 0 | 0 | 8.7 |
-| 0.0046 | 0 | 0 | 6.9 |
-| 0.0048 | 1 | 0 | 6.1 |
-| 0.005 | 99,987 | 75 million | 7.5 |
+| 0 | 0 | 0 | 140 |
+| 0.001 | 0 | 0 | 59 |
+| 0.004 | 0 | 0 | 38 |
+| 0.0046 | 0 | 0 | 25 |
+| 0.0048 | 1 | 0 | 25 |
+| 0.005 | 99,987 | 75 million | 21 |
 
 No wrong block came out as clean.
+
+bench/three_fibers.stet is the load that the package is tuned for. It sends 6 GB down each of three fibers in 6 to 9 seconds, with 1 MB of memory. At best, a block takes this many microseconds:
+
+| Fiber's bit error rate | Encoding | The simulated fiber | Decoding |
+|-|-:|-:|-:|
+| 0.0001 | 1.5 | 0.3 | 2.1 |
+| 0.003 | 1.5 | 2.1 | 4.8 |
+| 0.0046 | 1.6 | 3.0 | 8.1 |
+
+Past the code's limit, rows and columns can undo each other's corrections for as long as they're allowed to. A large `max_sweeps` or `delay` then costs time for no gain, and up to 160 KB for each frame of delay.
 
 ## What's proved
 These hold for any frames, however damaged, in calls that return.
 - Block n is released by the push of frame n + delay, and `finish` or `abandon` releases the rest, so each index comes out once and in order. That a block carries the right frame's bytes is only tested.
-- Neither a sweep nor a new frame changes the last block that was released, which is the only one that a correction could reach.
+- Neither a sweep nor a new frame changes the checks of the last block that was released, which is the only one that a correction could reach. The decoder keeps none of its bytes.
 - If frame n arrives as all zeros or all ones, block n is flagged, at any delay and whatever the other frames hold.
 - The window releases a block as clean exactly when a block follows it, the stored checks of all its rows and columns are resolved, and its frame isn't judged to be nearly stuck. For a frame that isn't exactly stuck, that judgment is only tested.
 - `encode`, `push` and the decoder's `finish` refuse exactly the wrong sizes, and a refusal changes nothing.
 
-That a row's correction cancels its check is checked on every call.
-
 ## What's only tested
-- **Stored checks match the current bits.** They're worked out afresh after each step of random runs, from no noise to garbage.
+- **The fast code gives the plain code's answers.** plain/ has an encoder, a decoder and a fiber that go one bit at a time. Their frames, blocks, statistics and errors are compared with the real ones', with and without AVX-512.
+- **A row's correction cancels its check.** For a row that's located by itself, that's checked on every call. Most are located 64 at a time, and slow/every_check.stet compares the two ways on all 2^32 checks.
+- **Stored checks match the current bits.** A held block's bits are kept as they arrived, with a log of the flips since. The checks are worked out afresh from those after each step of random runs, from no noise to garbage.
 - **Every bit is in a row's and a column's codeword.** Frames are unmasked and divided by the textbook generator polynomial, and the vector code is compared with bit-by-bit versions.
 - **Errors are corrected.** All 179 million patterns of up to three errors in a row are located. The decoder is compared with a plain one, including its flags and what it rejects, and a feed of 600 MB is sent down a noisy fiber.
 - **An outage with noise on top is flagged, and the decoder recovers.** Outages are drawn with random places, lengths, delays and payloads.
 - **Any payload comes out clean and exact over a fiber with no errors.** That includes payloads that are worked out to bring a frame within a few bits of a stuck one.
-- **Nothing panics.** A few guards in the field arithmetic and the checks remain at run time.
+- **Nothing panics.** About 80 guards aren't proved, most of them on indexes.
