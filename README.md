@@ -71,7 +71,7 @@ Build the benchmark with `stet build bench/main.stet -o tmp/bench`. These are fr
 
 No wrong block came out as clean.
 
-bench/three_fibers.stet is the load that the package is tuned for. It sends 6 GB down each of three fibers in 6 to 9 seconds, with 1 MB of memory. At best, a block takes this many microseconds:
+bench/three_fibers.stet is the load that the package is tuned for. It sends 6 GB down each of three fibers in about 8 seconds, with 1 MB of memory. At best, a block takes this many microseconds:
 
 | Fiber's bit error rate | Encoding | The simulated fiber | Decoding |
 |-|-:|-:|-:|
