@@ -3,12 +3,19 @@ import ../tests/helpers { flip }
 
 // Returns a row and a crossing for each time that the log flips a bit.
 pub fn flips_in(log: Log) -> List<(Int, Int)> {
-  require log.folded.is_empty()
-
-  log.crossings
+  var flips = log.crossings
     .flat_map(crossings => List.filled_by(log.size, n => (Int(log.rows[n]), Int(crossings[n]))))
     .filter(((_, crossing)) => is_a_bit(u16(crossing)))
+  for row, words in log.folded {
+    for crossing in 0..3 * side {
+      if (words[crossing / 64] >> (crossing % 64)) & 1 == 1 { flips.push((row, crossing)) }
+    }
+  }
+
+  flips
 }
+
+pub fn is_folded(log: Log) -> Bool { not log.folded.is_empty() }
 
 // With so few rows and columns, most bits are flipped many times. The last two are parity columns.
 const places: [u16; 6] = [0, 7, 8, 479, 480, 511]

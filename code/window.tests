@@ -1,6 +1,6 @@
 import random
 import ../tests/helpers { blank_block, flip, masked }
-import ./corrections { flips_in, next_rows, own_rows }
+import ./corrections { flips_in, is_folded, next_rows, own_rows }
 import ./encoder { Encoder }
 
 // Makes a log's flips, in its own block and the one before.
@@ -23,20 +23,51 @@ table Noise | errors: Int {
   garbage   | 20_000
 }
 
-type Step = admit(Noise) | sweep | release
+// `dispute` admits two blocks, and `close` admits a closing frame, after which no more can come.
+type Step = admit(Noise) | dispute | close(Noise) | sweep | release
 
-fn run_steps(seed: Int, steps: [Step]) {
-  var rng = random.new(seed), encoder = Encoder.new(), window = Window.new()
+// Returns two frames that disagree about a bit in each row of the first. Its rows and its columns
+// then undo each other's corrections in every sweep.
+fn disputed_frames(edit encoder: Encoder, edit rng: random.Rng) -> List<List<u8>> {
+  var frames = List.filled_by(2, _ => encoder.encode(rng.bytes(layout.payload_size)))
+  for row in 0..side {
+    column = 5 * row % side
+    at = 64 * column + 60
+    flip(edit frames[0], row, column)
+    frames[1].store_le32(at, frames[1].load_le32(at) ^ bch.parity_for(bch.signature(row)))
+  }
+
+  frames
+}
+
+fn with_noise(take frame: List<u8>, noise: Noise, edit rng: random.Rng) -> List<u8> {
+  for _ in 0..noise.errors { frame[rng.below(frame.size)] ^= u8(1) << rng.below(8) }
+  frame
+}
+
+fn run_steps(seed: Int, steps: [Step]) -> Window {
+  var rng = random.new(seed), encoder = Encoder.new(), window = Window.new(), is_closed = false
 
   // The last block that was released and those that are held, without the window's logged flips.
   var blocks: List<List<u8>> = [blank_block()], released_bits = blank_block()
   for step in steps {
     match step {
+      :admit(_) | :dispute | :close(_) if is_closed => {}
       :admit(noise) => {
-        var frame = encoder.encode(rng.bytes(layout.payload_size))
-        for _ in 0..noise.errors { frame[rng.below(frame.size)] ^= u8(1) << rng.below(8) }
+        frame = with_noise(encoder.encode(rng.bytes(layout.payload_size)), noise, edit rng)
         window.admit(frame)
         blocks.push(masked(frame))
+      }
+      :dispute => for frame in disputed_frames(edit encoder, edit rng) {
+        window.admit(frame)
+        blocks.push(masked(frame))
+      }
+      :close(noise) => {
+        var frame = with_noise(encoder.finish(), noise, edit rng)
+        window.admit_closing(frame)
+        for row in 0..side { frame.chunk(row, 64)[..60].fill(0) }
+        blocks.push(masked(frame))
+        is_closed = true
       }
       :sweep => _ = window.sweep()
       :release => if window.size() >= 2 {
@@ -52,6 +83,8 @@ fn run_steps(seed: Int, steps: [Step]) {
     expect bits[0] == released_bits
     expect window.checks_match(bits)
   }
+
+  window
 }
 
 fn Window.current_bits(self, take blocks: List<List<u8>>) -> List<List<u8>> {
@@ -74,18 +107,34 @@ test "after any step, the checks match the bits and the released block is as it 
   seed: u8,
   steps: [Step; 10],
 ) {
-  run_steps(seed, steps)
+  _ = run_steps(seed, steps)
 }
 
 test "the same holds through a long feed" {
+  set_time_limit(120s)
   var rng = random.new(1), steps: List<Step> = [:admit(:heavy), :admit(:heavy), :admit(:heavy)]
   for _ in 0..100 {
     steps.extend([:admit(Noise.all[rng.below(5)]), :sweep, :sweep, :sweep, :release])
   }
 
-  run_steps(1, steps)
+  _ = run_steps(1, steps)
 }
 
 test "and when a log is nearly full as its block leaves" {
-  run_steps(205, [:admit(:light), :admit(:light), :sweep, :sweep, :sweep, :sweep, :release])
+  _ = run_steps(205, [:admit(:light), :admit(:light), :sweep, :sweep, :sweep, :sweep, :release])
+}
+
+test "and through a feed's end, however noisy its closing frame is" {
+  sweeps = List.filled(3, Step.sweep)
+  start: List<Step> = [:admit(:heavy), :admit(:heavy), :close(each(Noise.all))]
+  window = run_steps(1, start + sweeps + [:release] + sweeps + [:release])
+  expect window.size() == 1
+}
+
+test "and once the logs have been folded" {
+  set_time_limit(120s)
+  start: List<Step> = [:admit(:light), :dispute]
+  steps = start + List.filled(each(6, 11), Step.sweep)
+  expect run_steps(1, steps).slots[1..].all(slot => is_folded(slot.log))
+  _ = run_steps(1, steps + [:release, :sweep, :release, :admit(:light), :sweep, :release])
 }
