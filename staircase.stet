@@ -2,6 +2,9 @@
 
 pub module
 
+// A panic would end a live feed.
+must only panic explicitly
+
 import ./code/decoder
 import ./code/encoder
 import ./code/layout

@@ -35,6 +35,8 @@ pub type Sums { planes: [Words; plane_count] }
 pub fn Sums.new() -> Sums { Sums { planes: [[0; 8]; plane_count] } }
 
 fn Sums.of(frame: [u8]) -> Sums {
+  require frame.size == layout.frame_size
+
   var sums = Sums.new()
   for band in 0..bands { sums.add_band(frame, band) }
   sums
@@ -42,6 +44,8 @@ fn Sums.of(frame: [u8]) -> Sums {
 
 // The bands have to be added in order. The frame needn't have its later ones yet.
 pub simd fn Sums.add_band(edit self, frame: [u8], band: Size) {
+  require band < bands, (band + 1) * band_size <= frame.size
+
   simd512.enable()
   rows = frame.chunk(band, band_size)
   if band == 0 { @planes[first_row] = load(rows, 0) }

@@ -2,12 +2,11 @@
 // their block leaves, so that a sweep never has to bring a block into the cache.
 
 import masks
-import cpu/filters
 import cpu/simd512
 import ./batch
 import ./bch { max_errors }
 import ./layout { frame_size, payload_size, row_payload_size, side }
-import ./vectors { half_of_mask, load_shorts, shorts }
+import ./vectors { append_chosen, are_below, half_of_mask, load_shorts, shorts }
 
 // A row names one of its bits by the other row that the bit is in. The previous block's rows are
 // numbered from 0, and the next block's from `next_rows`. Its own block's are in between, and stand
@@ -26,7 +25,7 @@ pub data Proposal { row: Row, crossings: [Crossing; max_errors] }
 // A batch of those, one to a lane.
 pub data Proposals { rows: [Row; batch.size], crossings: [[Crossing; batch.size]; max_errors] }
 
-pub inline fn Proposals.at(self, k: Int) -> Proposal {
+pub inline fn Proposals.at(self, k: masks.Lane64) -> Proposal {
   Proposal { row: @rows[k], crossings: [@crossings[0][k], @crossings[1][k], @crossings[2][k]] }
 }
 
@@ -45,6 +44,11 @@ pub type Log {
   // For each row, the crossings that earlier corrections flipped an odd number of times.
   folded: List<[u64; crossing_words]>,
 }
+  claim @size <= @rows.size <= long_log + batch.size and @rows.size % batch.size == 0
+  claim every n in 0..max_errors { @crossings[n].size == @rows.size }
+  claim are_below(@rows[..@size], side)
+  claim every n in 0..max_errors { are_below(@crossings[n][..@size], 3 * side) }
+  claim @folded.size == 0 or @folded.size == side
 
 pub fn Log.new() -> Log {
   Log { size: 0, rows: [], crossings: [[], [], []], folded: [] }
@@ -67,20 +71,33 @@ pub inline fn Log.add(edit self, proposal: Proposal) {
 
 // Adds the proposals whose bits are set in `accepted`.
 pub inline fn Log.add_batch(edit self, proposals: Proposals, accepted: u64) {
-  if @rows.size - @size < batch.size { @make_room() }
-  for half in 0..2 {
-    chosen = half_of_mask(accepted, half)
-    for n in 0..max_errors {
-      crossings = shorts(k => proposals.crossings[n][32 * half + k])
-      _ = filters.append_selected_u16(crossings, chosen, edit @crossings[n], @size)
-    }
+  claim @size <= old @size + batch.size
 
-    rows = shorts(k => proposals.rows[32 * half + k])
-    @size = filters.append_selected_u16(rows, chosen, edit @rows, @size)
-  }
+  if @rows.size - @size < batch.size { @make_room() }
+  @add_half(proposals, 0, half_of_mask(accepted, 0))
+  @add_half(proposals, 32, half_of_mask(accepted, 1))
+}
+
+inline fn Log.add_half(edit self, proposals: Proposals, first: Int, chosen: u64) {
+  require first == 0 or first == 32, chosen < 1 << 32, @size + 32 <= @rows.size
+  claim @rows.size == old @rows.size and @size <= old @size + 32
+
+  rows = shorts(k => proposals.rows[first + k])
+  [a, b, c] = [
+    shorts(k => proposals.crossings[0][first + k]),
+    shorts(k => proposals.crossings[1][first + k]),
+    shorts(k => proposals.crossings[2][first + k]),
+  ]
+
+  _ = append_chosen(a, chosen, edit @crossings[0], @size)
+  _ = append_chosen(b, chosen, edit @crossings[1], @size)
+  _ = append_chosen(c, chosen, edit @crossings[2], @size)
+  @size = append_chosen(rows, chosen, edit @rows, @size)
 }
 
 fn Log.make_room(edit self) {
+  claim @size + batch.size <= @rows.size
+
   if @size >= long_log { @fold() }
   room = (@size + batch.size).round_up(batch.size)
   @rows.grow_to(room, 0)
@@ -101,7 +118,7 @@ fn Log.fold(edit self) {
 
 // Calls `visit` with each folded flip's row, and the row that it crosses, for the block whose rows
 // start at `first`.
-fn Log.each_folded(self, first: Int, visit: fn(u16, u16)) {
+inline fn Log.each_folded(self, first: Int, visit: fn(Row, Row)) {
   for row, words in @folded {
     for n, word in words[first / 64..(first + side) / 64] {
       var left = word
@@ -115,6 +132,8 @@ fn Log.each_folded(self, first: Int, visit: fn(u16, u16)) {
 
 // The bits to flip in the block that's leaving. It's kept between blocks for its lists' room.
 pub type Flips { size: Size, rows: List<u16>, columns: List<u16>, seen: List<u8> }
+  claim @size <= @rows.size and @size <= @columns.size
+  claim are_below(@rows[..@size], side) and are_below(@columns[..@size], side)
 
 pub fn Flips.new() -> Flips { Flips { size: 0, rows: [], columns: [], seen: [] } }
 
@@ -132,7 +151,7 @@ pub simd fn Flips.add_by_columns(edit self, log: Log) {
   log.each_folded(0, (column, row) => @add(row, column))
 }
 
-fn Flips.add(edit self, row: u16, column: u16) {
+fn Flips.add(edit self, row: Row, column: Row) {
   @rows.grow_to(@size + 1, 0)
   @columns.grow_to(@size + 1, 0)
   (@rows[@size], @columns[@size]) = (row, column)
@@ -147,8 +166,17 @@ inline fn select(
   edit crossed: List<u16>,
   start: Size,
 ) -> Size {
+  proved require start <= rows.size and start <= crossed.size
+  proved require are_below(rows[..start], side) and are_below(crossed[..start], side)
+  claim result <= rows.size and result <= crossed.size
+  claim are_below(rows[..result], side) and are_below(crossed[..result], side)
+
   var end = start
-  for at in 0..log.size by 32 {
+  for part in 0..log.size.ceil_div(32) {
+    invariant 0 <= end <= rows.size and end <= crossed.size
+    invariant are_below(rows[..end], side) and are_below(crossed[..end], side)
+
+    at = 32 * part
     rows.grow_to(end + 32 * max_errors, 0)
     crossed.grow_to(end + 32 * max_errors, 0)
     logged = (u64(1) << min(log.size - at, 32)) - 1
@@ -157,8 +185,8 @@ inline fn select(
       crossings = load_shorts(log.crossings[n], at)
       others = shorts(k => crossings[k] ^ first)
       chosen = logged & u64(masks.bitmask_x32(k => others[k] < side))
-      _ = filters.append_selected_u16(by, chosen, edit rows, end)
-      end = filters.append_selected_u16(others, chosen, edit crossed, end)
+      _ = append_chosen(by, chosen, edit rows, end)
+      end = append_chosen(others, chosen, edit crossed, end)
     }
   }
 
@@ -178,7 +206,7 @@ pub simd fn Flips.apply(edit self, edit payload: List<u8>) -> Size {
   find_bytes(edit @rows[..size], edit @columns[..size])
   undone = flip_bits(edit payload, @rows[..size], @columns[..size], edit @seen[..2 * size])
   payload.truncate(payload_size)
-  size - 2 * undone
+  Size.of(size - 2 * undone) else panic("each flip that's undone was made first")
 }
 
 // Replaces each row with the offset of its bit's byte, and each column with the bit's mask. The

@@ -8,7 +8,8 @@ import ./rows { group_size }
 import ./vectors { Halves, as_halves, halves, halves_as_bytes, load }
 
 // What's kept of a frame. Once its parity bits are in the checks, only their count matters.
-pub data Received { payload: List<u8>, parity_ones: Int }
+pub type Received { pub readonly payload: List<u8>, parity_ones: Int }
+  claim @payload.size == payload_size and 0 <= @parity_ones <= side * bch.parity_bits
 
 // A row's check, for each value of each five bits of its remainder.
 const checks_by_digit = list_checks_by_digit()
@@ -29,11 +30,15 @@ pub simd fn Received.new(
   // `Flips.apply` needs room for the parity bits too.
   payload.reserve_exact(frame_size)
   for band in 0..columns.bands {
+    invariant payload.size == band * band_rows * row_payload_size
+    invariant 0 <= parity_ones <= band * band_rows * bch.parity_bits
     invariant if layout.is_stuck(frame) {
       are_rows_at(frame[0], band * band_rows, payload, parity_ones)
     }
 
     for step in 0..band_rows / group_size {
+      invariant payload.size == (band * band_rows + step * group_size) * row_payload_size
+      invariant 0 <= parity_ones <= (band * band_rows + step * group_size) * bch.parity_bits
       invariant if layout.is_stuck(frame) {
         are_rows_at(frame[0], band * band_rows + step * group_size, payload, parity_ones)
       }
@@ -55,9 +60,12 @@ pub simd fn Received.new(
   Received { payload, parity_ones }
 }
 
+pub fn Received.into_payload(take self) -> List<u8> { take @payload }
+
 // Sixteen rows of payload make fifteen whole vectors, which are faster to store than the rows.
 inline fn copy_payload(group: [u8], edit payload: List<u8>) {
   require group.size == group_size * row_size
+  claim payload.size == old payload.size + group_size * row_payload_size
   claim if are_all(group, group[0]) and are_all(old payload, group[0]) {
     are_all(payload, group[0])
   }
@@ -73,6 +81,7 @@ inline fn copy_payload(group: [u8], edit payload: List<u8>) {
 
 inline fn count_parity_ones(group: [u8]) -> Int {
   require group.size == group_size * row_size
+  claim 0 <= result <= group_size * bch.parity_bits
   claim if are_all(group, 0) { result == 0 }
   claim if are_all(group, 255) { result == group_size * bch.parity_bits }
 
@@ -111,7 +120,6 @@ spec fn are_all(bytes: [u8], level: u8) -> Bool {
 // Returns how many bits the frame was from all zeros or from all ones, whichever is nearer. It
 // stops counting once that's over the limit, which for most frames takes only a few rows.
 pub fn Received.distance_from_stuck(self, limit: Int) -> Int {
-  require @payload.size == payload_size
   claim if @is_stuck() { result == 0 }
 
   var ones = @parity_ones, zeros = side * bch.parity_bits - @parity_ones

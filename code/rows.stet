@@ -6,7 +6,7 @@
 
 import cpu/simd512 { clmul_hh_x4, clmul_ll_x4 }
 import ./bch
-import ./vectors { Halves, Words, as_halves, blend, halves, words, xor }
+import ./vectors { Half, Halves, Words, as_halves, blend, halves, words, xor }
 
 // This many rows are done at once.
 pub const group_size = 16
@@ -49,7 +49,7 @@ inline fn weigh(line: Words, by: Words) -> Words {
 }
 
 // Returns the even or the odd quarters of two vectors.
-inline fn alternate_quarters(a: Words, b: Words, odd: Int) -> Words {
+inline fn alternate_quarters(a: Words, b: Words, odd: Half) -> Words {
   words(k => {
     lane = k % 4 / 2 * 4 + 2 * odd + k % 2
     if k < 4 { a[lane] } else { b[lane] }
@@ -66,7 +66,7 @@ inline fn reduce(a: Words, b: Words) -> Halves {
 }
 
 // Interleaves the even or the odd words of two vectors.
-inline fn zip(a: Words, b: Words, odd: Int) -> Words {
+inline fn zip(a: Words, b: Words, odd: Half) -> Words {
   words(k => if k % 2 == 0 { a[k + odd] } else { b[k - 1 + odd] })
 }
 

@@ -1,7 +1,6 @@
 // Visits the touched rows of one block.
 
 import masks
-import cpu/filters
 import cpu/simd
 import cpu/simd512
 import ./batch
@@ -9,7 +8,7 @@ import ./bch { Check, max_errors }
 import ./corrections { Crossing, Log, Proposal, Proposals, Row, is_a_bit, next_rows, own_rows }
 import ./layout { side }
 import ./report { Statistics }
-import ./vectors { half_of_mask, load_shorts, shorts }
+import ./vectors { append_chosen, half_of_mask, load_shorts, shorts }
 
 // Up to this many rows are quicker to locate one at a time than in a batch.
 const few_rows = 6
@@ -65,13 +64,21 @@ inline fn correct_singly(
   edit statistics: Statistics,
   follows_released: Bool,
 ) {
+  proved require checks.size == 3 * side and touched.size == 3 * mark_words
+  proved require count == touched[mark_words..2 * mark_words].sum(mark => mark.count_ones())
+  claim if follows_released { checks[..own_rows] == (old checks)[..own_rows] }
+
   var marks = [u64(0); mark_words], marked_words: u64 = 0
   for word in 0..mark_words {
     marks[word] = touched[mark_words + word]
     marked_words |= u64(marks[word] != 0) << word
   }
 
-  for _ in 0..count {
+  for done in 0..count {
+    invariant marks.sum(mark => mark.count_ones()) == count - done
+    invariant marked_words < 1 << mark_words
+    invariant every word in 0..mark_words { has_bit(marked_words, word) == (marks[word] != 0) }
+
     word = masks.first_set_bit(marked_words)
     row = Row(64 * word + masks.first_set_bit(marks[word]))
     marks[word] = masks.clear_first_set_bit(marks[word])
@@ -98,6 +105,7 @@ simd fn correct_in_batches(
   follows_released: Bool,
 ) {
   require checks.size == 3 * side, touched.size == 3 * mark_words
+  claim if follows_released { checks[..own_rows] == (old checks)[..own_rows] }
 
   simd512.enable()
   simd.enable_gathers()
@@ -105,30 +113,70 @@ simd fn correct_in_batches(
   for first in 0..count by batch.size {
     queued = u64.max_value() >> max(first + batch.size - count, 0)
     rows = rows_from(scratch.queue, first)
-    var own = [Check(0); batch.size], positions = [[u16(0); batch.size]; max_errors]
-    for k in 0..batch.size { own[k] = checks[own_rows + Int(rows[k])] }
-    statistics.rows_decoded += (queued & masks.bitmask_x64(k => own[k] != 0)).count_ones()
-    located = queued & batch.locate(own, edit positions)
+    var positions = [[u16(0); batch.size]; max_errors]
+    located = locate_rows(rows, queued, checks, edit positions, edit statistics)
     if located == 0 { continue }
 
     proposals = propose_batch(rows, positions)
-    var left = located, made = located
-    while left != 0 {
-      k = masks.first_set_bit(left)
-      left = masks.clear_first_set_bit(left)
-      proposal = proposals.at(k)
-      if try_to_make(proposal, follows_released, edit checks, edit statistics) {
-        for crossing in proposal.crossings { scratch.crossed[crossing] = 1 }
-      } else {
-        made ^= u64(1) << k
-      }
-    }
-
+    made = make_batch(
+      proposals,
+      located,
+      follows_released,
+      edit checks,
+      edit statistics,
+      edit scratch.crossed,
+    )
     log.add_batch(proposals, made)
   }
 
   mark_crossed(edit scratch.crossed.chunk(0, side), edit touched.chunk(0, mark_words))
   mark_crossed(edit scratch.crossed.chunk(2, side), edit touched.chunk(2, mark_words))
+}
+
+// Returns a bit for each of the `queued` rows whose errors were located.
+inline fn locate_rows(
+  rows: [Row; batch.size],
+  queued: u64,
+  checks: [Check],
+  edit positions: batch.Positions,
+  edit statistics: Statistics,
+) -> u64 {
+  require checks.size == 3 * side
+  claim result & ~queued == 0
+
+  var own = [Check(0); batch.size]
+  for k in 0..batch.size { own[k] = checks[own_rows + Int(rows[k])] }
+  unresolved = queued & masks.bitmask_x64(k => own[k] != 0)
+  statistics.rows_decoded = statistics.rows_decoded.checked_add(unresolved.count_ones())
+    else panic("a block's rows aren't decoded 2^63 times")
+  unresolved & batch.locate(own, edit positions)
+}
+
+// Tries the proposals whose bits are set in `located`, and returns the bits of those that it made.
+inline fn make_batch(
+  proposals: Proposals,
+  located: u64,
+  follows_released: Bool,
+  edit checks: [Check],
+  edit statistics: Statistics,
+  edit crossed: [u8; 3 * side],
+) -> u64 {
+  require checks.size == 3 * side
+  claim if follows_released { checks[..own_rows] == (old checks)[..own_rows] }
+
+  var left = located, made = located
+  while left != 0 {
+    k = masks.first_set_bit(left)
+    left = masks.clear_first_set_bit(left)
+    proposal = proposals.at(k)
+    if try_to_make(proposal, follows_released, edit checks, edit statistics) {
+      for crossing in proposal.crossings { crossed[crossing] = 1 }
+    } else {
+      made ^= u64(1) << k
+    }
+  }
+
+  made
 }
 
 // Updates the checks for a correction and returns true, unless it's rejected or held back.
@@ -197,21 +245,27 @@ inline fn mark_crossed(edit crossed: [u8], edit marks: [u64]) {
 
 // Lists the rows that are marked, and returns how many there are.
 inline fn list_rows(marks: [u64], edit queue: [u16]) -> Int {
+  require marks.size == mark_words, queue.size == side + 32
+  claim 0 <= result <= side
+
   var count = 0
   for part in 0..side / 32 {
+    invariant 0 <= count <= 32 * part
+
     rows = shorts(k => u16(32 * part + k))
     chosen = half_of_mask(marks[part / 2], part % 2)
-    count = filters.append_selected_u16(rows, chosen, edit queue, count)
+    count = append_chosen(rows, chosen, edit queue, count)
   }
 
   count
 }
 
+// What's past the end of the queue is left over from earlier, and only has to be some row.
 inline fn rows_from(queue: [u16], first: Int) -> [Row; batch.size] {
   var rows = [Row(0); batch.size]
   for half in 0..2 {
     listed = load_shorts(queue, first + 32 * half)
-    for k in 0..32 { rows[32 * half + k] = listed[k] }
+    for k in 0..32 { rows[32 * half + k] = listed[k] % side }
   }
 
   rows

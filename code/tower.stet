@@ -15,6 +15,9 @@ pub data Pair { low: u8, high: u8 }
 // logarithm of its ratio, modulo 31, or is one of the two below.
 pub data Polar { scale: u8, direction: u8 }
 
+// What a logarithm is multiplied by.
+pub type Factor = Int where -field.order < it < field.order
+
 const only_high = 62
 const only_low = 63
 
@@ -93,7 +96,9 @@ pub inline fn Scalable.at(self, n: u8, log31: u8) -> Pair {
 // Raises elements to a fixed power.
 pub type Power { scale_logs: Bytes, directions: Scalable }
 
-pub fn Power.new(exponent: Int) -> Power {
+pub fn Power.new(exponent: Factor) -> Power {
+  require exponent >= 0
+
   Power {
     scale_logs: list_logs(exponent),
     directions: Scalable(direction => field.power_of_x(exponent * log_of_direction(direction))),
@@ -105,16 +110,20 @@ pub inline fn Power.of(self, base: Polar) -> Pair {
 }
 
 // 528 is 1 modulo 31 and 0 modulo 33, and 496 is the reverse.
-pub fn from_logs(log31: Int, log33: Int) -> Element { field.power_of_x(528 * log31 + 496 * log33) }
+pub fn from_logs(log31: Int, log33: Int) -> Element {
+  field.power_of_x(528 * log31.floor_mod(31) + 496 * log33.floor_mod(33))
+}
 
 pub fn log_of_direction(direction: Int) -> Int {
+  claim 0 <= result <= 2 * field.order
+
   if direction == only_low { return 0 }
   if direction == only_high { return 1 }
   field.log(1 ^ field.multiply(from_logs(direction, 0), 2))
 }
 
 // Lists a multiple of the logarithm of each element of the subfield, modulo 31.
-pub fn list_logs(factor: Int) -> Bytes {
+pub fn list_logs(factor: Factor) -> Bytes {
   bytes(bits => {
     element = subfield_element(bits)
     if element == 0 { no_log } else { u8((factor * field.log(element)).floor_mod(31)) }

@@ -1,6 +1,6 @@
 // Transposes 32 planes of 512 bits into 512 numbers of 32 bits.
 
-import ./vectors { Bytes, Halves, Shorts, Words, as_bytes, bytes, halves, shorts, words }
+import ./vectors { Bytes, Half, Halves, Shorts, Words, as_bytes, bytes, halves, shorts, words }
 
 // Bit n of `plane(p)` becomes bit p of `numbers[n]`.
 pub inline fn transpose(plane: fn(Int) -> Words, edit numbers: [u32; 512]) {
@@ -35,6 +35,8 @@ pub inline fn transpose(plane: fn(Int) -> Words, edit numbers: [u32; 512]) {
 // In each pair of vectors that are `distance` apart, swaps the second's bits under the mask with
 // the first's bits that are `distance` higher.
 inline fn swap_corners(edit group: [Words; 8], distance: Int, mask: u64) {
+  require distance is 1 | 2 | 4
+
   for pair in 0..4 {
     n = pair / distance * 2 * distance + pair % distance
     (upper, lower) = (words(k => group[n][k]), words(k => group[n + distance][k]))
@@ -44,7 +46,7 @@ inline fn swap_corners(edit group: [Words; 8], distance: Int, mask: u64) {
 }
 
 // These two take the first or the second half of every 16 bytes, which is the cheapest shuffle.
-inline fn join_bytes(low: Bytes, high: Bytes, half: Int) -> Shorts {
+inline fn join_bytes(low: Bytes, high: Bytes, half: Half) -> Shorts {
   zipped = bytes(k => {
     lane = k / 16 * 16 + 8 * half + k % 16 / 2
     if k % 2 == 0 { low[lane] } else { high[lane] }
@@ -53,7 +55,7 @@ inline fn join_bytes(low: Bytes, high: Bytes, half: Int) -> Shorts {
   shorts(k => u16(zipped[2 * k]) | (u16(zipped[2 * k + 1]) << 8))
 }
 
-inline fn join_shorts(low: Shorts, high: Shorts, half: Int) -> Halves {
+inline fn join_shorts(low: Shorts, high: Shorts, half: Half) -> Halves {
   zipped = shorts(k => {
     lane = k / 8 * 8 + 4 * half + k % 8 / 2
     if k % 2 == 0 { low[lane] } else { high[lane] }

@@ -1,9 +1,14 @@
 // Vectors of 64 bytes. With AVX-512, each step here is one instruction, or none.
 
+import cpu/filters
+
 pub type Bytes = [u8; 64]
 pub type Shorts = [u16; 32]
 pub type Halves = [u32; 16]
 pub type Words = [u64; 8]
+
+// The first or the second of two.
+pub type Half = Int where 0 <= it <= 1
 
 // These four make a vector from a function of the lane.
 pub inline fn bytes(lane: fn(Int) -> u8) -> Bytes {
@@ -71,4 +76,33 @@ pub fn first_bytes(count: Int) -> Words {
 }
 
 // Returns the bits for the first or the last 32 of 64 lanes.
-pub inline fn half_of_mask(mask: u64, half: Int) -> u64 { (mask >> (32 * half)) & 0xffff_ffff }
+pub inline fn half_of_mask(mask: u64, half: Half) -> u64 { (mask >> (32 * half)) & 0xffff_ffff }
+
+// Writes the lanes whose bits are set in `mask` from `at` on, and returns where they end. What's
+// after them may be overwritten.
+pub inline fn append_chosen(lanes: Shorts, mask: u64, edit out: [u16], at: Size) -> Size {
+  require at + 32 <= out.size, mask < 1 << 32
+  claim result == at + mask.count_ones() and result <= at + 32
+  claim out[..result] == (old out)[..at] + chosen_lanes(lanes, mask, 32)
+
+  end = filters.append_selected_u16(lanes, mask, edit out, at)
+  prove out[at..end] == chosen_lanes(lanes, mask, 32)
+  prove out[..at] == (old out)[..at]
+  end
+}
+
+// Those of the first `count` lanes whose bits are set in `mask`.
+pub spec fn chosen_lanes(lanes: [u16], mask: u64, count: Int) -> [u16] {
+  require count <= lanes.size
+  claim every lane in result {
+    any k in 0..count { has_bit(mask, k) and lanes[k] == lane }
+  }
+
+  if count <= 0 { return [] }
+  before = chosen_lanes(lanes, mask, count - 1)
+  if has_bit(mask, count - 1) { before + [lanes[count - 1]] } else { before }
+}
+
+pub spec fn are_below(numbers: [u16], limit: Int) -> Bool {
+  every number in numbers { number < limit }
+}

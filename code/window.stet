@@ -40,6 +40,7 @@ pub type Window {
   spare_log: Log,
 }
   claim @checks.size == @start + (@slots.size + 2) * side
+  claim @touched.size == (@slots.size + 2) * mark_words
 
 pub fn Window.new() -> Window {
   claim result.size() == 0
@@ -62,9 +63,17 @@ pub fn Window.new() -> Window {
 pub fn Window.size(self) -> Size { @slots.size }
 
 // Where the entries start for the block that's held in this place, counting from 0.
-fn Window.first_row(self, n: Int) -> Int { @start + (n + 1) * side }
+fn Window.first_row(self, n: Int) -> Int {
+  require -1 <= n <= @size() + 1
 
-fn Window.checks_of(self, n: Int) -> [Check] { @checks[@first_row(n)..@first_row(n + 1)] }
+  @start + (n + 1) * side
+}
+
+fn Window.checks_of(self, n: Int) -> [Check] {
+  require -1 <= n <= @size()
+
+  @checks[@first_row(n)..@first_row(n + 1)]
+}
 
 // Whether the block that's held in this place arrived as a stuck frame.
 pub spec fn Window.holds_stuck(self, n: Int) -> Bool {
@@ -169,7 +178,8 @@ pub fn Window.release(edit self, index: Int) -> Released {
   var oldest = @slide()
   @flips.add_by_rows(oldest.log)
   if @slots.first() is some(next) { @flips.add_by_columns(next.log) }
-  corrected_bits = @flips.apply(edit oldest.received.payload)
+  var payload = (take oldest.received).into_payload()
+  corrected_bits = @flips.apply(edit payload)
   statistics = Statistics {
     ..oldest.statistics,
     corrected_bits,
@@ -179,7 +189,7 @@ pub fn Window.release(edit self, index: Int) -> Released {
 
   @spare_log = take oldest.log
   @spare_log.clear()
-  Released(index, take oldest.received.payload, statistics)
+  Released(index, payload, statistics)
 }
 
 // Removes the oldest block. The checks before `start` are only dropped now and then.
