@@ -22,6 +22,12 @@ pub inline fn is_a_bit(crossing: u16) -> Bool { not own_rows <= crossing < next_
 // A row, with the bits that it would flip.
 pub data Proposal { row: Row, crossings: [Crossing; max_errors] }
 
+// Whether it names some bit twice.
+pub inline fn Proposal.has_repeat(self) -> Bool {
+  [a, b, c] = @crossings
+  is_a_bit(if b == c { b } else if (a == b) | (a == c) { a } else { own_rows })
+}
+
 // A batch of those, one to a lane.
 pub data Proposals { rows: [Row; batch.size], crossings: [[Crossing; batch.size]; max_errors] }
 

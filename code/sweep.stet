@@ -16,6 +16,9 @@ const few_rows = 6
 // A block's rows have a bit each, in this many words, to say which are touched.
 pub const mark_words = side / 64
 
+// What flipping the bit at each crossing does to the row's own check.
+const own_effects = list_own_effects()
+
 // Working space for batches. `queue` has room for a whole vector after a block's last row.
 // `crossed` has a byte for each row that a batch may touch, which is quicker to set than a bit.
 pub type Scratch { queue: [u16; side + 32], crossed: [u8; 3 * side] }
@@ -87,6 +90,7 @@ inline fn correct_singly(
     if checks[own_rows + row] == 0 { continue }
     statistics.rows_decoded += 1
     proposal = propose(row, bch.locate(checks[own_rows + row]) else continue)
+    if proposal.has_repeat() { continue }
     if try_to_make(proposal, follows_released, edit checks, edit statistics) {
       for crossing in proposal.crossings { touched[crossing / 64] |= u64(1) << (crossing % 64) }
       log.add(proposal)
@@ -120,7 +124,7 @@ simd fn correct_in_batches(
     proposals = propose_batch(rows, positions)
     made = make_batch(
       proposals,
-      located,
+      located & ~masks.bitmask_x64(k => proposals.at(k).has_repeat()),
       follows_released,
       edit checks,
       edit statistics,
@@ -188,6 +192,9 @@ inline fn try_to_make(
 ) -> Bool {
   row = Int(proposal.row)
   [a, b, c] = proposal.crossings
+
+  // This is what lets the row's check be set to 0, so nothing rests on how the errors were located.
+  if own_effects[a] ^ own_effects[b] ^ own_effects[c] != checks[own_rows + row] { return false }
 
   // None of it is made, since the rest is only right if that part is.
   if follows_released and min(a, min(b, c)) < own_rows {
@@ -269,4 +276,14 @@ inline fn rows_from(queue: [u16], first: Int) -> [Row; batch.size] {
   }
 
   rows
+}
+
+fn list_own_effects() -> [Check; 3 * side] {
+  var listed = [Check(0); 3 * side]
+  for n in 0..side {
+    listed[n] = bch.signature(n)
+    listed[next_rows + n] = bch.signature(side + n)
+  }
+
+  listed
 }
