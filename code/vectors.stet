@@ -76,7 +76,12 @@ pub fn first_bytes(count: Int) -> Words {
 }
 
 // Returns the bits for the first or the last 32 of 64 lanes.
-pub inline fn half_of_mask(mask: u64, half: Half) -> u64 { (mask >> (32 * half)) & 0xffff_ffff }
+pub inline fn half_of_mask(mask: u64, half: Half) -> u64 {
+  claim result < 1 << 32
+  claim every k in 0..32 { has_bit(result, k) == has_bit(mask, 32 * half + k) }
+
+  (mask >> (32 * half)) & 0xffff_ffff
+}
 
 // Writes the lanes whose bits are set in `mask` from `at` on, and returns where they end. What's
 // after them may be overwritten.
@@ -94,6 +99,7 @@ pub inline fn append_chosen(lanes: Shorts, mask: u64, edit out: [u16], at: Size)
 // Those of the first `count` lanes whose bits are set in `mask`.
 pub spec fn chosen_lanes(lanes: [u16], mask: u64, count: Int) -> [u16] {
   require count <= lanes.size
+  claim result.size == range_list(0, max(count, 0)).count(k => has_bit(mask, k))
   claim every lane in result {
     any k in 0..count { has_bit(mask, k) and lanes[k] == lane }
   }

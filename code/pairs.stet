@@ -1,0 +1,67 @@
+// Words for claims about a list of flips, which is kept as one list of rows and one of columns.
+
+import ./layout { side }
+import ./vectors { chosen_lanes }
+
+// Whether this bit is listed an odd number of times, so that it ends up flipped.
+pub spec fn is_odd(rows: [u16], columns: [u16], row: Int, column: Int) -> Bool {
+  require rows.size == columns.size
+
+  last = rows.size - 1
+  if last < 0 { return false }
+  is_odd(rows[..last], columns[..last], row, column)
+    != (rows[last] == row and columns[last] == column)
+}
+
+pub proof fn add_one(rows: [u16], columns: [u16], n: Int) {
+  require rows.size == columns.size, 0 <= n < rows.size
+  claim every row in 0..side {
+    every column in 0..3 * side {
+      is_odd(rows[..n + 1], columns[..n + 1], row, column)
+        == (is_odd(rows[..n], columns[..n], row, column)
+          != (rows[n] == row and columns[n] == column))
+    }
+  }
+}
+
+pub proof fn join(
+  rows: [u16],
+  columns: [u16],
+  more_rows: [u16],
+  more_columns: [u16],
+  row: Int,
+  column: Int,
+) {
+  require rows.size == columns.size, more_rows.size == more_columns.size
+  decreases more_rows.size
+  claim is_odd(rows + more_rows, columns + more_columns, row, column)
+    == (is_odd(rows, columns, row, column) != is_odd(more_rows, more_columns, row, column))
+
+  last = more_rows.size - 1
+  if last >= 0 {
+    join(rows, columns, more_rows[..last], more_columns[..last], row, column)
+    prove (rows + more_rows)[..rows.size + last] == rows + more_rows[..last]
+    prove (columns + more_columns)[..rows.size + last] == columns + more_columns[..last]
+  }
+}
+
+pub proof fn transpose(rows: [u16], columns: [u16], row: Int, column: Int) {
+  require rows.size == columns.size
+  claim is_odd(rows, columns, row, column) == is_odd(columns, rows, column, row)
+}
+
+pub proof fn add_lane(rows: [u16], columns: [u16], mask: u64, k: Int, row: Int, column: Int) {
+  require 0 <= k < rows.size, rows.size == columns.size
+  claim is_odd(chosen_lanes(rows, mask, k + 1), chosen_lanes(columns, mask, k + 1), row, column)
+    == (is_odd(chosen_lanes(rows, mask, k), chosen_lanes(columns, mask, k), row, column)
+      != (has_bit(mask, k) and rows[k] == row and columns[k] == column))
+
+  join(
+    chosen_lanes(rows, mask, k),
+    chosen_lanes(columns, mask, k),
+    [rows[k]],
+    [columns[k]],
+    row,
+    column,
+  )
+}
