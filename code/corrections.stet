@@ -284,81 +284,222 @@ spec fn is_folded_in(
   }
 }
 
-// Calls `visit` with each folded flip's row, and the row that it crosses, for the block whose rows
-// start at `first`.
-inline fn Log.each_folded(self, first: Int, visit: fn(Row, Row)) {
-  for row, words in @folded {
-    for n, word in words[first / 64..(first + side) / 64] {
-      var left = word
-      while left != 0 {
-        visit(u16(row), u16(64 * n + masks.first_set_bit(left)))
-        left = masks.clear_first_set_bit(left)
-      }
-    }
-  }
-}
-
 // The bits to flip in the block that's leaving. It's kept between blocks for its lists' room.
-pub type Flips { size: Size, rows: List<u16>, columns: List<u16>, seen: List<u8> }
+pub type Flips { pub readonly size: Size, rows: List<u16>, columns: List<u16>, seen: List<u8> }
   claim @size <= @rows.size and @size <= @columns.size
   claim are_below(@rows[..@size], side) and are_below(@columns[..@size], side)
 
-pub fn Flips.new() -> Flips { Flips { size: 0, rows: [], columns: [], seen: [] } }
+// Whether making the flips would leave this bit changed.
+pub spec fn Flips.has(self, row: Int, column: Int) -> Bool {
+  is_odd(@rows[..@size], @columns[..@size], row, column)
+}
+
+pub fn Flips.new() -> Flips {
+  claim result.size == 0
+
+  Flips { size: 0, rows: [], columns: [], seen: [] }
+}
 
 // Adds a block's flips from its own rows' log.
 pub simd fn Flips.add_by_rows(edit self, log: Log) {
+  claim @size <= old @size + log.most_flips()
+  claim every row in 0..side {
+    every column in 0..side {
+      @has(row, column)
+        == ((old self).has(row, column) != is_flipped(log.made, row, next_rows + column))
+    }
+  }
+
   simd512.enable()
-  @size = select(log, next_rows, edit @rows, edit @columns, @size)
-  log.each_folded(next_rows, (row, column) => @add(row, column))
+  @add_log(log, next_rows)
 }
 
 // Adds a block's flips from the next block's log, whose rows are its columns.
 pub simd fn Flips.add_by_columns(edit self, log: Log) {
-  simd512.enable()
-  @size = select(log, 0, edit @columns, edit @rows, @size)
-  log.each_folded(0, (column, row) => @add(row, column))
-}
-
-fn Flips.add(edit self, row: Row, column: Row) {
-  @rows.grow_to(@size + 1, 0)
-  @columns.grow_to(@size + 1, 0)
-  (@rows[@size], @columns[@size]) = (row, column)
-  @size += 1
-}
-
-// Appends the log's bits that cross the block whose rows start at `first`, and returns the new end.
-inline fn select(
-  log: Log,
-  first: u16,
-  edit rows: List<u16>,
-  edit crossed: List<u16>,
-  start: Size,
-) -> Size {
-  proved require start <= rows.size and start <= crossed.size
-  proved require are_below(rows[..start], side) and are_below(crossed[..start], side)
-  claim result <= rows.size and result <= crossed.size
-  claim are_below(rows[..result], side) and are_below(crossed[..result], side)
-
-  var end = start
-  for part in 0..log.size.ceil_div(32) {
-    invariant 0 <= end <= rows.size and end <= crossed.size
-    invariant are_below(rows[..end], side) and are_below(crossed[..end], side)
-
-    at = 32 * part
-    rows.grow_to(end + 32 * max_errors, 0)
-    crossed.grow_to(end + 32 * max_errors, 0)
-    logged = (u64(1) << min(log.size - at, 32)) - 1
-    by = load_shorts(log.rows, at)
-    for n in 0..max_errors {
-      crossings = load_shorts(log.crossings[n], at)
-      others = shorts(k => crossings[k] ^ first)
-      chosen = logged & u64(masks.bitmask_x32(k => others[k] < side))
-      _ = append_chosen(by, chosen, edit rows, end)
-      end = append_chosen(others, chosen, edit crossed, end)
+  claim @size <= old @size + log.most_flips()
+  claim every row in 0..side {
+    every column in 0..side {
+      @has(row, column) == ((old self).has(row, column) != is_flipped(log.made, column, row))
     }
   }
 
-  end
+  simd512.enable()
+  @transpose()
+  @add_log(log, 0)
+  @transpose()
+}
+
+inline fn Flips.transpose(edit self) {
+  claim @size == old @size
+  claim every row in 0..side {
+    every column in 0..side { @has(row, column) == (old self).has(column, row) }
+  } by {
+    pairs.transpose(@rows[..@size], @columns[..@size], row, column)
+  }
+
+  swap(edit @rows, edit @columns)
+}
+
+// Adds the log's bits that cross the block whose rows start at `first`, with those as the columns.
+inline fn Flips.add_log(edit self, log: Log, first: u16) {
+  require first == 0 or first == next_rows
+  claim @size <= old @size + log.most_flips()
+  claim every row in 0..side {
+    every column in 0..side {
+      @has(row, column)
+        == ((old self).has(row, column) != is_flipped(log.made, row, first + column))
+    }
+  }
+
+  for part in 0..log.size.ceil_div(32) {
+    spec done = min(32 * part, log.size)
+
+    invariant @size <= old @size + max_errors * done
+    invariant every row in 0..side {
+      every column in 0..side {
+        @has(row, column)
+          == ((old self).has(row, column)
+            != is_listed(log.rows, log.crossings, done, row, first + column))
+      }
+    }
+
+    count = min(log.size - 32 * part, 32)
+    @rows.grow_to(@size + 32 * max_errors, 0)
+    @columns.grow_to(@size + 32 * max_errors, 0)
+    @add_vector(log.rows, log.crossings[0], 32 * part, count, first)
+    @add_vector(log.rows, log.crossings[1], 32 * part, count, first)
+    @add_vector(log.rows, log.crossings[2], 32 * part, count, first)
+  }
+
+  if not log.folded.is_empty() { @add_folded(log.folded, first) }
+}
+
+// Does that for `count` entries from `at` on, with one of their three crossings.
+inline fn Flips.add_vector(
+  edit self,
+  rows: [u16],
+  crossings: [u16],
+  at: Size,
+  count: Int,
+  first: u16,
+) {
+  require at + 32 <= rows.size, at + 32 <= crossings.size, 0 <= count <= 32
+  require @size + 32 <= @rows.size, @size + 32 <= @columns.size
+  proved require (first == 0 or first == next_rows) and are_below(rows[..at + count], side)
+  claim @size <= old @size + count
+    and @rows.size == old @rows.size
+    and @columns.size == old @columns.size
+  claim every row in 0..side {
+    every column in 0..side {
+      (@has(row, column) != (old self).has(row, column))
+        == (is_odd(rows[..at + count], crossings[..at + count], row, first + column)
+          != is_odd(rows[..at], crossings[..at], row, first + column))
+    }
+  }
+
+  own = load_shorts(rows, at)
+  loaded = load_shorts(crossings, at)
+  others = shorts(k => loaded[k] ^ first)
+  chosen = ((u64(1) << count) - 1) & u64(masks.bitmask_x32(k => others[k] < side))
+  prove every k in 0..32 { has_bit(chosen, k) == (k < count and others[k] < side) }
+  proof later_lanes_add_nothing(own, chosen, count, 32)
+  proof later_lanes_add_nothing(others, chosen, count, 32)
+  _ = append_chosen(own, chosen, edit @rows, @size)
+  @size = append_chosen(others, chosen, edit @columns, @size)
+
+  spec (more_rows, more_columns) =
+    (chosen_lanes(own, chosen, count), chosen_lanes(others, chosen, count))
+  prove every row in 0..side {
+    every column in 0..side {
+      (@has(row, column) != (old self).has(row, column))
+        == (is_odd(rows[..at + count], crossings[..at + count], row, first + column)
+          != is_odd(rows[..at], crossings[..at], row, first + column))
+    }
+  } by {
+    selection_is_right(rows, crossings, at, first, own, others, chosen, count, row, column)
+    pairs.join(
+      (old @rows)[..old @size],
+      (old @columns)[..old @size],
+      more_rows,
+      more_columns,
+      row,
+      column,
+    )
+  }
+}
+
+fn Flips.add_folded(edit self, folded: [[u64; crossing_words]], first: u16) {
+  require folded.size == side, first == 0 or first == next_rows
+  claim @size <= old @size + side * side
+  claim every row in 0..side {
+    every column in 0..side {
+      @has(row, column) == ((old self).has(row, column) != is_set(folded, row, first + column))
+    }
+  }
+
+  for at in 0..side * side / 64 {
+    invariant @size <= old @size + 64 * at
+    invariant every row in 0..side {
+      every column in 0..side {
+        @has(row, column)
+          == ((old self).has(row, column)
+            != (8 * row + column / 64 < at and is_set(folded, row, first + column)))
+      }
+    }
+
+    @add_word(Row(at / 8), at % 8, folded[at / 8][first / 64 + at % 8])
+  }
+}
+
+// Adds the flips that are set in a row's nth word.
+inline fn Flips.add_word(edit self, own_row: Row, n: Int, word: u64) {
+  require 0 <= n < 8
+  claim @size <= old @size + 64
+  claim every row in 0..side {
+    every column in 0..side {
+      (@has(row, column) != (old self).has(row, column))
+        == (row == own_row and column / 64 == n and has_bit(word, column % 64))
+    }
+  }
+
+  var left = word
+  spec var next = 0
+  while left != 0 {
+    invariant 0 <= next <= 64 and @size <= old @size + next
+    invariant every k in 0..64 { has_bit(left, k) == (k >= next and has_bit(word, k)) }
+    invariant every row in 0..side {
+      every column in 0..side {
+        (@has(row, column) != (old self).has(row, column))
+          == (row == own_row
+            and column / 64 == n
+            and column % 64 < next
+            and has_bit(word, column % 64))
+      }
+    }
+
+    k = masks.first_set_bit(left)
+    left = masks.clear_first_set_bit(left)
+    @add(own_row, Row(64 * n + k))
+    spec next = k + 1
+  }
+}
+
+fn Flips.add(edit self, new_row: Row, new_column: Row) {
+  claim @size == old @size + 1
+  claim every row in 0..side {
+    every column in 0..side {
+      @has(row, column)
+        == ((old self).has(row, column) != (row == new_row and column == new_column))
+    }
+  }
+
+  @rows.grow_to(@size + 1, 0)
+  @columns.grow_to(@size + 1, 0)
+  (@rows[@size], @columns[@size]) = (new_row, new_column)
+  @size += 1
+  prove @rows[..@size - 1] == (old @rows)[..old @size]
+  prove @columns[..@size - 1] == (old @columns)[..old @size]
+  proof pairs.add_one(@rows[..@size], @columns[..@size], @size - 1)
 }
 
 // Makes the flips and forgets them. Returns how many of the frame's bits ended up changed.

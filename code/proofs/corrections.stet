@@ -74,3 +74,45 @@ proof fn lanes_flip_the_same(
     )
   }
 }
+
+proof fn later_lanes_add_nothing(lanes: [u16], mask: u64, count: Int, end: Int) {
+  require 0 <= count <= end <= lanes.size, every k in count..end { not has_bit(mask, k) }
+  decreases end
+  claim chosen_lanes(lanes, mask, end) == chosen_lanes(lanes, mask, count)
+
+  if end > count { later_lanes_add_nothing(lanes, mask, count, end - 1) }
+}
+
+// The lanes that `Flips.add_vector` chooses have the same flips as the log, for its block.
+proof fn selection_is_right(
+  rows: [u16],
+  crossings: [u16],
+  at: Int,
+  first: u16,
+  own: [u16],
+  others: [u16],
+  mask: u64,
+  count: Int,
+  row: Int,
+  column: Int,
+) {
+  require 0 <= at, 0 <= count <= 32, at + 32 <= rows.size, at + 32 <= crossings.size
+  require own.size == 32, others.size == 32, first == 0 or first == next_rows, 0 <= column < side
+  require every k in 0..count {
+    own[k] == rows[at + k]
+      and others[k] == crossings[at + k] ^ first
+      and has_bit(mask, k) == (others[k] < side)
+  }
+
+  decreases count
+  claim is_odd(chosen_lanes(own, mask, count), chosen_lanes(others, mask, count), row, column)
+    == (is_odd(rows[..at + count], crossings[..at + count], row, first + column)
+      != is_odd(rows[..at], crossings[..at], row, first + column))
+
+  if count > 0 {
+    k = count - 1
+    selection_is_right(rows, crossings, at, first, own, others, mask, k, row, column)
+    pairs.add_lane(own, others, mask, k, row, column)
+    prove (crossings[at + k] ^ first == column) == (crossings[at + k] == first + column)
+  }
+}
