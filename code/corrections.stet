@@ -7,8 +7,8 @@ import masks
 import cpu/simd512
 import ./batch
 import ./bch { max_errors }
-import ./layout { frame_size, payload_size, row_payload_size, side }
-import ./pairs { is_odd }
+import ./layout { frame_size, payload_bit, payload_columns, payload_size, row_payload_size, side }
+import ./pairs { count_odd, is_odd }
 import ./vectors { Half, append_chosen, are_below, chosen_lanes, half_of_mask, load_shorts, shorts }
 
 // A row names one of its bits by the other row that the bit is in. The previous block's rows are
@@ -505,25 +505,67 @@ fn Flips.add(edit self, new_row: Row, new_column: Row) {
 // Makes the flips and forgets them. Returns how many of the frame's bits ended up changed.
 pub simd fn Flips.apply(edit self, edit payload: List<u8>) -> Size {
   require payload.size == payload_size
+  claim @size == 0 and payload.size == payload_size and result <= old @size
+  claim result == range_list(0, side * side).count(n => (old self).has(n / side, n % side))
+  claim every row in 0..side {
+    every column in 0..payload_columns {
+      payload_bit(payload, row, column)
+        == (payload_bit(old payload, row, column) != (old self).has(row, column))
+    }
+  }
 
   simd512.enable()
+  spec (rows, columns) = (@rows[..@size], @columns[..@size])
   size = replace(edit @size, 0)
   @seen.grow_to(2 * size, 0)
 
   // The parity bits are only flipped to be counted, so they may as well start as zeros.
   payload.grow_to(frame_size, 0)
   find_bytes(edit @rows[..size], edit @columns[..size])
-  undone = flip_bits(edit payload, @rows[..size], @columns[..size], edit @seen[..2 * size])
+  undone = flip_bits(
+    edit payload,
+    @rows[..size],
+    @columns[..size],
+    edit @seen[..2 * size],
+    proof_only(rows),
+    proof_only(columns),
+  )
   payload.truncate(payload_size)
-  Size.of(size - 2 * undone) else panic("each flip that's undone was made first")
+  size - 2 * undone
 }
 
-// Replaces each row with the offset of its bit's byte, and each column with the bit's mask. The
-// parity bits go after the payload.
+// Where a bit's byte is, if the parity bits go after the payload.
+spec fn offset_of(row: Int, column: Int) -> Int {
+  if column < payload_columns {
+    row * row_payload_size + column / 8
+  } else {
+    payload_size + 4 * row + (column - payload_columns) / 8
+  }
+}
+
+spec fn are_found(rows: [u16], columns: [u16], offsets: [u16], bits: [u16], count: Int) -> Bool {
+  require 0 <= count <= rows.size,
+    columns.size == rows.size,
+    offsets.size == rows.size,
+    bits.size == rows.size
+
+  every n in 0..count {
+    offsets[n] == offset_of(rows[n], columns[n]) and bits[n] == 1 << (columns[n] % 8)
+  }
+}
+
+// Replaces each row with the offset of its bit's byte, and each column with the bit's mask.
 inline fn find_bytes(edit rows: [u16], edit columns: [u16]) {
   require rows.size == columns.size
+  proved require are_below(rows, side) and are_below(columns, side)
+  claim are_found(old rows, old columns, rows, columns, rows.size)
 
   for n in 0..rows.size {
+    invariant are_found(old rows, old columns, rows, columns, n)
+    invariant every k in n..rows.size {
+      rows[k] == (old rows)[k] and columns[k] == (old columns)[k]
+    }
+
     (row, byte) = (Row(rows[n]), Row(columns[n]) / 8)
     rows[n] = if byte < row_payload_size {
       row * row_payload_size + byte
@@ -535,20 +577,64 @@ inline fn find_bytes(edit rows: [u16], edit columns: [u16]) {
   }
 }
 
+spec fn are_made(rows: [u16], columns: [u16], before: [u8], after: [u8]) -> Bool {
+  require rows.size == columns.size, before.size == frame_size, after.size == frame_size
+
+  every row in 0..side {
+    every column in 0..side {
+      has_bit(after[offset_of(row, column)], column % 8)
+        == (has_bit(before[offset_of(row, column)], column % 8)
+          != is_odd(rows, columns, row, column))
+    }
+  }
+}
+
 // Returns how many of the flips changed a bit back to how it arrived. `seen` is working space.
-inline fn flip_bits(edit bytes: [u8], offsets: [u16], bits: [u16], edit seen: [u8]) -> Int {
-  require bits.size == offsets.size, seen.size == 2 * offsets.size
+inline fn flip_bits(
+  edit bytes: [u8],
+  offsets: [u16],
+  bits: [u16],
+  edit seen: [u8],
+  rows: ProofOnly<List<u16>>,
+  columns: ProofOnly<List<u16>>,
+) -> Int {
+  require bytes.size == frame_size, bits.size == offsets.size, seen.size == 2 * offsets.size
+  proved require rows.size == offsets.size and columns.size == offsets.size
+  proved require are_below(rows, side) and are_below(columns, side)
+  proved require are_found(rows, columns, offsets, bits, offsets.size)
+  claim are_made(rows, columns, old bytes, bytes)
+  claim result >= 0 and offsets.size - 2 * result == count_odd(rows, columns)
 
   seen.edit_split(offsets.size, (edit arrived, edit flipped) => {
-    for n, offset in offsets { arrived[n] = bytes[offset] }
     for n, offset in offsets {
+      invariant every k in 0..n { arrived[k] == bytes[offsets[k]] }
+
+      arrived[n] = bytes[offset]
+    }
+
+    for n, offset in offsets {
+      invariant are_made(rows[..n], columns[..n], old bytes, bytes)
+      invariant every k in 0..n {
+        ((arrived[k] ^ flipped[k]) & u8.wrap(bits[k]) != 0)
+          == is_odd(rows[..k + 1], columns[..k + 1], rows[k], columns[k])
+      }
+
+      spec before = bytes
       byte = bytes[offset] ^ u8.wrap(bits[n])
       (bytes[offset], flipped[n]) = (byte, byte)
+      proof make_one_more(rows, columns, n, old bytes, before, bytes, u8.wrap(bits[n]))
     }
 
     // As a loop of its own, this is vectorized.
     var undone = 0
-    for n, bit in bits { undone += Int((arrived[n] ^ flipped[n]) & u8.wrap(bit) == 0) }
+    proof pairs.count_none(rows[..0], columns[..0])
+    for n, bit in bits {
+      invariant 0 <= undone <= n and n - 2 * undone == count_odd(rows[..n], columns[..n])
+
+      proof pairs.count_one_more(rows, columns, n)
+      undone += Int((arrived[n] ^ flipped[n]) & u8.wrap(bit) == 0)
+    }
+
     undone
   })
 }

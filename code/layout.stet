@@ -26,6 +26,15 @@ WrongSize is Shown {
   fn text(self) -> Text { "expected {@expected} bytes, but was given {@actual}" }
 }
 
+// A row's payload is in this many columns, and its parity in the rest.
+pub const payload_columns = 8 * row_payload_size
+
+pub spec fn payload_bit(payload: [u8], row: Int, column: Int) -> Bool {
+  require payload.size == payload_size, 0 <= row < side, 0 <= column < payload_columns
+
+  has_bit(payload[row * row_payload_size + column / 8], column % 8)
+}
+
 // Whether this is what a fiber gives when it's stuck at zeros or at ones.
 pub spec fn is_stuck(frame: [u8]) -> Bool {
   (every byte in frame { byte == 0 }) or (every byte in frame { byte == 255 })

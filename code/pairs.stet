@@ -65,3 +65,32 @@ pub proof fn add_lane(rows: [u16], columns: [u16], mask: u64, k: Int, row: Int, 
     column,
   )
 }
+
+// How many of a block's bits end up flipped.
+pub spec fn count_odd(rows: [u16], columns: [u16]) -> Int {
+  require rows.size == columns.size
+
+  range_list(0, side * side).count(n => is_odd(rows, columns, n / side, n % side))
+}
+
+pub proof fn count_none(rows: [u16], columns: [u16]) {
+  require rows.size == 0, columns.size == 0
+  claim count_odd(rows, columns) == 0
+}
+
+// A flip changes one more bit, unless it changes one back.
+pub proof fn count_one_more(rows: [u16], columns: [u16], n: Int) {
+  require rows.size == columns.size, 0 <= n < rows.size, rows[n] < side, columns[n] < side
+
+  spec is_changed = is_odd(rows[..n + 1], columns[..n + 1], rows[n], columns[n])
+  claim count_odd(rows[..n + 1], columns[..n + 1])
+    == count_odd(rows[..n], columns[..n]) + if is_changed { 1 } else { -1 }
+
+  add_one(rows, columns, n)
+  count_differs_at(
+    range_list(0, side * side),
+    side * Int(rows[n]) + columns[n],
+    i => is_odd(rows[..n + 1], columns[..n + 1], i / side, i % side),
+    i => is_odd(rows[..n], columns[..n], i / side, i % side),
+  )
+}

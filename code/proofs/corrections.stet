@@ -116,3 +116,41 @@ proof fn selection_is_right(
     prove (crossings[at + k] ^ first == column) == (crossings[at + k] == first + column)
   }
 }
+
+proof fn flip_in_byte(arrived: u8, byte: u8, mask: u8, k: Int) {
+  require 0 <= k < 8, mask == 1 << k
+  claim every j in 0..8 { has_bit(byte ^ mask, j) == (has_bit(byte, j) != (j == k)) }
+  claim ((arrived ^ byte ^ mask) & mask != 0) == (has_bit(arrived, k) != has_bit(byte ^ mask, k))
+}
+
+// No two bits share a place, so making a flip changes just its own.
+proof fn make_one_more(
+  rows: [u16],
+  columns: [u16],
+  n: Int,
+  arrived: [u8],
+  before: [u8],
+  after: [u8],
+  mask: u8,
+) {
+  require rows.size == columns.size, 0 <= n < rows.size, rows[n] < side, columns[n] < side
+  require arrived.size == frame_size, before.size == frame_size, mask == 1 << (columns[n] % 8)
+
+  spec at = offset_of(rows[n], columns[n])
+
+  require after == before.with_item_at(at, before[at] ^ mask)
+  require are_made(rows[..n], columns[..n], arrived, before)
+
+  claim are_made(rows[..n + 1], columns[..n + 1], arrived, after)
+  claim ((arrived[at] ^ after[at]) & mask != 0)
+    == is_odd(rows[..n + 1], columns[..n + 1], rows[n], columns[n])
+
+  pairs.add_one(rows, columns, n)
+  flip_in_byte(arrived[at], before[at], mask, columns[n] % 8)
+  prove every row in 0..side {
+    every column in 0..side {
+      (offset_of(row, column) == at and column % 8 == columns[n] % 8)
+        == (row == rows[n] and column == columns[n])
+    }
+  }
+}
