@@ -1,11 +1,15 @@
 // Visits the touched rows of one block.
 
+part proofs/sweep
+
 import masks
 import cpu/simd
 import cpu/simd512
 import ./batch
 import ./bch { Check, max_errors }
-import ./corrections { Crossing, Log, Proposal, Proposals, Row, is_a_bit, next_rows, own_rows }
+import ./corrections {
+  Crossing, Log, Proposal, Proposals, Row, is_a_bit, is_flipped, next_rows, own_rows,
+}
 import ./layout { side }
 import ./report { Statistics }
 import ./vectors { append_chosen, half_of_mask, load_shorts, shorts }
@@ -25,6 +29,50 @@ pub type Scratch { queue: [u16; side + 32], crossed: [u8; 3 * side] }
 
 pub fn Scratch.new() -> Scratch { Scratch { queue: [0; side + 32], crossed: [0; 3 * side] } }
 
+// What flipping a row's bit does to that row's own check.
+spec fn own_effect(crossing: Crossing) -> Check {
+  if crossing < own_rows { return bch.signature(crossing) }
+  if crossing < next_rows { 0 } else { bch.signature(side + crossing - next_rows) }
+}
+
+// What a correction does to the check of a row, which is numbered as a crossing is.
+spec fn effect_of_one(proposal: Proposal, at: Int) -> Check {
+  row = Int(proposal.row)
+  [a, b, c] = proposal.crossings
+  if at == own_rows + row { return own_effect(a) ^ own_effect(b) ^ own_effect(c) }
+  if own_rows <= at < next_rows or not proposal.flips(row, at) { return 0 }
+  bch.signature(if at < own_rows { side + row } else { row })
+}
+
+pub spec fn effect(made: [Proposal], at: Int) -> Check {
+  last = made.size - 1
+  if last < 0 { 0 } else { effect(made[..last], at) ^ effect_of_one(made[last], at) }
+}
+
+// Whether the checks have changed just as the corrections have, and a released block hasn't.
+pub spec fn are_in_step(
+  old_checks: [Check],
+  old_made: [Proposal],
+  checks: [Check],
+  made: [Proposal],
+  follows_released: Bool,
+) -> Bool {
+  require old_checks.size == 3 * side, checks.size == 3 * side
+
+  (every at in 0..3 * side {
+    checks[at] ^ effect(made, at) == old_checks[at] ^ effect(old_made, at)
+  })
+    and if follows_released {
+      (every at in 0..own_rows { checks[at] == old_checks[at] }) and every row in 0..side {
+        every at in 0..own_rows { is_flipped(made, row, at) == is_flipped(old_made, row, at) }
+      }
+    }
+}
+
+pub spec fn are_resolved(checks: [Check]) -> Bool {
+  every check in checks { check == 0 }
+}
+
 // `checks` and `touched` cover three blocks: the previous one, this one and the next. Returns
 // whether any of this one's rows were touched.
 pub inline fn correct_rows(
@@ -37,6 +85,10 @@ pub inline fn correct_rows(
 ) -> Bool {
   require checks.size == 3 * side, touched.size == 3 * mark_words
   claim if follows_released { checks[..own_rows] == (old checks)[..own_rows] }
+  claim are_in_step(old checks, old log.made, checks, log.made, follows_released)
+  claim if are_resolved((old checks)[own_rows..next_rows]) {
+    checks == old checks and log.made == old log.made
+  }
 
   var count = 0
   for word in 0..mark_words { count += touched[mark_words + word].count_ones() }
@@ -69,7 +121,10 @@ inline fn correct_singly(
 ) {
   proved require checks.size == 3 * side and touched.size == 3 * mark_words
   proved require count == touched[mark_words..2 * mark_words].sum(mark => mark.count_ones())
-  claim if follows_released { checks[..own_rows] == (old checks)[..own_rows] }
+  claim are_in_step(old checks, old log.made, checks, log.made, follows_released)
+  claim if are_resolved((old checks)[own_rows..next_rows]) {
+    checks == old checks and log.made == old log.made
+  }
 
   var marks = [u64(0); mark_words], marked_words: u64 = 0
   for word in 0..mark_words {
@@ -78,6 +133,11 @@ inline fn correct_singly(
   }
 
   for done in 0..count {
+    invariant are_in_step(old checks, old log.made, checks, log.made, follows_released)
+    invariant if are_resolved((old checks)[own_rows..next_rows]) {
+      checks == old checks and log.made == old log.made
+    }
+
     invariant marks.sum(mark => mark.count_ones()) == count - done
     invariant marked_words < 1 << mark_words
     invariant every word in 0..mark_words { has_bit(marked_words, word) == (marks[word] != 0) }
@@ -91,7 +151,17 @@ inline fn correct_singly(
     statistics.rows_decoded += 1
     proposal = propose(row, bch.locate(checks[own_rows + row]) else continue)
     if proposal.has_repeat() { continue }
+    spec before = checks
     if try_to_make(proposal, follows_released, edit checks, edit statistics) {
+      proof step_on(
+        old checks,
+        old log.made,
+        before,
+        log.made,
+        checks,
+        [proposal],
+        follows_released,
+      )
       for crossing in proposal.crossings { touched[crossing / 64] |= u64(1) << (crossing % 64) }
       log.add(proposal)
     }
@@ -109,12 +179,20 @@ simd fn correct_in_batches(
   follows_released: Bool,
 ) {
   require checks.size == 3 * side, touched.size == 3 * mark_words
-  claim if follows_released { checks[..own_rows] == (old checks)[..own_rows] }
+  claim are_in_step(old checks, old log.made, checks, log.made, follows_released)
+  claim if are_resolved((old checks)[own_rows..next_rows]) {
+    checks == old checks and log.made == old log.made
+  }
 
   simd512.enable()
   simd.enable_gathers()
   count = list_rows(touched.chunk(1, mark_words), edit scratch.queue)
   for first in 0..count by batch.size {
+    invariant are_in_step(old checks, old log.made, checks, log.made, follows_released)
+    invariant if are_resolved((old checks)[own_rows..next_rows]) {
+      checks == old checks and log.made == old log.made
+    }
+
     queued = u64.max_value() >> max(first + batch.size - count, 0)
     rows = rows_from(scratch.queue, first)
     var positions = [[u16(0); batch.size]; max_errors]
@@ -122,6 +200,7 @@ simd fn correct_in_batches(
     if located == 0 { continue }
 
     proposals = propose_batch(rows, positions)
+    spec before = checks
     made = make_batch(
       proposals,
       located & ~masks.bitmask_x64(k => proposals.at(k).has_repeat()),
@@ -130,6 +209,8 @@ simd fn correct_in_batches(
       edit statistics,
       edit scratch.crossed,
     )
+    spec added = proposals.chosen(made, 0, batch.size)
+    proof step_on(old checks, old log.made, before, log.made, checks, added, follows_released)
     log.add_batch(proposals, made)
   }
 
@@ -146,7 +227,7 @@ inline fn locate_rows(
   edit statistics: Statistics,
 ) -> u64 {
   require checks.size == 3 * side
-  claim result & ~queued == 0
+  claim if are_resolved(checks[own_rows..next_rows]) { result == 0 }
 
   var own = [Check(0); batch.size]
   for k in 0..batch.size { own[k] = checks[own_rows + Int(rows[k])] }
@@ -166,20 +247,52 @@ inline fn make_batch(
   edit crossed: [u8; 3 * side],
 ) -> u64 {
   require checks.size == 3 * side
-  claim if follows_released { checks[..own_rows] == (old checks)[..own_rows] }
+  proved require every k in 0..batch.size {
+    if has_bit(located, k) { is_well_formed(proposals.at(k)) }
+  }
+
+  claim are_in_step(
+    old checks,
+    [],
+    checks,
+    proposals.chosen(result, 0, batch.size),
+    follows_released,
+  )
 
   var left = located, made = located
+  spec var next = 0
   while left != 0 {
+    invariant 0 <= next <= batch.size
+    invariant every k in 0..batch.size { has_bit(left, k) == (k >= next and has_bit(located, k)) }
+    invariant every k in next..batch.size { has_bit(made, k) == has_bit(located, k) }
+    invariant are_in_step(old checks, [], checks, proposals.chosen(made, 0, next), follows_released)
+
+    spec (before, made_before) = (checks, made)
     k = masks.first_set_bit(left)
     left = masks.clear_first_set_bit(left)
     proposal = proposals.at(k)
     if try_to_make(proposal, follows_released, edit checks, edit statistics) {
       for crossing in proposal.crossings { crossed[crossing] = 1 }
+      proof step_on(
+        old checks,
+        [],
+        before,
+        proposals.chosen(made, 0, next),
+        checks,
+        [proposal],
+        follows_released,
+      )
+      proof same_choice(proposals, made, k, made, next)
     } else {
       made ^= u64(1) << k
+      proof corrections.flip_one_bit(made_before, k)
+      proof same_choice(proposals, made, k + 1, made_before, next)
     }
+
+    spec next = k + 1
   }
 
+  proof same_choice(proposals, made, batch.size, made, next)
   made
 }
 
@@ -190,8 +303,22 @@ inline fn try_to_make(
   edit checks: [Check],
   edit statistics: Statistics,
 ) -> Bool {
+  require checks.size == 3 * side
+  proved require is_well_formed(proposal)
+  claim if result {
+    are_in_step(old checks, [], checks, [proposal], follows_released)
+  } else {
+    checks == old checks
+  }
+
   row = Int(proposal.row)
   [a, b, c] = proposal.crossings
+  prove every at in 0..3 * side { effect([proposal], at) == effect_of_one(proposal, at) }
+  prove every r in 0..side {
+    every at in 0..3 * side { is_flipped([proposal], r, at) == proposal.flips(r, at) }
+  }
+
+  proof own_effects_are_listed()
 
   // This is what lets the row's check be set to 0, so nothing rests on how the errors were located.
   if own_effects[a] ^ own_effects[b] ^ own_effects[c] != checks[own_rows + row] { return false }
@@ -214,10 +341,30 @@ inline fn try_to_make(
   checks[b] = at_b ^ if b < own_rows { in_previous } else { in_next }
   checks[c] = at_c ^ if c < own_rows { in_previous } else { in_next }
   checks[own_rows + row] = 0
+  prove every at in 0..3 * side {
+    checks[at] == (old checks)[at] ^ effect_of_one(proposal, at)
+  } by {
+    cases at == own_rows + row, at == a, at == b, at == c
+  }
+
+  prove every at in 0..3 * side { checks[at] ^ effect_of_one(proposal, at) == (old checks)[at] }
   true
 }
 
+// Whether a proposal names no bit twice, and no other row of its own block.
+spec fn is_well_formed(proposal: Proposal) -> Bool {
+  not proposal.has_repeat() and crosses_rightly(proposal)
+}
+
+spec fn crosses_rightly(proposal: Proposal) -> Bool {
+  every n in 0..max_errors {
+    is_a_bit(proposal.crossings[n]) or proposal.crossings[n] == own_rows + proposal.row
+  }
+}
+
 inline fn propose(row: Row, correction: bch.Correction) -> Proposal {
+  claim crosses_rightly(result)
+
   var crossings = [Crossing(0); max_errors]
   for n in 0..max_errors {
     position = if n < correction.count { correction.positions[n] } else { bch.length }
@@ -228,6 +375,8 @@ inline fn propose(row: Row, correction: bch.Correction) -> Proposal {
 }
 
 inline fn propose_batch(rows: [Row; batch.size], positions: batch.Positions) -> Proposals {
+  claim every k in 0..batch.size { crosses_rightly(result.at(k)) }
+
   var crossings = [[Crossing(0); batch.size]; max_errors]
   for n in 0..max_errors {
     for k in 0..batch.size { crossings[n][k] = crossing_at(positions[n][k], rows[k]) }
@@ -239,6 +388,8 @@ inline fn propose_batch(rows: [Row; batch.size], positions: batch.Positions) -> 
 // A missing error crosses the row itself, whose check is about to be cleared. So every correction
 // can be made as if it had three, with no branch.
 inline fn crossing_at(position: u16, row: Row) -> Crossing {
+  claim is_a_bit(result) or result == own_rows + row
+
   if position < bch.length { position + (position & side) } else { own_rows + row }
 }
 
@@ -279,6 +430,8 @@ inline fn rows_from(queue: [u16], first: Int) -> [Row; batch.size] {
 }
 
 fn list_own_effects() -> [Check; 3 * side] {
+  claim every crossing in 0..3 * side { result[crossing] == own_effect(Crossing(crossing)) }
+
   var listed = [Check(0); 3 * side]
   for n in 0..side {
     listed[n] = bch.signature(n)

@@ -7,7 +7,7 @@ import ./corrections { Flips, Log }
 import ./layout { side }
 import ./received { Received }
 import ./report { Released, Statistics }
-import ./sweep { mark_words }
+import ./sweep { are_resolved, mark_words }
 
 // A block's current bits are those that were received, with the flips in its log and the next's.
 type Slot { received: Received, log: Log, statistics: Statistics }
@@ -224,8 +224,4 @@ fn may_be_lost(distance_from_stuck: Int, corrected_bits: Size) -> Bool {
 simd fn count_unresolved(checks: [Check]) -> Size {
   simd512.enable()
   checks.count(check => check != 0)
-}
-
-spec fn are_resolved(checks: [Check]) -> Bool {
-  every check in checks { check == 0 }
 }
