@@ -4,6 +4,8 @@
 // Each position has a locator in the field. That's x^(1023 - position), except at position 0,
 // which extends the code and has the locator 0.
 
+part proofs/bch
+
 import ./field { Element }
 
 pub const length = 1024
@@ -27,6 +29,22 @@ const positions_by_locator = list_positions()
 
 // Returns what flipping the bit at this position does to a word's check.
 pub fn signature(position: Position) -> Check { signatures[position] }
+
+// The check of a word whose only set bits are among the `count` from position `first` on. They're
+// numbered from 0 for `is_set`.
+pub spec fn check_of(first: Int, count: Int, is_set: fn(Int) -> Bool) -> Check {
+  opaque
+
+  require 0 <= first, 0 <= count <= length - first
+
+  if count == 0 { return 0 }
+  check_of(first, count - 1, is_set)
+    ^ if is_set(count - 1) { signature(first + count - 1) } else { 0 }
+}
+
+pub spec fn check_of_parity(parity: u32) -> Check {
+  check_of(length - parity_bits, parity_bits, n => has_bit(parity, n))
+}
 
 // Returns the parity bits that complete a codeword, given its check while they're all 0.
 pub fn parity_for(check: Check) -> u32 {

@@ -10,6 +10,10 @@ pub type Words = [u64; 8]
 // The first or the second of two.
 pub type Half = Int where 0 <= it <= 1
 
+pub spec fn bit_in(vector: Words, n: Int) -> Bool {
+  0 <= n < 512 and has_bit(vector[n / 64], n % 64)
+}
+
 // These four make a vector from a function of the lane.
 pub inline fn bytes(lane: fn(Int) -> u8) -> Bytes {
   var vector = [u8(0); 64]
