@@ -1,5 +1,7 @@
 // Vectors of 64 bytes. With AVX-512, each step here is one instruction, or none.
 
+part proofs/vectors
+
 import cpu/filters
 
 pub type Bytes = [u8; 64]
@@ -12,6 +14,12 @@ pub type Half = Int where 0 <= it <= 1
 
 pub spec fn bit_in(vector: Words, n: Int) -> Bool {
   0 <= n < 512 and has_bit(vector[n / 64], n % 64)
+}
+
+pub spec fn byte_in(vector: Words, n: Int) -> u8 {
+  require 0 <= n < 64
+
+  u8.wrap(vector[n / 8] >> (8 * (n % 8)))
 }
 
 // These four make a vector from a function of the lane.
@@ -48,6 +56,8 @@ pub inline fn load(source: [u8], at: Int) -> Words {
 pub inline fn xor(a: Words, b: Words) -> Words { words(k => a[k] ^ b[k]) }
 
 pub inline fn as_bytes(vector: Words) -> Bytes {
+  claim every k in 0..64 { result[k] == byte_in(vector, k) }
+
   bytes(k => u8.wrap(vector[k / 8] >> (8 * (k % 8))))
 }
 

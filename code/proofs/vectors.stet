@@ -1,0 +1,13 @@
+part of vectors
+
+pub proof fn bits_of_bytes(vector: Words, n: Int, k: Int) {
+  require 0 <= n < 64, 0 <= k < 8
+  claim has_bit(byte_in(vector, n), k) == bit_in(vector, 8 * n + k)
+
+  bits_of_a_byte(vector[n / 8], n % 8, k)
+}
+
+proof fn bits_of_a_byte(word: u64, n: Int, k: Int) {
+  require 0 <= n < 8, 0 <= k < 8
+  claim has_bit(u8.wrap(word >> (8 * n)), k) == has_bit(word, 8 * n + k) by bits
+}
