@@ -41,7 +41,12 @@ simd fn Encoder.frame_of(edit self, payload: [u8]) -> List<u8> {
   var frame = List<u8>(), sums = columns.Sums.new(), lines = [[u32(0); 16]; group_size]
   frame.reserve_exact(frame_size)
   for band in 0..columns.bands {
+    invariant frame.size == band * band_rows * layout.row_size and sums.added == frame
+
     for step in 0..band_rows / group_size {
+      invariant frame.size == (band * band_rows + step * group_size) * layout.row_size
+      invariant sums.added.is_prefix_of(frame)
+
       first = band * band_rows + step * group_size
       group = payload[first * row_payload_size..(first + group_size) * row_payload_size]
       remainders = rows.remainders(n => padded_row(group, n), n => straddle(group, n))

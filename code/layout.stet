@@ -35,6 +35,21 @@ pub spec fn payload_bit(payload: [u8], row: Int, column: Int) -> Bool {
   has_bit(payload[row * row_payload_size + column / 8], column % 8)
 }
 
+pub spec fn frame_bit(frame: [u8], row: Int, column: Int) -> Bool {
+  0 <= column < side
+    and frame.get(row * row_size + column / 8) is some(byte)
+    and has_bit(byte, column % 8)
+}
+
+pub spec fn mask_bit(row: Int, column: Int) -> Bool {
+  0 <= row < side and has_bit(masks[row], column - payload_columns)
+}
+
+// A bit of a frame's block, which is what's left when the mask is taken off.
+pub spec fn block_bit(frame: [u8], row: Int, column: Int) -> Bool {
+  frame_bit(frame, row, column) != mask_bit(row, column)
+}
+
 // Whether this is what a fiber gives when it's stuck at zeros or at ones.
 pub spec fn is_stuck(frame: [u8]) -> Bool {
   (every byte in frame { byte == 0 }) or (every byte in frame { byte == 255 })
@@ -52,12 +67,26 @@ pub fn parity_only(frame: [u8]) -> List<u8> {
 
 // Returns the frame of a block whose bits are all 0.
 pub fn blank_frame() -> List<u8> {
-  var frame = List.filled(frame_size, u8(0))
-  for row in 0..side {
-    frame.store_le32(row * row_size + row_payload_size, masks[row])
+  claim result.size == frame_size
+  claim every row in 0..side {
+    every column in 0..side { not block_bit(result, row, column) }
+  }
+
+  frame = List.filled_by(frame_size, n => blank_byte(n / row_size, n % row_size))
+  prove every row in 0..side {
+    every column in 0..side { not block_bit(frame, row, column) }
+  } by {
+    prove frame[row * row_size + column / 8] == blank_byte(row, column / 8)
   }
 
   frame
+}
+
+fn blank_byte(row: Int, n: Int) -> u8 {
+  require 0 <= row < side, 0 <= n < row_size
+  claim every k in 0..8 { has_bit(result, k) == mask_bit(row, 8 * n + k) }
+
+  if n < row_payload_size { 0 } else { u8.wrap(masks[row] >> (8 * (n - row_payload_size))) }
 }
 
 // Marsaglia's xorshift32, from his own seed. The masks have to have an odd number of ones in all.

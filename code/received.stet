@@ -30,6 +30,7 @@ pub simd fn Received.new(
   // `Flips.apply` needs room for the parity bits too.
   payload.reserve_exact(frame_size)
   for band in 0..columns.bands {
+    invariant sums.added == frame[..band * band_rows * row_size]
     invariant payload.size == band * band_rows * row_payload_size
     invariant 0 <= parity_ones <= band * band_rows * bch.parity_bits
     invariant if layout.is_stuck(frame) {

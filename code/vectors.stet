@@ -53,7 +53,12 @@ pub inline fn load(source: [u8], at: Int) -> Words {
   words(k => source.load_le64(at + 8 * k))
 }
 
-pub inline fn xor(a: Words, b: Words) -> Words { words(k => a[k] ^ b[k]) }
+pub inline fn xor(a: Words, b: Words) -> Words {
+  claim every k in 0..8 { result[k] == a[k] ^ b[k] }
+  claim every n in 0..512 { bit_in(result, n) == (bit_in(a, n) != bit_in(b, n)) }
+
+  words(k => a[k] ^ b[k])
+}
 
 pub inline fn as_bytes(vector: Words) -> Bytes {
   claim every k in 0..64 { result[k] == byte_in(vector, k) }

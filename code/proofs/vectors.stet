@@ -11,3 +11,15 @@ proof fn bits_of_a_byte(word: u64, n: Int, k: Int) {
   require 0 <= n < 8, 0 <= k < 8
   claim has_bit(u8.wrap(word >> (8 * n)), k) == has_bit(word, 8 * n + k) by bits
 }
+
+pub proof fn bits_of_load(source: [u8], at: Int) {
+  require 0 <= at <= source.size - 64
+  claim every n in 0..512 {
+    bit_in(load(source, at), n) == has_bit(source[at + n / 8], n % 8)
+  } by {
+    loaded_word_has_bytes(source, at + 8 * (n / 64))
+    bits_of_bytes(load(source, at), n / 8, n % 8)
+    prove byte_in(load(source, at), n / 8)
+      == byte_of(source.load_le64(at + 8 * (n / 64)), n / 8 % 8)
+  }
+}
