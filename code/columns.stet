@@ -7,7 +7,7 @@ part proofs/columns
 
 import cpu/simd512
 import ./bch { Check }
-import ./layout { block_bit, frame_bit, row_size, side }
+import ./layout { block_bit, check_of_column, frame_bit, row_size, side }
 import ./transpose { transpose }
 import ./vectors { Words, bit_in, load, xor }
 
@@ -49,11 +49,6 @@ type Mask { sums: Sums }
   }
 
 fn Mask.new() -> Mask { Mask { sums: Sums.of(layout.blank_frame()) } }
-
-// What a column of a frame's block adds to a codeword of the next block.
-pub spec fn check_of_column(frame: [u8], column: Int) -> Check {
-  bch.check_of(0, side, row => block_bit(frame, row, column))
-}
 
 pub fn Sums.new() -> Sums {
   claim result.added.is_empty()

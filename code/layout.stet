@@ -6,7 +6,9 @@
 // fail them, a frame's parity is XORed with a mask. The mask is the same for every frame, so that
 // a receiver can tune in anywhere.
 
-import ./bch
+part proofs/layout
+
+import ./bch { Check }
 
 // A block has this many rows, and as many columns.
 pub const side = 512
@@ -45,9 +47,34 @@ pub spec fn mask_bit(row: Int, column: Int) -> Bool {
   0 <= row < side and has_bit(masks[row], column - payload_columns)
 }
 
-// A bit of a frame's block, which is what's left when the mask is taken off.
+// A bit of a frame's block, which is what's left when the mask is taken off. An empty frame stands
+// for the blank block that comes before a feed.
 pub spec fn block_bit(frame: [u8], row: Int, column: Int) -> Bool {
-  frame_bit(frame, row, column) != mask_bit(row, column)
+  not frame.is_empty() and frame_bit(frame, row, column) != mask_bit(row, column)
+}
+
+// What a row of a frame's block adds to its codeword's check.
+pub spec fn check_of_row(frame: [u8], row: Int) -> Check {
+  bch.check_of(side, side, column => block_bit(frame, row, column))
+}
+
+// What a column adds to the check of a codeword of the next block.
+pub spec fn check_of_column(frame: [u8], column: Int) -> Check {
+  bch.check_of(0, side, row => block_bit(frame, row, column))
+}
+
+// Whether each row of the frame begins with its part of the payload, as far as that goes.
+pub spec fn carries(frame: [u8], payload: [u8]) -> Bool {
+  every n, byte in payload {
+    frame.get(n / row_payload_size * row_size + n % row_payload_size) == byte
+  }
+}
+
+pub spec fn ones_in(bytes: [u8]) -> Int { bytes.sum(byte => byte.count_ones()) }
+
+// How many bits a frame is from all zeros or from all ones, whichever is nearer.
+pub spec fn distance_from_stuck(frame: [u8]) -> Int {
+  min(ones_in(frame), 8 * frame.size - ones_in(frame))
 }
 
 // Whether this is what a fiber gives when it's stuck at zeros or at ones.

@@ -8,6 +8,7 @@ part proofs/rows
 
 import cpu/simd512 { clmul_hh_x4, clmul_ll_x4 }
 import ./bch
+import ./layout { block_bit, frame_bit, mask_bit }
 import ./vectors { Half, Halves, Words, as_halves, bit_in, blend, halves, words, xor }
 
 // This many rows are done at once.
@@ -25,7 +26,7 @@ const swapped_weights = words(k => weights[k ^ 4])
 const first_half = vectors.first_bytes(32)
 
 // What a row's bits add to its codeword's check.
-pub spec fn check_of_row(row: Words) -> bch.Check { bch.check_of(512, 512, n => bit_in(row, n)) }
+pub spec fn check_of_bits(row: Words) -> bch.Check { bch.check_of(512, 512, n => bit_in(row, n)) }
 
 pub spec fn is_straddle(straddle: Words, row: Words, next: Words) -> Bool {
   every k in 0..4 { straddle[k] == row[k + 4] and straddle[k + 4] == next[k] }
@@ -35,7 +36,7 @@ pub spec fn is_straddle(straddle: Words, row: Words, next: Words) -> Bool {
 // by the first half of the next row.
 pub inline fn remainders(row: fn(Int) -> Words, straddle: fn(Int) -> Words) -> Halves {
   proved require every n in 0..group_size - 1 { is_straddle(straddle(n), row(n), row(n + 1)) }
-  claim every n in 0..group_size { result[n] == bch.parity_for(check_of_row(row(n))) }
+  claim every n in 0..group_size { result[n] == bch.parity_for(check_of_bits(row(n))) }
 
   // A product takes a quarter of a vector. Each row's products are added up until they share one.
   var pairs = [[u64(0); 8]; 8], fours = [[u64(0); 8]; 4]
@@ -68,7 +69,7 @@ pub inline fn remainders(row: fn(Int) -> Words, straddle: fn(Int) -> Words) -> H
     cases n
   }
 
-  prove every n in 0..group_size { found[n] == bch.parity_for(check_of_row(row(n))) } by {
+  prove every n in 0..group_size { found[n] == bch.parity_for(check_of_bits(row(n))) } by {
     remainder_is_right(row(n))
   }
 

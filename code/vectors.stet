@@ -71,6 +71,8 @@ pub inline fn as_halves(vector: Words) -> Halves {
 }
 
 pub inline fn halves_as_bytes(vector: Halves) -> Bytes {
+  claim every k in 0..64 { result[k] == byte_of(vector[k / 4], k % 4) }
+
   bytes(k => u8.wrap(vector[k / 4] >> (8 * (k % 4))))
 }
 

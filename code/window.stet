@@ -77,7 +77,7 @@ fn Window.checks_of(self, n: Int) -> [Check] {
 
 // Whether the block that's held in this place arrived as a stuck frame.
 pub spec fn Window.holds_stuck(self, n: Int) -> Bool {
-  0 <= n < @size() and @slots[n].received.is_stuck()
+  0 <= n < @size() and layout.is_stuck(@slots[n].received.frame)
 }
 
 // Takes in the next block.
@@ -171,6 +171,7 @@ pub fn Window.release(edit self, index: Int) -> Released {
 
   claim if (old self).holds_stuck(0) { result.payload is :flagged(_) }
 
+  proof layout.stuck_is_no_distance(@slots[0].received.frame)
   distance = @distance_from_stuck()
   unresolved_rows = count_unresolved(@checks_of(0))
   unresolved_columns = if @size() >= 2 { count_unresolved(@checks_of(1)) } else { side }

@@ -64,3 +64,25 @@ pub proof fn parities_add(a: Check, b: Check) {
 pub proof fn parity_cancels(check: Check) {
   claim check_of_parity(parity_for(check)) == check by bits
 }
+
+pub proof fn empty_check(first: Int, count: Int, is_set: fn(Int) -> Bool) {
+  require 0 <= first, 0 <= count <= length - first, every n in 0..count { not is_set(n) }
+  claim check_of(first, count, is_set) == 0
+
+  checks_add(first, count, is_set, is_set, is_set)
+}
+
+// Parity bits are the last of a row's.
+pub proof fn check_of_parity_in_row(parity: u32, is_set: fn(Int) -> Bool) {
+  require every n in 0..512 { is_set(n) == has_bit(parity, n - 480) }
+  claim check_of(512, 512, is_set) == check_of_parity(parity)
+
+  split_check(512, 480, 32, is_set, n => has_bit(parity, n))
+  empty_check(512, 480, is_set)
+}
+
+pub proof fn checks_of_parities_add(a: u32, b: u32) {
+  claim check_of_parity(a ^ b) == check_of_parity(a) ^ check_of_parity(b)
+
+  checks_add(992, 32, n => has_bit(a, n), n => has_bit(b, n), n => has_bit(a ^ b, n))
+}

@@ -198,9 +198,28 @@ proof fn total_is_sum(row: Words, half: Half) {
 }
 
 proof fn remainder_is_right(row: Words) {
-  claim reduced(total_of(row, 0), total_of(row, 1)) == bch.parity_for(check_of_row(row))
+  claim reduced(total_of(row, 0), total_of(row, 1)) == bch.parity_for(check_of_bits(row))
 
   words_are_right(row, 8)
   total_is_sum(row, 0)
   total_is_sum(row, 1)
+}
+
+pub proof fn take_mask_off(frame: [u8], row: Int, bits: Words) {
+  require 0 <= row < 512,
+    not frame.is_empty(),
+    every n in 0..512 { bit_in(bits, n) == frame_bit(frame, row, n) }
+  claim bch.check_of_parity(bch.parity_for(check_of_bits(bits)) ^ layout.masks[row])
+    == layout.check_of_row(frame, row)
+
+  bch.checks_of_parities_add(bch.parity_for(check_of_bits(bits)), layout.masks[row])
+  bch.parity_cancels(check_of_bits(bits))
+  bch.check_of_parity_in_row(layout.masks[row], n => mask_bit(row, n))
+  bch.checks_add(
+    512,
+    512,
+    n => bit_in(bits, n),
+    n => mask_bit(row, n),
+    n => block_bit(frame, row, n),
+  )
 }

@@ -23,3 +23,18 @@ pub proof fn bits_of_load(source: [u8], at: Int) {
       == byte_of(source.load_le64(at + 8 * (n / 64)), n / 8 % 8)
   }
 }
+
+pub proof fn bytes_of_load(source: [u8], at: Int) {
+  require 0 <= at <= source.size - 64
+  claim every n in 0..64 {
+    halves_as_bytes(as_halves(load(source, at)))[n] == source[at + n]
+  } by {
+    loaded_word_has_bytes(source, at + 8 * (n / 8))
+    byte_of_half(source.load_le64(at + 8 * (n / 8)), n / 4 % 2, n % 4)
+  }
+}
+
+proof fn byte_of_half(word: u64, half: Int, n: Int) {
+  require 0 <= half < 2, 0 <= n < 4
+  claim u8.wrap(u32.wrap(word >> (32 * half)) >> (8 * n)) == byte_of(word, 4 * half + n) by bits
+}

@@ -1,0 +1,32 @@
+part of layout
+
+pub proof fn count_ones_of(bytes: [u8]) {
+  decreases bytes.size
+  claim 0 <= ones_in(bytes) <= 8 * bytes.size
+  claim (ones_in(bytes) == 0) == every byte in bytes { byte == 0 }
+  claim (ones_in(bytes) == 8 * bytes.size) == every byte in bytes { byte == 255 }
+
+  last = bytes.size - 1
+  if last >= 0 {
+    count_ones_of(bytes[..last])
+    split_ones(bytes, last, bytes.size)
+    ones_of_byte(bytes[last])
+  }
+}
+
+proof fn ones_of_byte(byte: u8) {
+  claim 0 <= byte.count_ones() <= 8,
+    (byte.count_ones() == 0) == (byte == 0),
+    (byte.count_ones() == 8) == (byte == 255) by bits
+}
+
+pub proof fn split_ones(bytes: [u8], middle: Int, end: Int) {
+  require 0 <= middle <= end <= bytes.size
+  claim ones_in(bytes[..end]) == ones_in(bytes[..middle]) + ones_in(bytes[middle..end])
+}
+
+pub proof fn stuck_is_no_distance(frame: [u8]) {
+  claim is_stuck(frame) == (distance_from_stuck(frame) <= 0)
+
+  count_ones_of(frame)
+}
