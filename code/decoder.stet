@@ -19,6 +19,7 @@ pub type Decoder {
   pub readonly released: Int,
   window: Window,
 }
+  claim not @window.is_closed
 
 pub fn Decoder.new(delay: Delay = 6, max_sweeps: SweepLimit = 8) -> Decoder {
   claim result.is_fresh() and result.delay == delay
@@ -51,9 +52,11 @@ pub fn Decoder.push(edit self, frame: [u8]) -> Released? fails layout.WrongSize 
 
   check_size(frame)
   @window.admit(frame)
-  @settle()
+  settle(edit @window, @max_sweeps)
   if @window.size() <= @delay { return none }
-  @release()
+  block = @window.release(@released)
+  @released += 1
+  block
 }
 
 // Ends the feed with the frame from `Encoder.finish`, and returns all the blocks that are still
@@ -71,7 +74,9 @@ pub fn Decoder.finish(edit self, closing_frame: [u8]) -> List<Released> fails la
 
   check_size(closing_frame)
   @window.admit_closing(closing_frame)
-  @drain(unreleased: 1)
+  blocks = drain(edit @window, @released, @max_sweeps, unreleased: 1)
+  self = Decoder.new(@delay, @max_sweeps)
+  blocks
 }
 
 // Ends a feed that broke off with no closing frame, and returns all the blocks that are still held.
@@ -81,41 +86,43 @@ pub fn Decoder.abandon(edit self) -> List<Released> {
   claim @is_fresh() and are_numbered(result, old @released, (old self).arrived())
   claim every block in result { (old self).flags_if_stuck(block) }
 
-  @drain(unreleased: 0)
-}
-
-// Releases all but the newest `unreleased` blocks, and starts afresh.
-fn Decoder.drain(edit self, unreleased: Size) -> List<Released> {
-  require unreleased <= @window.size()
-  claim @is_fresh() and are_numbered(result, old @released, (old self).arrived() - unreleased)
-  claim every block in result { (old self).flags_if_stuck(block) }
-
-  var blocks = List<Released>()
-  count = @window.size() - unreleased
-  for _ in 0..count {
-    invariant every index in @released..(old self).arrived() {
-      @holds_stuck(index) == (old self).holds_stuck(index)
-    }
-
-    @settle()
-    blocks.push(@release())
-  }
-
+  blocks = drain(edit @window, @released, @max_sweeps, unreleased: 0)
   self = Decoder.new(@delay, @max_sweeps)
   blocks
 }
 
-fn Decoder.release(edit self) -> Released {
-  require @window.size() >= 1
+// Releases all but the newest `unreleased` blocks, starting with the one whose index is `first`.
+fn drain(
+  edit window: Window,
+  first: Int,
+  max_sweeps: SweepLimit,
+  unreleased: Size,
+) -> List<Released> {
+  require unreleased <= window.size()
+  claim are_numbered(result, first, first + (old window).size() - unreleased)
+  claim every n, block in result {
+    if (old window).holds_stuck(n) { block.payload is :flagged(_) }
+  }
 
-  released = @window.release(@released)
-  @released += 1
-  released
+  var blocks = List<Released>(), index = first
+  count = window.size() - unreleased
+  for done in 0..count {
+    invariant window.size() == (old window).size() - done and index == first + done
+    invariant every n in 0..window.size() {
+      window.holds_stuck(n) == (old window).holds_stuck(done + n)
+    }
+
+    settle(edit window, max_sweeps)
+    blocks.push(window.release(index))
+    index += 1
+  }
+
+  blocks
 }
 
-fn Decoder.settle(edit self) {
-  for _ in 0..@max_sweeps {
-    if not @window.sweep() { return }
+fn settle(edit window: Window, max_sweeps: SweepLimit) {
+  for _ in 0..max_sweeps {
+    if not window.sweep() { return }
   }
 }
 

@@ -30,13 +30,13 @@ pub type Scratch { queue: [u16; side + 32], crossed: [u8; 3 * side] }
 pub fn Scratch.new() -> Scratch { Scratch { queue: [0; side + 32], crossed: [0; 3 * side] } }
 
 // What flipping a row's bit does to that row's own check.
-spec fn own_effect(crossing: Crossing) -> Check {
+pub spec fn own_effect(crossing: Crossing) -> Check {
   if crossing < own_rows { return bch.signature(crossing) }
   if crossing < next_rows { 0 } else { bch.signature(side + crossing - next_rows) }
 }
 
 // What a correction does to the check of a row, which is numbered as a crossing is.
-spec fn effect_of_one(proposal: Proposal, at: Int) -> Check {
+pub spec fn effect_of_one(proposal: Proposal, at: Int) -> Check {
   row = Int(proposal.row)
   [a, b, c] = proposal.crossings
   if at == own_rows + row { return own_effect(a) ^ own_effect(b) ^ own_effect(c) }

@@ -1,13 +1,16 @@
 // The blocks that the decoder holds, with the check of each of their rows.
 
+part proofs/window
+
 import masks
 import cpu/simd512
 import ./bch { Check }
-import ./corrections { Flips, Log }
+import ./blocks { Block, check_of_codeword, running_check }
+import ./corrections { Flips, Log, Proposal, is_flipped, next_rows, own_rows }
 import ./layout { side }
 import ./received { Received }
 import ./report { Released, Statistics }
-import ./sweep { are_resolved, mark_words }
+import ./sweep { are_in_step, are_resolved, effect, mark_words }
 
 // A block's current bits are those that were received, with the flips in its log and the next's.
 type Slot { received: Received, log: Log, statistics: Statistics }
@@ -38,16 +41,81 @@ pub type Window {
   scratch: sweep.Scratch,
   flips: Flips,
   spare_log: Log,
+
+  // The last block that was released, as it left. At first that's the blank one before the feed.
+  last: ProofOnly<Block>,
+  pub readonly is_closed: ProofOnly<Bool>,
 }
   claim @checks.size == @start + (@slots.size + 2) * side
   claim @touched.size == (@slots.size + 2) * mark_words
+  claim @flips.size == 0 and @spare_log.made.is_empty()
+
+  // The stored checks match the current bits. See `checks_match_bits`.
+  claim @has_running_checks()
+  claim @is_closed or @is_ready_for_next()
+
+  // No correction has changed the released block since it left.
+  claim every row in 0..side {
+    every column in 0..side {
+      is_flipped(@made(0), column, row) == is_flipped(@last.by_columns, column, row)
+    }
+  }
+
+// The corrections that a block's rows have made. The released block's place is -1.
+spec fn Window.made(self, n: Int) -> [Proposal] {
+  if n < 0 { @last.by_rows } else if n < @slots.size { @slots[n].log.made } else { [] }
+}
+
+spec fn Window.frame(self, n: Int) -> [u8] {
+  if 0 <= n < @slots.size { @slots[n].received.frame } else { @last.frame }
+}
+
+// The block in this place, as the logs have it now.
+pub spec fn Window.block(self, n: Int) -> Block {
+  Block { frame: @frame(n), by_rows: @made(n), by_columns: @made(n + 1) }
+}
+
+pub spec fn Window.check(self, n: Int, row: Int) -> Check {
+  @checks.get(@start + (n + 1) * side + row) else 0
+}
+
+spec fn Window.has_running_checks(self) -> Bool {
+  every n in 0..@slots.size {
+    every row in 0..side {
+      @check(n, row) == running_check(@block(n - 1), @block(n), row)
+    }
+  }
+}
+
+// Whether what's kept for the block to come matches the newest block's columns.
+spec fn Window.is_ready_for_next(self) -> Bool {
+  newest = @slots.size - 1
+  every row in 0..side {
+    @column_checks[row] == layout.check_of_column(@frame(newest), row)
+      and @check(newest + 1, row) == unknown ^ effect(@made(newest), next_rows + row)
+  }
+}
+
+// In any window, each stored check is what its codeword's current bits give, counting those of the
+// released block as they were when it left.
+pub proof fn checks_match_bits(window: Window, n: Int, row: Int) {
+  require 0 <= n < window.size(), 0 <= row < side
+
+  spec previous = if n == 0 { window.last } else { window.block(n - 1) }
+  claim window.check(n, row) == check_of_codeword(previous, window.block(n), row)
+
+  now = window.block(n - 1)
+  blocks.running_check_is_right(now, window.block(n), row)
+  bch.same_check(0, side, at => now.bit(at, row), at => previous.bit(at, row))
+}
 
 pub fn Window.new() -> Window {
-  claim result.size() == 0
+  claim result.size() == 0 and not result.is_closed
 
   var checks = List<Check>()
   checks.reserve_exact(usual_check_count)
   checks.grow_to(2 * side, unknown)
+  proof layout.blank_columns()
   Window {
     slots: [],
     checks,
@@ -57,6 +125,8 @@ pub fn Window.new() -> Window {
     scratch: sweep.Scratch.new(),
     flips: Flips.new(),
     spare_log: Log.new(),
+    last: proof_only(Block { frame: [], by_rows: [], by_columns: [] }),
+    is_closed: proof_only(false),
   }
 }
 
@@ -83,7 +153,8 @@ pub spec fn Window.holds_stuck(self, n: Int) -> Bool {
 // Takes in the next block.
 pub fn Window.admit(edit self, frame: [u8]) {
   require frame.size == layout.frame_size
-  claim @size() == (old self).size() + 1
+  proved require not @is_closed
+  claim @size() == (old self).size() + 1 and not @is_closed
   claim @checks_of(-1) == (old self).checks_of(-1)
   claim if layout.is_stuck(frame) { @holds_stuck((old self).size()) }
   claim every n in 0..(old self).size() { @holds_stuck(n) == (old self).holds_stuck(n) }
@@ -99,14 +170,34 @@ pub fn Window.admit(edit self, frame: [u8]) {
 
   @checks.grow_by(side, unknown)
   @touched.grow_by(mark_words, 0)
+
+  spec (before, newest) = (old self, @slots.size - 1)
+  prove every n in -1..newest { @block(n) == before.block(n) }
+  prove every n in 0..newest {
+    every row in 0..side { @check(n, row) == before.check(n, row) }
+  }
+
+  prove every row in 0..side {
+    @check(newest, row) == running_check(@block(newest - 1), @block(newest), row)
+  } by {
+    cancel_unknown(
+      effect(before.made(newest - 1), next_rows + row),
+      blocks.check_on_arrival(before.frame(newest - 1), frame, row),
+    )
+  }
 }
 
 // Takes `unknown` back out of a new block's checks, and marks the rows that need a visit.
 simd fn open_rows(edit checks: [Check], edit touched: [u64]) {
   require checks.size == side, touched.size == mark_words
+  claim every row in 0..side { checks[row] == (old checks)[row] ^ unknown }
 
   simd512.enable()
   for word in 0..mark_words {
+    invariant every row in 0..side {
+      checks[row] == if row < 64 * word { (old checks)[row] ^ unknown } else { (old checks)[row] }
+    }
+
     edit part = checks.chunk(word, 64)
     for k in 0..64 { part[k] ^= unknown }
     touched[word] = masks.bitmask_x64(k => part[k] != 0)
@@ -117,35 +208,104 @@ simd fn open_rows(edit checks: [Check], edit touched: [u64]) {
 // payload is known to be zeros.
 pub fn Window.admit_closing(edit self, frame: [u8]) {
   require frame.size == layout.frame_size
+  proved require not @is_closed
   claim @size() == (old self).size() + 1
   claim @checks_of(-1) == (old self).checks_of(-1)
 
   @admit(layout.parity_only(frame))
   first = @first_row(@size())
+  spec before = self
   @checks[first..first + side - bch.parity_bits].fill(0)
+  @is_closed = proof_only(true)
+  prove every n in -1..@slots.size { @block(n) == before.block(n) }
+  prove every n in 0..@slots.size {
+    every row in 0..side { @check(n, row) == before.check(n, row) }
+  }
 }
 
 // Visits the touched rows of each block, from the oldest to the newest. Returns whether there were
 // any. Their corrections touch other rows, so it takes several sweeps for the window to settle.
 pub simd fn Window.sweep(edit self) -> Bool {
-  claim @size() == (old self).size()
+  claim @size() == (old self).size() and @is_closed == old @is_closed
   claim every n in 0..@size() { @holds_stuck(n) == (old self).holds_stuck(n) }
 
   // The released block is never revised.
   claim @checks_of(-1) == (old self).checks_of(-1)
 
   var found_any = false
-  for n in 0..@slots.size {
-    first = @first_row(n)
-    edit slot = @slots[n]
-    found_any |= sweep.correct_rows(
-      edit @checks[first - side..first + 2 * side],
-      edit @touched[n * mark_words..(n + 3) * mark_words],
-      edit slot.log,
-      edit slot.statistics,
-      edit @scratch,
-      follows_released: n == 0,
-    )
+  for n in 0..@slots.size { found_any |= @visit(n) }
+  found_any
+}
+
+inline fn Window.visit(edit self, n: Size) -> Bool {
+  require n < @slots.size
+  claim @size() == (old self).size() and @is_closed == old @is_closed
+  claim every m in 0..@size() { @frame(m) == (old self).frame(m) }
+  claim @checks_of(-1) == (old self).checks_of(-1)
+
+  first = @first_row(n)
+  edit slot = @slots[n]
+  found_any = sweep.correct_rows(
+    edit @checks[first - side..first + 2 * side],
+    edit @touched[n * mark_words..(n + 3) * mark_words],
+    edit slot.log,
+    edit slot.statistics,
+    edit @scratch,
+    follows_released: n == 0,
+  )
+
+  spec (before, was, now) = (old self, (old self).made(n), @made(n))
+  prove every m in -1..@slots.size + 1 {
+    @frame(m) == before.frame(m) and (m == n or @made(m) == before.made(m))
+  }
+
+  prove every at in 0..3 * side {
+    @check(n - 1, at) ^ effect(now, at) == before.check(n - 1, at) ^ effect(was, at)
+  } by {
+    prove @check(n - 1, at) == @checks[first - side..first + 2 * side][at]
+    prove before.check(n - 1, at) == before.checks[first - side..first + 2 * side][at]
+  }
+
+  prove every m in 0..@slots.size {
+    every row in 0..side {
+      @check(m, row) == running_check(@block(m - 1), @block(m), row)
+    }
+  } by {
+    prove before.check(m, row) == running_check(before.block(m - 1), before.block(m), row)
+    if n - 1 <= m <= n + 1 {
+      at = (m - n + 1) * side + row
+      prove @check(m, row) == @check(n - 1, at) and before.check(m, row) == before.check(n - 1, at)
+      replace_effect(
+        @check(m, row),
+        blocks.check_on_arrival(before.frame(m - 1), before.frame(m), row),
+        effect(before.made(m - 1), next_rows + row),
+        effect(before.made(m), own_rows + row),
+        effect(before.made(m + 1), row),
+        effect(now, at),
+      )
+    } else {
+      prove @check(m, row) == before.check(m, row)
+    }
+  }
+
+  spec end = @slots.size
+  prove every row in 0..side {
+    @is_closed or @check(end, row) == unknown ^ effect(@made(end - 1), next_rows + row)
+  } by {
+    if n == end - 1 {
+      prove @check(end, row) == @check(n - 1, next_rows + row)
+        and before.check(end, row) == before.check(n - 1, next_rows + row)
+      replace_effect(
+        @check(end, row),
+        unknown,
+        effect(was, next_rows + row),
+        0,
+        0,
+        effect(now, next_rows + row),
+      )
+    } else {
+      prove @check(end, row) == before.check(end, row)
+    }
   }
 
   found_any
@@ -155,7 +315,7 @@ pub simd fn Window.sweep(edit self) -> Bool {
 // frame may have been lost, none of its rows could.
 pub fn Window.release(edit self, index: Int) -> Released {
   require @size() >= 1
-  claim @size() == (old self).size() - 1 and result.index == index
+  claim @size() == (old self).size() - 1 and result.index == index and @is_closed == old @is_closed
 
   // The block that left is the one that's now kept from revision, and the others stay in order.
   claim every n in 0..@size() { identical(@slots[n], (old @slots)[n + 1]) }
@@ -196,7 +356,11 @@ pub fn Window.release(edit self, index: Int) -> Released {
 // Removes the oldest block. The checks before `start` are only dropped now and then.
 fn Window.slide(edit self) -> Slot {
   require @size() >= 1
+  claim identical(result, (old @slots)[0]) and identical(@slots, (old @slots)[1..])
+  claim @checks[@start..] == (old @checks)[(old self).first_row(0)..]
+  claim @last == (old self).block(0) and @is_closed == old @is_closed
 
+  @last = proof_only(@block(0))
   @touched.remove_range(0, mark_words)
   @start += side
   if 3 * @start >= @checks.size {
@@ -204,7 +368,15 @@ fn Window.slide(edit self) -> Slot {
     @start = 0
   }
 
-  @slots.remove(0)
+  oldest = @slots.remove(0)
+  spec before = old self
+  prove every n in -1..@slots.size + 1 { @made(n) == before.made(n + 1) }
+  prove every n in -1..@slots.size { @block(n) == before.block(n + 1) }
+  prove every n in 0..@slots.size + 1 {
+    every row in 0..side { @check(n, row) == before.check(n + 1, row) }
+  }
+
+  oldest
 }
 
 // How far the oldest block's frame was from a stuck one, counted only as far as could matter.

@@ -72,6 +72,21 @@ pub proof fn empty_check(first: Int, count: Int, is_set: fn(Int) -> Bool) {
   checks_add(first, count, is_set, is_set, is_set)
 }
 
+pub proof fn single_check(first: Int, count: Int, at: Int, is_set: fn(Int) -> Bool) {
+  require 0 <= first,
+    0 <= at < count <= length - first,
+    every n in 0..count { is_set(n) == (n == at) }
+  decreases count
+  claim check_of(first, count, is_set) == signature(first + at)
+
+  unfold check_of(first, count, is_set)
+  if at == count - 1 {
+    empty_check(first, at, is_set)
+  } else {
+    single_check(first, count - 1, at, is_set)
+  }
+}
+
 // Parity bits are the last of a row's.
 pub proof fn check_of_parity_in_row(parity: u32, is_set: fn(Int) -> Bool) {
   require every n in 0..512 { is_set(n) == has_bit(parity, n - 480) }

@@ -30,3 +30,9 @@ pub proof fn stuck_is_no_distance(frame: [u8]) {
 
   count_ones_of(frame)
 }
+
+pub proof fn blank_columns() {
+  claim every column in 0..side { check_of_column([], column) == 0 } by {
+    bch.empty_check(0, side, row => block_bit([], row, column))
+  }
+}
