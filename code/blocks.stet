@@ -18,6 +18,10 @@ pub spec fn Block.bit(self, row: Int, column: Int) -> Bool {
   block_bit(@frame, row, column) != @is_corrected(row, column)
 }
 
+pub spec fn Block.corrected_bits(self) -> Int {
+  range_list(0, side * side).count(n => @is_corrected(n / side, n % side))
+}
+
 // The check of a column of one block, followed by a row of the next.
 pub spec fn check_of_codeword(previous: Block, block: Block, row: Int) -> Check {
   bch.check_of(0, side, n => previous.bit(n, row))

@@ -1,5 +1,6 @@
 // The receiving end.
 
+import ./history { History }
 import ./layout { frame_size }
 import ./report { Released }
 import ./window { Window }
@@ -18,13 +19,23 @@ pub type Decoder {
   // How many blocks have been released so far.
   pub readonly released: Int,
   window: Window,
+
+  // The last feed that was finished or abandoned.
+  ended: ProofOnly<History>,
 }
-  claim not @window.is_closed
+  claim not @window.is_closed and @released == @window.history.gone.size
+  claim @window.history.is_followed(@released)
 
 pub fn Decoder.new(delay: Delay = 6, max_sweeps: SweepLimit = 8) -> Decoder {
   claim result.is_fresh() and result.delay == delay
 
-  Decoder { delay, max_sweeps, released: 0, window: Window.new() }
+  Decoder {
+    delay,
+    max_sweeps,
+    released: 0,
+    window: Window.new(),
+    ended: proof_only(History { frames: [], gone: [] }),
+  }
 }
 
 // Takes the next frame off the fiber, and returns the block that arrived `delay` frames before it.
@@ -42,13 +53,15 @@ pub fn Decoder.push(edit self, frame: [u8]) -> Released? fails layout.WrongSize 
     }
   }
 
-  // A stuck frame is remembered for as long as its block is held, and the block leaves flagged.
-  claim if succeeds and layout.is_stuck(frame) { @holds_stuck((old self).arrived()) }
-  claim every index in @released..(old self).arrived() {
-    @holds_stuck(index) == (old self).holds_stuck(index)
+  // The block is this feed's next, as its bits stood. See `Departure.explains` for when it's clean.
+  claim if succeeds {
+    @window.history.frames == (old self).window.history.frames + [frame]
   }
 
-  claim if succeeds and result is some(block) { (old self).flags_if_stuck(block) }
+  claim if succeeds and result is some(block) { @window.history.explains([block]) }
+
+  // What's been released is never revised.
+  claim (old self).window.history.gone.is_prefix_of(@window.history.gone)
 
   check_size(frame)
   @window.admit(frame)
@@ -68,14 +81,17 @@ pub fn Decoder.finish(edit self, closing_frame: [u8]) -> List<Released> fails la
     @is_fresh() and are_numbered(result, old @released, (old self).arrived())
   }
 
+  spec before = (old self).window.history
   claim if succeeds {
-    every block in result { (old self).flags_if_stuck(block) }
+    @ended.frames == before.frames + [layout.without_payload(closing_frame)]
+      and @ended.follows(before, result)
+      and @ended.is_followed(before.frames.size)
   }
 
   check_size(closing_frame)
   @window.admit_closing(closing_frame)
   blocks = drain(edit @window, @released, @max_sweeps, unreleased: 1)
-  self = Decoder.new(@delay, @max_sweeps)
+  self = Decoder { ..Decoder.new(@delay, @max_sweeps), ended: @window.history }
   blocks
 }
 
@@ -84,10 +100,15 @@ pub fn Decoder.finish(edit self, closing_frame: [u8]) -> List<Released> fails la
 // new feed.
 pub fn Decoder.abandon(edit self) -> List<Released> {
   claim @is_fresh() and are_numbered(result, old @released, (old self).arrived())
-  claim every block in result { (old self).flags_if_stuck(block) }
+  claim if result.last() is some(block) { block.payload is :flagged(_) }
+
+  spec before = (old self).window.history
+  claim @ended.frames == before.frames
+    and @ended.follows(before, result)
+    and @ended.is_followed(before.frames.size - 1)
 
   blocks = drain(edit @window, @released, @max_sweeps, unreleased: 0)
-  self = Decoder.new(@delay, @max_sweeps)
+  self = Decoder { ..Decoder.new(@delay, @max_sweeps), ended: @window.history }
   blocks
 }
 
@@ -99,17 +120,22 @@ fn drain(
   unreleased: Size,
 ) -> List<Released> {
   require unreleased <= window.size()
-  claim are_numbered(result, first, first + (old window).size() - unreleased)
-  claim every n, block in result {
-    if (old window).holds_stuck(n) { block.payload is :flagged(_) }
-  }
+  proved require first == window.history.gone.size and window.history.is_followed(first)
+
+  spec before = (old window).history
+  claim are_numbered(result, first, before.frames.size - unreleased)
+  claim window.history.frames == before.frames and window.history.follows(before, result)
+  claim window.history.is_followed(before.frames.size - 1)
+  claim if unreleased == 0 and result.last() is some(block) { block.payload is :flagged(_) }
 
   var blocks = List<Released>(), index = first
   count = window.size() - unreleased
   for done in 0..count {
-    invariant window.size() == (old window).size() - done and index == first + done
-    invariant every n in 0..window.size() {
-      window.holds_stuck(n) == (old window).holds_stuck(done + n)
+    invariant blocks.size == done and index == first + done
+    invariant window.history.frames == before.frames and window.history.follows(before, blocks)
+    invariant window.history.is_followed(before.frames.size - 1)
+    invariant if window.size() == 0 and blocks.last() is some(block) {
+      block.payload is :flagged(_)
     }
 
     settle(edit window, max_sweeps)
@@ -121,6 +147,8 @@ fn drain(
 }
 
 fn settle(edit window: Window, max_sweeps: SweepLimit) {
+  claim window.history == (old window).history and window.is_closed == (old window).is_closed
+
   for _ in 0..max_sweeps {
     if not window.sweep() { return }
   }
@@ -140,12 +168,10 @@ pub spec fn Decoder.arrived(self) -> Int { @released + @held() }
 
 pub spec fn Decoder.is_fresh(self) -> Bool { @released == 0 and @held() == 0 }
 
-// Whether the block with this index is still held, and arrived as a stuck frame.
-pub spec fn Decoder.holds_stuck(self, index: Int) -> Bool { @window.holds_stuck(index - @released) }
+// These two aren't methods, which would make `History` part of the package's interface.
+pub spec fn history_of(decoder: Decoder) -> History { decoder.window.history }
 
-spec fn Decoder.flags_if_stuck(self, block: Released) -> Bool {
-  if @holds_stuck(block.index) { block.payload is :flagged(_) }
-}
+pub spec fn last_feed_of(decoder: Decoder) -> History { decoder.ended }
 
 // Whether these are blocks `first..end` of a feed, once each and in order.
 pub spec fn are_numbered(blocks: [Released], first: Int, end: Int) -> Bool {

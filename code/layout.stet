@@ -82,13 +82,26 @@ pub spec fn is_stuck(frame: [u8]) -> Bool {
   (every byte in frame { byte == 0 }) or (every byte in frame { byte == 255 })
 }
 
+pub spec fn without_payload(frame: [u8]) -> [u8] {
+  range_list(0, frame.size).map(n => if n % row_size < row_payload_size { u8(0) } else { frame[n] })
+}
+
 // Returns the frame with its payload set to zeros.
 pub fn parity_only(frame: [u8]) -> List<u8> {
   require frame.size == frame_size
-  claim result.size == frame_size
+  claim result.size == frame_size and result == without_payload(frame)
 
   var cleared = copy frame
-  for start in 0..frame_size by row_size { cleared[start..start + row_payload_size].fill(0) }
+  for row in 0..side {
+    invariant cleared.size == frame_size
+    invariant every n in 0..frame_size {
+      cleared[n]
+        == if n < row * row_size and n % row_size < row_payload_size { 0 } else { frame[n] }
+    }
+
+    cleared[row * row_size..row * row_size + row_payload_size].fill(0)
+  }
+
   cleared
 }
 

@@ -83,7 +83,11 @@ pub simd fn Received.new(
   Received { payload, parity_ones, frame: proof_only(frame) }
 }
 
-pub fn Received.into_payload(take self) -> List<u8> { take @payload }
+pub fn Received.into_payload(take self) -> List<u8> {
+  claim result == @payload
+
+  take @payload
+}
 
 // Sixteen rows of payload make fifteen whole vectors, which are faster to store than the rows.
 inline fn copy_payload(group: [u8], edit payload: List<u8>) {

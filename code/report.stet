@@ -28,3 +28,9 @@ pub fn Released.new(index: Int, take bytes: List<u8>, statistics: Statistics) ->
   is_resolved = statistics.unresolved_rows == 0 and statistics.unresolved_columns == 0
   Released { index, payload: if is_resolved { :clean(bytes) } else { :flagged(bytes) }, statistics }
 }
+
+pub spec fn Released.bytes(self) -> [u8] {
+  match @payload {
+    :clean(bytes) | :flagged(bytes) => bytes
+  }
+}

@@ -7,6 +7,7 @@ import cpu/simd512
 import ./bch { Check }
 import ./blocks { Block, check_of_codeword, running_check }
 import ./corrections { Flips, Log, Proposal, is_flipped, next_rows, own_rows }
+import ./history { Departure, History, checks_between }
 import ./layout { side }
 import ./received { Received }
 import ./report { Released, Statistics }
@@ -42,13 +43,18 @@ pub type Window {
   flips: Flips,
   spare_log: Log,
 
-  // The last block that was released, as it left. At first that's the blank one before the feed.
-  last: ProofOnly<Block>,
+  pub readonly history: ProofOnly<History>,
   pub readonly is_closed: ProofOnly<Bool>,
 }
   claim @checks.size == @start + (@slots.size + 2) * side
   claim @touched.size == (@slots.size + 2) * mark_words
   claim @flips.size == 0 and @spare_log.made.is_empty()
+
+  // Each block is held until it leaves, in the order that their frames arrived.
+  claim @history.is_in_order() and @history.frames.size == @history.gone.size + @slots.size
+  claim every n, slot in @slots {
+    slot.received.frame == @history.frames[@history.gone.size + n]
+  }
 
   // The stored checks match the current bits. See `checks_match_bits`.
   claim @has_running_checks()
@@ -57,22 +63,31 @@ pub type Window {
   // No correction has changed the released block since it left.
   claim every row in 0..side {
     every column in 0..side {
-      is_flipped(@made(0), column, row) == is_flipped(@last.by_columns, column, row)
+      is_flipped(@made(0), column, row) == is_flipped(@history.last().by_columns, column, row)
     }
   }
 
 // The corrections that a block's rows have made. The released block's place is -1.
 spec fn Window.made(self, n: Int) -> [Proposal] {
-  if n < 0 { @last.by_rows } else if n < @slots.size { @slots[n].log.made } else { [] }
+  if n < 0 { @history.last().by_rows } else if n < @slots.size { @slots[n].log.made } else { [] }
 }
 
 spec fn Window.frame(self, n: Int) -> [u8] {
-  if 0 <= n < @slots.size { @slots[n].received.frame } else { @last.frame }
+  if 0 <= n < @slots.size { @slots[n].received.frame } else { @history.last().frame }
 }
 
 // The block in this place, as the logs have it now.
 pub spec fn Window.block(self, n: Int) -> Block {
   Block { frame: @frame(n), by_rows: @made(n), by_columns: @made(n + 1) }
+}
+
+// How the oldest block would be remembered, if it left now.
+pub spec fn Window.departure(self) -> Departure {
+  Departure {
+    previous: @history.last(),
+    block: @block(0),
+    next: if @slots.size >= 2 { @block(1) } else { none },
+  }
 }
 
 pub spec fn Window.check(self, n: Int, row: Int) -> Check {
@@ -101,7 +116,7 @@ spec fn Window.is_ready_for_next(self) -> Bool {
 pub proof fn checks_match_bits(window: Window, n: Int, row: Int) {
   require 0 <= n < window.size(), 0 <= row < side
 
-  spec previous = if n == 0 { window.last } else { window.block(n - 1) }
+  spec previous = if n == 0 { window.history.last() } else { window.block(n - 1) }
   claim window.check(n, row) == check_of_codeword(previous, window.block(n), row)
 
   now = window.block(n - 1)
@@ -110,7 +125,9 @@ pub proof fn checks_match_bits(window: Window, n: Int, row: Int) {
 }
 
 pub fn Window.new() -> Window {
-  claim result.size() == 0 and not result.is_closed
+  claim result.size() == 0
+    and not result.is_closed
+    and result.history == History { frames: [], gone: [] }
 
   var checks = List<Check>()
   checks.reserve_exact(usual_check_count)
@@ -125,7 +142,7 @@ pub fn Window.new() -> Window {
     scratch: sweep.Scratch.new(),
     flips: Flips.new(),
     spare_log: Log.new(),
-    last: proof_only(Block { frame: [], by_rows: [], by_columns: [] }),
+    history: proof_only(History { frames: [], gone: [] }),
     is_closed: proof_only(false),
   }
 }
@@ -145,19 +162,13 @@ fn Window.checks_of(self, n: Int) -> [Check] {
   @checks[@first_row(n)..@first_row(n + 1)]
 }
 
-// Whether the block that's held in this place arrived as a stuck frame.
-pub spec fn Window.holds_stuck(self, n: Int) -> Bool {
-  0 <= n < @size() and layout.is_stuck(@slots[n].received.frame)
-}
-
 // Takes in the next block.
 pub fn Window.admit(edit self, frame: [u8]) {
   require frame.size == layout.frame_size
   proved require not @is_closed
   claim @size() == (old self).size() + 1 and not @is_closed
   claim @checks_of(-1) == (old self).checks_of(-1)
-  claim if layout.is_stuck(frame) { @holds_stuck((old self).size()) }
-  claim every n in 0..(old self).size() { @holds_stuck(n) == (old self).holds_stuck(n) }
+  claim @history.frames == old @history.frames + [frame] and @history.gone == old @history.gone
 
   first = @first_row(@size())
   received = Received(frame, edit @checks[first..], edit @column_checks)
@@ -170,6 +181,7 @@ pub fn Window.admit(edit self, frame: [u8]) {
 
   @checks.grow_by(side, unknown)
   @touched.grow_by(mark_words, 0)
+  @history = proof_only(History { frames: @history.frames + [frame], gone: @history.gone })
 
   spec (before, newest) = (old self, @slots.size - 1)
   prove every n in -1..newest { @block(n) == before.block(n) }
@@ -211,6 +223,8 @@ pub fn Window.admit_closing(edit self, frame: [u8]) {
   proved require not @is_closed
   claim @size() == (old self).size() + 1
   claim @checks_of(-1) == (old self).checks_of(-1)
+  claim @history.frames == old @history.frames + [layout.without_payload(frame)]
+    and @history.gone == old @history.gone
 
   @admit(layout.parity_only(frame))
   first = @first_row(@size())
@@ -227,7 +241,7 @@ pub fn Window.admit_closing(edit self, frame: [u8]) {
 // any. Their corrections touch other rows, so it takes several sweeps for the window to settle.
 pub simd fn Window.sweep(edit self) -> Bool {
   claim @size() == (old self).size() and @is_closed == old @is_closed
-  claim every n in 0..@size() { @holds_stuck(n) == (old self).holds_stuck(n) }
+  claim @history == old @history
 
   // The released block is never revised.
   claim @checks_of(-1) == (old self).checks_of(-1)
@@ -240,7 +254,7 @@ pub simd fn Window.sweep(edit self) -> Bool {
 inline fn Window.visit(edit self, n: Size) -> Bool {
   require n < @slots.size
   claim @size() == (old self).size() and @is_closed == old @is_closed
-  claim every m in 0..@size() { @frame(m) == (old self).frame(m) }
+  claim @history == old @history
   claim @checks_of(-1) == (old self).checks_of(-1)
 
   first = @first_row(n)
@@ -321,26 +335,42 @@ pub fn Window.release(edit self, index: Int) -> Released {
   claim every n in 0..@size() { identical(@slots[n], (old @slots)[n + 1]) }
   claim @checks[@start..] == (old @checks)[(old self).first_row(0)..]
 
-  // It's clean exactly when the stored checks of all its rows and columns are resolved, and its
-  // frame can't have been lost.
-  claim (result.payload is :clean(_))
-    == (@size() >= 1
-      and are_resolved((old self).checks_of(0))
-      and are_resolved((old self).checks_of(1))
-      and not may_be_lost((old self).distance_from_stuck(), result.statistics.corrected_bits))
+  // The user is given that block's current bits, and it's clean exactly when they pass every check
+  // and its frame can't have been lost.
+  claim (old self).departure().explains(result)
+  claim @history.frames == old @history.frames
+    and @history.gone == old @history.gone + [(old self).departure()]
 
-  claim if (old self).holds_stuck(0) { result.payload is :flagged(_) }
-
-  proof layout.stuck_is_no_distance(@slots[0].received.frame)
+  spec departure = @departure()
   distance = @distance_from_stuck()
   unresolved_rows = count_unresolved(@checks_of(0))
   unresolved_columns = if @size() >= 2 { count_unresolved(@checks_of(1)) } else { side }
+  proof stored_checks_are_between(self, 0)
+  proof if @size() >= 2 { stored_checks_are_between(self, 1) }
 
   var oldest = @slide()
+  proof layout.carried_bits(oldest.received.frame, oldest.received.payload)
+  var payload = (take oldest.received).into_payload()
   @flips.add_by_rows(oldest.log)
   if @slots.first() is some(next) { @flips.add_by_columns(next.log) }
-  var payload = (take oldest.received).into_payload()
+  spec flips = @flips
+  prove every row in 0..side {
+    every column in 0..side {
+      flips.has(row, column) == departure.block.is_corrected(row, column)
+    }
+  }
+
   corrected_bits = @flips.apply(edit payload)
+  prove corrected_bits == departure.block.corrected_bits() by {
+    count_same(
+      range_list(0, side * side),
+      n => departure.block.is_corrected(n / side, n % side),
+      n => flips.has(n / side, n % side),
+    )
+  }
+
+  prove history.is_payload_of(payload, departure.block)
+  prove corrected_bits <= (old self).most_corrected()
   statistics = Statistics {
     ..oldest.statistics,
     corrected_bits,
@@ -358,9 +388,12 @@ fn Window.slide(edit self) -> Slot {
   require @size() >= 1
   claim identical(result, (old @slots)[0]) and identical(@slots, (old @slots)[1..])
   claim @checks[@start..] == (old @checks)[(old self).first_row(0)..]
-  claim @last == (old self).block(0) and @is_closed == old @is_closed
+  claim @history
+      == History { frames: old @history.frames, gone: old @history.gone + [(old self).departure()] }
+    and @is_closed == old @is_closed
 
-  @last = proof_only(@block(0))
+  spec departure = @departure()
+  @history = proof_only(History { frames: @history.frames, gone: @history.gone + [departure] })
   @touched.remove_range(0, mark_words)
   @start += side
   if 3 * @start >= @checks.size {
@@ -382,9 +415,17 @@ fn Window.slide(edit self) -> Slot {
 // How far the oldest block's frame was from a stuck one, counted only as far as could matter.
 fn Window.distance_from_stuck(self) -> Int {
   require @size() >= 1
+  spec distance = layout.distance_from_stuck(@frame(0))
+  spec limit = 2 * @most_corrected()
+  claim if distance <= limit { result == distance } else { result > limit }
 
-  most_corrected = @slots.first_items(2).sum(slot => slot.log.most_flips())
-  @slots[0].received.distance_from_stuck(limit: 2 * most_corrected)
+  @slots[0].received.distance_from_stuck(limit: 2 * @most_corrected())
+}
+
+fn Window.most_corrected(self) -> Int {
+  require @size() >= 1
+
+  @slots[0].log.most_flips() + if @size() >= 2 { @slots[1].log.most_flips() } else { 0 }
 }
 
 // Whether a stuck fiber explains a frame about as well as the corrections do. The checks show
@@ -395,6 +436,8 @@ fn may_be_lost(distance_from_stuck: Int, corrected_bits: Size) -> Bool {
 }
 
 simd fn count_unresolved(checks: [Check]) -> Size {
+  claim result == checks.count(check => check != 0)
+
   simd512.enable()
   checks.count(check => check != 0)
 }

@@ -36,3 +36,14 @@ pub proof fn blank_columns() {
     bch.empty_check(0, side, row => block_bit([], row, column))
   }
 }
+
+pub proof fn carried_bits(frame: [u8], payload: [u8]) {
+  require payload.size == payload_size, carries(frame, payload)
+  claim every row in 0..side {
+    every column in 0..payload_columns {
+      payload_bit(payload, row, column) == block_bit(frame, row, column)
+    }
+  } by {
+    prove frame.get(row * row_size + column / 8) == payload[row * row_payload_size + column / 8]
+  }
+}
