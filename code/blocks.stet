@@ -33,6 +33,11 @@ pub spec fn check_on_arrival(previous_frame: [u8], frame: [u8], row: Int) -> Che
   check_of_row(frame, row) ^ check_of_column(previous_frame, row)
 }
 
+// Whether each row of a frame makes a codeword with a column of the one before.
+pub spec fn are_linked(previous_frame: [u8], frame: [u8]) -> Bool {
+  every row in 0..side { check_on_arrival(previous_frame, frame, row) == 0 }
+}
+
 // The same check, as the decoder works it out: one correction at a time.
 pub spec fn running_check(previous: Block, block: Block, row: Int) -> Check {
   check_on_arrival(previous.frame, block.frame, row)

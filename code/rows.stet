@@ -57,23 +57,27 @@ pub inline fn remainders(row: fn(Int) -> Words, straddle: fn(Int) -> Words) -> H
     prove has_total(fours[four], 3, row(4 * four + 3))
   }
 
-  (low, high) = (reduce(fours[0], fours[1]), reduce(fours[2], fours[3]))
-  found = halves(k => {
-    lane = k % 4 * 4 + k % 8 / 4 * 2
-    if k < 8 { low[lane] } else { high[lane] }
-  })
-
-  prove every n in 0..group_size {
-    found[n] == reduced(fours[n / 4][2 * (n % 4)], fours[n / 4][2 * (n % 4) + 1])
-  } by {
-    cases n
-  }
-
+  found = reduce_all(fours)
   prove every n in 0..group_size { found[n] == bch.parity_for(check_of_bits(row(n))) } by {
+    prove has_total(fours[n / 4], n % 4, row(n))
     remainder_is_right(row(n))
   }
 
   found
+}
+
+inline fn reduce_all(fours: [Words; 4]) -> Halves {
+  claim every n in 0..group_size {
+    result[n] == reduced(fours[n / 4][2 * (n % 4)], fours[n / 4][2 * (n % 4) + 1])
+  } by {
+    cases n
+  }
+
+  (low, high) = (reduce(fours[0], fours[1]), reduce(fours[2], fours[3]))
+  halves(k => {
+    lane = k % 4 * 4 + k % 8 / 4 * 2
+    if k < 8 { low[lane] } else { high[lane] }
+  })
 }
 
 inline fn weigh_two(row: Words, next: Words, straddle: Words) -> Words {
