@@ -12,6 +12,7 @@ import ./layout {
 }
 import ./rows { group_size }
 import ./vectors { Halves, Words, as_halves, bit_in, halves, halves_as_bytes, load, words }
+import ./weight
 
 const parity_lane = halves(k => if k == 15 { u32.max_value() } else { 0 })
 
@@ -20,6 +21,7 @@ pub type Encoder { parities: [u32; side], last_frame: ProofOnly<List<u8>> }
   claim every row in 0..side {
     @parities[row] == bch.parity_for(check_of_column(@last_frame, row))
   }
+  claim weight.is_even(@last_frame)
 
 // It's empty at the start of a feed.
 pub spec fn last_frame_of(encoder: Encoder) -> [u8] { encoder.last_frame }
@@ -37,6 +39,7 @@ pub fn Encoder.new() -> Encoder {
   claim result.last_frame.is_empty()
 
   proof layout.blank_columns()
+  proof weight.blank_is_even()
   proof bch.parities_add(0, 0)
   Encoder { parities: [0; side], last_frame: proof_only([]) }
 }
@@ -48,6 +51,9 @@ pub fn Encoder.encode(edit self, payload: [u8]) -> List<u8> fails layout.WrongSi
   claim if succeeds {
     is_frame_for(result, payload, old @last_frame) and @last_frame == result
   }
+
+  // No payload makes a frame that a stuck fiber could have given.
+  claim if succeeds { not layout.is_stuck(result) }
 
   if payload.size != payload_size {
     fail layout.WrongSize { expected: payload_size, actual: payload.size }
@@ -71,6 +77,7 @@ pub fn Encoder.finish(edit self) -> List<u8> {
 simd fn Encoder.frame_of(edit self, payload: [u8]) -> List<u8> {
   require payload.size == payload_size
   claim is_frame_for(result, payload, old @last_frame) and @last_frame == result
+  claim not layout.is_stuck(result)
 
   simd512.enable()
   var frame = List<u8>(), sums = columns.Sums.new()
@@ -89,6 +96,7 @@ simd fn Encoder.frame_of(edit self, payload: [u8]) -> List<u8> {
   }
 
   proof whole_frame(frame, payload, @parities, @last_frame)
+  proof weight.next_is_even(@last_frame, frame)
   sums.write_parities(edit @parities)
   @last_frame = proof_only(frame)
   frame
