@@ -1,10 +1,12 @@
 // Laws about whole feeds. This file is only here for its proofs, and the package's users can't
 // import it.
 
+import ./code/blocks { are_linked }
 import ./code/decoder { are_numbered, history_of, last_feed_of }
-import ./code/history { History }
-import ./code/layout { is_stuck, without_payload }
-import ./staircase { Decoder, Delay, Released, SweepLimit, frame_size }
+import ./code/encoder { is_frame_for, last_frame_of }
+import ./code/history { History, are_flawless, frame_before }
+import ./code/layout { carries, is_stuck, without_payload }
+import ./staircase { Decoder, Delay, Encoder, Released, SweepLimit, frame_size, payload_size }
 
 // What came out of a feed, with the decoder's account of it.
 pub data Reception { blocks: List<Released>, history: ProofOnly<History> }
@@ -31,6 +33,14 @@ pub fn receive_feed(
     and result.history.frames
       == if closing_frame is some(frame) { frames + [without_payload(frame)] } else { frames }
   claim succeeds and result.history.is_followed(result.history.frames.size - 1)
+
+  claim succeeds and if are_flawless(result.history.frames) { result.history.is_uncorrected() }
+
+  // No bit changes without being counted, and no block is given another frame's bytes.
+  claim succeeds and every n, block in result.blocks {
+    block.bytes().size == payload_size
+      and if block.statistics.corrected_bits == 0 { carries(frames[n], block.bytes()) }
+  }
 
   // A fiber that's stuck at zeros or at ones never gives a clean block.
   claim succeeds and every n, frame in frames {
@@ -60,5 +70,61 @@ pub fn receive_feed(
     unfold last_feed_of(receiver).gone[n].explains(blocks[n])
   }
 
+  prove every n, block in blocks {
+    if block.statistics.corrected_bits == 0 { carries(frames[n], block.bytes()) }
+  } by {
+    history.payload_is_carried(block.bytes(), last_feed_of(receiver).gone[n].block)
+  }
+
   Reception { blocks, history: proof_only(last_feed_of(receiver)) }
+}
+
+// Whatever the payloads hold, they come out clean and exact over a fiber with no errors.
+pub fn send_feed(payloads: [List<u8>], delay: Delay, max_sweeps: SweepLimit) -> List<Released> {
+  require every payload in payloads { payload.size == payload_size }
+  claim succeeds and result.size == payloads.size
+  claim succeeds
+    and every n, block in result { block.payload is :clean(bytes) and bytes == payloads[n] }
+
+  var sender = Encoder.new(), frames = List<List<u8>>()
+  for sent, payload in payloads {
+    invariant frames.size == sent and last_frame_of(sender) == frame_before(frames, sent)
+    invariant every n, frame in frames {
+      is_frame_for(frame, payloads[n], frame_before(frames, n)) and not is_stuck(frame)
+    }
+
+    frames.push(sender.encode(payload))
+  }
+
+  closing_frame = sender.finish()
+  proof closing_frame_has_no_payload(closing_frame)
+  prove every n, frame in frames + [closing_frame] {
+    are_linked(frame_before(frames + [closing_frame], n), frame)
+  } by {
+    prove frame_before(frames + [closing_frame], n) == frame_before(frames, n)
+  }
+
+  reception = receive_feed(frames, closing_frame, delay, max_sweeps)
+  prove every n, block in reception.blocks {
+    block.payload is :clean(bytes) and bytes == payloads[n]
+  } by {
+    history.flawless_block_is_clean(reception.history, n, block)
+    same_payload(frames[n], block.bytes(), payloads[n])
+  }
+
+  reception.blocks
+}
+
+proof fn closing_frame_has_no_payload(frame: [u8]) {
+  require frame.size == frame_size, carries(frame, repeated_byte(0, payload_size))
+  claim without_payload(frame) == frame
+
+  prove every n in 0..frame_size { n % 64 >= 60 or frame[n] == 0 } by {
+    prove n % 64 >= 60 or repeated_byte(0, payload_size)[n / 64 * 60 + n % 64] == 0
+  }
+}
+
+proof fn same_payload(frame: [u8], a: [u8], b: [u8]) {
+  require a.size == b.size, carries(frame, a), carries(frame, b)
+  claim a == b
 }

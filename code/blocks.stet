@@ -18,6 +18,8 @@ pub spec fn Block.bit(self, row: Int, column: Int) -> Bool {
   block_bit(@frame, row, column) != @is_corrected(row, column)
 }
 
+pub spec fn Block.is_uncorrected(self) -> Bool { @by_rows.is_empty() and @by_columns.is_empty() }
+
 pub spec fn Block.corrected_bits(self) -> Int {
   range_list(0, side * side).count(n => @is_corrected(n / side, n % side))
 }

@@ -1,6 +1,6 @@
 // The receiving end.
 
-import ./history { History }
+import ./history { History, are_flawless }
 import ./layout { frame_size }
 import ./report { Released }
 import ./window { Window }
@@ -25,6 +25,7 @@ pub type Decoder {
 }
   claim not @window.is_closed and @released == @window.history.gone.size
   claim @window.history.is_followed(@released)
+  claim if are_flawless(@ended.frames) { @ended.is_uncorrected() }
 
 pub fn Decoder.new(delay: Delay = 6, max_sweeps: SweepLimit = 8) -> Decoder {
   claim result.is_fresh() and result.delay == delay

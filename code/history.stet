@@ -1,7 +1,9 @@
 // What the decoder's claims remember of a feed. None of it is kept at run time.
 
+part proofs/history
+
 import ./bch { Check }
-import ./blocks { Block, check_of_codeword }
+import ./blocks { Block, are_linked, check_of_codeword }
 import ./layout { distance_from_stuck, payload_bit, payload_columns, payload_size, side }
 import ./report { Released }
 
@@ -77,4 +79,18 @@ pub spec fn History.follows(self, earlier: History, blocks: [Released]) -> Bool 
 // Whether each block before this index had a later one to check its columns.
 pub spec fn History.is_followed(self, end: Int) -> Bool {
   every n, departure in @gone { n >= end or departure.next is not none }
+}
+
+// Whether every row of these frames was a codeword as it arrived.
+pub spec fn are_flawless(frames: [List<u8>]) -> Bool {
+  every n, frame in frames { are_linked(frame_before(frames, n), frame) }
+}
+
+pub spec fn frame_before(frames: [List<u8>], n: Int) -> [u8] { frames.get(n - 1) else [] }
+
+// Whether no correction had been made in or beside any block that has left.
+pub spec fn History.is_uncorrected(self) -> Bool {
+  every departure in @gone {
+    departure.block.is_uncorrected() and if departure.next is some(next) { next.is_uncorrected() }
+  }
 }

@@ -7,7 +7,7 @@ import cpu/simd512
 import ./bch { Check }
 import ./blocks { Block, check_of_codeword, running_check }
 import ./corrections { Flips, Log, Proposal, is_flipped, next_rows, own_rows }
-import ./history { Departure, History, checks_between }
+import ./history { Departure, History, are_flawless, checks_between }
 import ./layout { side }
 import ./received { Received }
 import ./report { Released, Statistics }
@@ -65,6 +65,11 @@ pub type Window {
     every column in 0..side {
       is_flipped(@made(0), column, row) == is_flipped(@history.last().by_columns, column, row)
     }
+  }
+
+  // Frames with no errors are never corrected.
+  claim if are_flawless(@history.frames) {
+    @history.is_uncorrected() and every slot in @slots { slot.log.made.is_empty() }
   }
 
 // The corrections that a block's rows have made. The released block's place is -1.
@@ -183,6 +188,7 @@ pub fn Window.admit(edit self, frame: [u8]) {
   @touched.grow_by(mark_words, 0)
   @history = proof_only(History { frames: @history.frames + [frame], gone: @history.gone })
 
+  proof if are_flawless(@history.frames) { flawless_start(old @history.frames, frame) }
   spec (before, newest) = (old self, @slots.size - 1)
   prove every n in -1..newest { @block(n) == before.block(n) }
   prove every n in 0..newest {
@@ -257,6 +263,7 @@ inline fn Window.visit(edit self, n: Size) -> Bool {
   claim @history == old @history
   claim @checks_of(-1) == (old self).checks_of(-1)
 
+  proof if are_flawless(@history.frames) { flawless_checks_are_resolved(self, n) }
   first = @first_row(n)
   edit slot = @slots[n]
   found_any = sweep.correct_rows(

@@ -24,3 +24,30 @@ proof fn stored_checks_are_between(window: Window, n: Int) {
     checks_match_bits(window, n, row)
   }
 }
+
+proof fn flawless_start(frames: [List<u8>], frame: [u8]) {
+  require are_flawless(frames + [frame])
+  claim every n in 0..frames.size {
+    blocks.are_linked(history.frame_before(frames, n), frames[n])
+  } by {
+    prove history.frame_before(frames + [frame], n) == history.frame_before(frames, n)
+    prove (frames + [frame])[n] == frames[n]
+  }
+}
+
+proof fn flawless_checks_are_resolved(window: Window, n: Int) {
+  require 0 <= n < window.size(), are_flawless(window.history.frames)
+
+  spec first = window.first_row(n)
+  claim are_resolved(window.checks[first - side..first + 2 * side][own_rows..next_rows])
+
+  prove window.frame(n - 1)
+    == history.frame_before(window.history.frames, window.history.gone.size + n)
+  prove blocks.are_linked(window.frame(n - 1), window.frame(n))
+  prove window.made(n - 1).is_empty()
+    and window.made(n).is_empty()
+    and window.made(n + 1).is_empty()
+  prove every row in 0..side { window.checks[first + row] == 0 } by {
+    prove window.check(n, row) == running_check(window.block(n - 1), window.block(n), row)
+  }
+}
