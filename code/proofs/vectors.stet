@@ -38,3 +38,11 @@ proof fn byte_of_half(word: u64, half: Int, n: Int) {
   require 0 <= half < 2, 0 <= n < 4
   claim u8.wrap(u32.wrap(word >> (32 * half)) >> (8 * n)) == byte_of(word, 4 * half + n) by bits
 }
+
+proof fn chosen_are_selected(lanes: Shorts, mask: u64, count: Int) {
+  require 0 <= count <= 32
+  decreases count
+  claim chosen_lanes(lanes, mask, count) == filters.selected(lanes, mask, count)
+
+  if count > 0 { chosen_are_selected(lanes, mask, count - 1) }
+}
