@@ -20,8 +20,8 @@ pub fn receive_feed(
   delay: Delay,
   max_sweeps: SweepLimit,
 ) -> Reception {
-  require every frame in frames { frame.size == frame_size }
-  require closing_frame is none or closing_frame?.size == frame_size
+  proved require every frame in frames { frame.size == frame_size }
+  proved require closing_frame is none or closing_frame?.size == frame_size
   claim succeeds and are_numbered(result.blocks, 0, frames.size)
 
   // Block n is frame n with the decoder's corrections, and is flagged if a check is unresolved.

@@ -42,6 +42,7 @@ pub fn Decoder.new(delay: Delay = 6, max_sweeps: SweepLimit = 8) -> Decoder {
 // Takes the next frame off the fiber, and returns the block that arrived `delay` frames before it.
 // For the first `delay` frames, that's none.
 pub fn Decoder.push(edit self, frame: [u8]) -> Released? fails layout.WrongSize {
+  claim terminates
   claim fails == (frame.size != frame_size)
   claim if fails { identical(self, old self) } else { @arrived() == (old self).arrived() + 1 }
   claim @delay == old @delay
@@ -76,6 +77,7 @@ pub fn Decoder.push(edit self, frame: [u8]) -> Released? fails layout.WrongSize 
 // Ends the feed with the frame from `Encoder.finish`, and returns all the blocks that are still
 // held. The decoder is then ready for a new feed.
 pub fn Decoder.finish(edit self, closing_frame: [u8]) -> List<Released> fails layout.WrongSize {
+  claim terminates
   claim fails == (closing_frame.size != frame_size)
   claim if fails { identical(self, old self) }
   claim if succeeds {
@@ -100,6 +102,7 @@ pub fn Decoder.finish(edit self, closing_frame: [u8]) -> List<Released> fails la
 // The last is always flagged, since its columns can't be checked. The decoder is then ready for a
 // new feed.
 pub fn Decoder.abandon(edit self) -> List<Released> {
+  claim terminates
   claim @is_fresh() and are_numbered(result, old @released, (old self).arrived())
   claim if result.last() is some(block) { block.payload is :flagged(_) }
 

@@ -1,0 +1,16 @@
+// A proof says nothing of a call that doesn't return, so these run the laws' functions.
+
+import ./staircase { Payload }
+import ./tests/helpers { flagged_indexes, random_feed }
+
+test "the law about a fiber with no errors is about real feeds" {
+  payloads = random_feed(1, each(0, 1, 9)).payloads
+  blocks = send_feed(payloads, delay: each(1, 6), max_sweeps: 8)
+  expect blocks.map(block => block.payload) == payloads.map(payload => Payload.clean(payload))
+}
+
+test "so is the law about any frames, with or without a closing one" {
+  feed = random_feed(2, 5)
+  expect flagged_indexes(receive_feed(feed.frames, feed.closing_frame, 2, 8).blocks) == []
+  expect flagged_indexes(receive_feed(feed.frames, none, 2, 8).blocks) == [4]
+}
