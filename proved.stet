@@ -34,9 +34,10 @@ pub fn receive_feed(
       == if closing_frame is some(frame) { frames + [without_payload(frame)] } else { frames }
   claim succeeds and result.history.is_followed(result.history.frames.size - 1)
 
+  // Frames whose rows are all codewords are never corrected.
   claim succeeds and if are_flawless(result.history.frames) { result.history.is_uncorrected() }
 
-  // No bit changes without being counted, and no block is given another frame's bytes.
+  // A block with no corrected bits has just its own frame's payload.
   claim succeeds and every n, block in result.blocks {
     block.bytes().size == payload_size
       and if block.statistics.corrected_bits == 0 { carries(frames[n], block.bytes()) }

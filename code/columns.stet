@@ -53,9 +53,7 @@ fn Mask.new() -> Mask { Mask { sums: Sums.of(layout.blank_frame()) } }
 pub fn Sums.new() -> Sums {
   claim result.added.is_empty()
 
-  planes = [[u64(0); 8]; plane_count]
-  proof nothing_is_added(planes)
-  Sums { planes, added: proof_only([]) }
+  Sums { planes: [[0; 8]; plane_count], added: proof_only([]) }
 }
 
 fn Sums.of(frame: [u8]) -> Sums {
@@ -63,11 +61,7 @@ fn Sums.of(frame: [u8]) -> Sums {
   claim result.added == frame
 
   var sums = Sums.new()
-  for band in 0..bands {
-    invariant sums.added == frame[..band * band_size]
-
-    sums.add_band(frame, band)
-  }
+  for band in 0..bands { sums.add_band(frame, band) }
 
   sums
 }
@@ -92,16 +86,11 @@ inline fn add_rows(frame: [u8], band: Size, edit planes: [Words; plane_count]) {
 
   if band == 0 { planes[first_row] = row_of(frame, band, 0) }
   divide(frame, band, 0, edit planes[0..10])
-  prove planes[10..20] == (old planes)[10..20]
   divide_by_second(frame, band, edit planes[10..20])
-  prove planes[20..30] == (old planes)[20..30]
   divide(frame, band, 2, edit planes[20..30])
 
-  spec divided = planes
   var parities = [planes[even_rows], planes[odd_rows]]
   for row in 0..band_rows {
-    invariant are_parities(parities[0], parities[1], frame, band * band_rows + row)
-
     spec before = parities
     parities[row % 2] = xor(parities[row % 2], row_of(frame, band, row))
     proof add_to_parity(before, parities, frame, band * band_rows + row)
@@ -109,9 +98,6 @@ inline fn add_rows(frame: [u8], band: Size, edit planes: [Words; plane_count]) {
 
   planes[even_rows] = parities[0]
   planes[odd_rows] = parities[1]
-  prove planes[0..10] == divided[0..10]
-    and planes[10..20] == divided[10..20]
-    and planes[20..30] == divided[20..30]
 }
 
 inline fn row_of(frame: [u8], band: Size, row: Int) -> Words {
@@ -135,6 +121,7 @@ inline fn divide(frame: [u8], band: Size, sum: Int, edit quotient: [Words]) {
   for n in 0..10 { ring[n] = quotient[n] }
   prove turned(ring, 0) == quotient
   for row in 0..band_rows {
+    // The ring has the last ten bits of the quotient of the rows so far.
     invariant is_quotient(turned(ring, row), sum, frame, band * band_rows + row)
 
     spec before = ring
@@ -160,7 +147,6 @@ inline fn divide(frame: [u8], band: Size, sum: Int, edit quotient: [Words]) {
   }
 
   for n in 0..10 { quotient[n] = ring[(band_rows + n) % 10] }
-  prove turned(ring, band_rows) == quotient
 }
 
 // The second divisor's four low terms are adjacent, so two steps can share the sum of three.
@@ -171,7 +157,6 @@ inline fn divide_by_second(frame: [u8], band: Size, edit quotient: [Words]) {
 
   var ring = [[u64(0); 8]; 10]
   for n in 0..10 { ring[n] = quotient[n] }
-  prove turned(ring, 0) == quotient
   for pair in 0..band_rows / 2 {
     invariant is_quotient(turned(ring, 2 * pair), 1, frame, band * band_rows + 2 * pair)
 
@@ -188,7 +173,6 @@ inline fn divide_by_second(frame: [u8], band: Size, edit quotient: [Words]) {
   }
 
   for n in 0..10 { quotient[n] = ring[(band_rows + n) % 10] }
-  prove turned(ring, band_rows) == quotient
 }
 
 // Writes what each column adds to its codeword's check, once the frame's mask is taken off.
@@ -227,11 +211,7 @@ inline fn Sums.write(self, weights: [u32; plane_count], edit columns: [u32; side
   }
 
   var unmasked = [[u64(0); 8]; plane_count]
-  for n in 0..plane_count {
-    invariant every m in 0..n { unmasked[m] == xor(@planes[m], mask.sums.planes[m]) }
-
-    unmasked[n] = xor(@planes[n], mask.sums.planes[n])
-  }
+  for n in 0..plane_count { unmasked[n] = xor(@planes[n], mask.sums.planes[n]) }
 
   transpose(bit => weighted_sum(unmasked, weights, bit), edit columns)
   prove every column in 0..side {
@@ -260,7 +240,6 @@ inline fn weighted_sum(
       bit_in(sum, column) == has_bit(weigh(planes, weights, column, n), bit)
     }
 
-    proof weigh_one_more(planes, weights, n, bit)
     if (weights[n] >> bit) & 1 == 1 { sum = xor(sum, planes[n]) }
   }
 

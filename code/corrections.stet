@@ -148,9 +148,6 @@ pub inline fn Log.add(edit self, proposal: Proposal) {
   prove @crossings[1][..@size - 1] == before.crossings[1][..before.size]
   prove @crossings[2][..@size - 1] == before.crossings[2][..before.size]
   prove @made[..@made.size - 1] == before.made
-  proof pairs.add_one(@rows[..@size], @crossings[0][..@size], @size - 1)
-  proof pairs.add_one(@rows[..@size], @crossings[1][..@size], @size - 1)
-  proof pairs.add_one(@rows[..@size], @crossings[2][..@size], @size - 1)
 }
 
 // Adds the proposals whose bits are set in `accepted`.
@@ -228,21 +225,13 @@ fn Log.make_room(edit self) {
   @crossings[0].grow_to(room, 0)
   @crossings[1].grow_to(room, 0)
   @crossings[2].grow_to(room, 0)
-  prove @rows[..@size] == before.rows[..@size]
   prove @crossings[0][..@size] == before.crossings[0][..@size]
-  prove @crossings[1][..@size] == before.crossings[1][..@size]
-  prove @crossings[2][..@size] == before.crossings[2][..@size]
 }
 
 fn Log.fold(edit self) {
   claim @size == 0 and @made == old @made
 
   @folded.grow_to(side, [0; crossing_words])
-  prove every row in 0..side {
-    every crossing in 0..3 * side {
-      is_set(@folded, row, crossing) == is_set(old @folded, row, crossing)
-    }
-  }
 
   fold_in(@rows[..@size], @crossings[0][..@size], edit @folded)
   fold_in(@rows[..@size], @crossings[1][..@size], edit @folded)
@@ -258,11 +247,7 @@ fn fold_in(rows: [u16], crossings: [u16], edit folded: [[u64; crossing_words]]) 
   for n, crossing in crossings {
     invariant is_folded_in(rows[..n], crossings[..n], old folded, folded)
 
-    proof pairs.add_one(rows, crossings, n)
-    if is_a_bit(crossing) {
-      proof flip_one_bit(folded[rows[n]][crossing / 64], crossing % 64)
-      folded[rows[n]][crossing / 64] ^= u64(1) << (crossing % 64)
-    }
+    if is_a_bit(crossing) { folded[rows[n]][crossing / 64] ^= u64(1) << (crossing % 64) }
   }
 }
 
@@ -401,7 +386,6 @@ inline fn Flips.add_vector(
   loaded = load_shorts(crossings, at)
   others = shorts(k => loaded[k] ^ first)
   chosen = ((u64(1) << count) - 1) & u64(masks.bitmask_x32(k => others[k] < side))
-  prove every k in 0..32 { has_bit(chosen, k) == (k < count and others[k] < side) }
   proof later_lanes_add_nothing(own, chosen, count, 32)
   proof later_lanes_add_nothing(others, chosen, count, 32)
   _ = append_chosen(own, chosen, edit @rows, @size)
@@ -438,7 +422,6 @@ fn Flips.add_folded(edit self, folded: [[u64; crossing_words]], first: u16) {
   }
 
   for at in 0..side * side / 64 {
-    invariant @size <= old @size + 64 * at
     invariant every row in 0..side {
       every column in 0..side {
         @has(row, column)
@@ -497,9 +480,6 @@ fn Flips.add(edit self, new_row: Row, new_column: Row) {
   @columns.grow_to(@size + 1, 0)
   (@rows[@size], @columns[@size]) = (new_row, new_column)
   @size += 1
-  prove @rows[..@size - 1] == (old @rows)[..old @size]
-  prove @columns[..@size - 1] == (old @columns)[..old @size]
-  proof pairs.add_one(@rows[..@size], @columns[..@size], @size - 1)
 }
 
 // Makes the flips and forgets them. Returns how many of the frame's bits ended up changed.
@@ -561,11 +541,6 @@ inline fn find_bytes(edit rows: [u16], edit columns: [u16]) {
   claim are_found(old rows, old columns, rows, columns, rows.size)
 
   for n in 0..rows.size {
-    invariant are_found(old rows, old columns, rows, columns, n)
-    invariant every k in n..rows.size {
-      rows[k] == (old rows)[k] and columns[k] == (old columns)[k]
-    }
-
     (row, byte) = (Row(rows[n]), Row(columns[n]) / 8)
     rows[n] = if byte < row_payload_size {
       row * row_payload_size + byte
@@ -606,14 +581,9 @@ inline fn flip_bits(
   claim result >= 0 and offsets.size - 2 * result == count_odd(rows, columns)
 
   seen.edit_split(offsets.size, (edit arrived, edit flipped) => {
-    for n, offset in offsets {
-      invariant every k in 0..n { arrived[k] == bytes[offsets[k]] }
-
-      arrived[n] = bytes[offset]
-    }
+    for n, offset in offsets { arrived[n] = bytes[offset] }
 
     for n, offset in offsets {
-      invariant are_made(rows[..n], columns[..n], old bytes, bytes)
       invariant every k in 0..n {
         ((arrived[k] ^ flipped[k]) & u8.wrap(bits[k]) != 0)
           == is_odd(rows[..k + 1], columns[..k + 1], rows[k], columns[k])

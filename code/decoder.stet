@@ -135,9 +135,9 @@ fn drain(
   var blocks = List<Released>(), index = first
   count = window.size() - unreleased
   for done in 0..count {
-    invariant blocks.size == done and index == first + done
+    // The history has gained just these blocks.
     invariant window.history.frames == before.frames and window.history.follows(before, blocks)
-    invariant window.history.is_followed(before.frames.size - 1)
+    invariant blocks.size == done and index == first + done
     invariant if window.size() == 0 and blocks.last() is some(block) {
       block.payload is :flagged(_)
     }

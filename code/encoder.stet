@@ -86,9 +86,6 @@ simd fn Encoder.frame_of(edit self, payload: [u8]) -> List<u8> {
     invariant are_written(frame, band * band_rows, payload, @parities) and sums.added == frame
 
     for step in 0..band_rows / group_size {
-      invariant are_written(frame, band * band_rows + step * group_size, payload, @parities)
-      invariant sums.added.is_prefix_of(frame)
-
       write_group(payload, band * band_rows + step * group_size, @parities, edit frame)
     }
 
@@ -135,8 +132,6 @@ inline fn write_group(payload: [u8], first: Int, parities: [u32; side], edit fra
 inline fn with_parity_changed(row: Halves, change: u32) -> Halves {
   claim every k in 0..16 {
     result[k] == if k == 15 { row[k] ^ change } else { row[k] }
-  } by {
-    cases k
   }
 
   changes = halves(_ => change)
@@ -152,7 +147,7 @@ inline fn padded_row(group: [u8], n: Int) -> Words {
 
 // Moves a vector's first four bytes to its end.
 inline fn rotate(vector: Words) -> Words {
-  claim every k in 0..16 { as_halves(result)[k] == as_halves(vector)[(k + 1) % 16] } by { cases k }
+  claim every k in 0..16 { as_halves(result)[k] == as_halves(vector)[(k + 1) % 16] }
 
   early = as_halves(vector)
   rotated = halves(k => early[(k + 1) % 16])

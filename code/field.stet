@@ -39,6 +39,7 @@ pub fn multiply(a: Element, b: Element) -> Element { powers[logarithms[a] + loga
 pub fn divide(a: Element, b: Element) -> Element {
   require b != 0
 
+  // Only 0 has a larger one, so the difference isn't negative.
   prove logarithms[b] < order by bits
   powers[logarithms[a] + order - logarithms[b]]
 }

@@ -93,7 +93,6 @@ pub fn parity_only(frame: [u8]) -> List<u8> {
 
   var cleared = copy frame
   for row in 0..side {
-    invariant cleared.size == frame_size
     invariant every n in 0..frame_size {
       cleared[n]
         == if n < row * row_size and n % row_size < row_payload_size { 0 } else { frame[n] }

@@ -40,8 +40,6 @@ pub proof fn join(
   last = more_rows.size - 1
   if last >= 0 {
     join(rows, columns, more_rows[..last], more_columns[..last], row, column)
-    prove (rows + more_rows)[..rows.size + last] == rows + more_rows[..last]
-    prove (columns + more_columns)[..rows.size + last] == columns + more_columns[..last]
   }
 }
 
@@ -55,15 +53,6 @@ pub proof fn add_lane(rows: [u16], columns: [u16], mask: u64, k: Int, row: Int, 
   claim is_odd(chosen_lanes(rows, mask, k + 1), chosen_lanes(columns, mask, k + 1), row, column)
     == (is_odd(chosen_lanes(rows, mask, k), chosen_lanes(columns, mask, k), row, column)
       != (has_bit(mask, k) and rows[k] == row and columns[k] == column))
-
-  join(
-    chosen_lanes(rows, mask, k),
-    chosen_lanes(columns, mask, k),
-    [rows[k]],
-    [columns[k]],
-    row,
-    column,
-  )
 }
 
 // How many of a block's bits end up flipped.
@@ -86,7 +75,6 @@ pub proof fn count_one_more(rows: [u16], columns: [u16], n: Int) {
   claim count_odd(rows[..n + 1], columns[..n + 1])
     == count_odd(rows[..n], columns[..n]) + if is_changed { 1 } else { -1 }
 
-  add_one(rows, columns, n)
   count_differs_at(
     range_list(0, side * side),
     side * Int(rows[n]) + columns[n],

@@ -46,20 +46,9 @@ pub simd fn Received.new(
   // `Flips.apply` needs room for the parity bits too.
   payload.reserve_exact(frame_size)
   for band in 0..columns.bands {
-    invariant sums.added == frame[..band * band_rows * row_size]
     invariant are_read(frame, band * band_rows, payload, parity_ones)
-    invariant are_added(frame, band * band_rows, column_checks, old checks, checks)
 
     for step in 0..band_rows / group_size {
-      invariant are_read(frame, band * band_rows + step * group_size, payload, parity_ones)
-      invariant are_added(
-        frame,
-        band * band_rows + step * group_size,
-        column_checks,
-        old checks,
-        checks,
-      )
-
       first = band * band_rows + step * group_size
       group = frame[first * row_size..(first + group_size) * row_size]
       spec (before, ones_before) = (payload, parity_ones)
@@ -97,10 +86,6 @@ inline fn copy_payload(group: [u8], edit payload: List<u8>) {
 
   var lines = [[u32(0); 16]; 15]
   for n in 0..15 {
-    invariant payload.size == old payload.size + 64 * n
-    invariant payload[..old payload.size] == old payload
-      and carries(group, payload[old payload.size..])
-
     lines[n] = payload_line(group, n)
     payload.extend(halves_as_bytes(lines[n]))
   }
@@ -169,10 +154,6 @@ inline fn checks_of(remainders: Halves) -> Halves {
     invariant every k in 0..16 { checks[k] == check_of_digits(remainders[k], digit) }
 
     for n in 0..16 {
-      invariant every k in 0..16 {
-        checks[k] == check_of_digits(remainders[k], digit + Int(k < n))
-      }
-
       checks[n] ^= checks_by_digit[digit][(remainders[n] >> (5 * digit)) & 31]
     }
   }
@@ -200,7 +181,6 @@ pub fn Received.distance_from_stuck(self, limit: Int) -> Int {
     if ones > limit and zeros > limit { break }
     count = @payload.load_le64(8 * word).count_ones()
     proof ones_of_word(@payload, 8 * word)
-    proof layout.split_ones(@payload, 8 * word, 8 * word + 8)
     ones += count
     zeros += 64 - count
   }

@@ -69,8 +69,6 @@ pub inline fn remainders(row: fn(Int) -> Words, straddle: fn(Int) -> Words) -> H
 inline fn reduce_all(fours: [Words; 4]) -> Halves {
   claim every n in 0..group_size {
     result[n] == reduced(fours[n / 4][2 * (n % 4)], fours[n / 4][2 * (n % 4) + 1])
-  } by {
-    cases n
   }
 
   (low, high) = (reduce(fours[0], fours[1]), reduce(fours[2], fours[3]))
@@ -99,8 +97,6 @@ inline fn weigh(line: Words, by: Words) -> Words {
     result[k]
       == product(line[k - k % 2], by[k - k % 2], k % 2)
         ^ product(line[k - k % 2 + 1], by[k - k % 2 + 1], k % 2)
-  } by {
-    cases k
   }
 
   xor(clmul_ll_x4(line, by), clmul_hh_x4(line, by))
@@ -118,7 +114,7 @@ inline fn alternate_quarters(a: Words, b: Words, odd: Half) -> Words {
 // and keeps its high word.
 inline fn reduce(a: Words, b: Words) -> Halves {
   claim every k in 0..4 { result[4 * k] == reduced(a[2 * k], a[2 * k + 1]) } by { cases k }
-  claim every k in 0..4 { result[4 * k + 2] == reduced(b[2 * k], b[2 * k + 1]) } by { cases k }
+  claim every k in 0..4 { result[4 * k + 2] == reduced(b[2 * k], b[2 * k + 1]) }
 
   multiples = zip(clmul_ll_x4(a, inverses), clmul_ll_x4(b, inverses), 0)
   cleared_a = xor(a, clmul_ll_x4(multiples, generators))

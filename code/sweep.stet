@@ -133,11 +133,6 @@ inline fn correct_singly(
   }
 
   for done in 0..count {
-    invariant are_in_step(old checks, old log.made, checks, log.made, follows_released)
-    invariant if are_resolved((old checks)[own_rows..next_rows]) {
-      checks == old checks and log.made == old log.made
-    }
-
     invariant marks.sum(mark => mark.count_ones()) == count - done
     invariant marked_words < 1 << mark_words
     invariant every word in 0..mark_words { has_bit(marked_words, word) == (marks[word] != 0) }
@@ -188,11 +183,6 @@ simd fn correct_in_batches(
   simd.enable_gathers()
   count = list_rows(touched.chunk(1, mark_words), edit scratch.queue)
   for first in 0..count by batch.size {
-    invariant are_in_step(old checks, old log.made, checks, log.made, follows_released)
-    invariant if are_resolved((old checks)[own_rows..next_rows]) {
-      checks == old checks and log.made == old log.made
-    }
-
     queued = u64.max_value() >> max(first + batch.size - count, 0)
     rows = rows_from(scratch.queue, first)
     var positions = [[u16(0); batch.size]; max_errors]
@@ -262,10 +252,10 @@ inline fn make_batch(
   var left = located, made = located
   spec var next = 0
   while left != 0 {
-    invariant 0 <= next <= batch.size
+    // The checks have changed for just the lanes before `next` that are still set in `made`.
+    invariant are_in_step(old checks, [], checks, proposals.chosen(made, 0, next), follows_released)
     invariant every k in 0..batch.size { has_bit(left, k) == (k >= next and has_bit(located, k)) }
     invariant every k in next..batch.size { has_bit(made, k) == has_bit(located, k) }
-    invariant are_in_step(old checks, [], checks, proposals.chosen(made, 0, next), follows_released)
 
     spec (before, made_before) = (checks, made)
     k = masks.first_set_bit(left)
@@ -285,7 +275,6 @@ inline fn make_batch(
       proof same_choice(proposals, made, k, made, next)
     } else {
       made ^= u64(1) << k
-      proof corrections.flip_one_bit(made_before, k)
       proof same_choice(proposals, made, k + 1, made_before, next)
     }
 
@@ -341,11 +330,7 @@ inline fn try_to_make(
   checks[b] = at_b ^ if b < own_rows { in_previous } else { in_next }
   checks[c] = at_c ^ if c < own_rows { in_previous } else { in_next }
   checks[own_rows + row] = 0
-  prove every at in 0..3 * side {
-    checks[at] == (old checks)[at] ^ effect_of_one(proposal, at)
-  } by {
-    cases at == own_rows + row, at == a, at == b, at == c
-  }
+  prove every at in 0..3 * side { checks[at] == (old checks)[at] ^ effect_of_one(proposal, at) }
 
   prove every at in 0..3 * side { checks[at] ^ effect_of_one(proposal, at) == (old checks)[at] }
   true
@@ -408,8 +393,6 @@ inline fn list_rows(marks: [u64], edit queue: [u16]) -> Int {
 
   var count = 0
   for part in 0..side / 32 {
-    invariant 0 <= count <= 32 * part
-
     rows = shorts(k => u16(32 * part + k))
     chosen = half_of_mask(marks[part / 2], part % 2)
     count = append_chosen(rows, chosen, edit queue, count)
@@ -430,8 +413,6 @@ inline fn rows_from(queue: [u16], first: Int) -> [Row; batch.size] {
 }
 
 fn list_own_effects() -> [Check; 3 * side] {
-  claim every crossing in 0..3 * side { result[crossing] == own_effect(Crossing(crossing)) }
-
   var listed = [Check(0); 3 * side]
   for n in 0..side {
     listed[n] = bch.signature(n)

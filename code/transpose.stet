@@ -21,11 +21,7 @@ pub inline fn transpose(plane: fn(Int) -> Words, edit numbers: [u32; 512]) {
       }
     }
 
-    for bit in 0..8 {
-      invariant every p in 0..bit { group[p] == plane(8 * byte + p) }
-
-      group[bit] = plane(8 * byte + bit)
-    }
+    for bit in 0..8 { group[bit] = plane(8 * byte + bit) }
 
     transpose_bytes(edit group)
     for n in 0..8 { digits[byte][n] = group[n] }
@@ -33,19 +29,6 @@ pub inline fn transpose(plane: fn(Int) -> Words, edit numbers: [u32; 512]) {
   }
 
   join_digits(digits, edit numbers)
-  prove every n in 0..512 {
-    every p in 0..32 {
-      has_bit(numbers[n], p) == has_bit(digit_of(digits[p / 8], n), p % 8)
-    }
-  } by {
-    bits_of_number(
-      digit_of(digits[0], n),
-      digit_of(digits[1], n),
-      digit_of(digits[2], n),
-      digit_of(digits[3], n),
-    )
-    cases p / 8
-  }
 }
 
 // Transposes each square of 8 by 8 bits that has a byte in each vector.
@@ -64,24 +47,17 @@ inline fn transpose_bytes(edit group: [Words; 8]) {
   prove every n in 0..512 {
     every p in 0..8 { has_bit(digit_of(group, n), p) == bit_in((old group)[p], n) }
   } by {
-    prove is_transposed(lane_of(old group, n / 64), lane_of(group, n / 64))
-    vectors.bits_of_bytes(group[n % 8], n / 8, p)
-    prove lane_of(group, n / 64)[n % 8] == group[n % 8][n / 64]
-    prove lane_of(old group, n / 64)[p] == (old group)[p][n / 64]
     prove has_bit(lane_of(group, n / 64)[n % 8], 8 * (n % 64 / 8) + p)
       == has_bit(lane_of(old group, n / 64)[p], 8 * (n % 64 / 8) + n % 8)
   }
 }
 
+// Puts each number together from its four bytes.
 inline fn join_digits(digits: [[Words; 8]; 4], edit numbers: [u32; 512]) {
   claim every n in 0..512 { numbers[n] == joined(digits, n) }
 
   var low = [[u16(0); 32]; 8], high = [[u16(0); 32]; 8], whole = [[u32(0); 16]; 8]
   for half in 0..2 {
-    invariant every at in 0..512 {
-      if at % 128 < 64 * half { numbers[at] == joined(digits, at) }
-    }
-
     for n in 0..8 {
       invariant every m in 0..n {
         every k in 0..32 {
@@ -96,10 +72,6 @@ inline fn join_digits(digits: [[Words; 8]; 4], edit numbers: [u32; 512]) {
     for quarter in 0..2 {
       spec start = 64 * half + 32 * quarter
 
-      invariant every at in 0..512 {
-        if at % 128 < start { numbers[at] == joined(digits, at) }
-      }
-
       for n in 0..8 {
         invariant every m in 0..n {
           every k in 0..16 {
@@ -111,11 +83,6 @@ inline fn join_digits(digits: [[Words; 8]; 4], edit numbers: [u32; 512]) {
       }
 
       interleave(edit whole)
-      prove every n in 0..8 {
-        every k in 0..16 {
-          whole[n][k] == joined(digits, 128 * (n / 2) + start + 16 * (n % 2) + k)
-        }
-      }
 
       for n in 0..8 {
         invariant every at in 0..512 {
@@ -126,15 +93,7 @@ inline fn join_digits(digits: [[Words; 8]; 4], edit numbers: [u32; 512]) {
         }
 
         first = 128 * (n / 2) + 64 * half + 32 * quarter + 16 * (n % 2)
-        for k in 0..16 {
-          invariant every at in 0..512 {
-            if at % 128 < start or (at % 128 < start + 32 and at < first + k) {
-              numbers[at] == joined(digits, at)
-            }
-          }
-
-          numbers[first + k] = whole[n][k]
-        }
+        for k in 0..16 { numbers[first + k] = whole[n][k] }
       }
     }
   }

@@ -112,9 +112,7 @@ pub inline fn append_chosen(lanes: Shorts, mask: u64, edit out: [u16], at: Size)
   claim out[..result] == (old out)[..at] + chosen_lanes(lanes, mask, 32)
 
   end = filters.append_selected_u16(lanes, mask, edit out, at)
-  prove out[at..end] == filters.selected(lanes, mask, 32)
   proof chosen_are_selected(lanes, mask, 32)
-  prove out[..at] == (old out)[..at]
   end
 }
 

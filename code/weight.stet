@@ -57,7 +57,6 @@ proof fn one_more_bit(first: Int, count: Int, is_set: fn(Int) -> Bool) {
   claim is_odd(bch.check_of(first, count + 1, is_set))
     == (is_odd(bch.check_of(first, count, is_set)) != is_set(count))
 
-  unfold bch.check_of(first, count + 1, is_set)
   signature_is_odd(bch.check_of(first, count, is_set), first + count)
 }
 
@@ -68,23 +67,10 @@ proof fn one_more_column(frame: [u8], rows: Int, column: Int) {
     == (is_odd_by_rows(frame, rows, column)
       != is_odd(bch.check_of(0, rows, n => block_bit(frame, n, column))))
 
-  if rows == 0 {
-    bch.empty_check(0, 0, n => block_bit(frame, n, column))
-  } else {
+  if rows > 0 {
     one_more_column(frame, rows - 1, column)
     one_more_bit(0, rows - 1, n => block_bit(frame, n, column))
     one_more_bit(side, column, n => block_bit(frame, rows - 1, n))
-  }
-}
-
-proof fn no_columns(frame: [u8], rows: Int) {
-  require 0 <= rows <= side
-  decreases rows
-  claim not is_odd_by_rows(frame, rows, 0)
-
-  if rows > 0 {
-    no_columns(frame, rows - 1)
-    bch.empty_check(side, 0, n => block_bit(frame, rows - 1, n))
   }
 }
 
@@ -93,9 +79,7 @@ proof fn rows_or_columns(frame: [u8], columns: Int) {
   decreases columns
   claim is_odd_by_rows(frame, side, columns) == is_odd_by_columns(frame, columns)
 
-  if columns == 0 {
-    no_columns(frame, side)
-  } else {
+  if columns > 0 {
     rows_or_columns(frame, columns - 1)
     one_more_column(frame, side, columns - 1)
   }
@@ -156,12 +140,9 @@ proof fn stuck_row(frame: [u8], row: Int, count: Int) {
   claim is_odd(bch.check_of(side, count, n => frame_bit(frame, row, n)))
     == (frame[0] == 255 and count % 2 == 1)
 
-  if count == 0 {
-    bch.empty_check(side, 0, n => frame_bit(frame, row, n))
-  } else {
+  if count > 0 {
     stuck_row(frame, row, count - 1)
-    one_more_bit(side, count - 1, n => frame_bit(frame, row, n))
-    prove frame_bit(frame, row, count - 1) == (frame[0] == 255) by { cases (count - 1) % 8 }
+    prove frame_bit(frame, row, count - 1) == (frame[0] == 255)
   }
 }
 

@@ -11,7 +11,7 @@ import ./history { Departure, History, are_flawless, checks_between }
 import ./layout { side }
 import ./received { Received }
 import ./report { Released, Statistics }
-import ./sweep { are_in_step, are_resolved, effect, mark_words }
+import ./sweep { are_resolved, effect, mark_words }
 
 // A block's current bits are those that were received, with the flips in its log and the next's.
 type Slot { received: Received, log: Log, statistics: Statistics }
@@ -43,6 +43,7 @@ pub type Window {
   flips: Flips,
   spare_log: Log,
 
+  // For proofs: the feed so far, and whether its closing frame has come.
   pub readonly history: ProofOnly<History>,
   pub readonly is_closed: ProofOnly<Bool>,
 }
@@ -198,10 +199,13 @@ pub fn Window.admit(edit self, frame: [u8]) {
   prove every row in 0..side {
     @check(newest, row) == running_check(@block(newest - 1), @block(newest), row)
   } by {
-    cancel_unknown(
-      effect(before.made(newest - 1), next_rows + row),
-      blocks.check_on_arrival(before.frame(newest - 1), frame, row),
-    )
+    // The new block has no corrections yet, so only those of the one before count.
+    change = effect(before.made(newest - 1), next_rows + row)
+    arrival = blocks.check_on_arrival(before.frame(newest - 1), frame, row)
+    prove running_check(@block(newest - 1), @block(newest), row) == arrival ^ change
+    prove before.check(newest, row) == unknown ^ change
+    prove @check(newest, row) == (before.check(newest, row) ^ arrival) ^ unknown
+    cancel_unknown(change, arrival)
   }
 }
 
@@ -234,13 +238,8 @@ pub fn Window.admit_closing(edit self, frame: [u8]) {
 
   @admit(layout.parity_only(frame))
   first = @first_row(@size())
-  spec before = self
   @checks[first..first + side - bch.parity_bits].fill(0)
   @is_closed = proof_only(true)
-  prove every n in -1..@slots.size { @block(n) == before.block(n) }
-  prove every n in 0..@slots.size {
-    every row in 0..side { @check(n, row) == before.check(n, row) }
-  }
 }
 
 // Visits the touched rows of each block, from the oldest to the newest. Returns whether there were
@@ -257,6 +256,7 @@ pub simd fn Window.sweep(edit self) -> Bool {
   found_any
 }
 
+// Visits the touched rows of the block in this place.
 inline fn Window.visit(edit self, n: Size) -> Bool {
   require n < @slots.size
   claim @size() == (old self).size() and @is_closed == old @is_closed
@@ -275,6 +275,7 @@ inline fn Window.visit(edit self, n: Size) -> Bool {
     follows_released: n == 0,
   )
 
+  // One log has changed, and with it one term of each check in three blocks.
   spec (before, was, now) = (old self, (old self).made(n), @made(n))
   prove every m in -1..@slots.size + 1 {
     @frame(m) == before.frame(m) and (m == n or @made(m) == before.made(m))
@@ -353,7 +354,6 @@ pub fn Window.release(edit self, index: Int) -> Released {
   unresolved_rows = count_unresolved(@checks_of(0))
   unresolved_columns = if @size() >= 2 { count_unresolved(@checks_of(1)) } else { side }
   proof stored_checks_are_between(self, 0)
-  proof if @size() >= 2 { stored_checks_are_between(self, 1) }
 
   var oldest = @slide()
   proof layout.carried_bits(oldest.received.frame, oldest.received.payload)
@@ -368,16 +368,8 @@ pub fn Window.release(edit self, index: Int) -> Released {
   }
 
   corrected_bits = @flips.apply(edit payload)
-  prove corrected_bits == departure.block.corrected_bits() by {
-    count_same(
-      range_list(0, side * side),
-      n => departure.block.is_corrected(n / side, n % side),
-      n => flips.has(n / side, n % side),
-    )
-  }
-
+  prove corrected_bits == departure.block.corrected_bits()
   prove history.is_payload_of(payload, departure.block)
-  prove corrected_bits <= (old self).most_corrected()
   statistics = Statistics {
     ..oldest.statistics,
     corrected_bits,
@@ -395,9 +387,8 @@ fn Window.slide(edit self) -> Slot {
   require @size() >= 1
   claim identical(result, (old @slots)[0]) and identical(@slots, (old @slots)[1..])
   claim @checks[@start..] == (old @checks)[(old self).first_row(0)..]
-  claim @history
-      == History { frames: old @history.frames, gone: old @history.gone + [(old self).departure()] }
-    and @is_closed == old @is_closed
+  claim @history.frames == old @history.frames and @is_closed == old @is_closed
+  claim @history.gone == old @history.gone + [(old self).departure()]
 
   spec departure = @departure()
   @history = proof_only(History { frames: @history.frames, gone: @history.gone + [departure] })

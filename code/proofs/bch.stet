@@ -29,8 +29,6 @@ pub proof fn same_check(first: Int, count: Int, a: fn(Int) -> Bool, b: fn(Int) -
   decreases count
   claim check_of(first, count, a) == check_of(first, count, b)
 
-  unfold check_of(first, count, a)
-  unfold check_of(first, count, b)
   if count > 0 { same_check(first, count - 1, a, b) }
 }
 
@@ -47,9 +45,7 @@ pub proof fn split_check(
   claim check_of(first, count + more, whole)
     == check_of(first, count, whole) ^ check_of(first + count, more, rest)
 
-  unfold check_of(first + count, more, rest)
   if more > 0 {
-    unfold check_of(first, count + more, whole)
     split_check(first, count, more - 1, whole, rest)
     (x, y) = (check_of(first, count, whole), check_of(first + count, more - 1, rest))
     s = signature(first + count + more - 1)
@@ -68,8 +64,6 @@ pub proof fn parity_cancels(check: Check) {
 pub proof fn empty_check(first: Int, count: Int, is_set: fn(Int) -> Bool) {
   require 0 <= first, 0 <= count <= length - first, every n in 0..count { not is_set(n) }
   claim check_of(first, count, is_set) == 0
-
-  checks_add(first, count, is_set, is_set, is_set)
 }
 
 pub proof fn single_check(first: Int, count: Int, at: Int, is_set: fn(Int) -> Bool) {
@@ -79,7 +73,6 @@ pub proof fn single_check(first: Int, count: Int, at: Int, is_set: fn(Int) -> Bo
   decreases count
   claim check_of(first, count, is_set) == signature(first + at)
 
-  unfold check_of(first, count, is_set)
   if at == count - 1 {
     empty_check(first, at, is_set)
   } else {

@@ -62,8 +62,6 @@ proof fn one_effect_along(proposal: Proposal, row: Int) {
 
   (a, b, c) = (proposal.crossings[0], proposal.crossings[1], proposal.crossings[2])
   if row == proposal.row {
-    effect_of_crossing(a)
-    effect_of_crossing(b)
     effect_of_crossing(c)
     bch.checks_add(
       0,

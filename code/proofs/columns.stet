@@ -144,34 +144,6 @@ fn list_step_weights() -> [[[Check; 10]; side + 1]; 3] {
   listed
 }
 
-proof fn weigh_nothing(planes: [Words], weights: [u32], column: Int, count: Int) {
-  require 0 <= count <= planes.size,
-    count <= weights.size,
-    every plane in planes { not bit_in(plane, column) }
-  claim weigh(planes, weights, column, count) == 0
-}
-
-proof fn nothing_is_added(planes: [Words; plane_count]) {
-  require every plane in planes { plane == [0; 8] }
-  claim are_sums(planes, [], 0)
-
-  prove every column in 0..side { check_so_far([], column, 0) == 0 } by {
-    unfold bch.check_of(0, 0, row => frame_bit([], row, column))
-  }
-
-  prove every column in 0..side { weigh(planes[0..10], steps.weights[0][0], column, 10) == 0 } by {
-    weigh_nothing(planes[0..10], steps.weights[0][0], column, 10)
-  }
-
-  prove every column in 0..side { weigh(planes[10..20], steps.weights[1][0], column, 10) == 0 } by {
-    weigh_nothing(planes[10..20], steps.weights[1][0], column, 10)
-  }
-
-  prove every column in 0..side { weigh(planes[20..30], steps.weights[2][0], column, 10) == 0 } by {
-    weigh_nothing(planes[20..30], steps.weights[2][0], column, 10)
-  }
-}
-
 proof fn same_rows(planes: [Words; plane_count], frame: [u8], other: [u8], count: Int) {
   require 0 <= count <= side, count * row_size <= frame.size, count * row_size <= other.size
   require frame[..count * row_size] == other[..count * row_size], are_sums(planes, frame, count)
@@ -185,13 +157,6 @@ proof fn same_rows(planes: [Words; plane_count], frame: [u8], other: [u8], count
 
   prove every column in 0..side {
     check_so_far(frame, column, count) == check_so_far(other, column, count)
-  } by {
-    bch.same_check(
-      0,
-      count,
-      row => frame_bit(frame, row, column),
-      row => frame_bit(other, row, column),
-    )
   }
 }
 
@@ -200,8 +165,6 @@ proof fn check_one_more(frame: [u8], column: Int, count: Int) {
   claim check_so_far(frame, column, count + 1)
     == check_so_far(frame, column, count)
       ^ only_if(frame_bit(frame, count, column), bch.signature(count))
-
-  unfold bch.check_of(0, count + 1, row => frame_bit(frame, row, column))
 }
 
 proof fn sums_add(a: Check, b: Check, sum: Int, x: Bool, y: Bool) {
@@ -240,7 +203,6 @@ proof fn add_to_parity(before: [Words; 2], after: [Words; 2], frame: [u8], row: 
   } by {
     check_one_more(frame, column, row)
     parities_of_signature(check_so_far(frame, column, row), row)
-    cases row % 2 == 0
   }
 }
 
@@ -306,14 +268,10 @@ proof fn divide_one_row(before: [Words], after: [Words], sum: Int, frame: [u8], 
   claim every column in 0..side {
     weigh(after, steps.weights[sum][row + 1], column, 10) == sum_so_far(frame, column, sum, row + 1)
   } by {
-    prove steps.have_passed
     prove is_step(steps.weights[sum][row], steps.weights[sum][row + 1], sum, row)
     shift_quotient(before, after, sum, row, column, 9)
     sum_one_more(frame, column, sum, row)
-    unfold weigh(after, steps.weights[sum][row + 1], column, 10)
     (so_far, weight) = (sum_so_far(frame, column, sum, row), weight_of_row(sum, row))
-    prove weigh(after, steps.weights[sum][row + 1], column, 9)
-      == so_far ^ only_if(feedback(before, sum, column, 10), weight)
     add_twice(so_far, weight, feedback(before, sum, column, 10), bit_in(after[9], column))
   }
 }
@@ -324,30 +282,12 @@ proof fn second_feedback(planes: [Words]) {
     feedback(planes, 1, column, 10)
       == ((bit_in(planes[0], column) != bit_in(planes[1], column))
         != (bit_in(planes[2], column) != bit_in(planes[3], column)))
-  } by {
-    unfold feedback(planes, 1, column, 10) 11
   }
 }
 
 proof fn same_bits(a: u32, b: u32) {
   require every bit in 0..32 { has_bit(a, bit) == has_bit(b, bit) }
   claim a == b by bits
-}
-
-proof fn bit_of_sum(a: u32, b: u32, bit: Int) {
-  require 0 <= bit < 32
-  claim has_bit(a ^ b, bit) == (has_bit(a, bit) != ((b >> bit) & 1 == 1)) by bits
-}
-
-proof fn weigh_one_more(planes: [Words], weights: [u32], n: Int, bit: Int) {
-  require 0 <= n < planes.size, n < weights.size, 0 <= bit < 32
-  claim every column in 0..side {
-    has_bit(weigh(planes, weights, column, n + 1), bit)
-      == (has_bit(weigh(planes, weights, column, n), bit)
-        != (bit_in(planes[n], column) and (weights[n] >> bit) & 1 == 1))
-  } by {
-    bit_of_sum(weigh(planes, weights, column, n), weights[n], bit)
-  }
 }
 
 proof fn add_terms(a: u32, b: u32, weight: u32, x: Bool, y: Bool) {

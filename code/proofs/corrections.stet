@@ -13,10 +13,7 @@ pub proof fn join_made(made: [Proposal], more: [Proposal], row: Int, crossing: I
     == (is_flipped(made, row, crossing) != is_flipped(more, row, crossing))
 
   last = more.size - 1
-  if last >= 0 {
-    join_made(made, more[..last], row, crossing)
-    prove (made + more)[..made.size + last] == made + more[..last]
-  }
+  if last >= 0 { join_made(made, more[..last], row, crossing) }
 }
 
 proof fn split_chosen(proposals: Proposals, mask: u64, middle: Int, end: Int) {
@@ -64,14 +61,6 @@ proof fn lanes_flip_the_same(
     k = count - 1
     lanes_flip_the_same(proposals, accepted, first, rows, a, b, c, mask, k, row, crossing)
     pairs.add_lane(rows, a, mask, k, row, crossing)
-    pairs.add_lane(rows, b, mask, k, row, crossing)
-    pairs.add_lane(rows, c, mask, k, row, crossing)
-    join_made(
-      proposals.chosen(accepted, first, first + k),
-      [proposals.at(first + k)],
-      row,
-      crossing,
-    )
   }
 }
 
@@ -112,7 +101,6 @@ proof fn selection_is_right(
   if count > 0 {
     k = count - 1
     selection_is_right(rows, crossings, at, first, own, others, mask, k, row, column)
-    pairs.add_lane(own, others, mask, k, row, column)
     prove (crossings[at + k] ^ first == column) == (crossings[at + k] == first + column)
   }
 }
@@ -145,12 +133,5 @@ proof fn make_one_more(
   claim ((arrived[at] ^ after[at]) & mask != 0)
     == is_odd(rows[..n + 1], columns[..n + 1], rows[n], columns[n])
 
-  pairs.add_one(rows, columns, n)
   flip_in_byte(arrived[at], before[at], mask, columns[n] % 8)
-  prove every row in 0..side {
-    every column in 0..side {
-      (offset_of(row, column) == at and column % 8 == columns[n] % 8)
-        == (row == rows[n] and column == columns[n])
-    }
-  }
 }

@@ -19,9 +19,7 @@ proof fn row_is_padded(group: [u8], n: Int) {
     halves_as_bytes(as_halves(padded_row(group, n)))[k] == group[n * row_payload_size + k]
   }
 
-  if n < group_size - 1 {
-    vectors.bytes_of_load(group, n * row_payload_size)
-  } else {
+  if n == group_size - 1 {
     early = load(group, n * row_payload_size - 4)
     vectors.bytes_of_load(group, n * row_payload_size - 4)
     prove every k in 0..row_payload_size {
@@ -45,11 +43,7 @@ proof fn line_has_bit(padded: Words, line: Halves, change: u32, n: Int) {
   claim has_bit(byte_of(line[n / 32], n / 8 % 4), n % 8)
     == (bit_in(padded, n) != has_bit(change, n - 480))
 
-  if n >= 480 {
-    bit_of_half(padded[7], 1, n / 8 % 4, n % 8, change)
-  } else {
-    bit_of_half(padded[n / 64], n / 32 % 2, n / 8 % 4, n % 8, 0)
-  }
+  if n < 480 { bit_of_half(padded[n / 64], n / 32 % 2, n / 8 % 4, n % 8, 0) }
 }
 
 proof fn cancel_padding(own: bch.Check, wanted: bch.Check, mask: bch.Check) {
@@ -118,7 +112,6 @@ proof fn write_row(
     frame_bit(frame, row, n) == (bit_in(padded, n) != has_bit(change, n - 480))
   } by {
     prove frame[row * row_size + n / 8] == byte_of(line[n / 32], n / 8 % 4)
-    prove frame_bit(frame, row, n) == has_bit(byte_of(line[n / 32], n / 8 % 4), n % 8)
     line_has_bit(padded, line, change, n)
   }
 
@@ -138,7 +131,6 @@ proof fn write_row(
     frame[n / row_payload_size * row_size + n % row_payload_size] == payload[n]
   } by {
     k = n - row * row_payload_size
-    prove frame[row * row_size + k] == halves_as_bytes(line)[k]
     prove halves_as_bytes(line)[k] == halves_as_bytes(as_halves(padded))[k]
   }
 }

@@ -1,10 +1,5 @@
 part of history
 
-proof fn same_byte(a: u8, b: u8) {
-  require every k in 0..8 { has_bit(a, k) == has_bit(b, k) }
-  claim a == b by bits
-}
-
 // A block with no corrected bits has its frame's payload.
 pub proof fn payload_is_carried(bytes: [u8], block: Block) {
   require is_payload_of(bytes, block),
@@ -15,7 +10,6 @@ pub proof fn payload_is_carried(bytes: [u8], block: Block) {
   prove every row in 0..side {
     every column in 0..side { not block.is_corrected(row, column) }
   } by {
-    count_range(range_list(0, side * side), n => block.is_corrected(n / side, n % side))
     n = range_list(0, side * side)[row * side + column]
     prove not block.is_corrected(n / side, n % side)
   }
@@ -26,8 +20,6 @@ pub proof fn payload_is_carried(bytes: [u8], block: Block) {
     } by {
       prove payload_bit(bytes, n / 60, 8 * (n % 60) + k) == block.bit(n / 60, 8 * (n % 60) + k)
     }
-
-    same_byte(block.frame[n / 60 * 64 + n % 60], bytes[n])
   }
 }
 
@@ -38,8 +30,6 @@ proof fn none_unresolved(previous: Block, block: Block) {
   prove every row in 0..side { check_of_codeword(previous, block, row) == 0 } by {
     blocks.running_check_is_right(previous, block, row)
   }
-
-  count_range(checks_between(previous, block), check => check != 0)
 }
 
 pub proof fn flawless_block_is_clean(history: History, n: Int, released: Released) {

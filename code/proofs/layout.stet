@@ -7,17 +7,7 @@ pub proof fn count_ones_of(bytes: [u8]) {
   claim (ones_in(bytes) == 8 * bytes.size) == every byte in bytes { byte == 255 }
 
   last = bytes.size - 1
-  if last >= 0 {
-    count_ones_of(bytes[..last])
-    split_ones(bytes, last, bytes.size)
-    ones_of_byte(bytes[last])
-  }
-}
-
-proof fn ones_of_byte(byte: u8) {
-  claim 0 <= byte.count_ones() <= 8,
-    (byte.count_ones() == 0) == (byte == 0),
-    (byte.count_ones() == 8) == (byte == 255) by bits
+  if last >= 0 { count_ones_of(bytes[..last]) }
 }
 
 pub proof fn split_ones(bytes: [u8], middle: Int, end: Int) {
@@ -43,7 +33,5 @@ pub proof fn carried_bits(frame: [u8], payload: [u8]) {
     every column in 0..payload_columns {
       payload_bit(payload, row, column) == block_bit(frame, row, column)
     }
-  } by {
-    prove frame.get(row * row_size + column / 8) == payload[row * row_payload_size + column / 8]
   }
 }

@@ -46,11 +46,7 @@ proof fn split_parity_ones(frame: [u8], first: Int, count: Int) {
   claim parity_ones_in(frame, first + count)
     == parity_ones_in(frame, first) + parity_ones_in(group, count)
 
-  if count > 0 {
-    split_parity_ones(frame, first, count - 1)
-    end = (first + count) * row_size
-    prove group[count * row_size - 4..count * row_size] == frame[end - 4..end]
-  }
+  if count > 0 { split_parity_ones(frame, first, count - 1) }
 }
 
 proof fn read_group(
@@ -75,11 +71,6 @@ proof fn read_group(
   claim are_read(frame, first + group_size, payload, parity_ones)
 
   split_parity_ones(frame, first, group_size)
-  prove every n in before.size..payload.size {
-    frame.get(n / row_payload_size * row_size + n % row_payload_size) == payload[n]
-  } by {
-    prove payload[before.size..][n - before.size] == payload[n]
-  }
 }
 
 proof fn payload_and_parity(frame: [u8], payload: [u8], count: Int) {
@@ -94,9 +85,6 @@ proof fn payload_and_parity(frame: [u8], payload: [u8], count: Int) {
   if count > 0 {
     row = count - 1
     payload_and_parity(frame, payload, row)
-    layout.split_ones(payload, row * row_payload_size, count * row_payload_size)
-    layout.split_ones(frame, row * row_size, count * row_size - 4)
-    layout.split_ones(frame, count * row_size - 4, count * row_size)
     prove payload[row * row_payload_size..count * row_payload_size]
       == frame[row * row_size..count * row_size - 4]
   }
@@ -119,18 +107,7 @@ proof fn ones_of_word(bytes: [u8], at: Int) {
   claim bytes.load_le64(at).count_ones() == ones_in(bytes[at..at + 8])
 
   word = bytes.load_le64(at)
-  loaded_word_has_bytes(bytes, at)
   ones_of_bytes(word)
-  prove bytes[at..at + 8] == [
-    byte_of(word, 0),
-    byte_of(word, 1),
-    byte_of(word, 2),
-    byte_of(word, 3),
-    byte_of(word, 4),
-    byte_of(word, 5),
-    byte_of(word, 6),
-    byte_of(word, 7),
-  ]
 }
 
 proof fn ones_of_half(bytes: [u8], at: Int) {
@@ -139,8 +116,6 @@ proof fn ones_of_half(bytes: [u8], at: Int) {
 
   word = u64(bytes.load_le32(at))
   ones_of_bytes(word)
-  prove bytes[at..at + 4]
-    == [byte_of(word, 0), byte_of(word, 1), byte_of(word, 2), byte_of(word, 3)]
 }
 
 // The check of a remainder's first `count` digits.

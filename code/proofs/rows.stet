@@ -72,8 +72,8 @@ fn try_single_bits() -> Trial {
 
 proof fn products_add(a: u64, b: u64, k: Int) {
   require 0 <= k < 8
-  claim weighed(a ^ b, k, 0) == weighed(a, k, 0) ^ weighed(b, k, 0) by { cases k }
-  claim weighed(a ^ b, k, 1) == weighed(a, k, 1) ^ weighed(b, k, 1) by { cases k }
+  claim weighed(a ^ b, k, 0) == weighed(a, k, 0) ^ weighed(b, k, 0)
+  claim weighed(a ^ b, k, 1) == weighed(a, k, 1) ^ weighed(b, k, 1)
 }
 
 proof fn reductions_add(low: u64, high: u64, more_low: u64, more_high: u64) {
@@ -184,7 +184,6 @@ proof fn reorder(w: Words) {
 proof fn total_is_sum(row: Words, half: Half) {
   claim total_of(row, half) == sum_of(row, 8, half)
 
-  unfold sum_of(row, 8, half) 9
   reorder([
     weighed(row[0], 0, half),
     weighed(row[1], 1, half),
@@ -202,7 +201,6 @@ proof fn remainder_is_right(row: Words) {
 
   words_are_right(row, 8)
   total_is_sum(row, 0)
-  total_is_sum(row, 1)
 }
 
 pub proof fn take_mask_off(frame: [u8], row: Int, bits: Words) {

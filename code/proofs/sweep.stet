@@ -11,7 +11,6 @@ proof fn join_effects(made: [Proposal], more: [Proposal], at: Int) {
   last = more.size - 1
   if last >= 0 {
     join_effects(made, more[..last], at)
-    prove (made + more)[..made.size + last] == made + more[..last]
     (a, b, c) = (effect(made, at), effect(more[..last], at), effect_of_one(more[last], at))
     prove (a ^ b) ^ c == a ^ (b ^ c) by bits
   }

@@ -23,14 +23,6 @@ spec fn joined(digits: [[Words; 8]; 4], n: Int) -> u32 {
   )
 }
 
-proof fn bits_of_number(a: u8, b: u8, c: u8, d: u8) {
-  spec number = number_of(a, b, c, d)
-  claim every p in 0..8 { has_bit(number, p) == has_bit(a, p) }
-  claim every p in 8..16 { has_bit(number, p) == has_bit(b, p - 8) }
-  claim every p in 16..24 { has_bit(number, p) == has_bit(c, p - 16) }
-  claim every p in 24..32 { has_bit(number, p) == has_bit(d, p - 24) }
-}
-
 spec fn lane_of(group: [Words; 8], k: Int) -> Words {
   require 0 <= k < 8
 

@@ -3,13 +3,6 @@ part of vectors
 pub proof fn bits_of_bytes(vector: Words, n: Int, k: Int) {
   require 0 <= n < 64, 0 <= k < 8
   claim has_bit(byte_in(vector, n), k) == bit_in(vector, 8 * n + k)
-
-  bits_of_a_byte(vector[n / 8], n % 8, k)
-}
-
-proof fn bits_of_a_byte(word: u64, n: Int, k: Int) {
-  require 0 <= n < 8, 0 <= k < 8
-  claim has_bit(u8.wrap(word >> (8 * n)), k) == has_bit(word, 8 * n + k) by bits
 }
 
 pub proof fn bits_of_load(source: [u8], at: Int) {
@@ -28,15 +21,7 @@ pub proof fn bytes_of_load(source: [u8], at: Int) {
   require 0 <= at <= source.size - 64
   claim every n in 0..64 {
     halves_as_bytes(as_halves(load(source, at)))[n] == source[at + n]
-  } by {
-    loaded_word_has_bytes(source, at + 8 * (n / 8))
-    byte_of_half(source.load_le64(at + 8 * (n / 8)), n / 4 % 2, n % 4)
   }
-}
-
-proof fn byte_of_half(word: u64, half: Int, n: Int) {
-  require 0 <= half < 2, 0 <= n < 4
-  claim u8.wrap(u32.wrap(word >> (32 * half)) >> (8 * n)) == byte_of(word, 4 * half + n) by bits
 }
 
 proof fn chosen_are_selected(lanes: Shorts, mask: u64, count: Int) {

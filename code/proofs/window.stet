@@ -31,7 +31,6 @@ proof fn flawless_start(frames: [List<u8>], frame: [u8]) {
     blocks.are_linked(history.frame_before(frames, n), frames[n])
   } by {
     prove history.frame_before(frames + [frame], n) == history.frame_before(frames, n)
-    prove (frames + [frame])[n] == frames[n]
   }
 }
 
