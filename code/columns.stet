@@ -67,7 +67,7 @@ fn Sums.of(frame: [u8]) -> Sums {
 }
 
 // The bands have to be added in order. The frame needn't have its later ones yet.
-pub simd fn Sums.add_band(edit self, frame: [u8], band: Size) {
+internal simd fn Sums.add_band(edit self, frame: [u8], band: Size) {
   require band < bands, (band + 1) * band_size <= frame.size
   proved require @added == frame[..band * band_size]
   claim @added == frame[..(band + 1) * band_size]
@@ -176,7 +176,7 @@ inline fn divide_by_second(frame: [u8], band: Size, edit quotient: [Words]) {
 }
 
 // Writes what each column adds to its codeword's check, once the frame's mask is taken off.
-pub simd fn Sums.write_checks(self, edit checks: [Check; side]) {
+internal simd fn Sums.write_checks(self, edit checks: [Check; side]) {
   proved require @added.size == layout.frame_size
   claim every column in 0..side { checks[column] == check_of_column(@added, column) }
 
@@ -188,7 +188,7 @@ pub simd fn Sums.write_checks(self, edit checks: [Check; side]) {
 }
 
 // Writes the parity bits that would cancel each of those.
-pub simd fn Sums.write_parities(self, edit parities: [u32; side]) {
+internal simd fn Sums.write_parities(self, edit parities: [u32; side]) {
   proved require @added.size == layout.frame_size
   claim every column in 0..side {
     parities[column] == bch.parity_for(check_of_column(@added, column))

@@ -34,7 +34,7 @@ pub spec fn is_straddle(straddle: Words, row: Words, next: Words) -> Bool {
 
 // Returns the remainders of a group of rows. `straddle(n)` is the second half of `row(n)`, followed
 // by the first half of the next row.
-pub inline fn remainders(row: fn(Int) -> Words, straddle: fn(Int) -> Words) -> Halves {
+internal inline fn remainders(row: fn(Int) -> Words, straddle: fn(Int) -> Words) -> Halves {
   proved require every n in 0..group_size - 1 { is_straddle(straddle(n), row(n), row(n + 1)) }
   claim every n in 0..group_size { result[n] == bch.parity_for(check_of_bits(row(n))) }
 

@@ -169,7 +169,7 @@ fn Window.checks_of(self, n: Int) -> [Check] {
 }
 
 // Takes in the next block.
-pub fn Window.admit(edit self, frame: [u8]) {
+internal fn Window.admit(edit self, frame: [u8]) {
   require frame.size == layout.frame_size
   proved require not @is_closed
   claim @size() == (old self).size() + 1 and not @is_closed
@@ -228,7 +228,7 @@ simd fn open_rows(edit checks: [Check], edit touched: [u64]) {
 
 // Takes in a feed's closing frame. No later block protects it, but it needs little, since its
 // payload is known to be zeros.
-pub fn Window.admit_closing(edit self, frame: [u8]) {
+internal fn Window.admit_closing(edit self, frame: [u8]) {
   require frame.size == layout.frame_size
   proved require not @is_closed
   claim @size() == (old self).size() + 1

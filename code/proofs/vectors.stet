@@ -6,7 +6,7 @@ pub proof fn bits_of_bytes(vector: Words, n: Int, k: Int) {
 }
 
 pub proof fn bits_of_load(source: [u8], at: Int) {
-  require 0 <= at <= source.size - 64
+  require 0 <= at <= source.size - 64, source.size <= Size.max_items()
   claim every n in 0..512 {
     bit_in(load(source, at), n) == has_bit(source[at + n / 8], n % 8)
   } by {
@@ -18,7 +18,7 @@ pub proof fn bits_of_load(source: [u8], at: Int) {
 }
 
 pub proof fn bytes_of_load(source: [u8], at: Int) {
-  require 0 <= at <= source.size - 64
+  require 0 <= at <= source.size - 64, source.size <= Size.max_items()
   claim every n in 0..64 {
     halves_as_bytes(as_halves(load(source, at)))[n] == source[at + n]
   }
