@@ -28,7 +28,7 @@ pub type Decoder {
   claim if are_flawless(@ended.frames) { @ended.is_uncorrected() }
 
 pub fn Decoder.new(delay: Delay = 6, max_sweeps: SweepLimit = 8) -> Decoder {
-  claim result.is_fresh() and result.delay == delay
+  claim result.is_fresh() and result.delay == delay and result.max_sweeps == max_sweeps
 
   Decoder {
     delay,
@@ -45,7 +45,7 @@ pub fn Decoder.push(edit self, frame: [u8]) -> Released? fails layout.WrongSize 
   claim terminates
   claim fails == (frame.size != frame_size)
   claim if fails { identical(self, old self) } else { @arrived() == (old self).arrived() + 1 }
-  claim @delay == old @delay
+  claim @delay == old @delay and @max_sweeps == old @max_sweeps
   claim if succeeds { (result is not none) == ((old self).held() >= @delay) }
   claim if succeeds {
     if result is some(block) {
@@ -80,6 +80,7 @@ pub fn Decoder.finish(edit self, closing_frame: [u8]) -> List<Released> fails la
   claim terminates
   claim fails == (closing_frame.size != frame_size)
   claim if fails { identical(self, old self) }
+  claim @delay == old @delay and @max_sweeps == old @max_sweeps
   claim if succeeds {
     @is_fresh() and are_numbered(result, old @released, (old self).arrived())
   }
@@ -104,6 +105,7 @@ pub fn Decoder.finish(edit self, closing_frame: [u8]) -> List<Released> fails la
 pub fn Decoder.abandon(edit self) -> List<Released> {
   claim terminates
   claim @is_fresh() and are_numbered(result, old @released, (old self).arrived())
+  claim @delay == old @delay and @max_sweeps == old @max_sweeps
   claim if result.last() is some(block) { block.payload is :flagged(_) }
 
   spec before = (old self).window.history
