@@ -82,19 +82,26 @@ bench/three_fibers.stet is the load that the package is tuned for. It sends 6 GB
 Past the code's limit, rows and columns can undo each other's corrections for as long as they're allowed to. A large `max_sweeps` or `delay` then costs time for no gain, and up to 160 KB for each frame of delay.
 
 ## What's proved
-These hold for any frames, however damaged, in calls that return.
-- Block n is released by the push of frame n + delay, and `finish` or `abandon` releases the rest, so each index comes out once and in order. That a block carries the right frame's bytes is only tested.
-- Neither a sweep nor a new frame changes the checks of the last block that was released, which is the only one that a correction could reach. The decoder keeps none of its bytes.
-- If frame n arrives as all zeros or all ones, block n is flagged, at any delay and whatever the other frames hold.
-- The window releases a block as clean exactly when a block follows it, the stored checks of all its rows and columns are resolved, and its frame isn't judged to be nearly stuck. For a frame that isn't exactly stuck, that judgment is only tested.
-- `encode`, `push` and the decoder's `finish` refuse exactly the wrong sizes, and a refusal changes nothing.
+These hold for any frames, however damaged, at any delay and sweep limit. The laws about whole feeds are in proved.stet, and `Departure.explains` in code/history.stet says just what a released block holds.
+- **Any payload comes out clean and exact over a fiber with no errors,** in a feed that's ended by `finish`.
+- **Every bit is in a row's and a column's codeword.** Each frame carries its payload, and each of its rows makes a codeword with a column of the frame before. The closing frame's own bits have only their rows.
+- **Blocks come out once each and in order.** Block n is released by the push of frame n + delay, and `finish` or `abandon` releases the rest.
+- **Block n holds frame n's payload,** with just the bits flipped that the decoder's corrections come to. `corrected_bits` is how many of the frame's bits those are. This doesn't say that the corrections are the right ones.
+- **The stored checks always match the current bits,** for every block that's held, including a closing frame, and whether or not a log has been folded.
+- **A released block is never revised.** No correction changes any of its bits, and the next block is checked against them as they left.
+- **A block is clean exactly when** all its rows and columns are in codewords as it leaves, a frame followed it, and its frame was further from all zeros and from all ones than twice its `corrected_bits`. `unresolved_rows` and `unresolved_columns` are exact. That's so for `push`, `finish` and `abandon`.
+- **A frame of all zeros or all ones gives a flagged block,** and no payload makes `encode` send one.
+- **`encode`, `push` and the decoder's `finish` refuse exactly the wrong sizes,** and a refusal changes nothing.
+- **`push`, `finish` and `abandon` always end, and neither the encoder nor the decoder panics,** unless memory runs out or a count reaches 2^63.
+
+In these, a codeword is a word whose bits' signatures cancel, by `bch.signature`. The proofs take that table as it is, so the code's strength isn't proved. They also take on trust std's claims, including those about vector instructions, and that the compiler works constants out rightly.
+
+## What's checked on every call
+**A correction cancels its row's check, and names no bit twice.** One that doesn't is dropped, and its row stays unresolved. So nothing that's proved rests on the code that locates errors. On a noisy fiber, this makes decoding about 4% slower than the tables above, which were measured without it.
 
 ## What's only tested
-- **The fast code gives the plain code's answers.** plain/ has an encoder, a decoder and a fiber that go one bit at a time. Their frames, blocks, statistics and errors are compared with the real ones', with and without AVX-512.
-- **A row's correction cancels its check.** For a row that's located by itself, that's checked on every call. Most are located 64 at a time, and slow/every_check.stet compares the two ways on all 2^32 checks.
-- **Stored checks match the current bits.** A held block's bits are kept as they arrived, with a log of the flips since. The checks are worked out afresh from those after each step of random runs, from no noise to garbage.
-- **Every bit is in a row's and a column's codeword.** Frames are unmasked and divided by the textbook generator polynomial, and the vector code is compared with bit-by-bit versions.
-- **Errors are corrected.** All 179 million patterns of up to three errors in a row are located. The decoder is compared with a plain one, including its flags and what it rejects, and a feed of 600 MB is sent down a noisy fiber.
+- **Errors are corrected.** A decoder that never corrected anything would pass every proof, and flag the blocks that had errors. All 179 million patterns of up to three errors in a row are located, singly and in a batch. The batch locator is given all 2^32 checks, and locates just those patterns. A feed of 600 MB is sent down a noisy fiber.
+- **The signatures are those of a BCH code.** Frames are unmasked and divided by the textbook generator polynomial.
+- **Which rows are visited, and which corrections are held back.** So are the counts `rows_decoded` and `rejected_corrections`. plain/ has an encoder, a decoder and a fiber that go one bit at a time. Their frames, blocks, statistics and errors are compared with the real ones', with and without AVX-512. slow/every_check.stet, which the gate doesn't run, compares the two locators on every check.
 - **An outage with noise on top is flagged, and the decoder recovers.** Outages are drawn with random places, lengths, delays and payloads.
-- **Any payload comes out clean and exact over a fiber with no errors.** That includes payloads that are worked out to bring a frame within a few bits of a stuck one.
-- **Nothing panics.** About 80 guards aren't proved, most of them on indexes.
+- **The simulated fiber.** Nothing is proved of it, including that it doesn't panic.
