@@ -1,7 +1,7 @@
 import ../code/bch
-import ../staircase { Decoder, Released, Statistics }
+import ../staircase { Decoder, Released, Statistics, payload_size }
 import ./helpers {
-  Feed, add_noise, decode, flagged_indexes, flip, flip_grid, push_all, random_feed,
+  Feed, add_noise, decode, feed_of, flagged_indexes, flip, flip_grid, push_all, random_feed,
 }
 
 type Index = Int where 0 <= it < 512
@@ -27,6 +27,24 @@ test "three whole rows are corrected by their columns" {
   var feed = random_feed(3, 8)
   flip_grid(edit feed.frames[2], [100, 101, 102], List.filled_by(512, n => n))
   expect is_intact(decode(feed.frames, delay: 3), feed)
+}
+
+// Each row passes for one with errors in columns 299, 334 and 423.
+test "so are three rows that are all wrongly corrected as they arrive" {
+  var feed = random_feed(3, 11)
+  flip_grid(edit feed.frames[2], [100, 101, 102], [0, 1, 2, 4, 155])
+  blocks = decode(feed.frames, delay: 6)
+  expect flagged_indexes(blocks) == []
+  expect is_intact(blocks, feed)
+}
+
+// The first row is wrongly corrected. No column has more than three errors.
+test "so is a burst of 140 bytes of ones during silence" {
+  var feed = feed_of(List.filled(11, List.filled(payload_size, u8(0))))
+  feed.frames[2][11..151].fill(255)
+  blocks = decode(feed.frames, delay: 6)
+  expect flagged_indexes(blocks) == []
+  expect is_intact(blocks, feed)
 }
 
 test "three whole columns are corrected by their rows" {
