@@ -1,0 +1,64 @@
+// Errors in three rows of a block leave no column with more than three, so the code can correct
+// them however many there are.
+
+import random
+import ../code/bch
+import ./helpers { decode, flagged_indexes, flip_grid, random_feed }
+
+// The share of a row's bits that are wrong.
+table Density | share: F64 {
+  sparse      | 0.01
+  garbled     | 0.5
+  dense       | 0.98
+}
+
+// Only about one bad row in 200 is misleading, so those have to be searched for.
+type Pattern = any | misleading | same_as_last
+type Index = Int where 0 <= it < 512
+type Wait = Int where 1 <= it <= 6
+
+fn any_columns(density: Density, edit rng: random.Rng) -> List<Int> {
+  var columns = List<Int>()
+  for column in 0..512 {
+    if rng.chance(density.share) { columns.push(column) }
+  }
+
+  columns
+}
+
+// Returns the columns of errors that pass for a few others in the same row.
+fn misleading_columns(density: Density, edit rng: random.Rng) -> List<Int> {
+  loop {
+    columns = any_columns(density, edit rng)
+    var check: bch.Check = 0
+    for column in columns { check ^= bch.signature(512 + column) }
+    guess = bch.locate(check) else continue
+    is_in_row = guess.positions[..guess.count].all(position => position >= 512)
+    if columns.size > 3 and is_in_row { return columns }
+  }
+}
+
+test "errors in three rows are corrected, whichever of the rows are misleading" (
+  rows: [(Index, Pattern); 3],
+  density: Density,
+  delay: Wait,
+  seed: u16,
+) {
+  var feed = random_feed(1, delay + 3), rng = random.new(seed)
+  var columns = misleading_columns(density, edit rng)
+  for (row, pattern) in rows {
+    match pattern {
+      :any => columns = any_columns(density, edit rng)
+      :misleading => columns = misleading_columns(density, edit rng)
+      :same_as_last => {}
+    }
+
+    flip_grid(edit feed.frames[1], [row], columns)
+  }
+
+  blocks = decode(feed.frames, delay)
+  expect blocks[1].payload == :clean(feed.payloads[1])
+
+  // At a delay of 1, block 0 leaves before anything can correct the rows that check its columns.
+  expect flagged_indexes(blocks[if delay == 1 { 1 } else { 0 }..]) == []
+}
