@@ -23,6 +23,10 @@ pub const mark_words = side / 64
 // What flipping the bit at each crossing does to the row's own check.
 const own_effects = list_own_effects()
 
+// How far a row's check is believed when it's resolved. One that was resolved by a correction may
+// hide errors, so it's doubted once a crossing row has disagreed with it.
+pub type Standing = uncorrected | corrected | doubted
+
 // Working space for batches. `queue` has room for a whole vector after a block's last row.
 // `crossed` has a byte for each row that a batch may touch, which is quicker to set than a bit.
 pub type Scratch { queue: [u16; side + 32], crossed: [u8; 3 * side] }
@@ -73,17 +77,18 @@ pub spec fn are_resolved(checks: [Check]) -> Bool {
   every check in checks { check == 0 }
 }
 
-// `checks` and `touched` cover three blocks: the previous one, this one and the next. Returns
-// whether any of this one's rows were touched.
+// `checks`, `standings` and `touched` cover three blocks: the previous one, this one and the next.
+// Returns whether any of this one's rows were touched.
 pub inline fn correct_rows(
   edit checks: [Check],
+  edit standings: [Standing],
   edit touched: [u64],
   edit log: Log,
   edit statistics: Statistics,
   edit scratch: Scratch,
   follows_released: Bool,
 ) -> Bool {
-  require checks.size == 3 * side, touched.size == 3 * mark_words
+  require checks.size == 3 * side, standings.size == 3 * side, touched.size == 3 * mark_words
   claim if follows_released { checks[..own_rows] == (old checks)[..own_rows] }
   claim are_in_step(old checks, old log.made, checks, log.made, follows_released)
   claim if are_resolved((old checks)[own_rows..next_rows]) {
@@ -94,10 +99,19 @@ pub inline fn correct_rows(
   for word in 0..mark_words { count += touched[mark_words + word].count_ones() }
   if count == 0 { return false }
   if count <= few_rows {
-    correct_singly(count, edit checks, edit touched, edit log, edit statistics, follows_released)
+    correct_singly(
+      count,
+      edit checks,
+      edit standings,
+      edit touched,
+      edit log,
+      edit statistics,
+      follows_released,
+    )
   } else {
     correct_in_batches(
       edit checks,
+      edit standings,
       edit touched,
       edit log,
       edit statistics,
@@ -114,12 +128,14 @@ pub inline fn correct_rows(
 inline fn correct_singly(
   count: Int,
   edit checks: [Check],
+  edit standings: [Standing],
   edit touched: [u64],
   edit log: Log,
   edit statistics: Statistics,
   follows_released: Bool,
 ) {
-  proved require checks.size == 3 * side and touched.size == 3 * mark_words
+  proved require checks.size == 3 * side and standings.size == 3 * side
+  proved require touched.size == 3 * mark_words
   proved require count == touched[mark_words..2 * mark_words].sum(mark => mark.count_ones())
   claim are_in_step(old checks, old log.made, checks, log.made, follows_released)
   claim if are_resolved((old checks)[own_rows..next_rows]) {
@@ -147,7 +163,7 @@ inline fn correct_singly(
     proposal = propose(row, bch.locate(checks[own_rows + row]) else continue)
     if proposal.has_repeat() { continue }
     spec before = checks
-    if try_to_make(proposal, follows_released, edit checks, edit statistics) {
+    if try_to_make(proposal, follows_released, edit checks, edit standings, edit statistics) {
       proof step_on(
         old checks,
         old log.made,
@@ -167,13 +183,14 @@ inline fn correct_singly(
 // The corrections are still made in order, since one can cast doubt on the next.
 simd fn correct_in_batches(
   edit checks: [Check],
+  edit standings: [Standing],
   edit touched: [u64],
   edit log: Log,
   edit statistics: Statistics,
   edit scratch: Scratch,
   follows_released: Bool,
 ) {
-  require checks.size == 3 * side, touched.size == 3 * mark_words
+  require checks.size == 3 * side, standings.size == 3 * side, touched.size == 3 * mark_words
   claim are_in_step(old checks, old log.made, checks, log.made, follows_released)
   claim if are_resolved((old checks)[own_rows..next_rows]) {
     checks == old checks and log.made == old log.made
@@ -196,6 +213,7 @@ simd fn correct_in_batches(
       located & ~masks.bitmask_x64(k => proposals.at(k).has_repeat()),
       follows_released,
       edit checks,
+      edit standings,
       edit statistics,
       edit scratch.crossed,
     )
@@ -233,10 +251,11 @@ inline fn make_batch(
   located: u64,
   follows_released: Bool,
   edit checks: [Check],
+  edit standings: [Standing],
   edit statistics: Statistics,
   edit crossed: [u8; 3 * side],
 ) -> u64 {
-  require checks.size == 3 * side
+  require checks.size == 3 * side, standings.size == 3 * side
   proved require every k in 0..batch.size {
     if has_bit(located, k) { is_well_formed(proposals.at(k)) }
   }
@@ -261,7 +280,7 @@ inline fn make_batch(
     k = masks.first_set_bit(left)
     left = masks.clear_first_set_bit(left)
     proposal = proposals.at(k)
-    if try_to_make(proposal, follows_released, edit checks, edit statistics) {
+    if try_to_make(proposal, follows_released, edit checks, edit standings, edit statistics) {
       for crossing in proposal.crossings { crossed[crossing] = 1 }
       proof step_on(
         old checks,
@@ -290,9 +309,10 @@ inline fn try_to_make(
   proposal: Proposal,
   follows_released: Bool,
   edit checks: [Check],
+  edit standings: [Standing],
   edit statistics: Statistics,
 ) -> Bool {
-  require checks.size == 3 * side
+  require checks.size == 3 * side, standings.size == 3 * side
   proved require is_well_formed(proposal)
   claim if result {
     are_in_step(old checks, [], checks, [proposal], follows_released)
@@ -319,10 +339,10 @@ inline fn try_to_make(
   }
 
   // A row with too many errors can pass for one with three others, but hardly ever for one with
-  // fewer. Three aren't believed if the check that crosses any of them says that it's right.
+  // fewer. So three are suspect if the check that crosses any of them says that it's right.
   (at_a, at_b, at_c) = (checks[a], checks[b], checks[c])
   if (at_a == 0 or at_b == 0 or at_c == 0) and is_a_bit(a) and is_a_bit(b) and is_a_bit(c) {
-    return false
+    if hold_back(proposal, checks, edit standings) { return false }
   }
 
   (in_previous, in_next) = (bch.signature(side + row), bch.signature(row))
@@ -330,10 +350,31 @@ inline fn try_to_make(
   checks[b] = at_b ^ if b < own_rows { in_previous } else { in_next }
   checks[c] = at_c ^ if c < own_rows { in_previous } else { in_next }
   checks[own_rows + row] = 0
+  standings[own_rows + row] = :corrected
   prove every at in 0..3 * side { checks[at] == (old checks)[at] ^ effect_of_one(proposal, at) }
 
-  prove every at in 0..3 * side { checks[at] ^ effect_of_one(proposal, at) == (old checks)[at] }
+  prove every at in 0..3 * side {
+    checks[at] ^ effect_of_one(proposal, at) == (old checks)[at]
+  } by {
+    undo_effect((old checks)[at], effect_of_one(proposal, at))
+  }
+
   true
+}
+
+// Returns whether a resolved check that's still believed crosses the proposal. A corrected row only
+// gets to hold back one, or a wrong correction could keep out all those that would undo it.
+inline fn hold_back(proposal: Proposal, checks: [Check], edit standings: [Standing]) -> Bool {
+  require checks.size == 3 * side, standings.size == 3 * side
+
+  var is_held_back = false
+  for crossing in proposal.crossings {
+    if checks[crossing] != 0 { continue }
+    is_held_back |= standings[crossing] != :doubted
+    if standings[crossing] == :corrected { standings[crossing] = :doubted }
+  }
+
+  is_held_back
 }
 
 // Whether a proposal names no bit twice, and no other row of its own block.

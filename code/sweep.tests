@@ -11,16 +11,18 @@ fn checks_with_two_errors() -> List<Check> {
 
 test "a correction that cancels its row's check is made" {
   var checks = checks_with_two_errors(), statistics = Statistics {}
+  var standings = [Standing.uncorrected; 3 * side]
   proposal = Proposal { row: 7, crossings: [3, next_rows + 9, own_rows + 7] }
-  expect try_to_make(proposal, false, edit checks, edit statistics)
+  expect try_to_make(proposal, false, edit checks, edit standings, edit statistics)
   expect checks.all(check => check == 0)
 }
 
 test "any other leaves the check unresolved" {
   var checks = checks_with_two_errors(), statistics = Statistics {}
+  var standings = [Standing.uncorrected; 3 * side]
   second: Crossing = each(9, next_rows + 8, own_rows + 7)
   proposal = Proposal { row: 7, crossings: [3, second, own_rows + 7] }
-  expect not try_to_make(proposal, false, edit checks, edit statistics)
+  expect not try_to_make(proposal, false, edit checks, edit standings, edit statistics)
   expect checks == checks_with_two_errors()
 }
 

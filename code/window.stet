@@ -11,7 +11,7 @@ import ./history { Departure, History, are_flawless, checks_between }
 import ./layout { side }
 import ./received { Received }
 import ./report { Released, Statistics }
-import ./sweep { are_resolved, effect, mark_words }
+import ./sweep { Standing, are_resolved, effect, mark_words }
 
 // A block's current bits are those that were received, with the flips in its log and the next's.
 type Slot { received: Received, log: Log, statistics: Statistics }
@@ -35,6 +35,9 @@ pub type Window {
   // Has a bit for each of those rows, which is set if its check has changed since it was visited.
   touched: List<u64>,
 
+  // Has an entry for each of those rows too.
+  standings: List<Standing>,
+
   // What the newest block's columns, as they arrived, add to the checks of the one to come.
   column_checks: [Check; side],
 
@@ -49,6 +52,7 @@ pub type Window {
 }
   claim @checks.size == @start + (@slots.size + 2) * side
   claim @touched.size == (@slots.size + 2) * mark_words
+  claim @standings.size == (@slots.size + 2) * side
   claim @flips.size == 0 and @spare_log.made.is_empty()
 
   // Each block is held until it leaves, in the order that their frames arrived.
@@ -143,6 +147,7 @@ pub fn Window.new() -> Window {
     slots: [],
     checks,
     touched: List.filled(2 * mark_words, u64(0)),
+    standings: List.filled(2 * side, Standing.uncorrected),
     start: 0,
     column_checks: [0; side],
     scratch: sweep.Scratch.new(),
@@ -187,6 +192,7 @@ internal fn Window.admit(edit self, frame: [u8]) {
 
   @checks.grow_by(side, unknown)
   @touched.grow_by(mark_words, 0)
+  @standings.grow_by(side, :uncorrected)
   @history = proof_only(History { frames: @history.frames + [frame], gone: @history.gone })
 
   proof if are_flawless(@history.frames) { flawless_start(old @history.frames, frame) }
@@ -268,6 +274,7 @@ inline fn Window.visit(edit self, n: Size) -> Bool {
   edit slot = @slots[n]
   found_any = sweep.correct_rows(
     edit @checks[first - side..first + 2 * side],
+    edit @standings[n * side..(n + 3) * side],
     edit @touched[n * mark_words..(n + 3) * mark_words],
     edit slot.log,
     edit slot.statistics,
@@ -393,6 +400,7 @@ fn Window.slide(edit self) -> Slot {
   spec departure = @departure()
   @history = proof_only(History { frames: @history.frames, gone: @history.gone + [departure] })
   @touched.remove_range(0, mark_words)
+  @standings.remove_range(0, side)
   @start += side
   if 3 * @start >= @checks.size {
     @checks.remove_range(0, @start)

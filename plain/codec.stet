@@ -35,6 +35,9 @@ type Slot {
   bits: List<u8> = blank(),
   checks: List<Check> = List.filled(side, u32.max_value()),
   touched: List<Bool> = List.filled(side, true),
+
+  // How many corrections each row has held back since its own last one, if it has made any.
+  objections: List<Int?> = List.filled(side, none),
   statistics: Statistics = Statistics {},
 }
 
@@ -89,8 +92,9 @@ fn Decoder.visit(edit self, n: Int, row: Int) {
     return
   }
 
-  if count == 3 and errors.any(position => @crossing_check(n, position) == 0) { return }
+  if count == 3 and @hold_back(n, errors) { return }
   @slots[n].checks[row] = 0
+  @slots[n].objections[row] = 0
   for position in errors {
     if position < side {
       flip(edit @slots[n - 1].bits, position, row)
@@ -102,12 +106,18 @@ fn Decoder.visit(edit self, n: Int, row: Int) {
   }
 }
 
-fn Decoder.crossing_check(self, n: Int, position: Int) -> Check {
-  if position < side {
-    @slots[n - 1].checks[position]
-  } else {
-    @slots[n + 1].checks[position - side]
+fn Decoder.hold_back(edit self, n: Int, errors: [bch.Position]) -> Bool {
+  var is_held_back = false
+  for position in errors {
+    edit crossed = @slots[if position < side { n - 1 } else { n + 1 }]
+    row = position % side
+    if crossed.checks[row] == 0 and crossed.objections[row] != 1 {
+      crossed.objections[row] = crossed.objections[row].map(count => count + 1)
+      is_held_back = true
+    }
   }
+
+  is_held_back
 }
 
 fn Slot.touch(edit self, row: Int, position: Int) {

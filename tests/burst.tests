@@ -62,3 +62,14 @@ test "errors in three rows are corrected, whichever of the rows are misleading" 
   // At a delay of 1, block 0 leaves before anything can correct the rows that check its columns.
   expect flagged_indexes(blocks[if delay == 1 { 1 } else { 0 }..]) == []
 }
+
+// The first five of each pass for the other three.
+const rows_of_a_codeword = [0, 1, 2, 3, 152, 240, 355, 449]
+const columns_of_a_codeword = [0, 1, 2, 4, 155, 299, 334, 423]
+
+// If the three good rows gave way, the block would pass every check with 64 wrong bits.
+test "a row that needed no correction is believed, however many columns disagree" {
+  var feed = random_feed(1, 9)
+  flip_grid(edit feed.frames[1], rows_of_a_codeword[..5], columns_of_a_codeword[..5])
+  expect flagged_indexes(decode(feed.frames, delay: 6)) == [1, 2]
+}

@@ -4,6 +4,10 @@ proof fn own_effects_are_listed() {
   claim every crossing in 0..3 * side { own_effects[crossing] == own_effect(Crossing(crossing)) }
 }
 
+proof fn undo_effect(check: Check, change: Check) {
+  claim (check ^ change) ^ change == check by bits
+}
+
 proof fn join_effects(made: [Proposal], more: [Proposal], at: Int) {
   decreases more.size
   claim effect(made + more, at) == effect(made, at) ^ effect(more, at)
