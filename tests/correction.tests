@@ -107,6 +107,20 @@ test "rows that the sweep limit leaves over are visited with the next frame" {
   expect is_intact(push_all(edit patient, feed.frames), feed)
 }
 
+// In this feed, a row and a column undo each other's corrections until the next frame arrives.
+test "a higher sweep limit costs nothing more on a fiber that the code can clean" {
+  var feed = random_feed(1, 14)
+  _ = add_noise(edit feed.frames, 0.003, seed: 1)
+  work = [100, 1000].map(max_sweeps => {
+    var decoder = Decoder.new(delay: 6, max_sweeps: max_sweeps)
+    blocks = push_all(edit decoder, feed.frames)
+    expect is_intact(blocks, feed)
+    blocks.sum(block => block.statistics.rows_decoded)
+  })
+
+  expect work[1] == work[0]
+}
+
 test "a noisy feed comes out intact, with an exact count of the fiber's errors" {
   var feed = random_feed(8, 40)
   flipped = add_noise(edit feed.frames, each(0.0001, 0.002, 0.004), seed: 1)
