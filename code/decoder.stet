@@ -1,7 +1,7 @@
 // The receiving end.
 
 import ./history { History, are_flawless }
-import ./layout { frame_size }
+import ./layout { frame_size, side }
 import ./report { Released }
 import ./window { Window }
 
@@ -154,6 +154,9 @@ fn drain(
 
 fn settle(edit window: Window, max_sweeps: SweepLimit) {
   claim window.history == (old window).history and window.is_closed == (old window).is_closed
+
+  // However high the limit is, the work is in proportion to the rows that are held.
+  claim Window.sweep.calls.size <= min(max_sweeps, 8 * side * (old window).size() + 16)
 
   for _ in 0..max_sweeps {
     if not window.sweep() { return }
