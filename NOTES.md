@@ -19,7 +19,7 @@ None.
 - A block is flagged, with all 512 rows counted as unresolved, if its frame arrived no further from all zeros or all ones than twice its `corrected_bits`. It takes specially worked-out payloads to send a frame that near, and on a noisy fiber it's flagged even if it was corrected, since it can't be told from an outage.
 - A correction that points partly into a released block is rejected whole. So a block that left with errors also flags the next one.
 - A correction of three bits is held back if the crossing check of any of them is resolved, since the row probably has five errors or more. But a row that has been corrected may be wrong itself, so after each correction of its own it holds back only one.
-- Rows that are still waiting at the sweep limit are visited with the next frame.
+- A frame's sweeps stop at the sweep limit, or once a round of eight leaves no fewer checks unresolved than the round before. Rows that are still waiting are visited with the next frame.
 - A receiver may tune in at any frame. Its indexes count from there, and its first few blocks are flagged, except in silence.
 - A frame that never arrives isn't noticed as missing: later indexes are one lower, and the blocks around the gap are flagged, unless the frames there repeat, as in silence.
 - The closing frame's parity has only its rows to protect it. At an error rate of 0.004, that flags the last block of about one feed in 250.

@@ -8,9 +8,12 @@ import ./window { Window }
 // How many later frames arrive before a block is released. It takes one to check its columns.
 pub type Delay = Int where it >= 1
 
-// The most sweeps of the window that one frame can cause. A row and a column can undo each other's
-// corrections forever, so there has to be a limit. Rows that are left over wait for the next frame.
+// The most sweeps of the window that one frame can cause. They stop sooner once they no longer
+// help. Rows that are left over wait for the next frame.
 pub type SweepLimit = Int where it >= 1
+
+// A wrong correction can make one sweep a step back, so progress is judged over this many.
+const sweeps_per_round = 8
 
 pub type Decoder {
   pub readonly delay: Delay,
@@ -152,13 +155,26 @@ fn drain(
   blocks
 }
 
+// Sweeps until no row is touched, the limit is reached, or a round leaves no fewer checks
+// unresolved than the one before. A row and a column can undo each other's corrections forever.
 fn settle(edit window: Window, max_sweeps: SweepLimit) {
   claim window.history == (old window).history and window.is_closed == (old window).is_closed
 
   // However high the limit is, the work is in proportion to the rows that are held.
   claim Window.sweep.calls.size <= min(max_sweeps, 8 * side * (old window).size() + 16)
 
-  for _ in 0..max_sweeps {
+  rows = side * window.size()
+  var fewest_unresolved = rows + 1
+  for done in 0..max_sweeps {
+    invariant Window.sweep.calls.size == done
+    invariant fewest_unresolved >= 0 and done <= sweeps_per_round * (rows + 2 - fewest_unresolved)
+
+    if done > 0 and done % sweeps_per_round == 0 {
+      unresolved = window.unresolved_checks()
+      if unresolved >= fewest_unresolved { return }
+      fewest_unresolved = unresolved
+    }
+
     if not window.sweep() { return }
   }
 }

@@ -173,6 +173,13 @@ fn Window.checks_of(self, n: Int) -> [Check] {
   @checks[@first_row(n)..@first_row(n + 1)]
 }
 
+// How many of the held blocks' rows fail their checks.
+pub fn Window.unresolved_checks(self) -> Size {
+  claim result <= side * @size()
+
+  count_unresolved(@checks[@first_row(0)..@first_row(@size())])
+}
+
 // Takes in the next block.
 internal fn Window.admit(edit self, frame: [u8]) {
   require frame.size == layout.frame_size

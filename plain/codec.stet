@@ -73,11 +73,18 @@ fn Decoder.admit(edit self, frame: [u8]) {
 }
 
 fn Decoder.settle(edit self) {
-  for _ in 0..@max_sweeps {
+  var counts = List<Int>()
+  for sweep in 0..@max_sweeps {
     for n in 1..=@held() {
       for row in 0..side {
         if replace(edit @slots[n].touched[row], false) { @visit(n, row) }
       }
+    }
+
+    if sweep % 8 == 7 {
+      count = @slots[1..@held() + 1].sum(slot => slot.unresolved_rows())
+      if counts.any(earlier => earlier <= count) { return }
+      counts.push(count)
     }
   }
 }

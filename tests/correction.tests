@@ -111,14 +111,28 @@ test "rows that the sweep limit leaves over are visited with the next frame" {
 test "a higher sweep limit costs nothing more on a fiber that the code can clean" {
   var feed = random_feed(1, 14)
   _ = add_noise(edit feed.frames, 0.003, seed: 1)
-  work = [100, 1000].map(max_sweeps => {
+  work = [100, 1000, Int.max_value()].map(max_sweeps => {
     var decoder = Decoder.new(delay: 6, max_sweeps: max_sweeps)
     blocks = push_all(edit decoder, feed.frames)
     expect is_intact(blocks, feed)
     blocks.sum(block => block.statistics.rows_decoded)
   })
 
-  expect work[1] == work[0]
+  expect work[1] == work[0] and work[2] == work[0]
+}
+
+// A band down the diagonal leaves four errors in every row and column but those at its ends, so
+// each sweep can only shorten it a little.
+test "sweeps go on for as long as they help" {
+  var feed = random_feed(1, 4)
+  for row in 0..400 {
+    flip_grid(edit feed.frames[1], [row], [row, row + 1, row + 2, row + 3])
+  }
+
+  var hurried = Decoder.new(delay: 2, max_sweeps: 24)
+  expect flagged_indexes(push_all(edit hurried, feed.frames)) == [0, 1]
+  var patient = Decoder.new(delay: 2, max_sweeps: Int.max_value())
+  expect is_intact(push_all(edit patient, feed.frames), feed)
 }
 
 test "a noisy feed comes out intact, with an exact count of the fiber's errors" {
