@@ -68,6 +68,9 @@ pub fn Decoder.push(edit self, frame: [u8]) -> Released? fails layout.WrongSize 
   // What's been released is never revised.
   claim (old self).window.history.gone.is_prefix_of(@window.history.gone)
 
+  // No frame stalls the feed, even if there's no limit to speak of.
+  claim Window.sweep.calls.size <= min(old @max_sweeps, 8 * side * ((old self).held() + 1) + 16)
+
   check_size(frame)
   @window.admit(frame)
   settle(edit @window, @max_sweeps)
