@@ -1,7 +1,10 @@
 # Notes
 
 ## Open questions
-None.
+A yes to any of these changes the bytes that are sent, so none has been built.
+1. Should a fiber that inverts every bit be flagged? Today its blocks come out clean and inverted, apart from those where it starts and stops, so the flag clears while the feed is still wrong. No decoder can tell, since all ones is a codeword. It would take a row code in which it isn't.
+2. Should a frame carry its number and its feed's name? Today a replay or another feed is flagged only at the joins, and a missing frame shifts the later indexes. It would take a few bytes of each payload.
+3. Should the closing frame use its empty payload to protect its own parity? Today four errors in one row's parity flag the last block, even though it's right.
 
 ## Rules that must always hold
 1. What I send is what comes out, unless the fiber's noise is more than the code can correct.
@@ -20,8 +23,8 @@ None.
 - A correction that points partly into a released block is rejected whole. So a block that left with errors also flags the next one.
 - A correction of three bits is held back if the crossing check of any of them is resolved, since the row probably has five errors or more. But a row that has been corrected may be wrong itself, so after each correction of its own it holds back only one.
 - A frame's sweeps stop at the sweep limit, or once a round of eight leaves no fewer checks unresolved than the round before. Rows that are still waiting are visited with the next frame.
-- A receiver may tune in at any frame. Its indexes count from there, and its first few blocks are flagged, except in silence.
-- A frame that never arrives isn't noticed as missing: later indexes are one lower, and the blocks around the gap are flagged, unless the frames there repeat, as in silence.
+- A receiver may tune in at any frame. Its indexes count from there, and its first few blocks are flagged, unless the feed has been silent from its start.
+- A frame that never arrives isn't noticed as missing: later indexes are one lower, and the blocks around the gap are flagged, unless the frames there repeat, as in a feed that has been silent from its start.
 - The closing frame's parity has only its rows to protect it. At an error rate of 0.004, that flags the last block of about one feed in 250.
 - After `finish` or `abandon`, the encoder or decoder starts a new feed, from index 0.
 - `corrected_bits` counts parity bits too, and leaves out a correction that was undone.

@@ -73,3 +73,12 @@ test "a row that needed no correction is believed, however many columns disagree
   flip_grid(edit feed.frames[1], rows_of_a_codeword[..5], columns_of_a_codeword[..5])
   expect flagged_indexes(decode(feed.frames, delay: 6)) == [1, 2]
 }
+
+// README.md warns of this. The rows and then the columns complete a grid of eight by eight.
+test "thirty errors in just the right places make a block clean but wrong" {
+  var feed = random_feed(1, 9)
+  flip_grid(edit feed.frames[1], rows_of_a_codeword[..6], columns_of_a_codeword[..5])
+  block = decode(feed.frames, delay: 6)[1]
+  expect block.payload is :clean(bytes) and bytes != feed.payloads[1]
+  expect block.statistics.corrected_bits == 64 - 30
+}

@@ -1,7 +1,7 @@
 // A fiber that has lost its light gives all zeros, and a receiver that's stuck may give all ones.
 
 import ../staircase { Decoder, Released, frame_size, payload_size }
-import ./helpers { Feed, add_noise, feed_of, push_all, random_feed }
+import ./helpers { Feed, add_noise, decode, feed_of, flagged_indexes, push_all, random_feed }
 import ./mimic { mimic_index, payloads_that_mimic }
 
 // Frames `first..end` arrive with every byte set to `level`. The closing frame comes last.
@@ -203,4 +203,20 @@ test "another feed's frames, or a repeated frame of silence, are only flagged at
   blocks = receive(feed, [])
   expect are_flagged(blocks[4..6]) and are_flagged(blocks[14..16])
   expect clean_but_wrong(blocks[7..13], feed) == [7, 8, 9, 10, 11, 12]
+}
+
+// README.md warns of this too, and NOTES.md asks about it. All ones is a codeword.
+test "a fiber that inverts every bit is only flagged where that starts and stops" {
+  var feed = counting_feed(20)
+  _ = add_noise(edit feed.frames[5..15], 1.0, seed: 1)
+  blocks = receive(feed, [])
+  expect flagged_indexes(blocks) == [4, 5, 14, 15]
+  expect clean_but_wrong(blocks, feed) == [6, 7, 8, 9, 10, 11, 12, 13]
+}
+
+test "a frame that's missing from silence shows, unless the feed has always been silent" {
+  sound = each(0, 2)
+  frames = feed_of(random_feed(1, sound).payloads + steady_feed(20, 0).payloads).frames
+  blocks = decode(frames[..10] + frames[11..], delay: 6)
+  expect flagged_indexes(blocks) == if sound == 0 { [] } else { [9, 10] }
 }
