@@ -28,3 +28,4 @@ A yes to any of these changes the bytes that are sent, so none has been built.
 - The closing frame's parity has only its rows to protect it. At an error rate of 0.004, that flags the last block of about one feed in 250.
 - After `finish` or `abandon`, the encoder or decoder starts a new feed, from index 0.
 - `corrected_bits` counts parity bits too, and leaves out a correction that was undone.
+- The blank block before a feed counts as released, so block 0 can have `rejected_corrections`.

@@ -44,7 +44,7 @@ A released block has its `index`, its `payload`, which is `:clean` or `:flagged`
 
 The caller pads the last payload, and finds where frames begin. code/layout.stet and code/bch.stet describe the format.
 
-**A flag is cautious.** Neighboring blocks share checks, so a frame that's wiped out also flags about two blocks on each side, and more when the fiber is near its limit.
+**A flag is cautious.** Neighboring blocks share checks, so a frame that's wiped out also flags about two blocks on each side, and more when the fiber is near its limit. One dark frame flags about 7 blocks in all at an error rate of 0.004, and about 20 at 0.0048.
 
 **An outage is flagged.** A frame that's lost to a fiber stuck at zeros or ones gives a flagged block, on time, with or without noise on top, and during silence too. Payloads that really are all zeros or all ones come out clean.
 
@@ -67,8 +67,8 @@ Build the benchmark with `stet build bench/main.stet -o tmp/bench`. These are fr
 | 0.001 | 0 | 0 | 59 |
 | 0.004 | 0 | 0 | 38 |
 | 0.0046 | 0 | 0 | 25 |
-| 0.0048 | 1 | 0 | 25 |
-| 0.005 | 99,987 | 75 million | 21 |
+| 0.0048 | 0 | 0 | 25 |
+| 0.005 | 99,585 | 74 million | 21 |
 
 No wrong block came out as clean.
 
@@ -80,7 +80,9 @@ bench/three_fibers.stet is the load that the package is tuned for. It sends 6 GB
 | 0.003 | 1.5 | 2.1 | 4.8 |
 | 0.0046 | 1.6 | 3.0 | 8.1 |
 
-Past the code's limit, rows and columns can undo each other's corrections for as long as they're allowed to. A large `max_sweeps` or `delay` then costs time for no gain, and up to 160 KB for each frame of delay.
+The speeds in both tables are from an earlier version. Decoding a noisy fiber now takes about 8% longer.
+
+A large `max_sweeps` costs little, since sweeps stop once they no longer help. A large `delay` costs time, since each sweep looks through every block that's held: at a delay of 10,000, `finish` takes about a second. Past the code's limit, it also takes up to 160 KB for each frame of delay.
 
 ## What's proved
 These hold for any frames, however damaged, at any delay and sweep limit. The laws about whole feeds are in proved.stet, and `Departure.explains` in code/history.stet says just what a released block holds.
@@ -94,14 +96,15 @@ These hold for any frames, however damaged, at any delay and sweep limit. The la
 - **A frame of all zeros or all ones gives a flagged block,** and no payload makes `encode` send one.
 - **`encode`, `push` and the decoder's `finish` refuse exactly the wrong sizes,** and a refusal changes nothing.
 - **`push`, `finish` and `abandon` always end, and neither the encoder nor the decoder panics,** unless memory runs out or a count reaches 2^63.
+- **`push` makes no more than `max_sweeps` sweeps.** However high that is, it makes at most 16, plus 4,096 for each block that's held, counting the new one. That noisy feeds stop within 200 is only tested.
 
 In these, a codeword is a word whose bits' signatures cancel, by `bch.signature`. The proofs take that table as it is, so the code's strength isn't proved. They also take on trust std's claims, including those about vector instructions, and that the compiler works constants out rightly.
 
 ## What's checked on every call
-**A correction cancels its row's check, and names no bit twice.** One that doesn't is dropped, and its row stays unresolved. So nothing that's proved rests on the code that locates errors. On a noisy fiber, this makes decoding about 4% slower than the tables above, which were measured without it.
+**A correction cancels its row's check, and names no bit twice.** One that doesn't is dropped, and its row stays unresolved. So nothing that's proved rests on the code that locates errors. On a noisy fiber, this makes decoding about 4% slower.
 
 ## What's only tested
-- **Errors are corrected.** A decoder that never corrected anything would pass every proof, and flag the blocks that had errors. All 179 million patterns of up to three errors in a row are located, singly and in a batch. The batch locator is given all 2^32 checks, and locates just those patterns. A feed of 600 MB is sent down a noisy fiber.
+- **Errors are corrected.** A decoder that never corrected anything would pass every proof, and flag the blocks that had errors. All 179 million patterns of up to three errors in a row are located, singly and in a batch. The batch locator is given all 2^32 checks, and locates just those patterns. Bursts are drawn in any three rows, including rows that get wrongly corrected. A feed of 600 MB is sent down a noisy fiber.
 - **The signatures are those of a BCH code.** Frames are unmasked and divided by the textbook generator polynomial.
 - **Which rows are visited, and which corrections are held back.** So are the counts `rows_decoded` and `rejected_corrections`. plain/ has an encoder, a decoder and a fiber that go one bit at a time. Their frames, blocks, statistics and errors are compared with the real ones', with and without AVX-512. slow/every_check.stet, which the gate doesn't run, compares the two locators on every check.
 - **An outage with noise on top is flagged, and the decoder recovers.** Outages are drawn with random places, lengths, delays and payloads.
