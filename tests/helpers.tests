@@ -16,6 +16,26 @@ pub fn random_feed(seed: Int, blocks: Size) -> Feed {
   feed_of(List.filled_by(blocks, _ => rng.bytes(payload_size)))
 }
 
+pub fn counting_feed(blocks: Size) -> Feed {
+  feed_of(List.filled_by(blocks, n => List.filled(payload_size, u8(n + 1))))
+}
+
+pub fn steady_feed(blocks: Size, byte: u8) -> Feed {
+  feed_of(List.filled_by(blocks, _ => List.filled(payload_size, byte)))
+}
+
+pub type Content = random | counting | silence | all_ones | steady(u8)
+
+pub fn feed_with(content: Content, blocks: Size, seed: Int) -> Feed {
+  match content {
+    :random => random_feed(seed, blocks)
+    :counting => counting_feed(blocks)
+    :silence => steady_feed(blocks, 0)
+    :all_ones => steady_feed(blocks, 255)
+    :steady(byte) => steady_feed(blocks, byte)
+  }
+}
+
 pub fn blank_block() -> List<u8> { List.filled(layout.frame_size, u8(0)) }
 
 // Turns a block's bits into its frame, or a frame into its block's bits.
@@ -43,6 +63,14 @@ pub fn flip_grid(edit frame: [u8], rows: [Int], columns: [Int]) {
   }
 }
 
+pub table Noise | error_rate: F64 {
+  quiet         | 0.0
+  faint         | 0.00001
+  light         | 0.001
+  usual         | 0.003
+  heavy         | 0.0046
+}
+
 // Sends the frames down a fiber, and returns how many bits of each it flipped.
 pub fn add_noise(edit frames: [List<u8>], error_rate: F64, seed: Int) -> List<Int> {
   var fiber = Fiber.new(error_rate, seed), flipped = List<Int>()
@@ -59,6 +87,26 @@ pub fn decode(frames: [List<u8>], delay: Int) -> List<Released> {
   push_all(edit decoder, frames)
 }
 
+// The last frame is the closing one. Every block has to come out once, and in order.
+pub fn decode_to_end(frames: [List<u8>], take decoder: Decoder) -> List<Released> {
+  count = frames.size - 1
+  blocks = push_all(edit decoder, frames[..count]) + decoder.finish(frames[count])
+  expect blocks.map(block => block.index) == List.filled_by(count, n => n)
+  blocks
+}
+
 pub fn flagged_indexes(blocks: [Released]) -> List<Int> {
   blocks.filter(block => block.payload is :flagged(_)).map(block => block.index)
+}
+
+pub fn are_flagged(blocks: [Released]) -> Bool { blocks.all(block => block.payload is :flagged(_)) }
+
+pub fn are_exact(blocks: [Released], feed: Feed) -> Bool {
+  blocks.all(block => block.payload == :clean(feed.payloads[block.index]))
+}
+
+pub fn clean_but_wrong(blocks: [Released], feed: Feed) -> List<Int> {
+  blocks
+    .filter(block => block.payload is :clean(bytes) and bytes != feed.payloads[block.index])
+    .map(block => block.index)
 }

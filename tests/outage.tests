@@ -1,7 +1,10 @@
 // A fiber that has lost its light gives all zeros, and a receiver that's stuck may give all ones.
 
-import ../staircase { Decoder, Released, frame_size, payload_size }
-import ./helpers { Feed, add_noise, decode, feed_of, flagged_indexes, push_all, random_feed }
+import ../staircase { Decoder, Released, frame_size }
+import ./helpers {
+  Content, Feed, Noise, add_noise, are_exact, are_flagged, clean_but_wrong, counting_feed, decode,
+  decode_to_end, feed_of, feed_with, flagged_indexes, random_feed, steady_feed,
+}
 import ./mimic { mimic_index, payloads_that_mimic }
 
 // Frames `first..end` arrive with every byte set to `level`. The closing frame comes last.
@@ -14,36 +17,13 @@ fn receive(
   error_rate: F64 = 0.0,
   seed: Int = 1,
 ) -> List<Released> {
-  var frames = feed.frames + [feed.closing_frame], decoder = Decoder.new(delay)
+  var frames = feed.frames + [feed.closing_frame]
   for outage in outages {
     for edit frame in frames[outage.first..outage.end] { frame.fill(outage.level) }
   }
 
   _ = add_noise(edit frames, error_rate, seed)
-  count = feed.frames.size
-  blocks = push_all(edit decoder, frames[..count]) + decoder.finish(frames[count])
-  expect blocks.map(block => block.index) == List.filled_by(count, n => n)
-  blocks
-}
-
-fn are_flagged(blocks: [Released]) -> Bool { blocks.all(block => block.payload is :flagged(_)) }
-
-fn are_exact(blocks: [Released], feed: Feed) -> Bool {
-  blocks.all(block => block.payload == :clean(feed.payloads[block.index]))
-}
-
-fn clean_but_wrong(blocks: [Released], feed: Feed) -> List<Int> {
-  blocks
-    .filter(block => block.payload is :clean(bytes) and bytes != feed.payloads[block.index])
-    .map(block => block.index)
-}
-
-fn counting_feed(blocks: Size) -> Feed {
-  feed_of(List.filled_by(blocks, n => List.filled(payload_size, u8(n + 1))))
-}
-
-fn steady_feed(blocks: Size, byte: u8) -> Feed {
-  feed_of(List.filled_by(blocks, _ => List.filled(payload_size, byte)))
+  decode_to_end(frames, Decoder.new(delay))
 }
 
 test "an outage is flagged, and the decoder recovers" {
@@ -88,26 +68,6 @@ test "an outage shows during silence" {
   blocks = receive(feed, [Outage { first: 15, end: 25, level: each(0, 255) }])
   expect are_flagged(blocks[15..25])
   expect are_exact(blocks[..12], feed) and are_exact(blocks[28..], feed)
-}
-
-type Content = random | counting | silence | all_ones | steady(u8)
-
-fn feed_with(content: Content, blocks: Size, seed: Int) -> Feed {
-  match content {
-    :random => random_feed(seed, blocks)
-    :counting => counting_feed(blocks)
-    :silence => steady_feed(blocks, 0)
-    :all_ones => steady_feed(blocks, 255)
-    :steady(byte) => steady_feed(blocks, byte)
-  }
-}
-
-table Noise | error_rate: F64 {
-  quiet     | 0.0
-  faint     | 0.00001
-  light     | 0.001
-  usual     | 0.003
-  heavy     | 0.0046
 }
 
 type Frames = Int where 0 <= it <= 8
