@@ -165,15 +165,6 @@ test "another feed's frames, or a repeated frame of silence, are only flagged at
   expect clean_but_wrong(blocks[7..13], feed) == [7, 8, 9, 10, 11, 12]
 }
 
-// README.md warns of this too, and NOTES.md asks about it. All ones is a codeword.
-test "a fiber that inverts every bit is only flagged where that starts and stops" {
-  var feed = counting_feed(20)
-  _ = add_noise(edit feed.frames[5..15], 1.0, seed: 1)
-  blocks = receive(feed, [])
-  expect flagged_indexes(blocks) == [4, 5, 14, 15]
-  expect clean_but_wrong(blocks, feed) == [6, 7, 8, 9, 10, 11, 12, 13]
-}
-
 test "a frame that's missing from silence shows, unless the feed has always been silent" {
   sound = each(0, 2)
   frames = feed_of(random_feed(1, sound).payloads + steady_feed(20, 0).payloads).frames

@@ -1,0 +1,99 @@
+// A link whose pair is swapped inverts every bit.
+
+import random
+import ../fiber { Fiber }
+import ../staircase { Decoder, Encoder, Released, payload_size }
+import ./helpers {
+  Feed, add_noise, are_exact, are_flagged, clean_but_wrong, counting_feed, decode_to_end, feed_of,
+  steady_feed,
+}
+
+// Returns a feed's frames, and then its closing one, with those in `first..end` inverted.
+fn swapped(feed: Feed, first: Int, end: Int, error_rate: F64 = 0.0) -> List<List<u8>> {
+  var frames = feed.frames + [feed.closing_frame]
+  for edit frame in frames[first..end] { invert(edit frame) }
+  _ = add_noise(edit frames, error_rate, seed: 1)
+  frames
+}
+
+fn invert(edit bytes: [u8]) {
+  for edit byte in bytes { byte = ~byte }
+}
+
+fn receive(frames: [List<u8>], delay: Int = 6) -> List<Released> {
+  decode_to_end(frames, Decoder.new(delay))
+}
+
+test "a feed that's inverted from end to end is flagged" {
+  expect are_flagged(receive(swapped(counting_feed(40), 0, 41), delay: each(1, 6, 20)))
+}
+
+test "so is one with noise on top" {
+  expect are_flagged(receive(swapped(counting_feed(40), 0, 41, each(0.0001, 0.003))))
+}
+
+test "so is one of all zeros or all ones" {
+  expect are_flagged(receive(swapped(steady_feed(40, each(0, 255)), 0, 41)))
+}
+
+test "an inverted stretch is flagged, and the decoder recovers" {
+  feed = counting_feed(40)
+  blocks = receive(swapped(feed, 15, 25))
+  expect clean_but_wrong(blocks, feed) == []
+  expect are_flagged(blocks[15..25])
+  expect are_exact(blocks[..12], feed) and are_exact(blocks[28..], feed)
+}
+
+test "so is a stretch with noise on top" {
+  feed = counting_feed(40)
+  blocks = receive(swapped(feed, 15, 25, each(0.0001, 0.003)))
+  expect clean_but_wrong(blocks, feed) == []
+  expect are_flagged(blocks[15..25])
+  expect are_exact(blocks[..9], feed) and are_exact(blocks[32..39], feed)
+}
+
+test "so is a single frame" {
+  feed = counting_feed(40)
+  blocks = receive(swapped(feed, 15, 16))
+  expect clean_but_wrong(blocks, feed) == []
+  expect blocks[15].payload is :flagged(_)
+  expect are_exact(blocks[..12], feed) and are_exact(blocks[19..], feed)
+}
+
+test "a receiver that tunes in partway can tell which way up the feed is" {
+  feed = counting_feed(40)
+  expect are_flagged(receive(swapped(feed, 0, 41)[7..]))
+
+  upright = receive(swapped(feed, 0, 0)[7..])
+  for n in 3..33 { expect upright[n].payload == :clean(feed.payloads[n + 7]) }
+}
+
+test "payloads that really are the inverses of others come out clean" {
+  levels = each(
+    List.filled_by(40, n => u8(254 - n)),
+    List.filled_by(40, n => u8(n / 10 % 2 * 255)),
+    List.filled_by(40, n => u8(n % 2 * 255)),
+  )
+
+  feed = feed_of(levels.map(level => List.filled(payload_size, level)))
+  blocks = receive(swapped(feed, 0, 0))
+  expect are_exact(blocks, feed)
+  expect blocks.all(block => block.statistics.corrected_bits == 0)
+}
+
+test "an upright feed near the fiber's limit is never taken for an inverted one" {
+  set_time_limit(120s)
+  var encoder = Encoder.new(), fiber = Fiber.new(0.0046, seed: 1), decoder = Decoder.new()
+  var sent = random.new(1), expected = random.new(1), blocks = List<Released>()
+  for _ in 0..2000 {
+    var frame = encoder.encode(sent.bytes(payload_size))
+    _ = fiber.carry(edit frame)
+    if decoder.push(frame) is some(block) { blocks.push(block) }
+  }
+
+  var closing_frame = encoder.finish()
+  _ = fiber.carry(edit closing_frame)
+  blocks += decoder.finish(closing_frame)
+  expect blocks.map(block => block.index) == List.filled_by(2000, n => n)
+  for block in blocks[..1999] { expect block.payload == :clean(expected.bytes(payload_size)) }
+}
