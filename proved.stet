@@ -116,6 +116,44 @@ pub fn send_feed(payloads: [List<u8>], delay: Delay, max_sweeps: SweepLimit) -> 
   reception.blocks
 }
 
+// Whatever the payloads hold, a frame that arrives inverted gives a flagged block. The fiber flips
+// the bits that are set in `errors`, which has an entry for each frame and then for the closing
+// one. The receiver tunes in at frame `first`.
+pub fn send_with_errors(
+  payloads: [List<u8>],
+  errors: [List<u8>],
+  first: Size,
+  delay: Delay,
+  max_sweeps: SweepLimit,
+) -> List<Released> {
+  require every payload in payloads { payload.size == payload_size }
+  require errors.size == payloads.size + 1, every flips in errors { flips.size == frame_size }
+  require first <= payloads.size
+  claim succeeds and are_numbered(result, 0, payloads.size - first)
+
+  // The next frame may be upright or inverted, and the others may be damaged in any way.
+  claim succeeds and every n, block in result {
+    if is_all(errors[first + n], 255) and is_stuck(errors[first + n + 1]) {
+      block.payload is :flagged(_)
+    }
+  }
+
+  var sender = Encoder.new(), arrived = List<List<u8>>()
+  for n, payload in payloads { arrived.push(flipped(sender.encode(payload), errors[n])) }
+  closing_frame = flipped(sender.finish(), errors[payloads.size])
+  receive_feed(arrived[first..], closing_frame, delay, max_sweeps).blocks
+}
+
+spec fn is_all(bytes: [u8], level: u8) -> Bool {
+  every byte in bytes { byte == level }
+}
+
+fn flipped(frame: [u8], flips: [u8]) -> List<u8> {
+  require frame.size == frame_size, flips.size == frame_size
+
+  List.filled_by(frame_size, n => frame[n] ^ flips[n])
+}
+
 proof fn closing_frame_has_no_payload(frame: [u8]) {
   require frame.size == frame_size, carries(frame, repeated_byte(0, payload_size))
   claim without_payload(frame) == frame

@@ -2,10 +2,10 @@
 
 import random
 import ../fiber { Fiber }
-import ../staircase { Decoder, Encoder, Released, payload_size }
+import ../staircase { Decoder, Encoder, Released, SweepLimit, payload_size }
 import ./helpers {
-  Feed, add_noise, are_exact, are_flagged, clean_but_wrong, counting_feed, decode_to_end, feed_of,
-  steady_feed,
+  Content, Feed, Noise, add_noise, are_exact, are_flagged, clean_but_wrong, counting_feed,
+  decode_to_end, feed_of, feed_with, steady_feed,
 }
 
 // Returns a feed's frames, and then its closing one, with those in `first..end` inverted.
@@ -96,4 +96,51 @@ test "an upright feed near the fiber's limit is never taken for an inverted one"
   blocks += decoder.finish(closing_frame)
   expect blocks.map(block => block.index) == List.filled_by(2000, n => n)
   for block in blocks[..1999] { expect block.payload == :clean(expected.bytes(payload_size)) }
+}
+
+type Frames = Int where 0 <= it <= 5
+type Wait = Int where 1 <= it <= 10
+
+// The link is upright, swapped, upright and swapped again. Any of those can last for no frames, and
+// the last frame of all is the closing one.
+test "wherever frames are inverted, their blocks are flagged and no block is clean but wrong" (
+  content: Content,
+  lengths: [Frames; 4],
+  missed: Frames,
+  delay: Wait,
+  max_sweeps: SweepLimit,
+  noise: Noise,
+  seed: u8,
+) {
+  var is_inverted = List<Bool>()
+  for n, length in lengths { is_inverted.grow_by(length, n % 2 == 1) }
+  is_inverted.grow_to(missed + 1, true)
+
+  feed = feed_with(content, is_inverted.size - 1, seed)
+  var frames = feed.frames + [feed.closing_frame]
+  for n, edit frame in frames {
+    if is_inverted[n] { invert(edit frame) }
+  }
+
+  _ = add_noise(edit frames, noise.error_rate, seed)
+  for n, block in decode_to_end(frames[missed..], Decoder.new(delay, max_sweeps)) {
+    if block.payload is :clean(bytes) {
+      expect not is_inverted[missed + n] and bytes == feed.payloads[missed + n]
+    }
+  }
+}
+
+test "at any delay and sweep limit, the decoder recovers when the polarity is put right" (
+  content: Content,
+  first: Frames,
+  length: Frames,
+  delay: Wait,
+  max_sweeps: SweepLimit,
+  seed: u8,
+) {
+  end = first + length
+  feed = feed_with(content, end + 4, seed)
+  blocks = decode_to_end(swapped(feed, first, end), Decoder.new(delay, max_sweeps))
+  expect are_flagged(blocks[first..end])
+  expect are_exact(blocks[..max(first - 1, 0)], feed) and are_exact(blocks[end + 1..], feed)
 }
