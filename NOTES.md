@@ -1,10 +1,7 @@
 # Notes
 
 ## Open questions
-A yes to any of these changes the bytes that are sent, so none has been built.
-1. Should a fiber that inverts every bit be flagged? Today its blocks come out clean and inverted, apart from those where it starts and stops, so the flag clears while the feed is still wrong. No decoder can tell, since all ones is a codeword. It would take a row code in which it isn't.
-2. Should a frame carry its number and its feed's name? Today a replay or another feed is flagged only at the joins, and a missing frame shifts the later indexes. It would take a few bytes of each payload.
-3. Should the closing frame use its empty payload to protect its own parity? Today four errors in one row's parity flag the last block, even though it's right.
+None.
 
 ## Rules that must always hold
 1. What I send is what comes out, unless the fiber's noise is more than the code can correct.
@@ -15,6 +12,7 @@ A yes to any of these changes the bytes that are sent, so none has been built.
 6. A block that comes out with an unresolved check is flagged.
 7. A fiber that's stuck at zeros or at ones never gives me a clean block.
 8. Whatever my payload holds, it comes out clean and exact over a fiber with no errors.
+9. A fiber that inverts every bit never gives me a clean block from a frame that it inverted.
 
 ## Other rules
 - Frames needn't interoperate with ITU-T G.709.2, whose code is similar.

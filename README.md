@@ -49,7 +49,6 @@ The caller pads the last payload, and finds where frames begin. code/layout.stet
 **An outage is flagged.** A frame that's lost to a fiber stuck at zeros or ones gives a flagged block, on time, with or without noise on top, and during silence too. Payloads that really are all zeros or all ones come out clean.
 
 **Clean means that every check passed,** and not that the bytes are surely yours. These can still get past as clean:
-- **A fiber that inverts every bit,** as swapped polarity does, with or without noise on top. Inverted frames are well-formed, so the payloads come out inverted, and are flagged only where that starts and stops.
 - **Well-formed frames in the wrong place.** A frame carries no number and doesn't name its feed. So a stretch of another feed, or a replay of this one, is flagged only around the joins.
 - **A receiver that repeats its last frame,** if the encoder could have repeated that frame too, as it does in a feed that has been silent from its start, and for some other steady payloads. For the same reason, frames that go missing from such a stretch raise no flag.
 - **Errors that come near other codewords,** which the decoder then completes. Thirty can be enough, with five in each of six rows, in just the right places.

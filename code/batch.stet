@@ -80,7 +80,10 @@ inline fn locate_one(byte0: u8, byte1: u8, byte2: u8, byte3: u8) -> (Bool, Place
   has_zero = min(a.fine, min(b.fine, c.fine)) == 0
   is_solved = if is_single { fifth.is_zero() } else { has_roots }
   is_count_right = is_odd | (has_zero != is_single)
-  odd_positions = (a.coarse ^ a.fine ^ b.coarse ^ b.fine ^ c.coarse ^ c.fine) & 1
+
+  // Position 0 counts as odd. If the count is right, it has an error when `has_zero == is_odd`.
+  odd_places = (a.coarse ^ a.fine ^ b.coarse ^ b.fine ^ c.coarse ^ c.fine) & 1
+  odd_positions = odd_places ^ u8(has_zero == is_odd)
 
   // An error at position 0 has the locator 0 too, so only the parity tells it from a missing one.
   zero: u8 = if is_odd != is_single { 0 } else { no_error }

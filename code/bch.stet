@@ -3,6 +3,9 @@
 //
 // Each position has a locator in the field. That's x^(1023 - position), except at position 0,
 // which extends the code and has the locator 0.
+//
+// Position 0 also counts as odd. With 511 even positions and 513 odd ones, all ones fails just the
+// two parities. So an inverted codeword is at least eight bits from any codeword.
 
 part proofs/bch
 
@@ -107,11 +110,14 @@ fn list_signatures() -> [Check; length] {
     first = u32(locator(position))
     third = u32(field.cube(locator(position)))
     fifth = u32(field.fifth_power(locator(position)))
-    listed[position] = first | (third << 10) | (fifth << 20) | (u32(1) << (30 + position % 2))
+    parity = u32(1) << if counts_as_odd(position) { 31 } else { 30 }
+    listed[position] = first | (third << 10) | (fifth << 20) | parity
   }
 
   listed
 }
+
+fn counts_as_odd(position: Position) -> Bool { position == 0 or position % 2 == 1 }
 
 fn list_positions() -> [Element; field.size] {
   var listed = [Element(0); field.size]

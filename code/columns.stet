@@ -263,8 +263,9 @@ fn list_check_weights() -> [Check; plane_count] {
   listed[even_rows] = 1 << 30
   listed[odd_rows] = 1 << 31
 
-  // The divisions give position 0 the locator x^1023, which is 1, but its locator is 0.
-  listed[first_row] = 1 | (1 << 10) | (1 << 20)
+  // The divisions give position 0 the locator x^1023, which is 1, but its locator is 0. It's also
+  // added up with the even rows, but counts as odd.
+  listed[first_row] = 1 | (1 << 10) | (1 << 20) | (1 << 30) | (1 << 31)
   listed
 }
 

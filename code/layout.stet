@@ -2,9 +2,9 @@
 // payload and then 4 of parity. A row's columns count up from the lowest bit of its first byte.
 // Row n's codeword is column n of the previous block, followed by row n of this one.
 //
-// All zeros and all ones are both codewords, so a stuck fiber would pass every check. To make it
-// fail them, a frame's parity is XORed with a mask. The mask is the same for every frame, so that
-// a receiver can tune in anywhere.
+// All zeros is a codeword, so a dark fiber would pass every check. To make it fail them, a frame's
+// parity is XORed with a mask. The mask is the same for every frame, so that a receiver can tune in
+// anywhere.
 
 part proofs/layout
 

@@ -64,7 +64,7 @@ test "errors in three rows are corrected, whichever of the rows are misleading" 
 }
 
 // The first five of each pass for the other three.
-const rows_of_a_codeword = [0, 1, 2, 3, 152, 240, 355, 449]
+const rows_of_a_codeword = [1, 2, 3, 5, 156, 300, 335, 424]
 const columns_of_a_codeword = [0, 1, 2, 4, 155, 299, 334, 423]
 
 // If the three good rows gave way, the block would pass every check with 64 wrong bits.

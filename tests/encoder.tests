@@ -28,7 +28,7 @@ fn is_codeword(previous: [u8], frame: [u8], row: Int) -> Bool {
       bit_at(frame, row, position - 512)
     }
 
-    ones[position % 2] += Int(bit)
+    ones[if position == 0 { 1 } else { position % 2 }] += Int(bit)
     if position > 0 { remainder = (remainder << 1) | Int(bit) }
     if remainder >= 1 << 30 { remainder ^= generator }
   }

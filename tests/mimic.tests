@@ -4,10 +4,10 @@
 import ../code/bch { Check }
 import ../code/layout { side }
 import ../plain/codec as plain
-import ./helpers { bit_at, blank_block, flip, masked }
+import ./helpers { blank_block, flip, masked }
 
 // It takes this many blocks to steer the encoder from its blank start.
-pub const mimic_index = 61
+pub const mimic_index = 63
 
 // Returns the payloads up to the one whose frame has nearly every byte set to `level`.
 pub fn payloads_that_mimic(level: u8) -> List<List<u8>> {
@@ -21,36 +21,25 @@ pub fn payloads_that_mimic(level: u8) -> List<List<u8>> {
   payloads.reversed()
 }
 
-// In any block, the even or the odd rows have an even number of ones in the even or the odd
-// columns. This flips the four bits or fewer that it takes to make that so.
+// Any block has an even number of ones. This flips a bit if that's what it takes.
 fn even_out(edit bits: [u8]) {
-  var is_odd = [false; 4]
-  for row in 0..side {
-    for column in 0..side {
-      quarter = 2 * (row % 2) + column % 2
-      is_odd[quarter] = is_odd[quarter] != bit_at(bits, row, column)
-    }
-  }
-
-  for quarter in 0..4 {
-    if is_odd[quarter] { flip(edit bits, quarter / 2, quarter % 2) }
-  }
+  if bits.sum(byte => byte.count_ones()) % 2 == 1 { flip(edit bits, 0, 0) }
 }
 
 // Returns a block whose columns make codewords with this one's rows, and that's a step nearer to
 // a blank one. Rows 1 to 32 are enough for the codewords. But the code is cyclic, so they'd only
 // pass each check on, moved by 512 positions. Row 0 is outside the cycle, and its bit is the first
-// of the 30 that cancel a check's sums of locators over 30 such moves.
+// of the 31 that cancel a check's sums of locators, and its odd positions' parity, over 31 moves.
 fn block_before(bits: [u8]) -> List<u8> {
-  sums: Check = 0x3fff_ffff
-  moves = Solver(List.filled_by(30, n => bch.signature(1023 - side * n % 1023) & sums))
+  (sums, odd) = (Check(0x3fff_ffff), Check(1) << 31)
+  moves = Solver(List.filled_by(31, n => (bch.signature(1023 - side * n % 1023) & sums) | odd))
   rows = Solver(List.filled_by(32, n => bch.signature(1 + n)))
 
   var before = blank_block()
   row_checks = plain.checks_of(before, bits)
   for column in 0..side {
     var check = row_checks[column]
-    if moves.solve(check & sums) & 1 == 1 {
+    if moves.solve(check & (sums | odd)) & 1 == 1 {
       flip(edit before, 0, column)
       check ^= bch.signature(0)
     }

@@ -118,7 +118,7 @@ test "a receiver that repeats any one byte gives no clean block" {
 
 fn mimicking_feed(level: u8) -> Feed {
   feed = feed_of(payloads_that_mimic(level) + random_feed(1, 4).payloads)
-  expect feed.frames[mimic_index].sum(byte => (byte ^ level).count_ones()) <= 4
+  expect feed.frames[mimic_index].sum(byte => (byte ^ level).count_ones()) == 1
   feed
 }
 
