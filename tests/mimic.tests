@@ -1,6 +1,7 @@
 // Works out the worst payloads there are: ones that steer the encoder, parity bits and all, into
-// sending a frame that's as near to a stuck fiber as a frame can be.
+// sending a frame that's as near to a stuck fiber as a frame can be, or one that hides a swap.
 
+import random
 import ../code/bch { Check }
 import ../code/layout { side }
 import ../plain/codec as plain
@@ -11,8 +12,54 @@ pub const mimic_index = 63
 
 // Returns the payloads up to the one whose frame has nearly every byte set to `level`.
 pub fn payloads_that_mimic(level: u8) -> List<List<u8>> {
-  var wanted = masked(List.filled(layout.frame_size, level)), payloads = List<List<u8>>()
+  var wanted = masked(List.filled(layout.frame_size, level))
   even_out(edit wanted)
+  payloads_that_reach(wanted)
+}
+
+// Returns the payloads that come before a frame whose inversion is hidden. If a receiver tunes in
+// at that frame and the next is upright, every check passes for one with a few errors.
+pub fn payloads_that_hide_inversion() -> List<List<u8>> {
+  var rng = random.new(1), wanted = blank_block()
+  rows = Solver(List.filled_by(32, n => bch.signature(1 + n)))
+  inverted_row = check_of(List.filled_by(side, n => side + n))
+  for row, columns in misleading_flips(edit rng) {
+    set_column(edit wanted, row, rows, inverted_row ^ check_of(columns.map(n => side + n)))
+  }
+
+  payloads_that_reach(wanted)
+}
+
+// Lists up to three columns for each row. Once those bits are flipped, each column of an inverted
+// block passes for one whose errors are all in the next. Most need three flips, and a few need one.
+fn misleading_flips(edit rng: random.Rng) -> List<List<Int>> {
+  var unused = List.filled_by(side, n => n), flips = List.filled(side, List<Int>()), column = 0
+  inverted_column = check_of(unused)
+  var singles = unused.filter(row => points_into_next(inverted_column ^ check_of([row])))
+  while column < side {
+    rows: List<Int> = if singles.pop() is some(row) { [row] } else { rng.sample(unused, 3) }
+    if not points_into_next(inverted_column ^ check_of(rows)) { continue }
+    for row in rows { flips[row] = List.filled_by(min(3, side - column), n => column + n) }
+    unused.retain(row => not rows.has(row))
+    column += 3
+  }
+
+  flips
+}
+
+fn points_into_next(check: Check) -> Bool {
+  bch.locate(check) is some(guess) and guess.positions.all(position => position >= side)
+}
+
+fn check_of(positions: [Int]) -> Check {
+  var check: Check = 0
+  for position in positions { check ^= bch.signature(position) }
+  check
+}
+
+// The last of these payloads is sent as this block, which has to have an even number of ones.
+fn payloads_that_reach(take wanted: List<u8>) -> List<List<u8>> {
+  var payloads = List<List<u8>>()
   for _ in 0..=mimic_index {
     payloads.push(wanted.chunks(64).map(row => copy row[..60]).flatten())
     wanted = block_before(wanted)
@@ -44,13 +91,18 @@ fn block_before(bits: [u8]) -> List<u8> {
       check ^= bch.signature(0)
     }
 
-    chosen = rows.solve(check)
-    for n in 0..32 {
-      if (chosen >> n) & 1 == 1 { flip(edit before, 1 + n, column) }
-    }
+    set_column(edit before, column, rows, check)
   }
 
   before
+}
+
+// Sets the bits in rows 1 to 32 of a column that add up to this check.
+fn set_column(edit bits: [u8], column: Int, rows: Solver, check: Check) {
+  chosen = rows.solve(check)
+  for n in 0..32 {
+    if (chosen >> n) & 1 == 1 { flip(edit bits, 1 + n, column) }
+  }
 }
 
 // Finds which of some checks add up to another, by Gaussian elimination.

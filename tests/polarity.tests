@@ -5,8 +5,9 @@ import ../fiber { Fiber }
 import ../staircase { Decoder, Encoder, Released, SweepLimit, payload_size }
 import ./helpers {
   Content, Feed, Noise, add_noise, are_exact, are_flagged, clean_but_wrong, counting_feed,
-  decode_to_end, feed_of, feed_with, steady_feed,
+  decode_to_end, feed_of, feed_with, random_feed, steady_feed,
 }
+import ./mimic { mimic_index, payloads_that_hide_inversion }
 
 // Returns a feed's frames, and then its closing one, with those in `first..end` inverted.
 fn swapped(feed: Feed, first: Int, end: Int, error_rate: F64 = 0.0) -> List<List<u8>> {
@@ -66,6 +67,17 @@ test "a receiver that tunes in partway can tell which way up the feed is" {
 
   upright = receive(swapped(feed, 0, 0)[7..])
   for n in 3..33 { expect upright[n].payload == :clean(feed.payloads[n + 7]) }
+}
+
+test "an inverted frame is flagged even where the payloads hide it" {
+  feed = feed_of(payloads_that_hide_inversion() + random_feed(1, 8).payloads)
+  first = mimic_index + 1
+  frames = swapped(feed, first, first + 1)[first..].list()
+  for delay in [1, 2, 6] {
+    block = receive(frames, delay)[0]
+    expect block.statistics.corrected_bits > 1000
+    expect are_flagged([block])
+  }
 }
 
 test "payloads that really are the inverses of others come out clean" {
