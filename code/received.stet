@@ -9,6 +9,7 @@ import ./layout {
   block_bit, carries, check_of_column, check_of_row, frame_size, ones_in, payload_size,
   row_payload_size, row_size, side,
 }
+import ./polarity
 import ./rows { group_size }
 import ./vectors { Halves, as_halves, bit_in, halves, halves_as_bytes, load }
 
@@ -16,6 +17,9 @@ import ./vectors { Halves, as_halves, bit_in, halves, halves_as_bytes, load }
 pub type Received {
   pub readonly payload: List<u8>,
   parity_ones: Int,
+
+  // Whether it or the frame before is inverted.
+  pub readonly is_swapped: Bool,
   pub readonly frame: ProofOnly<List<u8>>,
 }
   claim @frame.size == frame_size and @payload.size == payload_size and carries(@frame, @payload)
@@ -39,9 +43,13 @@ pub simd fn Received.new(
   }
 
   claim every column in 0..side { column_checks[column] == check_of_column(frame, column) }
+  claim result.is_swapped == polarity.are_swapped(
+    range_list(0, side).map(row => check_of_row(frame, row) ^ (old column_checks)[row])
+  )
 
   simd512.enable()
   var payload = List<u8>(), parity_ones = 0, sums = columns.Sums.new()
+  var on_arrival = [Check(0); side]
 
   // `Flips.apply` needs room for the parity bits too.
   payload.reserve_exact(frame_size)
@@ -60,7 +68,8 @@ pub simd fn Received.new(
       for n in 0..group_size {
         invariant are_added(frame, first + n, column_checks, old checks, checks)
 
-        checks[first + n] ^= own[n] ^ column_checks[first + n]
+        on_arrival[first + n] = own[n] ^ column_checks[first + n]
+        checks[first + n] ^= on_arrival[first + n]
       }
     }
 
@@ -69,7 +78,12 @@ pub simd fn Received.new(
 
   sums.write_checks(edit column_checks)
   proof payload_and_parity(frame, payload, side)
-  Received { payload, parity_ones, frame: proof_only(frame) }
+  Received {
+    payload,
+    parity_ones,
+    is_swapped: polarity.show_swap(on_arrival),
+    frame: proof_only(frame),
+  }
 }
 
 pub fn Received.into_payload(take self) -> List<u8> {

@@ -14,6 +14,7 @@ pub data Statistics {
 
   // How many of the block's 512 rows, and of its 512 columns, failed their checks when it left.
   // Every row counts as failed if a stuck fiber explains the frame as well as the corrections do.
+  // So does every row or column that it shares with a neighbor, if either frame arrived inverted.
   unresolved_rows: Size = 0,
   unresolved_columns: Size = 0,
 

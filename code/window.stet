@@ -365,8 +365,8 @@ pub fn Window.release(edit self, index: Int) -> Released {
 
   spec departure = @departure()
   distance = @distance_from_stuck()
-  unresolved_rows = count_unresolved(@checks_of(0))
-  unresolved_columns = if @size() >= 2 { count_unresolved(@checks_of(1)) } else { side }
+  unresolved_rows = @failed_rows(0)
+  unresolved_columns = if @size() >= 2 { @failed_rows(1) } else { side }
   proof stored_checks_are_between(self, 0)
 
   var oldest = @slide()
@@ -394,6 +394,14 @@ pub fn Window.release(edit self, index: Int) -> Released {
   @spare_log = take oldest.log
   @spare_log.clear()
   Released(index, payload, statistics)
+}
+
+// How many rows of the block in this place count as failed. Where the polarity is swapped they all
+// do, since any corrections there are wrong.
+fn Window.failed_rows(self, n: Size) -> Size {
+  require n < @size()
+
+  if @slots[n].received.is_swapped { side } else { count_unresolved(@checks_of(n)) }
 }
 
 // Removes the oldest block. The checks before `start` are only dropped now and then.

@@ -8,6 +8,7 @@ const side = 512
 const frame_size = side * side / 8
 
 const mask = list_mask()
+const inverted_checks = list_inverted_checks()
 
 pub type Encoder { previous: List<u8> }
 
@@ -31,7 +32,8 @@ pub fn Encoder.finish(edit self) -> List<u8> {
 }
 
 type Slot {
-  frame: List<u8> = [],
+  frame: List<u8> = mask,
+  is_swapped: Bool = false,
   bits: List<u8> = blank(),
   checks: List<Check> = List.filled(side, u32.max_value()),
   touched: List<Bool> = List.filled(side, true),
@@ -68,7 +70,9 @@ fn Decoder.held(self) -> Int { @slots.size - 2 }
 fn Decoder.admit(edit self, frame: [u8]) {
   bits = xor(frame, mask)
   n = @held() + 1
-  @slots[n] = Slot { frame, bits, checks: checks_of(@slots[n - 1].bits, bits) }
+  on_arrival = checks_of(xor(@slots[n - 1].frame, mask), bits)
+  is_swapped = on_arrival.count(check => inverted_checks.has(check)) >= 7
+  @slots[n] = Slot { frame, is_swapped, bits, checks: checks_of(@slots[n - 1].bits, bits) }
   @slots.push(Slot {})
 }
 
@@ -142,14 +146,18 @@ fn Decoder.release(edit self) -> Released {
   statistics = Statistics {
     ..slot.statistics,
     corrected_bits,
-    unresolved_rows: if may_be_lost { side } else { slot.unresolved_rows() },
-    unresolved_columns: if @held() == 0 { side } else { @slots[1].unresolved_rows() },
+    unresolved_rows: if may_be_lost { side } else { slot.failed_rows() },
+    unresolved_columns: if @held() == 0 { side } else { @slots[1].failed_rows() },
   }
 
   Released(@released - 1, slot.bits.chunks(64).map(row => copy row[..60]).flatten(), statistics)
 }
 
 fn Slot.unresolved_rows(self) -> Int { @checks.count(check => check != 0) }
+
+fn Slot.failed_rows(self) -> Int {
+  if @is_swapped { side } else { @unresolved_rows() }
+}
 
 fn Decoder.drain(edit self, unreleased: Int) -> List<Released> {
   var blocks = List<Released>()
@@ -189,6 +197,16 @@ fn flip(edit bits: [u8], row: Int, column: Int) {
 fn xor(a: [u8], b: [u8]) -> List<u8> { List.filled_by(frame_size, n => a[n] ^ b[n]) }
 
 fn count_ones(bytes: [u8]) -> Int { bytes.sum(byte => byte.count_ones()) }
+
+// A row's check if its block is inverted, if the one before is, if both are, and if both are and
+// it's a closing frame.
+fn list_inverted_checks() -> List<Check> {
+  ones = List.filled(frame_size, u8(255))
+  parity = List.filled_by(frame_size, n => u8(if n % 64 < 60 { 0 } else { 255 }))
+  [(blank(), ones), (ones, blank()), (ones, ones), (ones, parity)].map(
+    ((previous, bits)) => checks_of(previous, bits)[0]
+  )
+}
 
 fn list_mask() -> List<u8> {
   var bytes = blank(), state: u32 = 2_463_534_242

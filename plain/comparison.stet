@@ -6,8 +6,9 @@ import ../staircase { Decoder, Delay, Encoder, Released, SweepLimit, frame_size,
 import ./codec as plain
 import ./fiber as plain_fiber
 
-// What happens to one block, besides the fiber's noise.
-pub type Event = ordinary | steady(u8) | stuck(Bool) | burst(u8) | garbled | dropped
+// What happens to one block, besides the fiber's noise. The closing frame is inverted if the last
+// is.
+pub type Event = ordinary | steady(u8) | stuck(Bool) | burst(u8) | garbled | dropped | inverted
 
 pub data Broadcast { events: List<Event>, error_rate: ErrorRate, is_abandoned: Bool = false }
 
@@ -51,6 +52,7 @@ pub fn Comparison.send(edit self, broadcast: Broadcast) {
       }
       :garbled => frame = @rng.bytes(frame_size)
       :dropped => continue
+      :inverted => invert(edit frame)
     }
 
     _ = fiber.carry(edit frame)
@@ -59,6 +61,7 @@ pub fn Comparison.send(edit self, broadcast: Broadcast) {
 
   var closing_frame = @encoder.finish()
   if closing_frame != @plain_encoder.finish() { fail Difference.closing_frame }
+  if broadcast.events.last() == :inverted { invert(edit closing_frame) }
   _ = fiber.carry(edit closing_frame)
   is_same = if broadcast.is_abandoned {
     @decoder.abandon() == @plain_decoder.abandon()
@@ -67,6 +70,10 @@ pub fn Comparison.send(edit self, broadcast: Broadcast) {
   }
 
   if not is_same { fail Difference.last_blocks }
+}
+
+pub fn invert(edit bytes: [u8]) {
+  for edit byte in bytes { byte = ~byte }
 }
 
 // Each call has an error rate and a number of bytes.

@@ -39,7 +39,10 @@ fn misleading_flips(edit rng: random.Rng) -> List<List<Int>> {
   while column < side {
     rows: List<Int> = if singles.pop() is some(row) { [row] } else { rng.sample(unused, 3) }
     if not points_into_next(inverted_column ^ check_of(rows)) { continue }
-    for row in rows { flips[row] = List.filled_by(min(3, side - column), n => column + n) }
+    for row in rows {
+      flips[row] = List.filled_by(min(3, side - column), n => column + n)
+    }
+
     unused.retain(row => not rows.has(row))
     column += 3
   }

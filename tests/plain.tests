@@ -22,6 +22,12 @@ test "any feed gives the plain codec's frames, blocks and statistics" (
   comparison.send(Broadcast { events: events.list(), error_rate: noise.error_rate, is_abandoned })
 }
 
+test "so does a feed whose polarity is swapped" {
+  var comparison = Comparison.new(delay: 2, max_sweeps: 8, seed: 1)
+  events: List<Event> = [:ordinary, :inverted, :inverted, :ordinary, :ordinary, :inverted]
+  comparison.send(Broadcast { events, error_rate: each(Noise.all).error_rate })
+}
+
 test "so does a longer feed at the default delay, and the next feed after it" {
   var comparison = Comparison.new(delay: 6, max_sweeps: 8, seed: 1)
   error_rate = each(Noise.all).error_rate

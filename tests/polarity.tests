@@ -2,10 +2,11 @@
 
 import random
 import ../fiber { Fiber }
+import ../plain/comparison { invert }
 import ../staircase { Decoder, Encoder, Released, SweepLimit, payload_size }
 import ./helpers {
   Content, Feed, Noise, add_noise, are_exact, are_flagged, clean_but_wrong, counting_feed,
-  decode_to_end, feed_of, feed_with, random_feed, steady_feed,
+  decode_to_end, feed_of, feed_with, flip_grid, random_feed, steady_feed,
 }
 import ./mimic { mimic_index, payloads_that_hide_inversion }
 
@@ -15,10 +16,6 @@ fn swapped(feed: Feed, first: Int, end: Int, error_rate: F64 = 0.0) -> List<List
   for edit frame in frames[first..end] { invert(edit frame) }
   _ = add_noise(edit frames, error_rate, seed: 1)
   frames
-}
-
-fn invert(edit bytes: [u8]) {
-  for edit byte in bytes { byte = ~byte }
 }
 
 fn receive(frames: [List<u8>], delay: Int = 6) -> List<Released> {
@@ -91,6 +88,23 @@ test "payloads that really are the inverses of others come out clean" {
   blocks = receive(swapped(feed, 0, 0))
   expect are_exact(blocks, feed)
   expect blocks.all(block => block.statistics.corrected_bits == 0)
+}
+
+test "three whole rows, after three whole columns, are corrected and not taken for a swap" {
+  var feed = random_feed(1, 5)
+  all = List.filled_by(512, n => n)
+  flip_grid(edit feed.frames[1], all, [0, 255, 511])
+  flip_grid(edit feed.frames[2], [100, 101, 102], all)
+  expect are_exact(receive(feed.frames + [feed.closing_frame]), feed)
+}
+
+test "seven inverted rows count as a swap, which fails every check that the frame arrived with" {
+  rows = each(6, 7)
+  var feed = random_feed(1, 3)
+  invert(edit feed.frames[1][..64 * rows])
+  blocks = receive(feed.frames + [feed.closing_frame], delay: 1)
+  expect blocks[0].statistics.unresolved_columns == if rows == 7 { 512 } else { 6 }
+  expect blocks[1].statistics.unresolved_rows == if rows == 7 { 512 } else { 6 }
 }
 
 test "an upright feed near the fiber's limit is never taken for an inverted one" {

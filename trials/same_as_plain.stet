@@ -14,6 +14,7 @@ fn draw_event(edit rng: random.Rng) -> Event {
     3 => :garbled
     4 => :dropped
     5..=7 => :burst(byte)
+    8 => :inverted
     else => :ordinary
   }
 }

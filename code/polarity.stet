@@ -1,0 +1,59 @@
+// Recognizes swapped polarity by the checks that a frame arrives with. Checks add up, so inverting
+// a frame gives each of its codewords the same one, whatever the payload holds.
+//
+// No row can correct those checks by itself. But next to a frame that's lost, some payloads mislead
+// the rows and columns into resolving them all, so the checks at a block's release aren't enough.
+
+import ./bch { Check }
+import ./blocks { check_on_arrival }
+import ./layout { side }
+
+// A burst can invert three whole rows, and three whole columns of the block before, and still be
+// corrected.
+const most_from_bursts = 2 * bch.max_errors
+
+// What inverting each part of a codeword does to its check.
+const column = Inversion(0, side)
+const row = Inversion(side, side)
+const parity = Inversion(bch.length - bch.parity_bits, bch.parity_bits)
+
+type Inversion { first: Int, count: Int, check: Check }
+  claim 0 <= @first and 0 <= @count <= bch.length - @first
+  claim @check == bch.check_of(@first, @count, _ => true)
+
+fn Inversion.new(first: bch.Position, count: Int) -> Inversion {
+  require 0 <= count <= bch.length - first
+
+  var check: Check = 0
+  for n in 0..count {
+    invariant check == bch.check_of(first, n, _ => true)
+
+    check ^= bch.signature(first + n)
+  }
+
+  Inversion { first, count, check }
+}
+
+// Whether this is a codeword's check when its frame, the one before or both are inverted. Of a
+// closing frame, only the parity is read.
+inline fn is_inversion(check: Check) -> Bool {
+  (check == row.check)
+    | (check == column.check)
+    | (check == column.check ^ row.check)
+    | (check == column.check ^ parity.check)
+}
+
+// Whether a frame's checks on arrival show that it or the one before is inverted.
+pub inline fn show_swap(checks: [Check; side]) -> Bool {
+  claim result == are_swapped(checks)
+
+  checks.count(check => is_inversion(check)) > most_from_bursts
+}
+
+pub spec fn are_swapped(checks: [Check]) -> Bool {
+  checks.count(check => is_inversion(check)) > most_from_bursts
+}
+
+pub spec fn is_swapped(previous_frame: [u8], frame: [u8]) -> Bool {
+  are_swapped(range_list(0, side).map(n => check_on_arrival(previous_frame, frame, n)))
+}
