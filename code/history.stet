@@ -5,6 +5,7 @@ part proofs/history
 import ./bch { Check }
 import ./blocks { Block, are_linked, check_of_codeword }
 import ./layout { distance_from_stuck, payload_bit, payload_columns, payload_size, side }
+import ./polarity { is_swapped }
 import ./report { Released }
 
 // A block as it stood when it left, between the one that left before it and any that followed it.
@@ -14,8 +15,8 @@ pub spec data Departure { previous: Block, block: Block, next: Block? }
 pub spec fn Departure.explains(self, released: Released) -> Bool {
   statistics = released.statistics
   may_be_lost = distance_from_stuck(@block.frame) <= 2 * statistics.corrected_bits
-  rows = if may_be_lost { side } else { count_unresolved(@previous, @block) }
-  columns = if @next is some(next) { count_unresolved(@block, next) } else { side }
+  rows = if may_be_lost { side } else { count_failed(@previous, @block) }
+  columns = if @next is some(next) { count_failed(@block, next) } else { side }
   is_payload_of(released.bytes(), @block)
     and statistics.corrected_bits == @block.corrected_bits()
     and statistics.unresolved_rows == rows
@@ -35,6 +36,10 @@ pub spec fn checks_between(previous: Block, block: Block) -> [Check] {
 
 pub spec fn count_unresolved(previous: Block, block: Block) -> Int {
   checks_between(previous, block).count(check => check != 0)
+}
+
+pub spec fn count_failed(previous: Block, block: Block) -> Int {
+  if is_swapped(previous.frame, block.frame) { side } else { count_unresolved(previous, block) }
 }
 
 // Every frame that has arrived, and each block that has left.

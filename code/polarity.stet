@@ -4,8 +4,10 @@
 // No row can correct those checks by itself. But next to a frame that's lost, some payloads mislead
 // the rows and columns into resolving them all, so the checks at a block's release aren't enough.
 
+part proofs/polarity
+
 import ./bch { Check }
-import ./blocks { check_on_arrival }
+import ./blocks { are_linked, check_on_arrival }
 import ./layout { side }
 
 // A burst can invert three whole rows, and three whole columns of the block before, and still be

@@ -67,6 +67,9 @@ pub simd fn Received.new(
       own = checks_of_group(frame, first)
       for n in 0..group_size {
         invariant are_added(frame, first + n, column_checks, old checks, checks)
+        invariant every row in 0..first + n {
+          on_arrival[row] == check_of_row(frame, row) ^ column_checks[row]
+        }
 
         on_arrival[first + n] = own[n] ^ column_checks[first + n]
         checks[first + n] ^= on_arrival[first + n]

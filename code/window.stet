@@ -9,6 +9,7 @@ import ./blocks { Block, check_of_codeword, running_check }
 import ./corrections { Flips, Log, Proposal, is_flipped, next_rows, own_rows }
 import ./history { Departure, History, are_flawless, checks_between }
 import ./layout { side }
+import ./polarity
 import ./received { Received }
 import ./report { Released, Statistics }
 import ./sweep { Standing, are_resolved, effect, mark_words }
@@ -59,6 +60,10 @@ pub type Window {
   claim @history.is_in_order() and @history.frames.size == @history.gone.size + @slots.size
   claim every n, slot in @slots {
     slot.received.frame == @history.frames[@history.gone.size + n]
+  }
+
+  claim every n, slot in @slots {
+    slot.received.is_swapped == polarity.is_swapped(@frame(n - 1), slot.received.frame)
   }
 
   // The stored checks match the current bits. See `checks_match_bits`.

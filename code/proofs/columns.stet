@@ -30,6 +30,13 @@ spec fn sum_so_far(frame: [u8], column: Int, sum: Int, count: Int) -> Check {
   sum_in(check_so_far(frame, column, count), sum, count > 0 and frame_bit(frame, 0, column))
 }
 
+// One of that check's parities, as it would be if position 0 counted as even.
+spec fn parity_so_far(frame: [u8], column: Int, bit: Int, count: Int) -> Bool {
+  require 0 <= count <= side
+
+  has_bit(check_so_far(frame, column, count), bit) != (count > 0 and frame_bit(frame, 0, column))
+}
+
 fn sum_in(check: Check, sum: Int, has_first: Bool) -> Check {
   require 0 <= sum < 3
 
@@ -48,8 +55,8 @@ spec fn are_parities(even: Words, odd: Words, frame: [u8], count: Int) -> Bool {
   require 0 <= count <= side
 
   every column in 0..side {
-    bit_in(even, column) == has_bit(check_so_far(frame, column, count), 30)
-      and bit_in(odd, column) == has_bit(check_so_far(frame, column, count), 31)
+    bit_in(even, column) == parity_so_far(frame, column, 30, count)
+      and bit_in(odd, column) == parity_so_far(frame, column, 31, count)
   }
 }
 
@@ -185,8 +192,10 @@ proof fn sum_one_more(frame: [u8], column: Int, sum: Int, count: Int) {
 
 proof fn parities_of_signature(check: Check, row: Int) {
   require 0 <= row < side
-  claim has_bit(check ^ bch.signature(row), 30) == (has_bit(check, 30) != (row % 2 == 0)) by bits
-  claim has_bit(check ^ bch.signature(row), 31) == (has_bit(check, 31) != (row % 2 == 1)) by bits
+
+  spec is_odd = row == 0 or row % 2 == 1
+  claim has_bit(check ^ bch.signature(row), 30) == (has_bit(check, 30) == is_odd) by bits
+  claim has_bit(check ^ bch.signature(row), 31) == (has_bit(check, 31) != is_odd) by bits
 }
 
 proof fn add_to_parity(before: [Words; 2], after: [Words; 2], frame: [u8], row: Int) {
@@ -198,8 +207,8 @@ proof fn add_to_parity(before: [Words; 2], after: [Words; 2], frame: [u8], row: 
   }
 
   claim every column in 0..side {
-    bit_in(after[0], column) == has_bit(check_so_far(frame, column, row + 1), 30)
-      and bit_in(after[1], column) == has_bit(check_so_far(frame, column, row + 1), 31)
+    bit_in(after[0], column) == parity_so_far(frame, column, 30, row + 1)
+      and bit_in(after[1], column) == parity_so_far(frame, column, 31, row + 1)
   } by {
     check_one_more(frame, column, row)
     parities_of_signature(check_so_far(frame, column, row), row)
@@ -352,8 +361,8 @@ proof fn parts_make_check(check: Check, has_first: Bool) {
   claim sum_in(check, 0, has_first)
       ^ sum_in(check, 1, has_first)
       ^ sum_in(check, 2, has_first)
-      ^ only_if(has_bit(check, 30), check_weights[even_rows])
-      ^ only_if(has_bit(check, 31), check_weights[odd_rows])
+      ^ only_if(has_bit(check, 30) != has_first, check_weights[even_rows])
+      ^ only_if(has_bit(check, 31) != has_first, check_weights[odd_rows])
       ^ only_if(has_first, check_weights[first_row])
     == check by bits
 }

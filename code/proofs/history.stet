@@ -25,8 +25,9 @@ pub proof fn payload_is_carried(bytes: [u8], block: Block) {
 
 proof fn none_unresolved(previous: Block, block: Block) {
   require previous.is_uncorrected(), block.is_uncorrected(), are_linked(previous.frame, block.frame)
-  claim count_unresolved(previous, block) == 0
+  claim count_failed(previous, block) == 0
 
+  polarity.linked_is_not_swapped(previous.frame, block.frame)
   prove every row in 0..side { check_of_codeword(previous, block, row) == 0 } by {
     blocks.running_check_is_right(previous, block, row)
   }
