@@ -6,6 +6,7 @@ import ./code/decoder { are_numbered, history_of, last_feed_of }
 import ./code/encoder { is_frame_for, last_frame_of }
 import ./code/history { History, are_flawless, frame_before }
 import ./code/layout { carries, is_stuck, without_payload }
+import ./code/polarity { Transit, are_flipped, inverts_all, spared_columns, spared_rows }
 import ./staircase { Decoder, Delay, Encoder, Released, SweepLimit, frame_size, payload_size }
 
 // What came out of a feed, with the decoder's account of it.
@@ -87,6 +88,132 @@ pub fn send_feed(payloads: [List<u8>], delay: Delay, max_sweeps: SweepLimit) -> 
   claim succeeds
     and every n, block in result { block.payload is :clean(bytes) and bytes == payloads[n] }
 
+  frames = encode_feed(payloads)
+  end = payloads.size
+  prove frames[..end] + [frames[end]] == frames
+  reception = receive_feed(frames[..end], frames[end], delay, max_sweeps)
+  prove every n, block in reception.blocks {
+    block.payload is :clean(bytes) and bytes == payloads[n]
+  } by {
+    history.flawless_block_is_clean(reception.history, n, block)
+    same_payload(frames[n], block.bytes(), payloads[n])
+  }
+
+  reception.blocks
+}
+
+// Whatever the payloads hold, a frame that arrives inverted gives a flagged block. The fiber flips
+// the bits that are set in `errors`, which has an entry for each frame and then for the closing
+// one. The receiver tunes in at frame `first`.
+pub fn send_with_errors(
+  payloads: [List<u8>],
+  errors: [List<u8>],
+  first: Size,
+  is_abandoned: Bool,
+  delay: Delay,
+  max_sweeps: SweepLimit,
+) -> List<Released> {
+  require every payload in payloads { payload.size == payload_size }
+  require errors.size == payloads.size + 1, every flips in errors { flips.size == frame_size }
+  require first <= payloads.size
+  claim succeeds and are_numbered(result, 0, payloads.size - first)
+
+  // The next frame may be upright or inverted, and the others may be damaged in any way.
+  claim succeeds and every n, block in result {
+    if inverts_all(errors[first + n]) and is_stuck(errors[first + n + 1]) {
+      block.payload is :flagged(_)
+    }
+  }
+
+  // With noise on top, it's enough that seven of the codewords of its columns are spared.
+  claim succeeds and every n, block in result {
+    if spared_columns(errors[first + n], errors[first + n + 1]) >= 7 {
+      block.payload is :flagged(_)
+    }
+  }
+
+  // So are seven of its rows', unless the receiver missed the frame before.
+  claim succeeds and every n, block in result {
+    if (n > 0 or first == 0)
+        and spared_rows(frame_before(errors, first + n), errors[first + n]) >= 7 {
+      block.payload is :flagged(_)
+    }
+  }
+
+  sent = encode_feed(payloads)
+  var arrived = List<List<u8>>()
+  for n, frame in sent {
+    invariant arrived.size == n and every k in 0..n { are_flipped(arrived[k], sent[k], errors[k]) }
+
+    arrived.push(List.filled_by(frame_size, at => frame[at] ^ errors[n][at]))
+  }
+
+  end = payloads.size
+  closing_frame = if is_abandoned { none } else { some(arrived[end]) }
+  reception = receive_feed(arrived[first..end], closing_frame, delay, max_sweeps)
+
+  spec (heard, blocks) = (reception.history.frames, reception.blocks)
+  prove every n, block in blocks {
+    if spared_columns(errors[first + n], errors[first + n + 1]) >= 7 {
+      block.payload is :flagged(_)
+    }
+  } by {
+    at = first + n
+    history.swapped_block_is_flagged(reception.history, n, block)
+    prove heard[n] == arrived[at]
+    prove are_linked(frame_before(sent, at + 1), sent[at + 1])
+    previous = Transit { sent: sent[at], flips: errors[at], arrived: arrived[at] }
+    next = Transit { sent: sent[at + 1], flips: errors[at + 1], arrived: arrived[at + 1] }
+    if at + 1 < end {
+      prove heard[n + 1] == arrived[at + 1]
+      polarity.columns_show_swap(previous, next)
+    } else if not is_abandoned {
+      prove heard[n + 1] == without_payload(arrived[at + 1])
+      polarity.closing_frame_shows_swap(previous, next)
+    }
+  }
+
+  prove every n, block in blocks {
+    if (n > 0 or first == 0)
+        and spared_rows(frame_before(errors, first + n), errors[first + n]) >= 7 {
+      block.payload is :flagged(_)
+    }
+  } by {
+    at = first + n
+    history.swapped_block_is_flagged(reception.history, n, block)
+    if n > 0 or first == 0 {
+      prove heard[n] == arrived[at] and frame_before(heard, n) == frame_before(arrived, at)
+      polarity.rows_show_swap(
+        Transit {
+          sent: frame_before(sent, at),
+          flips: frame_before(errors, at),
+          arrived: frame_before(arrived, at),
+        },
+        Transit { sent: sent[at], flips: errors[at], arrived: arrived[at] },
+      )
+    }
+  }
+
+  prove every n, block in blocks {
+    if inverts_all(errors[first + n]) and is_stuck(errors[first + n + 1]) {
+      block.payload is :flagged(_)
+    }
+  } by {
+    polarity.all_are_spared(errors[first + n], errors[first + n + 1])
+  }
+
+  reception.blocks
+}
+
+// Returns a feed's frames, and then its closing one.
+fn encode_feed(payloads: [List<u8>]) -> List<List<u8>> {
+  proved require every payload in payloads { payload.size == payload_size }
+  claim succeeds and result.size == payloads.size + 1 and are_flawless(result)
+  claim succeeds and every frame in result { frame.size == frame_size }
+  claim succeeds
+    and every n, payload in payloads { carries(result[n], payload) and not is_stuck(result[n]) }
+  claim succeeds and without_payload(result[payloads.size]) == result[payloads.size]
+
   var sender = Encoder.new(), frames = List<List<u8>>()
   for sent, payload in payloads {
     invariant frames.size == sent and last_frame_of(sender) == frame_before(frames, sent)
@@ -105,53 +232,7 @@ pub fn send_feed(payloads: [List<u8>], delay: Delay, max_sweeps: SweepLimit) -> 
     prove frame_before(frames + [closing_frame], n) == frame_before(frames, n)
   }
 
-  reception = receive_feed(frames, closing_frame, delay, max_sweeps)
-  prove every n, block in reception.blocks {
-    block.payload is :clean(bytes) and bytes == payloads[n]
-  } by {
-    history.flawless_block_is_clean(reception.history, n, block)
-    same_payload(frames[n], block.bytes(), payloads[n])
-  }
-
-  reception.blocks
-}
-
-// Whatever the payloads hold, a frame that arrives inverted gives a flagged block. The fiber flips
-// the bits that are set in `errors`, which has an entry for each frame and then for the closing
-// one. The receiver tunes in at frame `first`.
-pub fn send_with_errors(
-  payloads: [List<u8>],
-  errors: [List<u8>],
-  first: Size,
-  delay: Delay,
-  max_sweeps: SweepLimit,
-) -> List<Released> {
-  require every payload in payloads { payload.size == payload_size }
-  require errors.size == payloads.size + 1, every flips in errors { flips.size == frame_size }
-  require first <= payloads.size
-  claim succeeds and are_numbered(result, 0, payloads.size - first)
-
-  // The next frame may be upright or inverted, and the others may be damaged in any way.
-  claim succeeds and every n, block in result {
-    if is_all(errors[first + n], 255) and is_stuck(errors[first + n + 1]) {
-      block.payload is :flagged(_)
-    }
-  }
-
-  var sender = Encoder.new(), arrived = List<List<u8>>()
-  for n, payload in payloads { arrived.push(flipped(sender.encode(payload), errors[n])) }
-  closing_frame = flipped(sender.finish(), errors[payloads.size])
-  receive_feed(arrived[first..], closing_frame, delay, max_sweeps).blocks
-}
-
-spec fn is_all(bytes: [u8], level: u8) -> Bool {
-  every byte in bytes { byte == level }
-}
-
-fn flipped(frame: [u8], flips: [u8]) -> List<u8> {
-  require frame.size == frame_size, flips.size == frame_size
-
-  List.filled_by(frame_size, n => frame[n] ^ flips[n])
+  frames + [closing_frame]
 }
 
 proof fn closing_frame_has_no_payload(frame: [u8]) {

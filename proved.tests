@@ -17,6 +17,13 @@ test "so is the law about any frames, with or without a closing one" {
 
 test "so is the law about inverted frames" {
   errors = List.filled_by(10, n => List.filled(frame_size, u8(if 3 <= n < 7 { 255 } else { 0 })))
-  blocks = send_with_errors(random_feed(3, 9).payloads, errors, first: 0, delay: 2, max_sweeps: 8)
+  blocks = send_with_errors(
+    random_feed(3, 9).payloads,
+    errors,
+    first: 0,
+    is_abandoned: false,
+    delay: 2,
+    max_sweeps: 8,
+  )
   expect flagged_indexes(blocks) == [2, 3, 4, 5, 6, 7]
 }

@@ -51,3 +51,15 @@ pub proof fn flawless_block_is_clean(history: History, n: Int, released: Release
     none_unresolved(departure.block, next)
   }
 }
+
+pub proof fn swapped_block_is_flagged(history: History, n: Int, released: Released) {
+  require history.is_in_order(), 0 <= n < history.gone.size, history.gone[n].explains(released)
+
+  spec frames = history.frames
+  claim if is_swapped(frame_before(frames, n), frames[n]) { released.payload is :flagged(_) }
+  claim if n + 1 == frames.size or is_swapped(frames[n], frames[n + 1]) {
+    released.payload is :flagged(_)
+  }
+
+  prove history.gone[n].previous.frame == frame_before(frames, n)
+}
