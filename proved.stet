@@ -118,7 +118,7 @@ pub fn send_with_errors(
   require first <= payloads.size
   claim succeeds and are_numbered(result, 0, payloads.size - first)
 
-  // The next frame may be upright or inverted, and the others may be damaged in any way.
+  // The next frame may have no bit flipped or every bit. The others may be damaged in any way.
   claim succeeds and every n, block in result {
     if inverts_all(errors[first + n]) and is_stuck(errors[first + n + 1]) {
       block.payload is :flagged(_)

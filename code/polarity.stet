@@ -27,11 +27,7 @@ fn Inversion.new(first: bch.Position, count: Int) -> Inversion {
   require 0 <= count <= bch.length - first
 
   var check: Check = 0
-  for n in 0..count {
-    invariant check == bch.check_of(first, n, _ => true)
-
-    check ^= bch.signature(first + n)
-  }
+  for n in 0..count { check ^= bch.signature(first + n) }
 
   Inversion { first, count, check }
 }
@@ -60,8 +56,7 @@ pub spec fn is_swapped(previous_frame: [u8], frame: [u8]) -> Bool {
   are_swapped(range_list(0, side).map(n => check_on_arrival(previous_frame, frame, n)))
 }
 
-// The rest are words for what a fiber did to a frame. `flips` has a bit set for each that it
-// flipped.
+// Here and below, `flips` has a bit set for each bit of a frame that the fiber flipped.
 pub spec fn inverts_all(flips: [u8]) -> Bool {
   every byte in flips { byte == 255 }
 }

@@ -62,6 +62,7 @@ pub type Window {
     slot.received.frame == @history.frames[@history.gone.size + n]
   }
 
+  // A swap is judged by the frames as they arrived, so no correction can hide it.
   claim every n, slot in @slots {
     slot.received.is_swapped == polarity.is_swapped(@frame(n - 1), slot.received.frame)
   }

@@ -60,6 +60,4 @@ pub proof fn swapped_block_is_flagged(history: History, n: Int, released: Releas
   claim if n + 1 == frames.size or is_swapped(frames[n], frames[n + 1]) {
     released.payload is :flagged(_)
   }
-
-  prove history.gone[n].previous.frame == frame_before(frames, n)
 }

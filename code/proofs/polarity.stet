@@ -4,13 +4,6 @@ part of polarity
 pub proof fn linked_is_not_swapped(previous_frame: [u8], frame: [u8]) {
   require are_linked(previous_frame, frame)
   claim not is_swapped(previous_frame, frame)
-
-  prove not is_inversion(0)
-
-  count_range(
-    range_list(0, side).map(n => check_on_arrival(previous_frame, frame, n)),
-    check => is_inversion(check),
-  )
 }
 
 // A frame as it was sent, and as it arrived with these bits flipped.
@@ -109,7 +102,6 @@ proof fn swap_shows(previous: Transit, current: Transit, is_spared: fn(Int) -> B
       column => block_bit(current.arrived, n, column),
     )
     prove check_on_arrival(previous.sent, current.sent, n) == 0
-    prove layout.check_of_row(current.sent, n) == layout.check_of_column(previous.sent, n)
     cancel_sent(
       layout.check_of_row(current.sent, n),
       bch.check_of(side, side, column => frame_bit(current.flips, n, column)),
@@ -137,11 +129,6 @@ proof fn count_spared(checks: [Check], end: Int, is_spared: fn(Int) -> Bool) {
   if end > 0 { count_spared(checks, end - 1, is_spared) }
 }
 
-proof fn flipped_bits(transit: Transit) {
-  require are_flipped(transit.arrived, transit.sent, transit.flips)
-  claim differs_by(transit.arrived, transit.sent, transit.flips)
-}
-
 pub proof fn all_are_spared(flips: [u8], next: [u8]) {
   require flips.size == frame_size, next.size == frame_size
   claim if inverts_all(flips) and is_stuck(next) { spared_columns(flips, next) == side }
@@ -161,8 +148,6 @@ pub proof fn rows_show_swap(previous: Transit, current: Transit) {
     is_swapped(previous.arrived, current.arrived)
   }
 
-  flipped_bits(previous)
-  flipped_bits(current)
   if spared_rows(previous.flips, current.flips) >= 7 {
     swap_shows(previous, current, n => is_spared_row(previous.flips, current.flips, n))
   }
@@ -176,8 +161,6 @@ pub proof fn columns_show_swap(previous: Transit, current: Transit) {
     is_swapped(previous.arrived, current.arrived)
   }
 
-  flipped_bits(previous)
-  flipped_bits(current)
   if spared_columns(previous.flips, current.flips) >= 7 {
     swap_shows(previous, current, n => is_spared_column(previous.flips, current.flips, n))
   }
@@ -199,8 +182,6 @@ pub proof fn closing_frame_shows_swap(previous: Transit, closing: Transit) {
     arrived: without_payload(closing.arrived),
   }
 
-  flipped_bits(previous)
-  flipped_bits(heard)
   prove every row in 0..side {
     every column in 0..side {
       frame_bit(heard.flips, row, column)
