@@ -18,6 +18,7 @@ None.
 - Frames needn't interoperate with ITU-T G.709.2, whose code is similar.
 - A block is flagged by its rows or by its columns, so one whose own bits are right can be flagged for a neighbor's errors.
 - A block is flagged, with all 512 rows counted as unresolved, if its frame arrived no further from all zeros or all ones than twice its `corrected_bits`. It takes specially worked-out payloads to send a frame that near, and on a noisy fiber it's flagged even if it was corrected, since it can't be told from an outage.
+- If seven or more of a frame's rows arrive with the checks that inversion gives, all 512 count as unresolved, and so do the columns of the block before. Both blocks are flagged, whatever is corrected. A burst that inverts whole rows or columns, and can be corrected, gives at most six.
 - A correction that points partly into a released block is rejected whole. So a block that left with errors also flags the next one.
 - A correction of three bits is held back if the crossing check of any of them is resolved, since the row probably has five errors or more. But a row that has been corrected may be wrong itself, so after each correction of its own it holds back only one.
 - A frame's sweeps stop at the sweep limit, or once a round of eight leaves no fewer checks unresolved than the round before. Rows that are still waiting are visited with the next frame.

@@ -48,11 +48,14 @@ The caller pads the last payload, and finds where frames begin. code/layout.stet
 
 **An outage is flagged.** A frame that's lost to a fiber stuck at zeros or ones gives a flagged block, on time, with or without noise on top, and during silence too. Payloads that really are all zeros or all ones come out clean.
 
+**Swapped polarity is flagged.** A frame that arrives with every bit inverted gives a flagged block, on time, with or without noise on top, and for a receiver that never sees an upright frame too. The decoder doesn't turn such frames back, but recovers when the polarity is put right. Payloads that really are the inverses of others come out clean.
+
 **Clean means that every check passed,** and not that the bytes are surely yours. These can still get past as clean:
 - **Well-formed frames in the wrong place.** A frame carries no number and doesn't name its feed. So a stretch of another feed, or a replay of this one, is flagged only around the joins.
 - **A receiver that repeats its last frame,** if the encoder could have repeated that frame too, as it does in a feed that has been silent from its start, and for some other steady payloads. For the same reason, frames that go missing from such a stretch raise no flag.
 - **Errors that come near other codewords,** which the decoder then completes. Thirty can be enough, with five in each of six rows, in just the right places.
 - **Noise that turns a stuck frame into a well-formed one.** That takes payloads that were worked out to bring a frame within a few bits of a stuck one, and then noise on just those bits.
+- **An inverted frame that can't be compared with either neighbor,** as when a receiver tunes in at it and the next is lost, or when noise hits nearly all of their codewords. That takes payloads that were worked out to hide it.
 - **Tampering.** Anyone can make frames that pass.
 
 demo/main.stet sends a song competition's final down a fiber that drops out. Build it with `stet build demo/main.stet -o tmp/demo`, and run `tmp/demo`.
@@ -67,7 +70,7 @@ Build the benchmark with `stet build bench/main.stet -o tmp/bench`. These are fr
 | 0.004 | 0 | 0 | 38 |
 | 0.0046 | 0 | 0 | 25 |
 | 0.0048 | 0 | 0 | 25 |
-| 0.005 | 99,585 | 74 million | 21 |
+| 0.005 | 96,411 | 71 million | 21 |
 
 No wrong block came out as clean.
 
@@ -79,7 +82,7 @@ bench/three_fibers.stet is the load that the package is tuned for. It sends 6 GB
 | 0.003 | 1.5 | 2.1 | 4.8 |
 | 0.0046 | 1.6 | 3.0 | 8.1 |
 
-The speeds in both tables are from an earlier version. Decoding a noisy fiber now takes about 8% longer.
+The speeds in both tables are from an earlier version. Decoding a noisy fiber now takes about 8% longer, and one with no errors about 4%.
 
 A large `max_sweeps` costs little, since sweeps stop once they no longer help. A large `delay` costs time, since each sweep looks through every block that's held: at a delay of 10,000, `finish` takes about a second. Past the code's limit, it also takes up to 160 KB for each frame of delay.
 
@@ -91,8 +94,9 @@ These hold for any frames, however damaged, at any delay and sweep limit. The la
 - **Block n holds frame n's payload,** with just the bits flipped that the decoder's corrections come to. `corrected_bits` is how many of the frame's bits those are. This doesn't say that the corrections are the right ones.
 - **The stored checks always match the current bits,** for every block that's held, including a closing frame, and whether or not a log has been folded.
 - **A released block is never revised.** No correction changes any of its bits, and the next block is checked against them as they left.
-- **A block is clean exactly when** all its rows and columns are in codewords as it leaves, a frame followed it, and its frame was further from all zeros and from all ones than twice its `corrected_bits`. `unresolved_rows` and `unresolved_columns` are exact. That's so for `push`, `finish` and `abandon`.
+- **A block is clean exactly when** all its rows and columns are in codewords as it leaves, a frame followed it, its frame was further from all zeros and from all ones than twice its `corrected_bits`, and neither its frame nor the next arrived with more than six rows whose checks are an inverted frame's. `unresolved_rows` and `unresolved_columns` are exact, or 512 where one of those other conditions fails. That's so for `push`, `finish` and `abandon`.
 - **A frame of all zeros or all ones gives a flagged block,** and no payload makes `encode` send one.
+- **A frame that arrives with every bit inverted gives a flagged block,** whatever the payloads hold and wherever the receiver tuned in, if the next frame arrives inverted or upright. With noise on top, or a lost neighbor, that's proved so long as seven of the 512 codewords that it shares with one neighbor have no other error. About 24 have none at an error rate of 0.003, and about 5 at 0.0046.
 - **`encode`, `push` and the decoder's `finish` refuse exactly the wrong sizes,** and a refusal changes nothing.
 - **`push`, `finish` and `abandon` always end, and neither the encoder nor the decoder panics,** unless memory runs out or a count reaches 2^63.
 - **`push` makes no more than `max_sweeps` sweeps.** However high that is, it makes at most 16, plus 4,096 for each block that's held, counting the new one. That noisy feeds stop within 200 is only tested.
@@ -107,4 +111,5 @@ In these, a codeword is a word whose bits' signatures cancel, by `bch.signature`
 - **The signatures are those of a BCH code.** Frames are unmasked and divided by the textbook generator polynomial.
 - **Which rows are visited, and which corrections are held back.** So are the counts `rows_decoded` and `rejected_corrections`. plain/ has an encoder, a decoder and a fiber that go one bit at a time. Their frames, blocks, statistics and errors are compared with the real ones', with and without AVX-512. slow/every_check.stet, which the gate doesn't run, compares the two locators on every check.
 - **An outage with noise on top is flagged, and the decoder recovers.** Outages are drawn with random places, lengths, delays and payloads.
+- **An inverted frame is flagged under heavier noise than the proof covers, and the decoder recovers.** Swaps are drawn with random places, lengths, delays, sweep limits and payloads, at error rates up to 0.0046.
 - **The simulated fiber.** Nothing is proved of it, including that it doesn't panic.
