@@ -96,7 +96,7 @@ These hold for any frames, however damaged, at any delay and sweep limit. The la
 - **A released block is never revised.** No correction changes any of its bits, and the next block is checked against them as they left.
 - **A block is clean exactly when** all its rows and columns are in codewords as it leaves, a frame followed it, its frame was further from all zeros and from all ones than twice its `corrected_bits`, and neither its frame nor the next arrived with more than six rows whose checks are an inverted frame's. `unresolved_rows` and `unresolved_columns` are exact, or 512 where one of those other conditions fails. That's so for `push`, `finish` and `abandon`.
 - **A frame of all zeros or all ones gives a flagged block,** and no payload makes `encode` send one.
-- **A frame that arrives with every bit inverted gives a flagged block,** whatever the payloads hold and wherever the receiver tuned in, if the next frame arrives inverted or upright. With noise on top, or a lost neighbor, that's proved so long as seven of the 512 codewords that it shares with one neighbor have no other error. About 24 have none at an error rate of 0.003, and about 5 at 0.0046.
+- **A frame that arrives with every bit inverted gives a flagged block,** whatever the payloads hold and wherever the receiver tuned in, if the next frame arrives inverted or upright. With noise on top, or a lost neighbor, that's proved so long as seven of the 512 codewords that it shares with one neighbor, which the receiver was given, have no other error. About 24 have none at an error rate of 0.003, and about 5 at 0.0046.
 - **`encode`, `push` and the decoder's `finish` refuse exactly the wrong sizes,** and a refusal changes nothing.
 - **`push`, `finish` and `abandon` always end, and neither the encoder nor the decoder panics,** unless memory runs out or a count reaches 2^63.
 - **`push` makes no more than `max_sweeps` sweeps.** However high that is, it makes at most 16, plus 4,096 for each block that's held, counting the new one. That noisy feeds stop within 200 is only tested.
