@@ -13,6 +13,9 @@ None.
 7. A fiber that's stuck at zeros or at ones never gives me a clean block.
 8. Whatever my payload holds, it comes out clean and exact over a fiber with no errors.
 9. A fiber that inverts every bit never gives me a clean block from a frame that it inverted.
+10. Short of tampering, or errors that fool the code itself, a stream's clean block is what I sent under that number in the feed that I named.
+11. A stream's clean blocks come out in rising order, never twice, and every block before the latest is either clean or counted as missed.
+12. Whatever my feed holds, it comes out of a stream whole and exact over a fiber with no errors.
 
 ## Other rules
 - Frames needn't interoperate with ITU-T G.709.2, whose code is similar.
@@ -22,9 +25,21 @@ None.
 - A correction that points partly into a released block is rejected whole. So a block that left with errors also flags the next one.
 - A correction of three bits is held back if the crossing check of any of them is resolved, since the row probably has five errors or more. But a row that has been corrected may be wrong itself, so after each correction of its own it holds back only one.
 - A frame's sweeps stop at the sweep limit, or once a round of eight leaves no fewer checks unresolved than the round before. Rows that are still waiting are visited with the next frame.
-- A receiver may tune in at any frame. Its indexes count from there, and its first few blocks are flagged, unless the feed has been silent from its start.
-- A frame that never arrives isn't noticed as missing: later indexes are one lower, and the blocks around the gap are flagged, unless the frames there repeat, as in a feed that has been silent from its start.
+- A bare decoder may tune in at any frame. Its indexes count from there, and its first few blocks are flagged, unless the feed has been silent from its start.
+- A frame that never arrives isn't noticed as missing by a bare decoder: later indexes are one lower, and the blocks around the gap are flagged, unless the frames there repeat, as in a feed that has been silent from its start.
 - The closing frame's parity has only its rows to protect it. At an error rate of 0.004, that flags the last block of about one feed in 250.
 - After `finish` or `abandon`, the encoder or decoder starts a new feed, from index 0.
 - `corrected_bits` counts parity bits too, and leaves out a correction that was undone.
 - The blank block before a feed counts as released, so block 0 can have `rejected_corrections`.
+
+A stream has these too:
+- Trouble is never silent: after the first `delay` frames' worth of bytes, any two frames' worth bring a clean block, an alarm or the end.
+- At the default settings and error rates up to 0.003, a mishap ordinarily costs at most 4 blocks before the frames that it touches, and 8 after.
+- How the bytes are cut into pieces changes nothing, at either end.
+- An alarm waits its turn behind the blocks that are held, so it comes `delay` frames after the bytes that caused it.
+- Bytes that come before a feed's first frame are a mishap like any other, so a receiver that's listening before the sender starts misses the first few blocks.
+- A frame whose marker is wiped out is still decoded, if it's in step with the frame before. If its block isn't clean, the alarm is for no frames found.
+- Another feed is named once one of its blocks is clean, or by its end. Its blocks around a join are reported as flagged.
+- An end with my feed's name counts only if its length covers every clean block. A shorter one raises the alarm for a turn that has passed.
+- Blocks that are lost just before the end aren't counted as missed, since no clean block follows them. The end's length shows what's missing.
+- Abandoning a feed drops a frame that has only partly arrived. The receiver then reports nothing more, as after the end.
