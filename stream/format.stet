@@ -1,0 +1,80 @@
+// How a stream is written on the fiber. Each of its frames is a marker and then one of the code's
+// frames. There's one for each block, whose payload is as packing.stet says, and then the closing
+// frame. The decoder ignores that one's payload, so each of its rows begins with the end's label.
+
+import splitmix
+import ../code/layout { row_size, side }
+import ./label { Kind, Label, label_size }
+
+const marker_words = 8
+
+// This is longer than a row's payload, so a false one would have to match that row's parity too.
+pub const marker_size = 8 * marker_words
+
+pub const frame_size = marker_size + layout.frame_size
+
+// The code doesn't protect a marker, so each of its words may have this many wrong bits. At the
+// code's limit, noise hides one marker in 4 billion. Random bytes pass for one word in 3 billion.
+const most_wrong_bits = 8
+
+// The two kinds begin alike, so that a search tests only one word at most places.
+const first_word = splitmix.mix(1)
+
+fn marker_word(kind: Kind, n: Int) -> u64 {
+  require 0 <= n < marker_words
+
+  if n == 0 { first_word } else { splitmix.mix(kind.salt +% u64(n)) }
+}
+
+pub fn write_marker(kind: Kind, edit out: List<u8>) {
+  for n in 0..marker_words { out.put_le64(marker_word(kind, n)) }
+}
+
+// Returns where the last marker in these bytes begins, and its kind.
+pub simd fn find_last_marker(bytes: [u8]) -> (Size, Kind)? {
+  for at in reverse 0..bytes.size - marker_size + 1 {
+    if not is_near(bytes.load_le64(at), first_word) { continue }
+    for kind in Kind.all {
+      if is_marker(bytes[at..at + marker_size], kind) { return (at, kind) }
+    }
+  }
+
+  none
+}
+
+fn is_marker(bytes: [u8], kind: Kind) -> Bool {
+  require bytes.size == marker_size
+
+  for n in 0..marker_words {
+    if not is_near(bytes.load_le64(8 * n), marker_word(kind, n)) { return false }
+  }
+
+  true
+}
+
+inline fn is_near(word: u64, wanted: u64) -> Bool {
+  (word ^ wanted).count_ones() <= most_wrong_bits
+}
+
+// Puts the end's label in each row of the code's closing frame.
+pub fn write_end(label: Label, edit closing_frame: [u8]) {
+  require closing_frame.size == layout.frame_size
+
+  var bytes = List<u8>()
+  label.write(:end, edit bytes)
+  for row in 0..side {
+    closing_frame[row * row_size..row * row_size + label_size].copy_from(bytes)
+  }
+}
+
+// Returns the end's label, if any row has an undamaged copy.
+pub fn read_end(closing_frame: [u8]) -> Label? {
+  require closing_frame.size == layout.frame_size
+
+  for row in 0..side {
+    bytes = closing_frame[row * row_size..row * row_size + label_size]
+    if Label.read(bytes, :end) is some(label) { return label }
+  }
+
+  none
+}
