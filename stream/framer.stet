@@ -1,0 +1,76 @@
+// Cuts a fiber's bytes into frames.
+//
+// Each frame is expected straight after the last. Only if its marker isn't there does the framer
+// search, so a feed's own bytes can't mislead it on a sound link. If the search finds nothing, it
+// stays in step and cuts a frame anyway. The marker may be all that's damaged, and if not, that
+// frame keeps the decoder's blocks coming out on time.
+
+import ./format { find_last_marker, frame_size, marker_size }
+import ./label { Kind }
+
+// A frame is `opening` until its marker's bytes have come. Until then, the given number of earlier
+// bytes are kept before it, in case some were dropped and it has already begun.
+type Stage = opening(Size) | marked(Kind) | unmarked
+
+pub type Framer { held: List<u8>, stage: Stage }
+  claim match @stage {
+    :opening(start) => start <= frame_size and start <= @held.size < start + marker_size
+    :marked(_) | :unmarked => marker_size <= @held.size <= frame_size
+  }
+
+// One of the code's frames, and the marker that came before it, if any did.
+pub data Frame { marker: Kind?, bytes: [u8] }
+
+pub fn Framer.new() -> Framer { Framer { held: [], stage: :opening(0) } }
+
+// Takes bytes until it has a whole frame, and returns how many it took.
+pub fn Framer.fill(edit self, bytes: [u8]) -> Size {
+  var taken = 0
+  if @stage is :opening(start) {
+    taken = top_up(edit @held, bytes, start + marker_size)
+    if @held.size < start + marker_size { return taken }
+
+    // The search starts at the expected place, and stops short of the last frame's own marker.
+    @stage = lock_on(edit @held, from: max(@held.size - frame_size, 0)) else {
+      @held.remove_range(0, start)
+      :unmarked
+    }
+  }
+
+  taken + top_up(edit @held, bytes[taken..], frame_size)
+}
+
+// Returns the frame, once it's whole.
+pub fn Framer.frame(self) -> Frame? {
+  if @stage is :opening(_) or @held.size < frame_size { return none }
+  Frame { marker: if @stage is :marked(kind) { kind } else { none }, bytes: @held[marker_size..] }
+}
+
+// Goes on from a whole frame to the next.
+pub fn Framer.advance(edit self) {
+  require @frame() is not none
+
+  if @stage is :marked(_) {
+    @stage = :opening(frame_size)
+    return
+  }
+
+  // This search can't wait for more bytes, since one added byte leaves only one more to come.
+  @stage = lock_on(edit @held, from: 1) else {
+    @held.remove_range(0, frame_size - (marker_size - 1))
+    :opening(marker_size - 1)
+  }
+}
+
+// If there's a marker from this place on, drops all that's before the last one.
+fn lock_on(edit held: List<u8>, from: Size) -> Stage? {
+  (at, kind) = try find_last_marker(held[from..])
+  held.remove_range(0, from + at)
+  :marked(kind)
+}
+
+fn top_up(edit held: List<u8>, bytes: [u8], size: Size) -> Size {
+  piece = bytes.first_items(size - held.size)
+  held.extend(piece)
+  piece.size
+}
