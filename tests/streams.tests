@@ -1,7 +1,8 @@
 // Helpers for the tests of streams.
 
 import random
-import ../stream { Sender, block_size }
+import ../fiber { Fiber }
+import ../stream { Alarm, Receiver, Report, Sender, block_size }
 
 // Its blocks are 0 to 40.
 pub const usual_length = 40 * block_size + 1000
@@ -15,4 +16,52 @@ pub fn stream_of(feed: [u8], name: u32 = 7, piece_size: Size = 1 << 40) -> List<
   var sender = Sender.new(name), out = List<u8>()
   for piece in feed.chunks(piece_size) { out += sender.send(piece) }
   out + sender.finish()
+}
+
+pub fn with_noise(take bytes: List<u8>, error_rate: F64, seed: Int = 1) -> List<u8> {
+  var fiber = Fiber.new(error_rate, seed)
+  _ = fiber.carry(edit bytes)
+  bytes
+}
+
+pub fn reports_of(
+  bytes: [u8],
+  take receiver: Receiver = Receiver.new(7),
+  piece_size: Size = 1 << 40,
+) -> List<Report> {
+  var reports = List<Report>()
+  for piece in bytes.chunks(piece_size) { reports += receiver.push(piece) }
+  reports
+}
+
+// What came out, with just the numbers of the clean blocks.
+pub data Outcome { clean: List<Int> = [], alarms: List<Alarm> = [], has_ended: Bool = false }
+
+// Also expects each block to have the right bytes and count of missed blocks, and any end to come
+// last, with the right length.
+pub fn outcome_of(reports: [Report], feed: [u8]) -> Outcome {
+  var outcome = Outcome {}
+  for report in reports {
+    expect not outcome.has_ended
+    match report {
+      :block(block) => {
+        expect block.missed >= 0 and not block.bytes.is_empty()
+        expect block.number == (outcome.clean.last() else -1) + 1 + block.missed
+        expect block.bytes == feed[block.number * block_size..].first_items(block_size)
+        outcome.clean.push(block.number)
+      }
+      :alarm(alarm) => outcome.alarms.push(alarm)
+      :end(length) => {
+        expect length == feed.size
+        outcome.has_ended = true
+      }
+    }
+  }
+
+  outcome
+}
+
+// The outcome of a sound link.
+pub fn whole(blocks: Size) -> Outcome {
+  Outcome { clean: List.filled_by(blocks, n => n), has_ended: true }
 }

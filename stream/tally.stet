@@ -1,0 +1,32 @@
+// Decides which of the decoder's blocks are the feed's next, and counts those that were missed.
+
+import ../code/report as code
+import ./label { Length, Name }
+import ./packing { Contents, block_size, unpack }
+import ./report { Alarm, Block, Report }
+
+// `length` counts the feed's bytes up to the end of its latest clean block.
+pub type Tally { pub readonly name: Name, pub readonly length: Length }
+
+pub fn Tally.new(name: Name) -> Tally { Tally { name, length: 0 } }
+
+// The lowest number whose turn hasn't passed.
+pub fn Tally.next(self) -> Int { @length.ceil_div(block_size) }
+
+// `cause` is what was seen to be wrong with the block's frame as it arrived, if anything. It only
+// matters if the block can't be read.
+pub fn Tally.judge(edit self, take released: code.Released, cause: Alarm?) -> Report {
+  statistics = released.statistics
+  contents = match take released.payload {
+    :clean(payload) => unpack(payload)
+    :flagged(_) => none
+  }
+
+  Contents { name, number, bytes } =
+    take contents else return :alarm(cause else :flagged(statistics))
+  if name != @name { return :alarm(:other_feed(name)) }
+  if number < @next() { return :alarm(:turn_passed) }
+  missed = number - @next()
+  @length = number * block_size + bytes.size
+  :block(Block { number, bytes, statistics, missed })
+}
