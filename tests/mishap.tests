@@ -1,0 +1,138 @@
+// The mishaps that a stream has to recover from, each with no noise and with the usual noise.
+
+import ../stream { Alarm, Receiver, block_size, frame_size }
+import ./streams { Outcome, outcome_of, random_bytes, stream_of, usual_length, with_noise }
+
+// Blocks `first` to `last`.
+type Span = (Int, Int)
+
+fn heard(bytes: [u8]) -> List<u8> { with_noise(bytes, each(0.0, 0.003)) }
+
+fn receive(bytes: [u8], feed: [u8], name: u32 = 7) -> Outcome {
+  var receiver = Receiver.new(name)
+  outcome_of(receiver.push(heard(bytes)), feed)
+}
+
+fn expect_clean(outcome: Outcome, spans: [Span]) {
+  for (first, last) in spans {
+    for number in first..=last { expect outcome.clean.has(number) }
+  }
+}
+
+fn expect_recovery(outcome: Outcome, spans: [Span]) {
+  expect_clean(outcome, spans)
+  expect outcome.has_ended
+}
+
+// Where this frame begins.
+fn at(frame: Int) -> Int { frame * frame_size }
+
+fn spliced(stream: [u8], from: Int, to: Int, instead: [u8] = []) -> List<u8> {
+  concat([stream[..from], instead, stream[to..]])
+}
+
+test "a receiver tunes in at any byte, even to a feed that holds a recording" {
+  var feed = random_bytes(usual_length)
+  if each(false, true) {
+    recording = stream_of(feed)
+    for n in 0..40 {
+      feed[n * block_size..][..block_size].copy_from(recording[at(n)..][..block_size])
+    }
+  }
+
+  expect_recovery(receive(stream_of(feed)[at(7) + each(1, 12_345)..], feed), [(16, 40)])
+}
+
+type Slip = byte_dropped | byte_added | stretch_dropped | frame_dropped | frame_repeated
+
+test "a slip costs a few blocks, during silence too" {
+  feed = each(random_bytes(usual_length), List.filled(usual_length, u8(0)))
+  stream = stream_of(feed)
+  (slip, place) = (each(Slip.all), at(15) + 99)
+  outcome = receive(
+    match slip {
+      :byte_dropped => spliced(stream, place, place + 1)
+      :byte_added => spliced(stream, place, place, [0])
+      :stretch_dropped => spliced(stream, place, place + 5000)
+      :frame_dropped => spliced(stream, at(15), at(16))
+      :frame_repeated => spliced(stream, at(16), at(15))
+    },
+    feed,
+  )
+  expect_recovery(outcome, [(0, 10), (24, 40)])
+  expect not outcome.alarms.is_empty()
+  if slip is :frame_dropped { expect not outcome.clean.has(15) }
+}
+
+test "frames that are stuck, random or inverted are missed, with an alarm for each" {
+  feed = random_bytes(usual_length)
+  stream = stream_of(feed)
+  instead = each(
+    List.filled(at(10), u8(0)),
+    List.filled(at(10), u8(255)),
+    random_bytes(at(10), seed: 2),
+    stream[at(15)..at(25)].map(byte => ~byte),
+  )
+  outcome = receive(spliced(stream, at(15), at(25), instead), feed)
+  expect_recovery(outcome, [(0, 10), (33, 40)])
+  expect not outcome.clean.any(number => 15 <= number <= 24)
+  expect outcome.alarms.count(alarm => alarm is :no_frames) == 10
+  expect outcome.alarms.any(alarm => alarm is :flagged(its) and its.unresolved_columns > 0)
+}
+
+test "another feed is named, and its end doesn't count" {
+  feed = random_bytes(usual_length)
+  other = stream_of(random_bytes(each(usual_length, 1, 0), seed: 2), name: 8)
+  outcome = receive(spliced(stream_of(feed), at(15), at(15), other), feed)
+  expect_recovery(outcome, [(0, 10), (24, 40)])
+  expect outcome.alarms.has(:other_feed(8))
+}
+
+test "the wrong feed brings only alarms" {
+  feed = random_bytes(usual_length)
+  outcome = receive(stream_of(feed), feed, name: 9)
+  expect outcome == Outcome { alarms: List.filled(36, Alarm.other_feed(7)) }
+}
+
+test "a replay doesn't come out twice" {
+  feed = random_bytes(usual_length)
+  stream = stream_of(feed)
+  outcome = receive(spliced(stream, at(25), at(25), stream[..at(13)]), feed)
+  expect_recovery(outcome, [(0, 20), (34, 40)])
+  expect outcome.alarms.has(:turn_passed)
+}
+
+test "alarms keep coming through a long outage" {
+  set_time_limit(120s)
+  feed = random_bytes(usual_length)
+  bytes = heard(spliced(stream_of(feed), at(15), at(15), List.filled(at(1000), u8(0))))
+  var receiver = Receiver.new(7)
+  early = receiver.push(bytes[..at(1015)])
+  expect outcome_of(early, feed).alarms.size >= 994
+  expect_recovery(outcome_of(early + receiver.push(bytes[at(1015)..]), feed), [(0, 10), (24, 40)])
+}
+
+test "a feed that breaks off is abandoned, with no end" {
+  feed = random_bytes(usual_length)
+  (bytes, break_off) = (heard(stream_of(feed)), at(30) + frame_size / 2)
+  var receiver = Receiver.new(7)
+  outcome = outcome_of(receiver.push(bytes[..break_off]) + receiver.abandon(), feed)
+  expect_clean(outcome, [(0, 25)])
+  expect outcome.clean.all(number => number < 30) and not outcome.has_ended
+  expect outcome.clean.size + outcome.alarms.size == 30
+  expect receiver.push(bytes[break_off..]).is_empty() and receiver.abandon().is_empty()
+}
+
+test "slips of part of a byte raise alarms" {
+  feed = random_bytes(usual_length)
+  var stream = stream_of(feed)
+  bits = each(1, 4, 7)
+  for n in at(15) + 99..stream.size - 1 {
+    stream[n] = (stream[n] >> bits) | (stream[n + 1] <<% (8 - bits))
+  }
+
+  outcome = receive(stream, feed)
+  expect_clean(outcome, [(0, 10)])
+  expect outcome.clean.size + outcome.alarms.size == 36 and outcome.clean.all(number => number < 15)
+  expect not outcome.has_ended
+}
