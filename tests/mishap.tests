@@ -1,7 +1,9 @@
 // The mishaps that a stream has to recover from, each with no noise and with the usual noise.
 
 import ../stream { Alarm, Receiver, block_size, frame_size }
-import ./streams { Outcome, outcome_of, random_bytes, stream_of, usual_length, with_noise }
+import ./streams {
+  Outcome, at, outcome_of, random_bytes, spliced, stream_of, usual_length, with_noise,
+}
 
 // Blocks `first` to `last`.
 type Span = (Int, Int)
@@ -22,13 +24,6 @@ fn expect_clean(outcome: Outcome, spans: [Span]) {
 fn expect_recovery(outcome: Outcome, spans: [Span]) {
   expect_clean(outcome, spans)
   expect outcome.has_ended
-}
-
-// Where this frame begins.
-fn at(frame: Int) -> Int { frame * frame_size }
-
-fn spliced(stream: [u8], from: Int, to: Int, instead: [u8] = []) -> List<u8> {
-  concat([stream[..from], instead, stream[to..]])
 }
 
 test "a receiver tunes in at any byte, even to a feed that holds a recording" {

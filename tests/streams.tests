@@ -2,7 +2,7 @@
 
 import random
 import ../fiber { Fiber }
-import ../stream { Alarm, Receiver, Report, Sender, block_size }
+import ../stream { Alarm, Receiver, Report, Sender, block_size, frame_size }
 
 // Its blocks are 0 to 40.
 pub const usual_length = 40 * block_size + 1000
@@ -16,6 +16,13 @@ pub fn stream_of(feed: [u8], name: u32 = 7, piece_size: Size = 1 << 40) -> List<
   var sender = Sender.new(name), out = List<u8>()
   for piece in feed.chunks(piece_size) { out += sender.send(piece) }
   out + sender.finish()
+}
+
+// Where this frame begins.
+pub fn at(frame: Int) -> Int { frame * frame_size }
+
+pub fn spliced(stream: [u8], from: Int, to: Int, instead: [u8] = []) -> List<u8> {
+  concat([stream[..from], instead, stream[to..]])
 }
 
 pub fn with_noise(take bytes: List<u8>, error_rate: F64, seed: Int = 1) -> List<u8> {
