@@ -50,21 +50,33 @@ fn feed_for(is_silent: Bool) -> List<u8> {
   }
 }
 
-test "a mishap costs at most 4 blocks before it and 8 after" (mishap: Mishap, is_silent: Bool) {
-  set_time_limit(120s)
+fn expect_small_cost(mishap: Mishap, is_silent: Bool, error_rate: F64) {
   feed = feed_for(is_silent)
   var stream = stream_of(feed)
   (from, to) = mishap.befall(edit stream)
-  outcome = outcome_of(reports_of(with_noise(stream, 0.003)), feed)
+  outcome = outcome_of(reports_of(with_noise(stream, error_rate)), feed)
   (first, last) = (from / frame_size, max(to - 1, from) / frame_size)
+  expect outcome.has_ended or last >= blocks
 
   // Without an end, the last blocks are still held.
   released = if outcome.has_ended { blocks } else { first - 6 }
   for number in 0..released {
-    expect first - 4 <= number <= last + 8 or outcome.clean.has(number)
-  }
+    if first - 4 <= number <= last + 8 or outcome.clean.has(number) { continue }
 
-  expect outcome.has_ended or last >= blocks
+    // Noise in the closing frame's parity now and then leaves one of the last block's columns.
+    expect error_rate > 0.0 and number == blocks - 1
+    expect outcome.alarms.last() is some(:flagged(its))
+      and (its.unresolved_rows, its.unresolved_columns) == (0, 1)
+  }
+}
+
+test "a mishap costs at most 4 blocks before it and 8 after" (mishap: Mishap, is_silent: Bool) {
+  set_time_limit(120s)
+  for error_rate in [0.0, 0.003] { expect_small_cost(mishap, is_silent, error_rate) }
+}
+
+test "noise can flag the last block too, as it does for the bare calls" {
+  expect_small_cost(Mishap { harm: :dropped, place: (0, 0), size: (13, 29_205) }, false, 0.003)
 }
 
 test "whatever befalls a stream, trouble isn't silent and the cuts don't matter" (
