@@ -1,0 +1,67 @@
+// Sends a feed down one simulated fiber as a stream, and counts and times what comes out.
+
+import random
+import ../fiber { ErrorRate, Fiber }
+import ../stream { Receiver, Report, Sender, block_size }
+
+// Each block starts at a different place in one stretch of random bytes, so that making the feed
+// takes no time.
+const distinct_blocks = 200_003
+
+pub data StreamTrial {
+  clean: Int = 0,
+  missed: Int = 0,
+  wrong: Int = 0,
+  alarms: Int = 0,
+  end: Int? = none,
+  sending: Duration = 0s,
+  receiving: Duration = 0s,
+}
+
+pub fn run_stream_trial(blocks: Size, error_rate: ErrorRate, piece_size: Size) -> StreamTrial {
+  var rng = random.new(1), fiber = Fiber.new(error_rate, seed: 2), trial = StreamTrial {}
+  var sender = Sender.new(7), receiver = Receiver.new(7)
+  source = rng.bytes(distinct_blocks + block_size)
+  for n in 0..blocks {
+    sent_at = Clock.monotonic()
+    var frame = List<u8>()
+    for piece in block_at(n, source).chunks(piece_size) { frame = sender.send(piece) }
+    trial.sending += Clock.monotonic() - sent_at
+    _ = fiber.carry(edit frame)
+    trial.receive(edit receiver, frame, piece_size, source)
+  }
+
+  var ending = sender.finish()
+  _ = fiber.carry(edit ending)
+  trial.receive(edit receiver, ending, piece_size, source)
+  trial
+}
+
+fn block_at(number: Int, source: [u8]) -> [u8] {
+  start = number * block_size % distinct_blocks
+  source[start..start + block_size]
+}
+
+fn StreamTrial.receive(
+  edit self,
+  edit receiver: Receiver,
+  bytes: [u8],
+  piece_size: Size,
+  source: [u8],
+) {
+  received_at = Clock.monotonic()
+  var reports = List<Report>()
+  for piece in bytes.chunks(piece_size) { reports.append(receiver.push(piece)) }
+  @receiving += Clock.monotonic() - received_at
+  for report in reports {
+    match report {
+      :block(block) => {
+        @clean += 1
+        @missed += block.missed
+        if block.bytes != block_at(block.number, source) { @wrong += 1 }
+      }
+      :alarm(_) => @alarms += 1
+      :end(length) => @end = length
+    }
+  }
+}
