@@ -8,7 +8,6 @@ import ./label { Kind, Label, label_size }
 
 const marker_words = 8
 
-// This is longer than a row's payload, so a false one would have to match that row's parity too.
 pub const marker_size = 8 * marker_words
 
 pub const frame_size = marker_size + layout.frame_size
