@@ -4,6 +4,7 @@
 // first `delay`, each frame brings a report, and the reports are in the order of their frames.
 
 import ../code/decoder { Decoder, Delay, SweepLimit }
+import ../code/layout { payload_size }
 import ../code/report as code
 import ./format { read_end }
 import ./framer { Frame }
@@ -76,6 +77,9 @@ fn judge_all(
   take blocks: List<code.Released>,
   causes: [Alarm?],
 ) -> List<Report> {
+  require blocks.size == causes.size
+  proved require every block in blocks { block.bytes().size == payload_size }
+
   var reports = List<Report>()
   for n, block in take blocks { reports.push(tally.judge(block, causes[n])) }
   reports

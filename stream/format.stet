@@ -26,11 +26,15 @@ fn marker_word(kind: Kind, n: Int) -> u64 {
 }
 
 pub fn write_marker(kind: Kind, edit out: List<u8>) {
+  claim out.size == old out.size + marker_size
+
   for n in 0..marker_words { out.put_le64(marker_word(kind, n)) }
 }
 
 // Returns where the last marker in these bytes begins, and its kind.
 pub simd fn find_last_marker(bytes: [u8]) -> (Size, Kind)? {
+  claim if result is some((at, _)) { at + marker_size <= bytes.size }
+
   for at in reverse 0..bytes.size - marker_size + 1 {
     if not is_near(bytes.load_le64(at), first_word) { continue }
     for kind in Kind.all {

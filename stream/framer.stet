@@ -19,7 +19,7 @@ pub type Framer { held: List<u8>, stage: Stage }
   }
 
 // One of the code's frames, and the marker that came before it, if any did.
-pub data Frame { marker: Kind?, bytes: [u8] }
+pub data Frame { marker: Kind?, bytes: [u8] } where bytes.size == frame_size - marker_size
 
 pub fn Framer.new() -> Framer { Framer { held: [], stage: :opening(0) } }
 
@@ -64,12 +64,16 @@ pub fn Framer.advance(edit self) {
 
 // If there's a marker from this place on, drops all that's before the last one.
 fn lock_on(edit held: List<u8>, from: Size) -> Stage? {
+  require from <= held.size
+
   (at, kind) = try find_last_marker(held[from..])
   held.remove_range(0, from + at)
   :marked(kind)
 }
 
 fn top_up(edit held: List<u8>, bytes: [u8], size: Size) -> Size {
+  require held.size <= size
+
   piece = bytes.first_items(size - held.size)
   held.extend(piece)
   piece.size

@@ -22,7 +22,17 @@ pub table Kind | salt: u64 {
 // and its size. `checksum` is the CRC-32C of the feed's bytes that are in this frame.
 pub data Label { name: Name, checksum: u32, length: Length }
 
+pub spec fn Label.is_written_as(self, bytes: [u8], kind: Kind) -> Bool {
+  bytes.size == label_size
+    and bytes.load_le32(0) == @name
+    and bytes.load_le32(4) == @checksum
+    and bytes.load_le64(8) == @length
+    and bytes.load_le64(16) == @seal(kind)
+}
+
 pub fn Label.write(self, kind: Kind, edit out: List<u8>) {
+  claim (old out).is_prefix_of(out) and @is_written_as(out[old out.size..], kind)
+
   out.put_le32(@name)
   out.put_le32(@checksum)
   out.put_le64(u64(@length))
@@ -32,6 +42,7 @@ pub fn Label.write(self, kind: Kind, edit out: List<u8>) {
 // Returns none unless the bytes are a label of this kind.
 pub fn Label.read(bytes: [u8], kind: Kind) -> Label? {
   require bytes.size == label_size
+  claim every label: Label { (result == label) == label.is_written_as(bytes, kind) }
 
   label = Label {
     name: bytes.load_le32(0),

@@ -14,9 +14,20 @@ pub const block_size = payload_size - label_size
 
 pub data Contents { name: Name, number: Int, bytes: List<u8> }
 
+// Whether this is the payload of the block that has this label and these bytes.
+pub spec fn is_packed(payload: [u8], label: Label, bytes: [u8]) -> Bool {
+  payload.size == payload_size
+    and label.is_written_as(payload[block_size..], :block)
+    and label.length >= 1
+    and bytes.size == last_block_size(label.length)
+    and label.checksum == crc.crc32c_of(0, bytes)
+    and every at, byte in bytes { payload[at] == byte ^ noise_at(label, at) }
+}
+
 // Turns a block's bytes into its payload. They're the last of the feed's first `length`.
 pub fn pack(edit bytes: List<u8>, name: Name, length: Length) {
   require length >= 1, bytes.size == last_block_size(length)
+  claim is_packed(bytes, Label { name, checksum: crc.crc32c_of(0, old bytes), length }, old bytes)
 
   label = Label { name, checksum: crc.crc32c(0, bytes), length }
   bytes.grow_to(block_size, 0)
@@ -27,6 +38,23 @@ pub fn pack(edit bytes: List<u8>, name: Name, length: Length) {
 // Returns none unless the payload has a block's label, and bytes that match it.
 pub fn unpack(take payload: List<u8>) -> Contents? {
   require payload.size == payload_size
+  claim if result is some(contents) {
+    contents.number >= 0
+      and 1 <= contents.bytes.size <= block_size
+      and contents.number * block_size + contents.bytes.size <= Int.max_value()
+  }
+
+  // It gives back just what was packed.
+  claim every label: Label {
+    every bytes: List<u8> {
+      if is_packed(old payload, label, bytes) {
+        result is some(contents)
+          and contents.name == label.name
+          and contents.bytes == bytes
+          and contents.number * block_size + bytes.size == label.length
+      }
+    }
+  }
 
   label = try Label.read(payload[block_size..], :block)
   if label.length == 0 { return none }
@@ -42,12 +70,40 @@ fn last_block_size(length: Length) -> Int { (length - 1) % block_size + 1 }
 // Doing this again undoes it.
 simd fn scramble(edit bytes: [u8], label: Label) {
   require bytes.size == block_size
+  claim every at in 0..block_size { bytes[at] == (old bytes)[at] ^ noise_at(label, at) }
 
   simd512.enable()
   seed = u32.wrap(label.seal(:block))
   for n in 0..block_size / 4 {
-    bytes.store_le32(4 * n, bytes.load_le32(4 * n) ^ noise(seed, u32(n)))
+    invariant every at in 0..block_size {
+      bytes[at] == if at < 4 * n { (old bytes)[at] ^ noise_at(label, at) } else { (old bytes)[at] }
+    }
+
+    flip_word(edit bytes, 4 * n, noise(seed, u32(n)))
   }
+}
+
+inline fn flip_word(edit bytes: [u8], first: Size, mask: u32) {
+  require first + 4 <= bytes.size
+  claim every at, byte in old bytes {
+    bytes[at] == if first <= at < first + 4 { byte ^ byte_of(mask, at - first) } else { byte }
+  }
+
+  word = bytes.load_le32(first)
+  prove every k in 0..4 { byte_of(word, k) == bytes[first + k] } by { cases k }
+  bytes.store_le32(first, word ^ mask)
+  prove every k in 0..4 { bytes[first + k] == byte_of(word ^ mask, k) } by { cases k }
+  prove every k in 0..4 {
+    byte_of(word ^ mask, k) == byte_of(word, k) ^ byte_of(mask, k)
+  } by bits
+
+  prove every k in 0..4 {
+    bytes[first + k] == (old bytes)[first + k] ^ byte_of(mask, k)
+  }
+}
+
+spec fn noise_at(label: Label, at: Int) -> u8 {
+  byte_of(noise(u32.wrap(label.seal(:block)), u32.wrap(at / 4)), at.floor_mod(4))
 }
 
 // One round of multiplying is enough here, and is over twice as fast as `splitmix.mix`.

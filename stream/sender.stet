@@ -1,7 +1,7 @@
 // The sending end of a stream.
 
 import ../code/encoder { Encoder }
-import ./format { write_end, write_marker }
+import ./format { frame_size, write_end, write_marker }
 import ./label { Label, Length, Name }
 import ./packing { block_size, pack }
 
@@ -22,14 +22,21 @@ pub fn Sender.new(name: Name) -> Sender {
 
 // Takes the feed's next bytes, and returns the frame of each block that they fill.
 pub fn Sender.send(edit self, bytes: [u8]) -> List<u8> {
+  claim terminates
+  claim @length == old @length + bytes.size and @name == old @name
+  claim result.size == (@length / block_size - old @length / block_size) * frame_size
+
   var out = List<u8>(), rest = bytes
   while not rest.is_empty() {
     decreases rest.size
+    invariant @waiting.size == @length % block_size
+    invariant @length + rest.size == old @length + bytes.size
+    invariant out.size == (@length / block_size - old @length / block_size) * frame_size
 
     piece = rest.first_items(block_size - @waiting.size)
     rest = rest[piece.size..]
     @waiting.extend(piece)
-    @length += piece.size
+    @length = @length.checked_add(piece.size) else panic("a feed has under 2^63 bytes")
     if @waiting.size == block_size {
       write_block(edit @waiting, @name, @length, edit @encoder, edit out)
     }
@@ -40,6 +47,9 @@ pub fn Sender.send(edit self, bytes: [u8]) -> List<u8> {
 
 // Returns the frame of any block that's partly filled, and then the one that ends the feed.
 pub fn Sender.finish(take self) -> List<u8> {
+  claim terminates
+  claim result.size == if old @length % block_size == 0 { frame_size } else { 2 * frame_size }
+
   var out = List<u8>()
   if not @waiting.is_empty() {
     write_block(edit @waiting, @name, @length, edit @encoder, edit out)
@@ -60,6 +70,9 @@ fn write_block(
   edit encoder: Encoder,
   edit out: List<u8>,
 ) {
+  require length >= 1, block.size == (length - 1) % block_size + 1
+  claim block.is_empty() and out.size == old out.size + frame_size
+
   pack(edit block, name, length)
   frame = encoder.encode(block) catch _ { panic("a packed block is a whole payload") }
   block.clear()

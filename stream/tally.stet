@@ -1,5 +1,6 @@
 // Decides which of the decoder's blocks are the feed's next, and counts those that were missed.
 
+import ../code/layout { payload_size }
 import ../code/report as code
 import ./label { Length, Name }
 import ./packing { Contents, block_size, unpack }
@@ -15,7 +16,9 @@ pub fn Tally.next(self) -> Int { @length.ceil_div(block_size) }
 
 // `cause` is what was seen to be wrong with the block's frame as it arrived, if anything. It only
 // matters if the block can't be read.
-pub fn Tally.judge(edit self, take released: code.Released, cause: Alarm?) -> Report {
+internal fn Tally.judge(edit self, take released: code.Released, cause: Alarm?) -> Report {
+  proved require released.bytes().size == payload_size
+
   statistics = released.statistics
   contents = match take released.payload {
     :clean(payload) => unpack(payload)
