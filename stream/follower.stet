@@ -9,7 +9,7 @@ import ../code/report as code
 import ./format { read_end }
 import ./framer { Frame }
 import ./label { Length, Name }
-import ./report { Alarm, Report }
+import ./report { Alarm, Report, accounted_for, are_in_order, has_end }
 import ./tally { Tally }
 
 pub type Follower {
@@ -22,9 +22,17 @@ pub type Follower {
   // Whether the feed has ended or been abandoned.
   pub readonly is_over: Bool,
 }
-  claim @causes.size == @decoder.held()
+  claim @causes.size == @decoder.held() and @causes.size <= @decoder.delay
+  claim if @is_over { @causes.is_empty() }
+
+pub spec fn Follower.next(self) -> Int { @tally.next() }
+
+// How many more frames come before the first that brings a report.
+pub spec fn Follower.room(self) -> Int { @decoder.delay - @causes.size }
 
 pub fn Follower.new(name: Name, delay: Delay, max_sweeps: SweepLimit) -> Follower {
+  claim result.next() == 0 and result.room() == delay and not result.is_over
+
   Follower {
     decoder: Decoder.new(delay, max_sweeps),
     causes: [],
@@ -33,41 +41,57 @@ pub fn Follower.new(name: Name, delay: Delay, max_sweeps: SweepLimit) -> Followe
   }
 }
 
-pub fn Follower.push(edit self, frame: Frame, edit reports: List<Report>) {
+pub fn Follower.push(edit self, frame: Frame) -> List<Report> {
   require not @is_over
+  claim are_in_order(result, (old self).next())
+    and @next() == (old self).next() + accounted_for(result)
+  claim @is_over == has_end(result)
+  claim @is_over
+    or (result.is_empty() == ((old self).room() > 0) and @room() == max((old self).room() - 1, 0))
 
   var cause: Alarm? = if frame.marker is none { :no_frames } else { none }
 
   // A block's marker is believed, since its bytes could be made to look like an end.
   if frame.marker != :block and read_end(frame.bytes) is some(end) {
-    if end.name == @tally.name and @try_to_end(frame.bytes, end.length, edit reports) { return }
+    if end.name == @tally.name and @try_to_end(frame.bytes, end.length) is some(reports) {
+      return reports
+    }
+
     cause = if end.name == @tally.name { :turn_passed } else { :other_feed(end.name) }
   }
 
   @causes.push(cause)
   released = @decoder.push(frame.bytes) catch _ { panic("the framer cuts whole frames") }
-  if take released is some(block) { reports.push(@tally.judge(block, @causes.remove(0))) }
+  if take released is some(block) { [@tally.judge(block, @causes.remove(0))] } else { [] }
 }
 
 // Ends the feed, unless it has had a clean block beyond this length. That block may still be held,
 // so this works on a copy.
-fn Follower.try_to_end(
-  edit self,
-  closing_frame: [u8],
-  length: Length,
-  edit reports: List<Report>,
-) -> Bool {
+fn Follower.try_to_end(edit self, closing_frame: [u8], length: Length) -> List<Report>? {
+  claim if result is some(reports) {
+    are_in_order(reports, (old self).next())
+      and @next() == (old self).next() + accounted_for(reports)
+      and has_end(reports)
+      and @is_over
+  } else {
+    identical(self, old self)
+  }
+
+  spec first = @next()
   var decoder = @decoder, tally = @tally
   blocks = decoder.finish(closing_frame) catch _ { panic("the framer cuts whole frames") }
-  last_reports = judge_all(edit tally, blocks, @causes)
-  if tally.length > length { return false }
+  reports = judge_all(edit tally, blocks, @causes)
+  if tally.length > length { return none }
   self = Follower { decoder, causes: [], tally, is_over: true }
-  reports.append(last_reports)
-  reports.push(:end(length))
-  true
+  proof report.join(reports, [:end(length)], first)
+  reports + [:end(length)]
 }
 
 pub fn Follower.abandon(edit self) -> List<Report> {
+  claim are_in_order(result, (old self).next())
+    and @next() == (old self).next() + accounted_for(result)
+  claim @is_over and not has_end(result) and if old @is_over { result.is_empty() }
+
   @is_over = true
   judge_all(edit @tally, @decoder.abandon(), replace(edit @causes, []))
 }
@@ -79,8 +103,20 @@ fn judge_all(
 ) -> List<Report> {
   require blocks.size == causes.size
   proved require every block in blocks { block.bytes().size == payload_size }
+  claim are_in_order(result, (old tally).next())
+    and tally.next() == (old tally).next() + accounted_for(result)
+  claim result.size == causes.size and not has_end(result)
 
   var reports = List<Report>()
-  for n, block in take blocks { reports.push(tally.judge(block, causes[n])) }
+  spec first = tally.next()
+  for n, block in take blocks {
+    invariant are_in_order(reports, first) and tally.next() == first + accounted_for(reports)
+    invariant reports.size == n and not has_end(reports)
+
+    judged = tally.judge(block, causes[n])
+    proof report.join(reports, [judged], first)
+    reports.push(judged)
+  }
+
   reports
 }

@@ -21,10 +21,23 @@ pub type Framer { held: List<u8>, stage: Stage }
 // One of the code's frames, and the marker that came before it, if any did.
 pub data Frame { marker: Kind?, bytes: [u8] } where bytes.size == frame_size - marker_size
 
-pub fn Framer.new() -> Framer { Framer { held: [], stage: :opening(0) } }
+pub fn Framer.new() -> Framer {
+  claim result.wanted() == frame_size
+
+  Framer { held: [], stage: :opening(0) }
+}
+
+// The most bytes that it can take to have a whole frame.
+pub spec fn Framer.wanted(self) -> Int {
+  frame_size - @held.size + if @stage is :opening(start) { start } else { 0 }
+}
 
 // Takes bytes until it has a whole frame, and returns how many it took.
 pub fn Framer.fill(edit self, bytes: [u8]) -> Size {
+  claim result <= bytes.size and 0 <= @wanted() <= (old self).wanted() - result
+  claim @wanted() == 0 or result == bytes.size
+  claim if (old self).wanted() > 0 and bytes.size > 0 { result > 0 }
+
   var taken = 0
   if @stage is :opening(start) {
     taken = top_up(edit @held, bytes, start + marker_size)
@@ -42,6 +55,8 @@ pub fn Framer.fill(edit self, bytes: [u8]) -> Size {
 
 // Returns the frame, once it's whole.
 pub fn Framer.frame(self) -> Frame? {
+  claim (result is not none) == (@wanted() == 0)
+
   if @stage is :opening(_) or @held.size < frame_size { return none }
   Frame { marker: if @stage is :marked(kind) { kind } else { none }, bytes: @held[marker_size..] }
 }
@@ -49,6 +64,7 @@ pub fn Framer.frame(self) -> Frame? {
 // Goes on from a whole frame to the next.
 pub fn Framer.advance(edit self) {
   require @frame() is not none
+  claim 0 < @wanted() <= frame_size
 
   if @stage is :marked(_) {
     @stage = :opening(frame_size)

@@ -24,6 +24,15 @@ pub spec fn is_packed(payload: [u8], label: Label, bytes: [u8]) -> Bool {
     and every at, byte in bytes { payload[at] == byte ^ noise_at(label, at) }
 }
 
+pub spec fn is_payload_for(payload: [u8], contents: Contents) -> Bool {
+  Contents { name, number, bytes } = contents
+  length = number * block_size + bytes.size
+  number >= 0
+    and 1 <= bytes.size <= block_size
+    and length <= Int.max_value()
+    and is_packed(payload, Label { name, checksum: crc.crc32c_of(0, bytes), length }, bytes)
+}
+
 // Turns a block's bytes into its payload. They're the last of the feed's first `length`.
 pub fn pack(edit bytes: List<u8>, name: Name, length: Length) {
   require length >= 1, bytes.size == last_block_size(length)
@@ -38,11 +47,7 @@ pub fn pack(edit bytes: List<u8>, name: Name, length: Length) {
 // Returns none unless the payload has a block's label, and bytes that match it.
 pub fn unpack(take payload: List<u8>) -> Contents? {
   require payload.size == payload_size
-  claim if result is some(contents) {
-    contents.number >= 0
-      and 1 <= contents.bytes.size <= block_size
-      and contents.number * block_size + contents.bytes.size <= Int.max_value()
-  }
+  claim if result is some(contents) { is_payload_for(old payload, contents) }
 
   // It gives back just what was packed.
   claim every label: Label {

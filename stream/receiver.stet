@@ -2,25 +2,70 @@
 
 import ../code/decoder { Delay, SweepLimit }
 import ./follower { Follower }
+import ./format { frame_size }
 import ./framer { Framer }
 import ./label { Name }
-import ./report { Report }
+import ./report { Report, accounted_for, are_in_order, has_end }
 
 pub type Receiver { framer: Framer, follower: Follower }
+  claim 0 < @framer.wanted() <= frame_size
+
+// The lowest number that a clean block can still have.
+pub spec fn Receiver.next(self) -> Int { @follower.next() }
+
+// Whether the feed has ended or been abandoned.
+pub spec fn Receiver.is_over(self) -> Bool { @follower.is_over }
+
+// The most bytes that it can take to bring a report, unless the feed is over.
+pub spec fn Receiver.patience(self) -> Int { @framer.wanted() + @follower.room() * frame_size }
 
 // `delay` and `max_sweeps` are as for a `Decoder`.
 pub fn Receiver.new(name: Name, delay: Delay = 6, max_sweeps: SweepLimit = 8) -> Receiver {
+  claim result.next() == 0 and not result.is_over()
+  claim result.patience() == (delay + 1) * frame_size
+
   Receiver { framer: Framer.new(), follower: Follower.new(name, delay, max_sweeps) }
 }
 
 // Takes the fiber's next bytes, and returns what they bring. After the feed's end, that's nothing.
 pub fn Receiver.push(edit self, bytes: [u8]) -> List<Report> {
+  spec before = old self
+  claim terminates
+  claim are_in_order(result, before.next()) and @next() == before.next() + accounted_for(result)
+  claim if before.is_over() {
+    result.is_empty() and @is_over()
+  } else {
+    @is_over() == has_end(result)
+  }
+
+  claim @is_over()
+    or 0
+      < @patience()
+      <= if result.is_empty() { before.patience() - bytes.size } else { frame_size }
+
   var reports = List<Report>(), rest = bytes
   while not rest.is_empty() and not @follower.is_over {
     decreases rest.size
+    invariant 0 < @framer.wanted() <= frame_size
+    invariant are_in_order(reports, before.next())
+      and @follower.next() == before.next() + accounted_for(reports)
+    invariant if before.is_over() {
+      reports.is_empty() and @follower.is_over
+    } else {
+      @follower.is_over == has_end(reports)
+    }
+
+    invariant @follower.is_over
+      or if reports.is_empty() {
+        @patience() <= before.patience() - (bytes.size - rest.size)
+      } else {
+        @follower.room() == 0
+      }
 
     rest = rest[@framer.fill(rest)..]
-    @follower.push(@framer.frame() else break, edit reports)
+    brought = @follower.push(@framer.frame() else break)
+    proof report.join(reports, brought, before.next())
+    reports.append(brought)
     @framer.advance()
   }
 
@@ -29,4 +74,11 @@ pub fn Receiver.push(edit self, bytes: [u8]) -> List<Report> {
 
 // Gives up on a feed whose end hasn't come, and returns what's still held. The receiver then
 // reports nothing more.
-pub fn Receiver.abandon(edit self) -> List<Report> { @follower.abandon() }
+pub fn Receiver.abandon(edit self) -> List<Report> {
+  claim terminates
+  claim are_in_order(result, (old self).next())
+    and @next() == (old self).next() + accounted_for(result)
+  claim @is_over() and not has_end(result) and if (old self).is_over() { result.is_empty() }
+
+  @follower.abandon()
+}

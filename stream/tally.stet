@@ -3,8 +3,8 @@
 import ../code/layout { payload_size }
 import ../code/report as code
 import ./label { Length, Name }
-import ./packing { Contents, block_size, unpack }
-import ./report { Alarm, Block, Report }
+import ./packing { Contents, block_size, is_payload_for, unpack }
+import ./report { Alarm, Block, Report, accounted_for, are_in_order }
 
 // `length` counts the feed's bytes up to the end of its latest clean block.
 pub type Tally { pub readonly name: Name, pub readonly length: Length }
@@ -18,6 +18,20 @@ pub fn Tally.next(self) -> Int { @length.ceil_div(block_size) }
 // matters if the block can't be read.
 internal fn Tally.judge(edit self, take released: code.Released, cause: Alarm?) -> Report {
   proved require released.bytes().size == payload_size
+  claim @name == old @name and result is not :end(_)
+  claim are_in_order([result], (old self).next())
+    and @next() == (old self).next() + accounted_for([result])
+
+  // A clean block is one that the code passed, with the followed feed's name and its own number.
+  claim if result is :block(block) {
+    (old released).payload is :clean(payload)
+      and is_payload_for(payload, Contents {
+        name: @name,
+        number: block.number,
+        bytes: block.bytes,
+      })
+      and block.statistics == (old released).statistics
+  }
 
   statistics = released.statistics
   contents = match take released.payload {
