@@ -77,13 +77,11 @@ fn Follower.try_to_end(edit self, closing_frame: [u8], length: Length) -> List<R
     identical(self, old self)
   }
 
-  spec first = @next()
   var decoder = @decoder, tally = @tally
   blocks = decoder.finish(closing_frame) catch _ { panic("the framer cuts whole frames") }
   reports = judge_all(edit tally, blocks, @causes)
   if tally.length > length { return none }
   self = Follower { decoder, causes: [], tally, is_over: true }
-  proof report.join(reports, [:end(length)], first)
   reports + [:end(length)]
 }
 
@@ -113,9 +111,7 @@ fn judge_all(
     invariant are_in_order(reports, first) and tally.next() == first + accounted_for(reports)
     invariant reports.size == n and not has_end(reports)
 
-    judged = tally.judge(block, causes[n])
-    proof report.join(reports, [judged], first)
-    reports.push(judged)
+    reports.push(tally.judge(block, causes[n]))
   }
 
   reports

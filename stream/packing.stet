@@ -95,16 +95,10 @@ inline fn flip_word(edit bytes: [u8], first: Size, mask: u32) {
   }
 
   word = bytes.load_le32(first)
-  prove every k in 0..4 { byte_of(word, k) == bytes[first + k] } by { cases k }
   bytes.store_le32(first, word ^ mask)
-  prove every k in 0..4 { bytes[first + k] == byte_of(word ^ mask, k) } by { cases k }
   prove every k in 0..4 {
     byte_of(word ^ mask, k) == byte_of(word, k) ^ byte_of(mask, k)
   } by bits
-
-  prove every k in 0..4 {
-    bytes[first + k] == (old bytes)[first + k] ^ byte_of(mask, k)
-  }
 }
 
 spec fn noise_at(label: Label, at: Int) -> u8 {

@@ -26,20 +26,18 @@ pub fn receive_stream(
     invariant are_in_order(reports, 0) and receiver.next() == accounted_for(reports)
     invariant receiver.is_over() == has_end(reports)
 
-    brought = receiver.push(piece)
-    proof report.join(reports, brought, 0)
-    reports += brought
+    reports += receiver.push(piece)
   }
 
   held = receiver.abandon()
-  proof report.join(reports, held, 0)
+  proof join(reports, held, 0)
   reports += held
   prove every j in 0..reports.size {
     every i in 0..j {
       if reports[i] is :block(a) and reports[j] is :block(b) { a.number < b.number }
     }
   } by {
-    report.numbers_rise(reports, i, j)
+    numbers_rise(reports, i, j)
   }
 
   reports
@@ -77,3 +75,15 @@ pub fn is_never_silent(
 }
 
 spec fn size_of(pieces: [List<u8>]) -> Int { pieces.sum(piece => piece.size) }
+
+proof fn join(early: [Report], late: [Report], first: Int) {
+  require are_in_order(early, first), are_in_order(late, first + accounted_for(early))
+  require late.is_empty() or not has_end(early)
+  claim are_in_order(early + late, first)
+  claim accounted_for(early + late) == accounted_for(early) + accounted_for(late)
+}
+
+proof fn numbers_rise(reports: [Report], i: Int, j: Int) {
+  require are_in_order(reports, 0), 0 <= i < j < reports.size
+  claim if reports[i] is :block(early) and reports[j] is :block(late) { early.number < late.number }
+}

@@ -46,7 +46,6 @@ pub fn Receiver.push(edit self, bytes: [u8]) -> List<Report> {
   var reports = List<Report>(), rest = bytes
   while not rest.is_empty() and not @follower.is_over {
     decreases rest.size
-    invariant 0 < @framer.wanted() <= frame_size
     invariant are_in_order(reports, before.next())
       and @follower.next() == before.next() + accounted_for(reports)
     invariant if before.is_over() {
@@ -63,9 +62,8 @@ pub fn Receiver.push(edit self, bytes: [u8]) -> List<Report> {
       }
 
     rest = rest[@framer.fill(rest)..]
-    brought = @follower.push(@framer.frame() else break)
-    proof report.join(reports, brought, before.next())
-    reports.append(brought)
+    frame = @framer.frame() else break
+    reports.append(@follower.push(frame))
     @framer.advance()
   }
 

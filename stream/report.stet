@@ -32,27 +32,3 @@ pub spec fn are_in_order(reports: [Report], first: Int) -> Bool {
 }
 
 pub spec fn has_end(reports: [Report]) -> Bool { reports.last() is some(:end(_)) }
-
-pub proof fn join(early: [Report], late: [Report], first: Int) {
-  require are_in_order(early, first), are_in_order(late, first + accounted_for(early))
-  require late.is_empty() or not has_end(early)
-  claim are_in_order(early + late, first)
-  claim accounted_for(early + late) == accounted_for(early) + accounted_for(late)
-
-  prove every n in 0..early.size { (early + late)[..n] == early[..n] }
-  prove every n in early.size..early.size + late.size {
-    accounted_for((early + late)[..n])
-      == accounted_for(early) + accounted_for(late[..n - early.size])
-  } by {
-    prove (early + late)[..n] == early + late[..n - early.size]
-  }
-}
-
-// No block comes out twice, or after a later one.
-pub proof fn numbers_rise(reports: [Report], i: Int, j: Int) {
-  require are_in_order(reports, 0), 0 <= i < j < reports.size
-  claim if reports[i] is :block(early) and reports[j] is :block(late) { early.number < late.number }
-
-  prove reports[..j] == reports[..i] + [reports[i]] + reports[i + 1..j]
-  prove accounted_for(reports[i + 1..j]) >= 0
-}

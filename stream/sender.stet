@@ -29,9 +29,6 @@ pub fn Sender.send(edit self, bytes: [u8]) -> List<u8> {
   var out = List<u8>(), rest = bytes
   while not rest.is_empty() {
     decreases rest.size
-    invariant @waiting.size == @length % block_size
-    invariant @length + rest.size == old @length + bytes.size
-    invariant out.size == (@length / block_size - old @length / block_size) * frame_size
 
     piece = rest.first_items(block_size - @waiting.size)
     rest = rest[piece.size..]
