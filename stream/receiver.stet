@@ -38,10 +38,9 @@ pub fn Receiver.push(edit self, bytes: [u8]) -> List<Report> {
     @is_over() == has_end(result)
   }
 
-  claim @is_over()
-    or 0
-      < @patience()
-      <= if result.is_empty() { before.patience() - bytes.size } else { frame_size }
+  // Trouble is never silent. See `is_never_silent` in proved.stet.
+  spec patience = if result.is_empty() { before.patience() - bytes.size } else { frame_size }
+  claim @is_over() or 0 < @patience() <= patience
 
   var reports = List<Report>(), rest = bytes
   while not rest.is_empty() and not @follower.is_over {
