@@ -33,13 +33,12 @@ None.
 - The blank block before a feed counts as released, so block 0 can have `rejected_corrections`.
 
 A stream has these too:
-- Trouble is never silent: after the first `delay` frames' worth of bytes, any two frames' worth bring a clean block, an alarm or the end.
-- At the default settings and error rates up to 0.003, a mishap ordinarily costs at most 4 blocks before the frames that it touches, and 8 after.
-- How the bytes are cut into pieces changes nothing, at either end.
 - An alarm waits its turn behind the blocks that are held, so it comes `delay` frames after the bytes that caused it.
 - Bytes that come before a feed's first frame are a mishap like any other, so a receiver that's listening before the sender starts misses the first few blocks.
 - A frame whose marker is wiped out is still decoded, if it's in step with the frame before. If its block isn't clean, the alarm is for no frames found.
+- A block that passes the code but not its checksum raises the alarm for a flagged block, with no unresolved checks in its statistics.
 - Another feed is named once one of its blocks is clean, or by its end. Its blocks around a join are reported as flagged.
+- An end can be read if any one of its frame's 512 rows has an undamaged copy, once a whole frame's worth of it has come.
 - An end with my feed's name counts only if its length covers every clean block. A shorter one raises the alarm for a turn that has passed.
 - Blocks that are lost just before the end aren't counted as missed, since no clean block follows them. The end's length shows what's missing.
 - Abandoning a feed drops a frame that has only partly arrived. The receiver then reports nothing more, as after the end.

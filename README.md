@@ -4,6 +4,8 @@ Forward error correction for a live feed that can't be sent again. For 6.7% more
 
 The feed is cut into blocks of 512 by 512 bits. Each row, together with a column of the block before, is a BCH codeword that can correct three errors, so every bit is in two codewords. The decoder sweeps a window of recent blocks, and visits a row again only when a correction has touched it.
 
+The bare encoder and decoder work on whole frames. If your fiber hands you bytes, use [a stream](#streams), which also finds the frames, numbers the blocks and names the feed.
+
 ## Using it
 Add the package with `stet add PATH broadcast/staircase`.
 
@@ -42,7 +44,7 @@ fn main() {
 
 A released block has its `index`, its `payload`, which is `:clean` or `:flagged`, and `statistics`: `corrected_bits`, `unresolved_rows`, `unresolved_columns`, `rejected_corrections` and `rows_decoded`. Bytes of the wrong size fail with `WrongSize`, and change nothing.
 
-The caller pads the last payload, and finds where frames begin. code/layout.stet and code/bch.stet describe the format.
+With these calls, the caller pads the last payload, and finds where frames begin. code/layout.stet and code/bch.stet describe the format.
 
 **A flag is cautious.** Neighboring blocks share checks, so a frame that's wiped out also flags about two blocks on each side, and more when the fiber is near its limit. One dark frame flags about 7 blocks in all at an error rate of 0.004, and about 20 at 0.0048.
 
@@ -59,6 +61,71 @@ The caller pads the last payload, and finds where frames begin. code/layout.stet
 - **Tampering.** Anyone can make frames that pass.
 
 demo/main.stet sends a song competition's final down a fiber that drops out. Build it with `stet build demo/main.stet -o tmp/demo`, and run `tmp/demo`.
+
+## Streams
+```stet
+import broadcast/staircase/fiber { Fiber }
+import broadcast/staircase/stream { Receiver, Report, Sender }
+
+fn play(report: Report) {
+  match report {
+    :block(block) => Console.print("block {block.number}: {block.bytes.size} bytes")
+    :alarm(reason) => Console.print("switch to the backup: {reason}")
+    :end(length) => Console.print("the end, after {length} bytes")
+  }
+}
+
+fn main() {
+  var sender = Sender.new(7), fiber = Fiber.new(0.003), receiver = Receiver.new(7)
+  for n in 0..200 {
+    var bytes = sender.send(List.filled(1316, u8(n)))
+    _ = fiber.carry(edit bytes)
+    for report in receiver.push(bytes) { play(report) }
+  }
+
+  for report in receiver.push(sender.finish()) { play(report) }
+}
+```
+
+| Call | What it does |
+|-|-|
+| `Sender.new(name)` | Starts a feed with a 32-bit name. Give each broadcast its own. |
+| `sender.send(bytes)` | Takes any number of bytes. Returns a frame of 32,832 (`stream.frame_size`) for each block of 30,696 (`stream.block_size`) that they fill. |
+| `sender.finish()` | Returns a frame for any bytes that are left, and one that ends the feed. It uses the sender up. |
+| `Receiver.new(name, delay: 6, max_sweeps: 8)` | Follows that feed, from any byte. The settings are the decoder's. |
+| `receiver.push(bytes)` | Takes any number of bytes, and returns the reports that they bring. |
+| `receiver.abandon()` | Returns the reports that are still held, for a feed whose end never came. |
+
+| Report | What it means |
+|-|-|
+| `:block(block)` | A clean block, with its `number`, `bytes` and `statistics`. `missed` counts the blocks since the last clean one, or since the feed's start. |
+| `:alarm(:flagged(statistics))` | A block was too damaged to trust. |
+| `:alarm(:no_frames)` | A frame's worth of bytes held no frame. |
+| `:alarm(:other_feed(name))` | A block or an end was another feed's. |
+| `:alarm(:turn_passed)` | A block or an end came after a later block. |
+| `:end(length)` | The feed ended, and had this many bytes. Nothing more is reported. |
+
+How the bytes are cut into pieces changes nothing. On a sound link, heard from its start, block n comes out with the last byte of frame n + delay, and the rest with the stream's last byte. stream/format.stet describes the format.
+
+**Trouble is never silent.** After the first `delay` frames' worth of bytes, each frame's worth brings a report. The receiver has no clock, so if the bytes stop coming, that's for you to notice.
+
+**A mishap costs a few blocks.** Bytes may be dropped, added, repeated, stuck, inverted or replaced by another feed's. At the default settings and error rates up to 0.003, that ordinarily costs at most 4 blocks before the frames that it touches, and 8 after. Of 40,000 random mishaps at 0.003, four cost 4 before, and none cost more than that, or more than 3 after. Blocks are scrambled, so silence and recordings of streams fare like any other feed. A slip of part of a byte raises alarms until the fiber slips back.
+
+**These can still fool a stream:**
+- **Another feed with the same name.** Its blocks come out as yours, and its end ends your feed, unless their turn has passed. If it's ahead of yours, your blocks' turns count as passed until they catch up.
+- **Errors that fool the code,** if the block also passes its 32-bit checksum, as about one in 4 billion would.
+- **A feed that was worked out to undo the scrambling.** Its frames can show false markers and ends. They do no harm on a sound link that's heard from its start, but after a mishap they can keep the receiver out of step, or end the feed early.
+- **Tampering.** Anyone can make a stream that passes.
+
+**Speed.** Build the benchmark with `stet build bench/stream.stet -o tmp/stream`, and run `tmp/stream 100000`. At best, a block takes this many microseconds, beside the bare calls on the same machine:
+
+| Fiber's bit error rate | Sending | Bare encoding | Receiving | Bare decoding | Receiving, Gbit/s |
+|-|-:|-:|-:|-:|-:|
+| 0 | 4.2 | 1.9 | 4.0 | 2.2 | 62 |
+| 0.003 | 4.1 | 1.7 | 7.2 | 5.3 | 34 |
+| 0.0046 | 4.1 | 1.8 | 10.5 | 9.5 | 23 |
+
+That's in pieces of a frame, and pieces of 1,316 bytes are about as fast. Each call costs about 8 ns, so pieces under about 100 bytes make receiving at 0.003 less than half as fast as the bare decoder. Searching through an outage takes about 20 microseconds for each frame's worth. A program with both ends stays at about 1 MB through 10 GB of feed, outage or slips. As the end arrives, the receiver briefly holds a second copy of its decoder.
 
 ## How well it does
 Build the benchmark with `stet build bench/main.stet -o tmp/bench`. These are from `tmp/bench 100000`, which sends 3 GB down each fiber, on one core of a Xeon with AVX-512. Encoding ran at 150 Gbit/s of payload. Each speed is the best of three runs, since a busy neighbor on a shared machine can nearly halve it. With AVX2 alone, both ends take two to three times as long.
@@ -101,6 +168,15 @@ These hold for any frames, however damaged, at any delay and sweep limit. The la
 - **`push`, `finish` and `abandon` always end, and neither the encoder nor the decoder panics,** unless memory runs out or a count reaches 2^63.
 - **`push` makes no more than `max_sweeps` sweeps.** However high that is, it makes at most 16, plus 4,096 for each block that's held, counting the new one. That noisy feeds stop within 200 is only tested.
 
+For a stream, these hold for any bytes, cut into any pieces. Its laws are in stream/proved.stet.
+- **Clean blocks come out in rising order, never twice, and every block before the latest is either clean or counted as missed.** None is empty.
+- **Nothing is reported after the end,** or after the feed is abandoned. Abandoning reports no end.
+- **After the first `delay` frames' worth of bytes, any frame's worth brings a report,** unless the feed is over.
+- **A payload unpacks to just the name, number and bytes that were packed.** A block that the decoder releases is judged clean only if it wasn't flagged, and its payload holds the followed name and the number and bytes that are reported. That the right frames get from the sender to the decoder is only tested.
+- **The sender returns a frame's worth of bytes as soon as each block is full,** and one more at the end, after one for any partly filled block.
+- **The receiver holds at most `delay` blocks between calls,** and a frame and a marker of the fiber's bytes.
+- **`send`, `finish`, `push` and `abandon` always end.** No index or sum fails, unless memory runs out or a count reaches 2^63. Three explicit panics remain, for a frame or payload of the wrong size, and that they're never reached is only tested.
+
 In these, a codeword is a word whose bits' signatures cancel, by `bch.signature`. The proofs take that table as it is, so the code's strength isn't proved. They also take on trust std's claims, including those about vector instructions, and that the compiler works constants out rightly.
 
 ## What's checked on every call
@@ -112,4 +188,7 @@ In these, a codeword is a word whose bits' signatures cancel, by `bch.signature`
 - **Which rows are visited, and which corrections are held back.** So are the counts `rows_decoded` and `rejected_corrections`. plain/ has an encoder, a decoder and a fiber that go one bit at a time. Their frames, blocks, statistics and errors are compared with the real ones', with and without AVX-512. slow/every_check.stet, which the gate doesn't run, compares the two locators on every check.
 - **An outage with noise on top is flagged, and the decoder recovers.** Outages are drawn with random places, lengths, delays and payloads.
 - **An inverted frame is flagged under heavier noise than the proof covers, and the decoder recovers.** Swaps are drawn with random places, lengths, delays, sweep limits and payloads, at error rates up to 0.0046.
+- **A stream comes out whole and on time over a sound link, however it's cut.** That includes a feed that was worked out to forge markers and ends, one of 2,000 blocks at an error rate of 0.0046, and one of 4.6 GB at 0.003. A receiver that raised only alarms would pass every proof.
+- **A stream recovers from mishaps, its clean blocks are the sender's, and its end and alarms are the right ones.** Mishaps are drawn with random kinds, places and lengths, singly and several at once.
+- **A stream is received at least half as fast as bare frames,** at 0.003, in pieces of a frame or of 1,316 bytes.
 - **The simulated fiber.** Nothing is proved of it, including that it doesn't panic.

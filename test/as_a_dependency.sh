@@ -1,5 +1,5 @@
 #!/bin/sh
-# Adds the package to a new project, and proves and runs README.md's example there. A `proved require`
+# Adds the package to a new project, and proves and runs README.md's examples there. A `proved require`
 # on a `pub` function would make that project prove most of this one's claims again.
 set -eu
 
@@ -11,10 +11,22 @@ cd "$folder"
 stet new . tool empty
 stet add "$package" broadcast/staircase
 rm -f src/*.tests
-sed -n '/^```stet$/,/^```$/p' "$package/README.md" | grep -v '^```' > src/main.stet
+example() {
+  awk -v wanted="$1" '/^```$/ { inside = 0 } inside && n == wanted; /^```stet$/ { inside = 1; n++ }' \
+    "$package/README.md"
+}
+
+mkdir src/live
+example 1 > src/main.stet
+example 2 > src/live/main.stet
 
 stet prove -v > verdicts
 if grep '^deps/.*proved' verdicts; then exit 1; fi
 
-stet build -o example
+stet build src/main.stet -o example
 test "$(./example | grep -c 'bits corrected$')" -eq 10
+
+stet build src/live/main.stet -o live
+./live > played
+test "$(grep -c '^block ' played)" -eq 9
+test "$(sed -n '10,$p' played)" = 'the end, after 263200 bytes'
