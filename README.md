@@ -175,7 +175,7 @@ For a stream, these hold for any bytes, cut into any pieces. Its laws are in str
 - **A payload unpacks to just the name, number and bytes that were packed.** A block that the decoder releases is judged clean only if it wasn't flagged, and its payload holds the followed name and the number and bytes that are reported. That the right frames get from the sender to the decoder is only tested.
 - **The sender returns a frame's worth of bytes as soon as each block is full,** and one more at the end, after one for any partly filled block.
 - **The receiver holds at most `delay` blocks between calls,** and a frame and a marker of the fiber's bytes.
-- **`send`, `finish`, `push` and `abandon` always end.** No index or sum fails, unless memory runs out or a count reaches 2^63. Three explicit panics remain, for a frame or payload of the wrong size, and that they're never reached is only tested.
+- **`send`, `finish`, `push` and `abandon` always end, and don't panic,** unless memory runs out or a count reaches 2^63.
 
 In these, a codeword is a word whose bits' signatures cancel, by `bch.signature`. The proofs take that table as it is, so the code's strength isn't proved. They also take on trust std's claims, including those about vector instructions, and that the compiler works constants out rightly.
 

@@ -4,7 +4,7 @@
 // first `delay`, each frame brings a report, and the reports are in the order of their frames.
 
 import ../code/decoder { Decoder, Delay, SweepLimit }
-import ../code/layout { payload_size }
+import ../code/layout { frame_size, payload_size }
 import ../code/report as code
 import ./format { read_end }
 import ./framer { Frame }
@@ -61,13 +61,18 @@ pub fn Follower.push(edit self, frame: Frame) -> List<Report> {
   }
 
   @causes.push(cause)
-  released = @decoder.push(frame.bytes) catch _ { panic("the framer cuts whole frames") }
+  released = @decoder.push(frame.bytes) catch _ {
+    prove false  // So this panic is never reached.
+    panic("the framer cuts whole frames")
+  }
+
   if take released is some(block) { [@tally.judge(block, @causes.remove(0))] } else { [] }
 }
 
 // Ends the feed, unless it has had a clean block beyond this length. That block may still be held,
 // so this works on a copy.
 fn Follower.try_to_end(edit self, closing_frame: [u8], length: Length) -> List<Report>? {
+  require closing_frame.size == frame_size
   claim if result is some(reports) {
     are_in_order(reports, (old self).next())
       and @next() == (old self).next() + accounted_for(reports)
@@ -78,7 +83,11 @@ fn Follower.try_to_end(edit self, closing_frame: [u8], length: Length) -> List<R
   }
 
   var decoder = @decoder, tally = @tally
-  blocks = decoder.finish(closing_frame) catch _ { panic("the framer cuts whole frames") }
+  blocks = decoder.finish(closing_frame) catch _ {
+    prove false  // So this panic is never reached.
+    panic("the framer cuts whole frames")
+  }
+
   reports = judge_all(edit tally, blocks, @causes)
   if tally.length > length { return none }
   self = Follower { decoder, causes: [], tally, is_over: true }

@@ -71,7 +71,11 @@ fn write_block(
   claim block.is_empty() and out.size == old out.size + frame_size
 
   pack(edit block, name, length)
-  frame = encoder.encode(block) catch _ { panic("a packed block is a whole payload") }
+  frame = encoder.encode(block) catch _ {
+    prove false  // So this panic is never reached.
+    panic("a packed block is a whole payload")
+  }
+
   block.clear()
   write_marker(:block, edit out)
   out.extend(frame)
