@@ -16,6 +16,8 @@ None.
 10. Short of tampering, or errors that fool the code itself, a stream's clean block is what I sent under that number in the feed that I named.
 11. A stream's clean blocks come out in rising order, never twice, and every block before the latest is either clean or counted as missed.
 12. Whatever my feed holds, it comes out of a stream whole and exact over a fiber with no errors.
+13. Once a flush returns, every byte that I've given is in a frame that I've been handed.
+14. A feed that I never flush comes out in full blocks, but for its last, and over a fiber with no errors its reports and their timing are those from before there was a flush.
 
 ## Other rules
 - Frames needn't interoperate with ITU-T G.709.2, whose code is similar.
@@ -39,6 +41,7 @@ A stream has these too:
 - A block that passes the code but not its checksum raises the alarm for a flagged block, with no unresolved checks in its statistics.
 - Another feed is named once one of its blocks is clean, or by its end. Its blocks around a join are reported as flagged.
 - An end can be read if any one of its frame's 512 rows has an undamaged copy, once a whole frame's worth of it has come.
-- An end with my feed's name counts only if its length covers every clean block. A shorter one raises the alarm for a turn that has passed.
-- Blocks that are lost just before the end aren't counted as missed, since no clean block follows them. The end's length shows what's missing.
+- An end with my feed's name counts only if it covers every clean block: none comes after the end's last block or is a longer one of that number, and their bytes add up to no more than its length. Any other raises the alarm for a turn that has passed. Missed blocks aren't in that sum, since they may have been short.
+- Blocks that are lost just before the end aren't counted as missed, since no clean block follows them. The end's length shows how many bytes are missing in all.
+- `missed` counts blocks, short or full. So after a gap in a flushed feed, I can't tell how many bytes were lost there.
 - Abandoning a feed drops a frame that has only partly arrived. The receiver then reports nothing more, as after the end.
