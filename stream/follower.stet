@@ -8,7 +8,7 @@ import ../code/layout { frame_size, payload_size }
 import ../code/report as code
 import ./format { read_end }
 import ./framer { Frame }
-import ./label { Length, Name }
+import ./label { End, Name }
 import ./report { Alarm, Report, accounted_for, are_in_order, has_end }
 import ./tally { Tally }
 
@@ -53,9 +53,7 @@ pub fn Follower.push(edit self, frame: Frame) -> List<Report> {
 
   // A block's marker is believed, since its bytes could be made to look like an end.
   if frame.marker != :block and read_end(frame.bytes) is some(end) {
-    if end.name == @tally.name and @try_to_end(frame.bytes, end.length) is some(reports) {
-      return reports
-    }
+    if end.name == @tally.name and @try_to_end(frame.bytes, end) is some(reports) { return reports }
 
     cause = if end.name == @tally.name { :turn_passed } else { :other_feed(end.name) }
   }
@@ -69,9 +67,9 @@ pub fn Follower.push(edit self, frame: Frame) -> List<Report> {
   if take released is some(block) { [@tally.judge(block, @causes.remove(0))] } else { [] }
 }
 
-// Ends the feed, unless it has had a clean block beyond this length. That block may still be held,
-// so this works on a copy.
-fn Follower.try_to_end(edit self, closing_frame: [u8], length: Length) -> List<Report>? {
+// Ends the feed, unless it has had clean blocks that this end doesn't cover. They may still be
+// held, so this works on a copy.
+fn Follower.try_to_end(edit self, closing_frame: [u8], end: End) -> List<Report>? {
   require closing_frame.size == frame_size
   claim if result is some(reports) {
     are_in_order(reports, (old self).next())
@@ -89,9 +87,9 @@ fn Follower.try_to_end(edit self, closing_frame: [u8], length: Length) -> List<R
   }
 
   reports = judge_all(edit tally, blocks, @causes)
-  if tally.length > length { return none }
+  if not tally.is_covered_by(end) { return none }
   self = Follower { decoder, causes: [], tally, is_over: true }
-  reports + [:end(length)]
+  reports + [:end(end.length)]
 }
 
 pub fn Follower.abandon(edit self) -> List<Report> {

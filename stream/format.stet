@@ -1,10 +1,11 @@
 // How a stream is written on the fiber. Each of its frames is a marker and then one of the code's
 // frames. There's one for each block, whose payload is as packing.stet says, and then the closing
-// frame. The decoder ignores that one's payload, so each of its rows begins with the end's label.
+// frame. The decoder ignores that one's payload, so each of its rows begins with a copy of the
+// `End`.
 
 import splitmix
 import ../code/layout { row_size, side }
-import ./label { Kind, Label, label_size }
+import ./label { End, Kind, end_size }
 
 const marker_words = 8
 
@@ -59,24 +60,24 @@ inline fn is_near(word: u64, wanted: u64) -> Bool {
   (word ^ wanted).count_ones() <= most_wrong_bits
 }
 
-// Puts the end's label in each row of the code's closing frame.
-pub fn write_end(label: Label, edit closing_frame: [u8]) {
+// Puts the end in each row of the code's closing frame.
+pub fn write_end(end: End, edit closing_frame: [u8]) {
   require closing_frame.size == layout.frame_size
 
   var bytes = List<u8>()
-  label.write(:end, edit bytes)
+  end.write(edit bytes)
   for row in 0..side {
-    closing_frame[row * row_size..row * row_size + label_size].copy_from(bytes)
+    closing_frame[row * row_size..row * row_size + end_size].copy_from(bytes)
   }
 }
 
-// Returns the end's label, if any row has an undamaged copy.
-pub fn read_end(closing_frame: [u8]) -> Label? {
+// Returns the end, if any row has an undamaged copy.
+pub fn read_end(closing_frame: [u8]) -> End? {
   require closing_frame.size == layout.frame_size
 
   for row in 0..side {
-    bytes = closing_frame[row * row_size..row * row_size + label_size]
-    if Label.read(bytes, :end) is some(label) { return label }
+    bytes = closing_frame[row * row_size..row * row_size + end_size]
+    if End.read(bytes) is some(end) { return end }
   }
 
   none

@@ -32,10 +32,10 @@ test "stuck, random, inverted and partial bytes hold no marker" {
   expect find_last_marker(whole[1..]) is none and find_last_marker([]) is none
 }
 
-test "the end is read through noise far past the code's limit" (label: Label, seed: Int) {
+test "the end is read through noise far past the code's limit" (end: End, seed: Int) {
   var frame = layout.blank_frame(), fiber = Fiber.new(0.015, seed)
   expect read_end(frame) is none
-  write_end(label, edit frame)
+  write_end(end, edit frame)
   _ = fiber.carry(edit frame)
-  expect read_end(frame) == label
+  expect read_end(frame) == end
 }

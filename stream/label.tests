@@ -1,24 +1,41 @@
-fn written(label: Label, kind: Kind) -> List<u8> {
+fn Label.bytes(self) -> List<u8> {
   var bytes = List<u8>()
-  label.write(kind, edit bytes)
+  @write(edit bytes)
   bytes
 }
 
-test "a label reads back, and only as its own kind" (label: Label) {
-  expect Label.read(written(label, :block), :block) == label
-  expect Label.read(written(label, :end), :end) == label
-  expect Label.read(written(label, :block), :end) is none
-  expect Label.read(written(label, :end), :block) is none
+fn End.bytes(self) -> List<u8> {
+  var bytes = List<u8>()
+  @write(edit bytes)
+  bytes
+}
+
+fn flipped(take bytes: List<u8>, bit: Size) -> List<u8> {
+  bytes[bit / 8] ^= u8(1) << (bit % 8)
+  bytes
+}
+
+test "a label or an end reads back, and only as its own kind" (label: Label, end: End, more: u32) {
+  expect Label.read(label.bytes()) == label
+  expect End.read(end.bytes()) == end
+  expect End.read(concat([label.bytes(), more.le_bytes()])) is none
+  expect End.read(concat([more.le_bytes(), label.bytes()])) is none
+  expect Label.read(end.bytes().first_items(label_size)) is none
+  expect Label.read(end.bytes().last_items(label_size)) is none
 }
 
 test "a label with any bit flipped isn't read" {
-  kind = each(Kind.all)
-  var bytes = written(Label { name: 7, checksum: 0, length: 1000 }, kind)
-  bit = each(0..8 * label_size)
-  bytes[bit / 8] ^= u8(1) << (bit % 8)
-  expect Label.read(bytes, kind) is none
+  bytes = Label { name: 7, checksum: 0, place: 1000 }.bytes()
+  expect Label.read(flipped(bytes, each(0..8 * label_size))) is none
 }
 
-test "a stuck fiber gives no label" {
-  expect Label.read(List.filled(label_size, u8(each(0, 255))), each(Kind.all)) is none
+test "an end with any bit flipped isn't read" {
+  bytes = End { name: 7, place: 1000, length: 1000 }.bytes()
+  expect End.read(flipped(bytes, each(0..8 * end_size))) is none
+}
+
+test "a stuck fiber gives no label and no end" {
+  byte = u8(each(0, 255))
+  expect Label.read(List.filled(label_size, byte)) is none
+  expect End.read(List.filled(end_size, byte)) is none
 }

@@ -7,7 +7,7 @@
 import crc
 import cpu/simd512
 import ../code/layout { payload_size }
-import ./label { Label, Length, Name, label_size }
+import ./label { Label, Name, Place, label_size }
 
 // How many of the feed's bytes a full block carries.
 pub const block_size = payload_size - label_size
@@ -17,31 +17,31 @@ pub data Contents { name: Name, number: Int, bytes: List<u8> }
 // Whether this is the payload of the block that has this label and these bytes.
 pub spec fn is_packed(payload: [u8], label: Label, bytes: [u8]) -> Bool {
   payload.size == payload_size
-    and label.is_written_as(payload[block_size..], :block)
-    and label.length >= 1
-    and bytes.size == last_block_size(label.length)
+    and label.is_written_as(payload[block_size..])
+    and label.place >= 1
+    and bytes.size == last_block_size(label.place)
     and label.checksum == crc.crc32c_of(0, bytes)
     and every at, byte in bytes { payload[at] == byte ^ noise_at(label, at) }
 }
 
 pub spec fn is_payload_for(payload: [u8], contents: Contents) -> Bool {
   Contents { name, number, bytes } = contents
-  length = number * block_size + bytes.size
+  place = number * block_size + bytes.size
   number >= 0
     and 1 <= bytes.size <= block_size
-    and length <= Int.max_value()
-    and is_packed(payload, Label { name, checksum: crc.crc32c_of(0, bytes), length }, bytes)
+    and place <= Int.max_value()
+    and is_packed(payload, Label { name, checksum: crc.crc32c_of(0, bytes), place }, bytes)
 }
 
-// Turns a block's bytes into its payload. They're the last of the feed's first `length`.
-pub fn pack(edit bytes: List<u8>, name: Name, length: Length) {
-  require length >= 1, bytes.size == last_block_size(length)
-  claim is_packed(bytes, Label { name, checksum: crc.crc32c_of(0, old bytes), length }, old bytes)
+// Turns a block's bytes into its payload.
+pub fn pack(edit bytes: List<u8>, name: Name, place: Place) {
+  require place >= 1, bytes.size == last_block_size(place)
+  claim is_packed(bytes, Label { name, checksum: crc.crc32c_of(0, old bytes), place }, old bytes)
 
-  label = Label { name, checksum: crc.crc32c(0, bytes), length }
+  label = Label { name, checksum: crc.crc32c(0, bytes), place }
   bytes.grow_to(block_size, 0)
   scramble(edit bytes, label)
-  label.write(:block, edit bytes)
+  label.write(edit bytes)
 }
 
 // Returns none unless the payload has a block's label, and bytes that match it.
@@ -56,21 +56,21 @@ pub fn unpack(take payload: List<u8>) -> Contents? {
         result is some(contents)
           and contents.name == label.name
           and contents.bytes == bytes
-          and contents.number * block_size + bytes.size == label.length
+          and contents.number * block_size + bytes.size == label.place
       }
     }
   }
 
-  label = try Label.read(payload[block_size..], :block)
-  if label.length == 0 { return none }
+  label = try Label.read(payload[block_size..])
+  if label.place == 0 { return none }
   payload.truncate(block_size)
   scramble(edit payload, label)
-  payload.truncate(last_block_size(label.length))
+  payload.truncate(last_block_size(label.place))
   if crc.crc32c(0, payload) != label.checksum { return none }
-  Contents { name: label.name, number: (label.length - 1) / block_size, bytes: payload }
+  Contents { name: label.name, number: (label.place - 1) / block_size, bytes: payload }
 }
 
-fn last_block_size(length: Length) -> Int { (length - 1) % block_size + 1 }
+fn last_block_size(place: Place) -> Int { (place - 1) % block_size + 1 }
 
 // Doing this again undoes it.
 simd fn scramble(edit bytes: [u8], label: Label) {
@@ -78,7 +78,7 @@ simd fn scramble(edit bytes: [u8], label: Label) {
   claim every at in 0..block_size { bytes[at] == (old bytes)[at] ^ noise_at(label, at) }
 
   simd512.enable()
-  seed = u32.wrap(label.seal(:block))
+  seed = u32.wrap(label.seal())
   for n in 0..block_size / 4 {
     invariant every at in 0..block_size {
       bytes[at] == if at < 4 * n { (old bytes)[at] ^ noise_at(label, at) } else { (old bytes)[at] }
@@ -102,7 +102,7 @@ inline fn flip_word(edit bytes: [u8], first: Size, mask: u32) {
 }
 
 spec fn noise_at(label: Label, at: Int) -> u8 {
-  byte_of(noise(u32.wrap(label.seal(:block)), u32.wrap(at / 4)), at.floor_mod(4))
+  byte_of(noise(u32.wrap(label.seal()), u32.wrap(at / 4)), at.floor_mod(4))
 }
 
 // One round of multiplying is enough here, and is over twice as fast as `splitmix.mix`.

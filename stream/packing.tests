@@ -1,8 +1,8 @@
 import random
 
 fn packed(take bytes: List<u8>, name: Name, number: Int) -> List<u8> {
-  length = number * block_size + bytes.size
-  pack(edit bytes, name, length)
+  place = number * block_size + bytes.size
+  pack(edit bytes, name, place)
   bytes
 }
 
@@ -23,7 +23,7 @@ test "a payload with a wrong byte isn't unpacked" {
 
 test "no label makes an empty block" {
   var payload = silence()
-  Label { name: 7, checksum: crc.crc32c(0, []), length: 0 }.write(:block, edit payload)
+  Label { name: 7, checksum: crc.crc32c(0, []), place: 0 }.write(edit payload)
   expect unpack(payload) is none
 }
 

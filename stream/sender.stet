@@ -2,7 +2,7 @@
 
 import ../code/encoder { Encoder }
 import ./format { frame_size, write_end, write_marker }
-import ./label { Label, Length, Name }
+import ./label { End, Length, Name }
 import ./packing { block_size, pack }
 
 // It's unique so that it can't be used once it has finished, which would send a number twice.
@@ -53,7 +53,7 @@ pub fn Sender.finish(take self) -> List<u8> {
   }
 
   var closing_frame = @encoder.finish()
-  write_end(Label { name: @name, checksum: 0, length: @length }, edit closing_frame)
+  write_end(End { name: @name, place: @length, length: @length }, edit closing_frame)
   write_marker(:end, edit out)
   out.extend(closing_frame)
   out

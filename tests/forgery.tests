@@ -4,7 +4,7 @@
 import crc
 import ../stream { block_size, frame_size }
 import ../stream/format { find_last_marker, marker_size, read_end, write_marker }
-import ../stream/label { Kind, Label }
+import ../stream/label { End, Kind }
 import ../stream/packing { pack }
 import ./streams { outcome_of, reports_of, stream_of, whole }
 
@@ -21,11 +21,11 @@ fn block_that_shows(wanted: [u8], number: Int) -> List<u8> {
   with_own_checksum(payload)
 }
 
-// Row 0 has an end's label, and every later pair of rows a marker. The parity between those rows
+// Row 0 has an end, and every later pair of rows a marker. The parity between those rows
 // falls on two of the marker's words, and often leaves both near enough.
 fn forgeries(kind: Kind) -> List<u8> {
   var bytes = List<u8>(), marker = List<u8>()
-  Label { name: 7, checksum: 0, length: 1 << 40 }.write(:end, edit bytes)
+  End { name: 7, place: 1 << 40, length: 1 << 40 }.write(edit bytes)
   write_marker(kind, edit marker)
   for row in 1..500 by 2 {
     bytes.grow_to(60 * row + 30, 0)
