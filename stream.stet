@@ -12,7 +12,7 @@ import ./stream/receiver
 import ./stream/report
 import ./stream/sender
 
-// Each block but the last carries this many bytes of the feed: 30,696.
+// A full block carries this many bytes of the feed: 30,696. Flushing or finishing sends fewer.
 pub const block_size = packing.block_size
 
 // Each frame takes this many bytes on the fiber: 32,832.

@@ -44,9 +44,14 @@ pub fn reports_of(
 // What came out, with just the numbers of the clean blocks.
 pub data Outcome { clean: List<Int> = [], alarms: List<Alarm> = [], has_ended: Bool = false }
 
+// For a feed that was never flushed.
+pub fn outcome_of(reports: [Report], feed: [u8]) -> Outcome {
+  outcome_for_blocks(reports, feed.chunks(block_size).map(block => copy block))
+}
+
 // Also expects each block to have the right bytes and count of missed blocks, and any end to come
 // last, with the right length.
-pub fn outcome_of(reports: [Report], feed: [u8]) -> Outcome {
+pub fn outcome_for_blocks(reports: [Report], blocks: [List<u8>]) -> Outcome {
   var outcome = Outcome {}
   for report in reports {
     expect not outcome.has_ended
@@ -54,12 +59,12 @@ pub fn outcome_of(reports: [Report], feed: [u8]) -> Outcome {
       :block(block) => {
         expect block.missed >= 0 and not block.bytes.is_empty()
         expect block.number == (outcome.clean.last() else -1) + 1 + block.missed
-        expect block.bytes == feed[block.number * block_size..].first_items(block_size)
+        expect block.bytes == blocks[block.number]
         outcome.clean.push(block.number)
       }
       :alarm(alarm) => outcome.alarms.push(alarm)
       :end(length) => {
-        expect length == feed.size
+        expect length == blocks.sum(block => block.size)
         outcome.has_ended = true
       }
     }
