@@ -4,6 +4,21 @@ import ../stream { Receiver, Statistics, block_size, frame_size }
 import ./flushing { Step, flushed_blocks, send_steps }
 import ./streams { random_bytes, reports_of, stream_of, usual_length, whole, with_noise }
 
+// A few bytes more or less than some whole blocks, or any number up to a block.
+type Blocks = Int where 0 <= it <= 2
+type Margin = Int where -2 <= it <= 2
+type Part = Int where 0 <= it <= block_size
+type Drawn = near(Blocks, Margin) | part(Part) | flush
+type DrawnSteps = List<Drawn> where it.size <= 12
+
+fn Drawn.step(self) -> Step {
+  match self {
+    :near(blocks, margin) => :give(max(blocks * block_size + margin, 0))
+    :part(size) => :give(size)
+    :flush => :flush
+  }
+}
+
 // `frames` has a count for each step, and then one for the finish.
 fn expect_feed(steps: [Step], frames: [Int], sizes: [Int], length: Int) {
   sent = send_steps(steps)
@@ -68,6 +83,11 @@ test "a flush just before the finish changes nothing" {
   expect_feed([:give(usual_length)], [40, 2], sizes, 1_228_840)
   expect_feed([:give(usual_length), :flush], [40, 1, 1], sizes, 1_228_840)
   expect send_steps([:give(usual_length), :flush]).stream == stream_of(random_bytes(usual_length))
+}
+
+test "a feed comes out whole, wherever it's flushed" (drawn: DrawnSteps, is_silent: Bool) {
+  sent = send_steps(drawn.map(step => step.step()), is_silent)
+  expect sent.outcome_of(reports_of(sent.stream)) == whole(sent.blocks.size)
 }
 
 // tests/receiver.tests checks such a feed's numbers, bytes and timing.

@@ -1,8 +1,9 @@
 // The mishaps that a stream has to recover from, each with no noise and with the usual noise.
 
 import ../stream { Alarm, Receiver, block_size, frame_size }
+import ./flushing { flushed_blocks, send_steps }
 import ./streams {
-  Outcome, at, outcome_of, random_bytes, spliced, stream_of, usual_length, with_noise,
+  Outcome, at, outcome_of, random_bytes, reports_of, spliced, stream_of, usual_length, with_noise,
 }
 
 // Blocks `first` to `last`.
@@ -130,4 +131,23 @@ test "slips of part of a byte raise alarms" {
   expect_clean(outcome, [(0, 10)])
   expect outcome.clean.size + outcome.alarms.size == 36 and outcome.clean.all(number => number < 15)
   expect not outcome.has_ended
+}
+
+test "a flushed feed recovers too, and its short blocks are counted as missed" {
+  sent = send_steps(flushed_blocks(41, each(1, 640)), is_silent: each(false, true))
+  (stream, place) = (sent.stream, at(15) + 99)
+  bytes = each(
+    spliced(stream, place, place + 1),
+    spliced(stream, at(15), at(16)),
+    spliced(stream, at(15), at(16), List.filled(at(1), u8(0))),
+    spliced(stream, at(15), at(16), stream[..at(13)]),
+  )
+  outcome = sent.outcome_of(reports_of(heard(bytes)))
+  expect_recovery(outcome, [(0, 10), (24, 40)])
+  expect not outcome.clean.has(15) and not outcome.alarms.is_empty()
+}
+
+test "a receiver that tunes in to a flushed feed gets its numbers and its whole length" {
+  sent = send_steps(flushed_blocks(20, 640) + [:give(21 * block_size)])
+  expect_recovery(sent.outcome_of(reports_of(heard(sent.stream[at(7) + 12_345..]))), [(16, 40)])
 }

@@ -2,6 +2,7 @@
 
 import ../stream { Receiver, block_size, frame_size }
 import ../stream/format { marker_size }
+import ./flushing { flushed_blocks, send_steps }
 import ./streams {
   Outcome, at, outcome_of, random_bytes, reports_of, spliced, stream_of, with_noise,
 }
@@ -61,5 +62,17 @@ test "the end of a shorter feed of the same name doesn't count, even if no block
   stream = stream_of(feed)
   (place, stale_end) = (at(each(5, 15)), copy stream_of(feed[..each(0, 1000)]).last_items(at(1)))
   outcome = outcome_of(reports_of(spliced(stream, place, place, stale_end)), feed)
+  expect outcome.has_ended and outcome.clean.has(29) and outcome.alarms.has(:turn_passed)
+}
+
+test "nor does the end of a feed with more blocks but fewer bytes, or more bytes but fewer blocks" {
+  (own, other) = each(
+    (flushed_blocks(30, block_size), flushed_blocks(40, 640)),
+    (flushed_blocks(30, 640), flushed_blocks(40, 1)),
+    (flushed_blocks(30, 640), flushed_blocks(1, block_size)),
+  )
+  sent = send_steps(own)
+  (place, stale_end) = (at(each(7, 15)), copy send_steps(other).stream.last_items(at(1)))
+  outcome = sent.outcome_of(reports_of(spliced(sent.stream, place, place, stale_end)))
   expect outcome.has_ended and outcome.clean.has(29) and outcome.alarms.has(:turn_passed)
 }
