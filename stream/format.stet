@@ -27,7 +27,7 @@ fn marker_word(kind: Kind, n: Int) -> u64 {
 }
 
 pub fn write_marker(kind: Kind, edit out: List<u8>) {
-  claim out.size == old out.size + marker_size
+  claim (old out).is_prefix_of(out) and out.size == old out.size + marker_size
 
   for n in 0..marker_words { out.put_le64(marker_word(kind, n)) }
 }

@@ -1,9 +1,10 @@
 // The sending end of a stream.
 
 import ../code/encoder { Encoder }
-import ./format { frame_size, write_end, write_marker }
+import ../code/layout { carries }
+import ./format { frame_size, marker_size, write_end, write_marker }
 import ./label { End, Length, Name, Place }
-import ./packing { block_size, pack }
+import ./packing { Contents, block_size, is_payload_for, pack }
 
 // It's unique so that it can't be used once it has finished, which would send a number twice.
 pub unique type Sender {
@@ -19,7 +20,36 @@ pub unique type Sender {
 }
   claim @waiting.size < block_size
 
+// The next block's number.
+pub spec fn Sender.next(self) -> Int { @place.ceil_div(block_size) }
+
+// Whether this frame holds the payload of the block with this name, number and bytes.
+pub spec fn has_block(frame: [u8], name: Name, number: Int, bytes: [u8]) -> Bool {
+  frame.size == frame_size and any payload: List<u8> {
+    carries(frame[marker_size..], payload)
+      and is_payload_for(payload, Contents { name, number, bytes })
+  }
+}
+
+// Whether these frames hold these bytes as full blocks, numbered from `first`.
+pub spec fn have_blocks(frames: [u8], name: Name, first: Int, bytes: [u8]) -> Bool {
+  count = bytes.size / block_size
+  bytes.size == count * block_size and frames.size == count * frame_size and every n in 0..count {
+    has_block(
+      frames[n * frame_size..(n + 1) * frame_size],
+      name,
+      first + n,
+      bytes[n * block_size..(n + 1) * block_size],
+    )
+  }
+}
+
 pub fn Sender.new(name: Name) -> Sender {
+  claim result.name == name
+    and result.length == 0
+    and result.waiting.is_empty()
+    and result.next() == 0
+
   Sender { name, length: 0, waiting: [], place: 0, encoder: Encoder.new() }
 }
 
@@ -27,12 +57,22 @@ pub fn Sender.new(name: Name) -> Sender {
 pub fn Sender.send(edit self, bytes: [u8]) -> List<u8> {
   claim terminates
   claim @length == old @length + bytes.size and @name == old @name
-  claim result.size == (old @waiting.size + bytes.size) / block_size * frame_size
-  claim @waiting.size == (old @waiting.size + bytes.size) % block_size
+
+  // Every byte is either in one of these frames or still waiting.
+  spec unsent = old @waiting + bytes
+  spec first = (old self).next()
+  spec count = unsent.size / block_size
+  claim result.size == count * frame_size and @next() == first + count
+  claim have_blocks(result, @name, first, unsent[..count * block_size])
+  claim @waiting == unsent[count * block_size..]
 
   var out = List<u8>(), rest = bytes
   while not rest.is_empty() {
     decreases rest.size
+    invariant first <= @next()
+      and (@next() - first) * block_size <= unsent.size
+      and @waiting + rest == unsent[(@next() - first) * block_size..]
+    invariant have_blocks(out, @name, first, unsent[..(@next() - first) * block_size])
 
     piece = rest.first_items(block_size - @waiting.size)
     rest = rest[piece.size..]
@@ -54,7 +94,7 @@ pub fn Sender.flush(edit self) -> List<u8> {
   claim if (old @waiting).is_empty() {
     result.is_empty() and identical(self, old self)
   } else {
-    result.size == frame_size
+    has_block(result, @name, (old self).next(), old @waiting) and @next() == (old self).next() + 1
   }
 
   var out = List<u8>()
@@ -69,6 +109,8 @@ pub fn Sender.flush(edit self) -> List<u8> {
 pub fn Sender.finish(take self) -> List<u8> {
   claim terminates
   claim result.size == if (old @waiting).is_empty() { frame_size } else { 2 * frame_size }
+  claim (old @waiting).is_empty()
+    or has_block(result[..frame_size], old @name, (old self).next(), old @waiting)
 
   var out = @flush(), closing_frame = @encoder.finish()
   write_end(End { name: @name, place: @place, length: @length }, edit closing_frame)
@@ -87,6 +129,9 @@ fn write_block(
 ) {
   require 1 <= block.size <= block_size
   claim block.is_empty() and out.size == old out.size + frame_size
+  claim (old out).is_prefix_of(out)
+  claim has_block(out[old out.size..], name, (old place).ceil_div(block_size), old block)
+  claim place.ceil_div(block_size) == (old place).ceil_div(block_size) + 1
 
   number = i128(place.ceil_div(block_size))
   place = Place.of(number * block_size + block.size) else panic("a feed's place is under 2^63")
