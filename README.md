@@ -91,6 +91,7 @@ fn main() {
 |-|-|
 | `Sender.new(name)` | Starts a feed with a 32-bit name. Give each broadcast its own. |
 | `sender.send(bytes)` | Takes any number of bytes. Returns a frame of 32,832 (`stream.frame_size`) for each block of 30,696 (`stream.block_size`) that they fill. |
+| `sender.flush()` | Returns a frame that carries any waiting bytes as a short block, or nothing if there are none. See [flushing](#flushing-a-slow-feed). |
 | `sender.finish()` | Returns a frame for any bytes that are left, and one that ends the feed. It uses the sender up. |
 | `Receiver.new(name, delay: 6, max_sweeps: 8)` | Follows that feed, from any byte. The settings are the decoder's. |
 | `receiver.push(bytes)` | Takes any number of bytes, and returns the reports that they bring. |
@@ -98,11 +99,11 @@ fn main() {
 
 | Report | What it means |
 |-|-|
-| `:block(block)` | A clean block, with its `number`, `bytes` and `statistics`. `missed` counts the blocks since the last clean one, or since the feed's start. |
+| `:block(block)` | A clean block, with its `number`, `bytes` and `statistics`. `missed` counts the blocks, short or full, since the last clean one, or since the feed's start. |
 | `:alarm(:flagged(statistics))` | A block was too damaged to trust. |
 | `:alarm(:no_frames)` | A frame's worth of bytes held no frame. |
 | `:alarm(:other_feed(name))` | A block or an end was another feed's. |
-| `:alarm(:turn_passed)` | A block or an end came after a later block. |
+| `:alarm(:turn_passed)` | A block or an end came after a later block, or an end had fewer bytes than the clean blocks. |
 | `:end(length)` | The feed ended, and had this many bytes. Nothing more is reported. |
 
 How the bytes are cut into pieces changes nothing. On a sound link, heard from its start, block n comes out with the last byte of frame n + delay, and the rest with the stream's last byte. stream/format.stet describes the format.
@@ -126,6 +127,33 @@ How the bytes are cut into pieces changes nothing. On a sound link, heard from i
 | 0.0046 | 4.1 | 1.8 | 10.5 | 9.5 | 23 |
 
 That's in pieces of a frame, and pieces of 1,316 bytes are about as fast. Each call costs about 8 ns, so pieces under about 100 bytes make receiving at 0.003 less than half as fast as the bare decoder. Searching through an outage takes about 20 microseconds for each frame's worth. A program with both ends stays at about 1 MB through 10 GB of feed, outage or slips. As the end arrives, the receiver briefly holds a second copy of its decoder.
+
+### Flushing a slow feed
+At 256 kbit/s, a block takes nearly a second to fill. To send it sooner, flush, at any time and as often as you like. Here each 20 ms of sound is 640 bytes:
+
+```stet
+import broadcast/staircase/stream { Receiver, Sender }
+
+fn main() {
+  var sender = Sender.new(7), receiver = Receiver.new(7)
+  for n in 0..50 {
+    // `send` returns frames too, if a block fills, and those go first.
+    frames = sender.send(List.filled(640, u8(n))) + sender.flush()
+    for report in receiver.push(frames) {
+      if report is :block(block) { Console.print("block {block.number}: {block.bytes.size} bytes") }
+    }
+  }
+
+  // Blocks 44 to 49 are still in the receiver, waiting for later frames.
+  Console.print("{receiver.push(sender.finish()).size} more reports")
+}
+```
+
+The short block takes the next number, and your next byte begins a new block. The receiver reports it like any other, with just your bytes. So in a flushed feed, a block's number doesn't tell you how many bytes came before it.
+
+**A short block costs a whole frame.** Each takes 32,832 bytes on the fiber, and about as long to send and receive as a full one. Flushing every 20 ms takes 13.1 Mbit/s, which is 51 times this feed's own rate. In return, a word comes out within 140 ms at the default delay, where it took about 6 seconds.
+
+**During a pause, the last blocks wait.** The delay is counted in frames, so the last `delay` blocks stay in the receiver until later frames arrive, however long that takes. Flushing again doesn't bring them out, since it sends nothing. Keep giving and flushing bytes, such as silence, or finish the feed.
 
 ## How well it does
 Build the benchmark with `stet build bench/main.stet -o tmp/bench`. These are from `tmp/bench 100000`, which sends 3 GB down each fiber, on one core of a Xeon with AVX-512. Encoding ran at 150 Gbit/s of payload. Each speed is the best of three runs, since a busy neighbor on a shared machine can nearly halve it. With AVX2 alone, both ends take two to three times as long.
@@ -173,9 +201,10 @@ For a stream, these hold for any bytes, cut into any pieces. Its laws are in str
 - **Nothing is reported after the end,** or after the feed is abandoned. Abandoning reports no end.
 - **After the first `delay` frames' worth of bytes, any frame's worth brings a report,** unless the feed is over.
 - **A payload unpacks to just the name, number and bytes that were packed.** A block that the decoder releases is judged clean only if it wasn't flagged, and its payload holds the followed name and the number and bytes that are reported. That the right frames get from the sender to the decoder is only tested.
-- **The sender returns a frame's worth of bytes as soon as each block is full,** and one more at the end, after one for any partly filled block.
+- **The sender returns a frame as soon as each block is full,** and one more at the end, after one for any partly filled block. Each block's frame holds the feed's name, the next number and the next of your bytes.
+- **Once a flush returns, every byte that you've given is in a frame that you've been handed.** It returns one frame if any bytes were waiting, and otherwise returns nothing and changes nothing. That the markers and the end's length are right is only tested.
 - **The receiver holds at most `delay` blocks between calls,** and a frame and a marker of the fiber's bytes.
-- **`send`, `finish`, `push` and `abandon` always end, and don't panic,** unless memory runs out or a count reaches 2^63.
+- **`send`, `flush`, `finish`, `push` and `abandon` always end, and don't panic,** unless memory runs out or a count reaches 2^63. One count includes short blocks' padding, which allows 300 trillion blocks.
 
 In these, a codeword is a word whose bits' signatures cancel, by `bch.signature`. The proofs take that table as it is, so the code's strength isn't proved. They also take on trust std's claims, including those about vector instructions, and that the compiler works constants out rightly.
 
@@ -188,7 +217,7 @@ In these, a codeword is a word whose bits' signatures cancel, by `bch.signature`
 - **Which rows are visited, and which corrections are held back.** So are the counts `rows_decoded` and `rejected_corrections`. plain/ has an encoder, a decoder and a fiber that go one bit at a time. Their frames, blocks, statistics and errors are compared with the real ones', with and without AVX-512. slow/every_check.stet, which the gate doesn't run, compares the two locators on every check.
 - **An outage with noise on top is flagged, and the decoder recovers.** Outages are drawn with random places, lengths, delays and payloads.
 - **An inverted frame is flagged under heavier noise than the proof covers, and the decoder recovers.** Swaps are drawn with random places, lengths, delays, sweep limits and payloads, at error rates up to 0.0046.
-- **A stream comes out whole and on time over a sound link, however it's cut.** That includes a feed that was worked out to forge markers and ends, one of 2,000 blocks at an error rate of 0.0046, and one of 4.6 GB at 0.003. A receiver that raised only alarms would pass every proof.
-- **A stream recovers from mishaps, its clean blocks are the sender's, and its end and alarms are the right ones.** Mishaps are drawn with random kinds, places and lengths, singly and several at once.
+- **A stream comes out whole and on time over a sound link, however it's cut.** That includes feeds that are flushed at drawn places, a feed that was worked out to forge markers and ends, one of 2,000 blocks at an error rate of 0.0046, and one of 4.6 GB at 0.003. A receiver that raised only alarms would pass every proof.
+- **A stream recovers from mishaps, its clean blocks are the sender's, and its end and alarms are the right ones.** Mishaps are drawn with random kinds, places and lengths, singly and several at once. A flushed feed is given a few fixed ones.
 - **A stream is received at least half as fast as bare frames,** at 0.003, in pieces of a frame or of 1,316 bytes.
 - **The simulated fiber.** Nothing is proved of it, including that it doesn't panic.

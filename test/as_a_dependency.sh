@@ -16,9 +16,10 @@ example() {
     "$package/README.md"
 }
 
-mkdir src/live
+mkdir src/live src/slow
 example 1 > src/main.stet
 example 2 > src/live/main.stet
+example 3 > src/slow/main.stet
 
 stet prove -v > verdicts
 if grep '^deps/.*proved' verdicts; then exit 1; fi
@@ -30,3 +31,8 @@ stet build src/live/main.stet -o live
 ./live > played
 test "$(grep -c '^block ' played)" -eq 9
 test "$(sed -n '10,$p' played)" = 'the end, after 263200 bytes'
+
+stet build src/slow/main.stet --dev -o slow
+./slow > played
+test "$(grep -c '^block .*: 640 bytes$' played)" -eq 44
+test "$(sed -n '45,$p' played)" = '7 more reports'
