@@ -1,6 +1,7 @@
 #!/bin/sh
 # Adds the package to a new project, and proves and runs README.md's examples there. A `proved require`
 # on a `pub` function would make that project prove most of this one's claims again.
+# It takes over a minute with a cold cache. Run it from the package's top: slow/as_a_dependency.sh
 set -eu
 
 package=$(pwd)
