@@ -182,31 +182,42 @@ The speeds in both tables are from an earlier version. Decoding a noisy fiber no
 A large `max_sweeps` costs little, since sweeps stop once they no longer help. A large `delay` costs time, since each sweep looks through every block that's held: at a delay of 10,000, `finish` takes about a second. Past the code's limit, it also takes up to 160 KB for each frame of delay.
 
 ## What's proved
-These hold for any frames, however damaged, at any delay and sweep limit. The laws about whole feeds are in proved.stet, and `Departure.explains` in code/history.stet says just what a released block holds.
+For the bare encoder and decoder, these hold for any frames, however damaged, at any delay and sweep limit. The laws about whole feeds are in proved.stet, and `Departure.explains` in code/history.stet says just what a released block holds.
 - **Any payload comes out clean and exact over a fiber with no errors,** in a feed that's ended by `finish`.
 - **Every bit is in a row's and a column's codeword.** Each frame carries its payload, and each of its rows makes a codeword with a column of the frame before. The closing frame's own bits have only their rows.
 - **Blocks come out once each and in order.** Block n is released by the push of frame n + delay, and `finish` or `abandon` releases the rest.
 - **Block n holds frame n's payload,** with just the bits flipped that the decoder's corrections come to. `corrected_bits` is how many of the frame's bits those are. This doesn't say that the corrections are the right ones.
-- **The stored checks always match the current bits,** for every block that's held, including a closing frame, and whether or not a log has been folded.
+- **The stored checks always match the current bits,** for every block that's held, including a closing frame.
 - **A released block is never revised.** No correction changes any of its bits, and the next block is checked against them as they left.
-- **A block is clean exactly when** all its rows and columns are in codewords as it leaves, a frame followed it, its frame was further from all zeros and from all ones than twice its `corrected_bits`, and neither its frame nor the next arrived with more than six rows whose checks are an inverted frame's. `unresolved_rows` and `unresolved_columns` are exact, or 512 where one of those other conditions fails. That's so for `push`, `finish` and `abandon`.
+- **A block is clean exactly when all of these hold,** whether it comes from `push`, `finish` or `abandon`:
+  - All its rows and columns are in codewords as it leaves.
+  - Another frame followed it.
+  - Its frame doesn't look stuck: it differed from all zeros, and from all ones, in more than twice its `corrected_bits`.
+  - Neither its frame nor the next looks inverted: each arrived with at most six rows whose checks are an inverted frame's.
+- **`unresolved_rows` and `unresolved_columns` are exact,** except that one or both are 512 if any of those last three conditions fails.
 - **A frame of all zeros or all ones gives a flagged block,** and no payload makes `encode` send one.
-- **A frame that arrives with every bit inverted gives a flagged block,** whatever the payloads hold and wherever the receiver tuned in, if the next frame arrives inverted or upright. With noise on top, or a lost neighbor, that's proved so long as seven of the 512 codewords that it shares with one neighbor, which the receiver was given, have no other error. About 24 have none at an error rate of 0.003, and about 5 at 0.0046.
+- **A frame that arrives with every bit inverted gives a flagged block,** whatever the payloads hold and wherever the receiver tuned in, if the next frame arrives inverted or upright. With noise on top, or a lost neighbor, the proof needs one neighboring frame that the receiver was given. Seven of the 512 codewords that the two share must have no other error. About 24 have none at an error rate of 0.003, and about 5 at 0.0046.
 - **`encode`, `push` and the decoder's `finish` refuse exactly the wrong sizes,** and a refusal changes nothing.
 - **`push`, `finish` and `abandon` always end, and neither the encoder nor the decoder panics,** unless memory runs out or a count reaches 2^63.
 - **`push` makes no more than `max_sweeps` sweeps.** However high that is, it makes at most 16, plus 4,096 for each block that's held, counting the new one. That noisy feeds stop within 200 is only tested.
 
 For a stream, these hold for any bytes, cut into any pieces. Its laws are in stream/proved.stet.
-- **Clean blocks come out in rising order, never twice, and every block before the latest is either clean or counted as missed.** None is empty.
+- **Clean blocks come out in rising order, never twice, and every block before the latest is either clean or counted as missed.** None is empty. Blocks that are lost after the latest clean one aren't counted.
 - **Nothing is reported after the end,** or after the feed is abandoned. Abandoning reports no end.
 - **After the first `delay` frames' worth of bytes, any frame's worth brings a report,** unless the feed is over.
-- **A payload unpacks to just the name, number and bytes that were packed.** A block that the decoder releases is judged clean only if it wasn't flagged, and its payload holds the followed name and the number and bytes that are reported. That the right frames get from the sender to the decoder is only tested.
+- **A block that's packed into a payload unpacks to the same name, number and bytes.**
+- **The check on each decoded block passes it only if it wasn't flagged and has the name that's looked for.** It gives the number and bytes that the payload holds.
 - **The sender returns a frame as soon as each block is full,** and one more at the end, after one for any partly filled block. Each block's frame holds the feed's name, the next number and the next of your bytes.
-- **Once a flush returns, every byte that you've given is in a frame that you've been handed.** It returns one frame if any bytes were waiting, and otherwise returns nothing and changes nothing. That the markers and the end's length are right is only tested.
+- **Once a flush returns, every byte that you've given is in a frame that you've been handed.** It returns one frame if any bytes were waiting, and otherwise returns nothing and changes nothing.
 - **The receiver holds at most `delay` blocks between calls,** and a frame and a marker of the fiber's bytes.
-- **`send`, `flush`, `finish`, `push` and `abandon` always end, and don't panic,** unless memory runs out or a count reaches 2^63. One count includes short blocks' padding, which allows 300 trillion blocks.
+- **`send`, `flush`, `finish`, `push` and `abandon` always end, and don't panic,** unless memory runs out or a count reaches 2^63. So a feed can have 300 trillion blocks, short or full.
 
-In these, a codeword is a word whose bits' signatures cancel, by `bch.signature`. The proofs take that table as it is, so the code's strength isn't proved. They also take on trust std's claims, including those about vector instructions, and that the compiler works constants out rightly.
+**It isn't proved that the bytes you receive from a stream are the bytes you sent.** These steps are only tested:
+- The sender's frames have the right parity and markers, and its end has the right name, last block and length.
+- The receiver finds those frames and the end, and gives them to the decoder.
+- The receiver checks each block against the name that you gave it, and hands it to you unchanged.
+
+In all these proofs, a codeword is a word whose bits' signatures cancel, by `bch.signature`. The proofs take that table as it is, so the code's strength isn't proved. They also take on trust std's claims, including those about vector instructions, and that the compiler works constants out rightly.
 
 ## What's checked on every call
 **A correction cancels its row's check, and names no bit twice.** One that doesn't is dropped, and its row stays unresolved. So nothing that's proved rests on the code that locates errors. On a noisy fiber, this makes decoding about 4% slower.
