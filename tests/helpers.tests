@@ -24,6 +24,12 @@ pub fn steady_feed(blocks: Size, byte: u8) -> Feed {
   feed_of(List.filled_by(blocks, _ => List.filled(payload_size, byte)))
 }
 
+pub fn padded(bytes: [u8]) -> List<u8> {
+  var payload = copy bytes
+  payload.grow_to(payload_size, 0)
+  payload
+}
+
 pub type Content = random | counting | silence | all_ones | steady(u8)
 
 pub fn feed_with(content: Content, blocks: Size, seed: Int) -> Feed {

@@ -1,0 +1,69 @@
+// A join is where a frame isn't the one that was sent after the frame before it.
+
+import ../staircase { Decoder }
+import ./helpers {
+  Feed, add_noise, are_exact, are_flagged, decode_to_end, feed_of, padded, steady_feed,
+}
+
+fn points_feed(blocks: Size = 20) -> Feed {
+  feed_of(List.filled_by(blocks, n => padded("Points: {n}")))
+}
+
+// Silence, but for this bit of the first payload.
+fn click_feed(bit: Size = 8 * 180, blocks: Size = 20) -> Feed {
+  var payloads = List.filled(blocks, padded([]))
+  payloads[0][bit / 8] = u8(1) << (bit % 8)
+  feed_of(payloads)
+}
+
+fn span(first: Int, end: Int) -> List<Int> { List.filled_by(end - first, n => first + n) }
+
+// The frames with these numbers arrive, and then the closing one.
+fn expect_flags(feed: Feed, arrivals: [Int], flagged: [Int], error_rate: F64 = 0.0) {
+  var frames = arrivals.map(n => feed.frames[n]) + [feed.closing_frame]
+  _ = add_noise(edit frames, error_rate, seed: 1)
+  for n, block in decode_to_end(frames, Decoder.new()) {
+    match block.payload {
+      :clean(bytes) => expect not flagged.has(n) and bytes == feed.payloads[arrivals[n]]
+      :flagged(_) => expect flagged.any(named => (n - named).abs() <= 4)
+    }
+  }
+}
+
+test "dropped or replayed frames of padded payloads are flagged" {
+  (arrivals, flagged) = each(
+    (span(0, 10) + span(11, 20), [9, 10]),
+    (span(0, 10) + span(15, 20), [9, 10]),
+    (span(0, 12) + span(5, 20), [11, 12]),
+  )
+  expect_flags(points_feed(), arrivals, flagged, each(0.0, 0.003))
+}
+
+test "a gap of up to 100 frames is flagged, in silence too" {
+  set_time_limit(120s)
+  gap = each(1..101)
+  feed = if each(false, true) { steady_feed(20 + gap, 0) } else { points_feed(20 + gap) }
+  expect_flags(feed, span(0, 10) + span(10 + gap, 20 + gap), [9, 10])
+}
+
+test "a repeated frame is flagged, whether or not it takes another's place" {
+  error_rate = each(0.0, 0.003)
+  expect_flags(click_feed(), span(0, 8) + [7] + span(9, 20), [7, 8, 9], error_rate)
+  expect_flags(points_feed(), span(0, 10) + [9] + span(11, 20), [9, 10, 11], error_rate)
+  expect_flags(points_feed(), span(0, 8) + span(7, 20), [7, 8], error_rate)
+}
+
+test "with nothing lost, those feeds come out clean and need no correction" {
+  feed = each(points_feed(), click_feed(), steady_feed(20, 0))
+  blocks = decode_to_end(feed.frames + [feed.closing_frame], Decoder.new())
+  expect are_exact(blocks, feed) and blocks.all(block => block.statistics.corrected_bits == 0)
+}
+
+test "a decoder can tune in partway through padded payloads" {
+  feed = points_feed()
+  blocks = decode_to_end(feed.frames[7..] + [feed.closing_frame], Decoder.new())
+  expect are_flagged(blocks[..1])
+  for n in 3..=12 {
+    expect blocks[n].payload == :clean(padded("Points: {n + 7}"))
+  }
+}
