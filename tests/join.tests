@@ -1,8 +1,9 @@
 // A join is where a frame isn't the one that was sent after the frame before it.
 
-import ../staircase { Decoder }
+import ../staircase { Decoder, SweepLimit, payload_size }
 import ./helpers {
-  Feed, add_noise, are_exact, are_flagged, decode_to_end, feed_of, padded, steady_feed,
+  Content, Feed, Noise, add_noise, are_exact, are_flagged, decode_to_end, feed_of, feed_with,
+  padded, random_feed, steady_feed,
 }
 
 fn points_feed(blocks: Size = 20) -> Feed {
@@ -65,5 +66,52 @@ test "a decoder can tune in partway through padded payloads" {
   expect are_flagged(blocks[..1])
   for n in 3..=12 {
     expect blocks[n].payload == :clean(padded("Points: {n + 7}"))
+  }
+}
+
+const drawn_blocks = 24
+
+type Bit = Int where 0 <= it < 8 * payload_size
+type Program = points | click(Bit) | tone | other(Content)
+
+fn Program.feed(self, seed: Int) -> Feed {
+  match self {
+    :points => points_feed(drawn_blocks)
+    :click(bit) => click_feed(bit, drawn_blocks)
+    :tone => feed_of(List.filled(drawn_blocks, random_feed(seed, 1).payloads[0]))
+    :other(content) => feed_with(content, drawn_blocks, seed)
+  }
+}
+
+type Frames = Int where 0 <= it <= drawn_blocks / 2
+type Wait = Int where 1 <= it <= 10
+
+// Frames that arrive in the order that they were sent.
+data Run { first: Frames, length: Frames }
+
+test "wherever frames are joined, both blocks are flagged and no block is clean but wrong" (
+  program: Program,
+  runs: [Run; 3],
+  delay: Wait,
+  max_sweeps: SweepLimit,
+  noise: Noise,
+  seed: u8,
+) {
+  feed = program.feed(seed)
+  sent = feed.frames + [feed.closing_frame]
+  arrivals = runs.flat_map(run => span(run.first, run.first + run.length)) + [drawn_blocks]
+  var frames = arrivals.map(n => sent[n])
+  _ = add_noise(edit frames, noise.error_rate, seed)
+
+  // A join has the index of the block after it. Tuning in partway makes one too.
+  joins = span(0, arrivals.size).filter(n => arrivals[n] != (arrivals.get(n - 1) else -1) + 1)
+  for n, block in decode_to_end(frames, Decoder.new(delay, max_sweeps)) {
+    match block.payload {
+      :clean(bytes) => {
+        expect not joins.has(n) and not joins.has(n + 1)
+        expect bytes == feed.payloads[arrivals[n]]
+      }
+      :flagged(_) => expect noise != :quiet or joins.any(join => join - 3 <= n < join + 3)
+    }
   }
 }
