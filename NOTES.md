@@ -1,7 +1,7 @@
 # Notes
 
 ## Open questions
-None.
+- Is it acceptable that a bare decoder can miss a gap or a replay of an exact multiple of 2,046 frames, or a switch to the same place in a nearly identical feed? A frame has no room for a number or a name, so I took both as limits, which README.md gives. A stream has neither.
 
 ## Rules that must always hold
 1. What I send is what comes out, unless the fiber's noise is more than the code can correct.
@@ -18,6 +18,7 @@ None.
 12. Whatever my feed holds, it comes out of a stream whole and exact over a fiber with no errors.
 13. Once a flush returns, every byte that I've given is in a frame that I've been handed.
 14. A feed that I never flush comes out in full blocks, but for its last, and over a fiber with no errors its reports and their timing are those from before there was a flush.
+15. Within README.md's limits, a dropped or repeated frame never gives me a clean block that differs from its frame's payload.
 
 ## Other rules
 - Frames needn't interoperate with ITU-T G.709.2, whose code is similar.
@@ -27,12 +28,12 @@ None.
 - A correction that points partly into a released block is rejected whole. So a block that left with errors also flags the next one.
 - A correction of three bits is held back if the crossing check of any of them is resolved, since the row probably has five errors or more. But a row that has been corrected may be wrong itself, so after each correction of its own it holds back only one.
 - A frame's sweeps stop at the sweep limit, or once a round of eight leaves no fewer checks unresolved than the round before. Rows that are still waiting are visited with the next frame.
-- A bare decoder may tune in at any frame. Its indexes count from there, and its first few blocks are flagged, unless the feed has been silent from its start.
-- A frame that never arrives isn't noticed as missing by a bare decoder: later indexes are one lower, and the blocks around the gap are flagged, unless the frames there repeat, as in a feed that has been silent from its start.
+- A bare decoder may tune in at any frame. Its indexes count from there, and its first few blocks are flagged, as after any join.
+- A bare decoder's indexes count the frames that arrive, so they're one lower after a frame that never does. It flags the gap, but can't tell how long it was.
 - The closing frame's parity has only its rows to protect it. At an error rate of 0.004, that flags the last block of about one feed in 250.
 - After `finish` or `abandon`, the encoder or decoder starts a new feed, from index 0.
 - `corrected_bits` counts parity bits too, and leaves out a correction that was undone.
-- The blank block before a feed counts as released, so block 0 can have `rejected_corrections`.
+- The lead-in, a block before the feed that's never sent, counts as released, so block 0 can have `rejected_corrections`.
 
 A stream has these too:
 - An alarm waits its turn behind the blocks that are held, so it comes `delay` frames after the bytes that caused it.

@@ -52,9 +52,13 @@ With these calls, the caller pads the last payload, and finds where frames begin
 
 **Swapped polarity is flagged.** A frame that arrives with every bit inverted gives a flagged block, on time, with or without noise on top, and for a receiver that never sees an upright frame too. The decoder doesn't turn such frames back, but recovers when the polarity is put right. Payloads that really are the inverses of others come out clean.
 
+**A lost or repeated frame is flagged.** Wherever a frame isn't the one that was sent after the frame before it, the blocks on both sides of that join are flagged, and the decoder then recovers. That goes for padded, steady and silent payloads too, with or without noise, since the parity changes from frame to frame even if the payloads don't.
+
 **Clean means that every check passed,** and not that the bytes are surely yours. These can still get past as clean:
 - **Well-formed frames in the wrong place.** A frame carries no number and doesn't name its feed. So a stretch of another feed, or a replay of this one, is flagged only around the joins.
-- **A receiver that repeats its last frame,** if the encoder could have repeated that frame too, as it does in a feed that has been silent from its start, and for some other steady payloads. For the same reason, frames that go missing from such a stretch raise no flag.
+- **A join that skips or goes back an exact multiple of 2,046 frames,** which is 67 MB. The parity's own pattern comes round in that time, so only the payloads can show such a join. If they're padded, steady or silent, it may raise no flag, and the block before it may be given the bytes of the one that it stands in for. Tuning in that far into such a feed may raise no flag either.
+- **A join to the same place in another feed,** or a multiple of 2,046 frames from it, if the two feeds' payloads are nearly alike. Every feed has the same pattern, so this can do the same harm.
+- **Payloads that were worked out to cancel that pattern.** They can hide any join, even a repeated frame.
 - **Errors that come near other codewords,** which the decoder then completes. Thirty can be enough, with five in each of six rows, in just the right places.
 - **Noise that turns a stuck frame into a well-formed one.** That takes payloads that were worked out to bring a frame within a few bits of a stuck one, and then noise on just those bits.
 - **An inverted frame that can't be compared with either neighbor,** as when a receiver tunes in at it and the next is lost, or when noise hits nearly all of their codewords. That takes payloads that were worked out to hide it.
@@ -227,6 +231,7 @@ In all these proofs, a codeword is a word whose bits' signatures cancel, by `bch
 - **The signatures are those of a BCH code.** Frames are unmasked and divided by the textbook generator polynomial.
 - **Which rows are visited, and which corrections are held back.** So are the counts `rows_decoded` and `rejected_corrections`. plain/ has an encoder, a decoder and a fiber that go one bit at a time. Their frames, blocks, statistics and errors are compared with the real ones', with and without AVX-512. slow/every_check.stet, which the gate doesn't run, compares the two locators on every check.
 - **An outage with noise on top is flagged, and the decoder recovers.** Outages are drawn with random places, lengths, delays and payloads.
+- **Both blocks at a join are flagged, no block near it is clean but wrong, and the decoder recovers.** Joins are drawn with random places, payloads, delays, sweep limits and noise. Every gap from 1 to 2,045 frames is tried in four padded, steady and silent feeds, with no noise and at 0.003. In silence, a join between any two of the 2,046 places leaves at least 16 rows that can't be corrected.
 - **An inverted frame is flagged under heavier noise than the proof covers, and the decoder recovers.** Swaps are drawn with random places, lengths, delays, sweep limits and payloads, at error rates up to 0.0046.
 - **A stream comes out whole and on time over a sound link, however it's cut.** That includes feeds that are flushed at drawn places, a feed that was worked out to forge markers and ends, one of 2,000 blocks at an error rate of 0.0046, and one of 4.6 GB at 0.003. A receiver that raised only alarms would pass every proof.
 - **A stream recovers from mishaps, its clean blocks are the sender's, and its end and alarms are the right ones.** Mishaps are drawn with random kinds, places and lengths, singly and several at once. A flushed feed is given a few fixed ones.

@@ -10,6 +10,7 @@ import ./layout {
   block_bit, carries, check_of_column, check_of_row, frame_bit, frame_size, payload_size,
   row_payload_size, row_size, side,
 }
+import ./lead_in
 import ./rows { group_size }
 import ./vectors { Halves, Words, as_halves, bit_in, halves, halves_as_bytes, load, words }
 import ./weight
@@ -38,10 +39,8 @@ pub spec fn is_frame_for(frame: [u8], payload: [u8], previous: [u8]) -> Bool {
 pub fn Encoder.new() -> Encoder {
   claim result.last_frame.is_empty()
 
-  proof layout.blank_columns()
-  proof weight.blank_is_even()
-  proof bch.parities_add(0, 0)
-  Encoder { parities: [0; side], last_frame: proof_only([]) }
+  proof weight.lead_in_is_even()
+  Encoder { parities: lead_in.columns.parities, last_frame: proof_only([]) }
 }
 
 // Returns the frame to send for the feed's next `payload_size` bytes.

@@ -45,7 +45,7 @@ pub spec fn count_failed(previous: Block, block: Block) -> Int {
 // Every frame that has arrived, and each block that has left.
 pub spec data History { frames: List<List<u8>>, gone: List<Departure> }
 
-// The block with this index, as it left. Before the feed there's a blank one.
+// The block with this index, as it left. Before the feed there's the lead-in.
 pub spec fn History.block(self, index: Int) -> Block {
   if 0 <= index < @gone.size {
     @gone[index].block

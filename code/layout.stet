@@ -5,6 +5,11 @@
 // All zeros is a codeword, so a dark fiber would pass every check. To make it fail them, a frame's
 // parity is XORed with a mask. The mask is the same for every frame, so that a receiver can tune in
 // anywhere.
+//
+// Before a feed's first block comes the lead-in, which is never sent. Its payload is zeros, and its
+// parity is noise. The last 32 rows of each block make codewords with the parity of the one before,
+// so that noise is handed on for ever, and takes 2,046 frames to come round. However alike the
+// payloads are, a frame that's out of its place then fails those rows by far too much to correct.
 
 part proofs/layout
 
@@ -18,8 +23,10 @@ pub const row_payload_size = row_size - bch.parity_bits / 8
 pub const frame_size = side * row_size
 pub const payload_size = side * row_payload_size
 
-// What's XORed with the parity of each row.
-pub const masks = list_masks()
+// What's XORed with the parity of each row, and the parity of each row of the lead-in. The masks
+// have to have an odd number of ones in all, and the lead-in an even number. See weight.stet.
+pub const masks = list_noise(2_463_534_242)
+pub const lead_in = list_noise(88_675_123)
 
 // A payload or a frame had `actual` bytes.
 pub data WrongSize { expected: Size, actual: Size }
@@ -48,9 +55,13 @@ pub spec fn mask_bit(row: Int, column: Int) -> Bool {
 }
 
 // A bit of a frame's block, which is what's left when the mask is taken off. An empty frame stands
-// for the blank block that comes before a feed.
+// for the lead-in.
 pub spec fn block_bit(frame: [u8], row: Int, column: Int) -> Bool {
-  not frame.is_empty() and frame_bit(frame, row, column) != mask_bit(row, column)
+  if frame.is_empty() {
+    return 0 <= row < side and has_bit(lead_in[row], column - payload_columns)
+  }
+
+  frame_bit(frame, row, column) != mask_bit(row, column)
 }
 
 // What a row of a frame's block adds to its codeword's check.
@@ -128,10 +139,9 @@ fn blank_byte(row: Int, n: Int) -> u8 {
   if n < row_payload_size { 0 } else { u8.wrap(masks[row] >> (8 * (n - row_payload_size))) }
 }
 
-// Marsaglia's xorshift32, from his own seed. The masks have to have an odd number of ones in all.
-// Every block has an even number, so no payload can then make a frame all zeros or all ones.
-fn list_masks() -> [u32; side] {
-  var listed = [u32(0); side], state: u32 = 2_463_534_242
+// Marsaglia's xorshift32. Both seeds are his own.
+fn list_noise(seed: u32) -> [u32; side] {
+  var listed = [u32(0); side], state = seed
   for row in 0..side {
     state ^= state <<% 13
     state ^= state >> 17

@@ -1,20 +1,21 @@
 // Why no payload makes a frame of all zeros or all ones. Every codeword has an even number of ones,
-// so each block has as even a number as the blank one before the feed. The mask has an odd number.
+// so each block has as even a number as the lead-in. The mask has an odd number.
 
 import ./bch { Check }
 import ./blocks { are_linked }
 import ./layout {
   block_bit, check_of_column, check_of_row, frame_bit, frame_size, is_stuck, mask_bit, masks, side,
 }
+import ./lead_in
 
 // Whether a frame's block has an even number of ones.
 pub spec fn is_even(frame: [u8]) -> Bool { not is_odd_by_rows(frame, side, side) }
 
-pub proof fn blank_is_even() {
+pub proof fn lead_in_is_even() {
   claim is_even([])
 
   rows_or_columns([], side)
-  blank_weight(side)
+  prove not lead_in_weight.is_odd
 }
 
 pub proof fn next_is_even(previous: [u8], frame: [u8]) {
@@ -85,13 +86,21 @@ proof fn rows_or_columns(frame: [u8], columns: Int) {
   }
 }
 
-proof fn blank_weight(columns: Int) {
-  require 0 <= columns <= side
-  decreases columns
-  claim not is_odd_by_columns([], columns)
+// The build counts the lead-in's ones.
+type LeadInWeight { is_odd: Bool }
+  claim @is_odd == is_odd_by_columns([], side)
 
-  layout.blank_columns()
-  if columns > 0 { blank_weight(columns - 1) }
+const lead_in_weight = weigh_lead_in()
+
+fn weigh_lead_in() -> LeadInWeight {
+  var is_odd_so_far = false
+  for column, check in lead_in.columns.checks {
+    invariant is_odd_so_far == is_odd_by_columns([], column)
+
+    is_odd_so_far = is_odd_so_far != ((check >> 30) & 1 != check >> 31)
+  }
+
+  LeadInWeight { is_odd: is_odd_so_far }
 }
 
 proof fn linked_weights(previous: [u8], frame: [u8], count: Int) {

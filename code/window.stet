@@ -9,6 +9,7 @@ import ./blocks { Block, check_of_codeword, running_check }
 import ./corrections { Flips, Log, Proposal, is_flipped, next_rows, own_rows }
 import ./history { Departure, History, are_flawless, checks_between }
 import ./layout { side }
+import ./lead_in
 import ./polarity
 import ./received { Received }
 import ./report { Released, Statistics }
@@ -148,14 +149,13 @@ pub fn Window.new() -> Window {
   var checks = List<Check>()
   checks.reserve_exact(usual_check_count)
   checks.grow_to(2 * side, unknown)
-  proof layout.blank_columns()
   Window {
     slots: [],
     checks,
     touched: List.filled(2 * mark_words, u64(0)),
     standings: List.filled(2 * side, Standing.uncorrected),
     start: 0,
-    column_checks: [0; side],
+    column_checks: lead_in.columns.checks,
     scratch: sweep.Scratch.new(),
     flips: Flips.new(),
     spare_log: Log.new(),

@@ -1,5 +1,6 @@
 import random
-import ../tests/helpers { blank_block, flip, masked }
+import ../plain/codec { lead_in }
+import ../tests/helpers { flip, masked }
 import ./corrections { flips_in, is_folded, next_rows, own_rows }
 import ./encoder { Encoder }
 
@@ -49,7 +50,7 @@ fn run_steps(seed: Int, steps: [Step]) -> Window {
   var rng = random.new(seed), encoder = Encoder.new(), window = Window.new(), is_closed = false
 
   // The last block that was released and those that are held, without the window's logged flips.
-  var blocks: List<List<u8>> = [blank_block()], released_bits = blank_block()
+  var blocks: List<List<u8>> = [lead_in], released_bits = lead_in
   for step in steps {
     match step {
       :admit(_) | :dispute | :close(_) if is_closed => {}

@@ -7,12 +7,13 @@ import ../code/report { Released, Statistics }
 const side = 512
 const frame_size = side * side / 8
 
-const mask = list_mask()
+const mask = noisy_parity(2_463_534_242)
+pub const lead_in = noisy_parity(88_675_123)
 const inverted_checks = list_inverted_checks()
 
 pub type Encoder { previous: List<u8> }
 
-pub fn Encoder.new() -> Encoder { Encoder { previous: blank() } }
+pub fn Encoder.new() -> Encoder { Encoder { previous: lead_in } }
 
 pub fn Encoder.encode(edit self, payload: [u8]) -> List<u8> {
   var bits = blank()
@@ -27,14 +28,14 @@ pub fn Encoder.encode(edit self, payload: [u8]) -> List<u8> {
 
 pub fn Encoder.finish(edit self) -> List<u8> {
   closing_frame = @encode(List.filled(60 * side, u8(0)))
-  @previous = blank()
+  @previous = lead_in
   closing_frame
 }
 
 type Slot {
-  frame: List<u8> = mask,
+  frame: List<u8> = xor(lead_in, mask),
   is_swapped: Bool = false,
-  bits: List<u8> = blank(),
+  bits: List<u8> = lead_in,
   checks: List<Check> = List.filled(side, u32.max_value()),
   touched: List<Bool> = List.filled(side, true),
 
@@ -208,8 +209,8 @@ fn list_inverted_checks() -> List<Check> {
   )
 }
 
-fn list_mask() -> List<u8> {
-  var bytes = blank(), state: u32 = 2_463_534_242
+fn noisy_parity(seed: u32) -> List<u8> {
+  var bytes = blank(), state = seed
   for row in 0..side {
     state ^= state <<% 13
     state ^= state >> 17

@@ -1,5 +1,7 @@
-import ../staircase { Encoder, WrongSize, frame_size, payload_size }
-import ./helpers { bit_at, feed_of, random_feed }
+import ../code/layout
+import ../plain/codec { lead_in }
+import ../staircase { Encoder, WrongSize, payload_size }
+import ./helpers { bit_at, random_feed }
 
 fn polynomial_product(factors: [Int]) -> Int {
   var product = 1
@@ -37,7 +39,7 @@ fn is_codeword(previous: [u8], frame: [u8], row: Int) -> Bool {
 }
 
 // A blank block has no parity of its own, so its frame is just the mask.
-fn mask() -> List<u8> { feed_of([]).closing_frame }
+fn mask() -> List<u8> { layout.blank_frame() }
 
 fn unmasked(frame: [u8]) -> List<u8> {
   var bytes = mask()
@@ -60,7 +62,7 @@ test "every frame has an odd number of ones, so none is all zeros or all ones" (
 
 test "each row makes a codeword with a column of the block before" {
   feed = random_feed(1, 3)
-  frames = [List.filled(frame_size, u8(0))] + (feed.frames + [feed.closing_frame]).map(unmasked)
+  frames = [lead_in] + (feed.frames + [feed.closing_frame]).map(unmasked)
   for n in 1..frames.size {
     for row in 0..512 { expect is_codeword(frames[n - 1], frames[n], row) }
   }

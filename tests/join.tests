@@ -69,6 +69,13 @@ test "a decoder can tune in partway through padded payloads" {
   }
 }
 
+// README.md warns of this. Every feed has the same lead-in.
+test "a join to the same place in a nearly identical feed can pass for noise" {
+  (own, other) = (points_feed(), feed_of(points_feed(21).payloads[1..].list()))
+  blocks = decode_to_end(own.frames[..1] + other.frames[1..] + [other.closing_frame], Decoder.new())
+  expect blocks[0].payload == :clean(padded("Points: 1"))
+}
+
 const drawn_blocks = 24
 
 type Bit = Int where 0 <= it < 8 * payload_size

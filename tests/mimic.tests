@@ -5,9 +5,9 @@ import random
 import ../code/bch { Check }
 import ../code/layout { side }
 import ../plain/codec as plain
-import ./helpers { blank_block, flip, masked }
+import ./helpers { blank_block, flip, masked, steady_feed }
 
-// It takes this many blocks to steer the encoder from its blank start.
+// It takes this many blocks to steer the encoder from its start.
 pub const mimic_index = 63
 
 // Returns the payloads up to the one whose frame has nearly every byte set to `level`.
@@ -62,6 +62,9 @@ fn check_of(positions: [Int]) -> Check {
 
 // The last of these payloads is sent as this block, which has to have an even number of ones.
 fn payloads_that_reach(take wanted: List<u8>) -> List<List<u8>> {
+  // Blocks add up, so the payloads have to make the difference from what silence would send.
+  for n, byte in masked(steady_feed(mimic_index + 1, 0).frames[mimic_index]) { wanted[n] ^= byte }
+
   var payloads = List<List<u8>>()
   for _ in 0..=mimic_index {
     payloads.push(wanted.chunks(64).map(row => copy row[..60]).flatten())

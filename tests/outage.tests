@@ -154,20 +154,26 @@ test "no block is clean but wrong when an outage covers only part of a frame" (
   expect clean_but_wrong(receive(feed, [], delay, noise.error_rate), feed) == []
 }
 
-// README.md warns of this. Nothing in a frame says which feed it's from, or where it belongs.
+// README.md warns of this. Nothing in a frame says which feed it's from.
 // Blocks 6 and 13 go either way, depending on whether a row at the join is wrongly corrected.
-test "another feed's frames, or a repeated frame of silence, are only flagged at the joins" {
+test "another feed's frames are only flagged at the joins" {
   var feed = counting_feed(20)
-  other = each(random_feed(1, 20).frames, List.filled(20, steady_feed(1, 0).frames[0]))
+  other = each(random_feed(1, 20), steady_feed(20, 0)).frames
   for n in 5..15 { feed.frames[n] = other[n] }
   blocks = receive(feed, [])
   expect are_flagged(blocks[4..6]) and are_flagged(blocks[14..16])
   expect clean_but_wrong(blocks[7..13], feed) == [7, 8, 9, 10, 11, 12]
 }
 
-test "a frame that's missing from silence shows, unless the feed has always been silent" {
+test "a frame of silence that's repeated is flagged throughout" {
+  var feed = counting_feed(20)
+  for n in 5..15 { feed.frames[n] = steady_feed(1, 0).frames[0] }
+  expect are_flagged(receive(feed, [])[4..16])
+}
+
+test "a frame that's missing from silence shows, even if the feed has always been silent" {
   sound = each(0, 2)
   frames = feed_of(random_feed(1, sound).payloads + steady_feed(20, 0).payloads).frames
   blocks = decode(frames[..10] + frames[11..], delay: 6)
-  expect flagged_indexes(blocks) == if sound == 0 { [] } else { [9, 10] }
+  expect flagged_indexes(blocks) == [9, 10]
 }

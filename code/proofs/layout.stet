@@ -21,12 +21,6 @@ pub proof fn stuck_is_no_distance(frame: [u8]) {
   count_ones_of(frame)
 }
 
-pub proof fn blank_columns() {
-  claim every column in 0..side { check_of_column([], column) == 0 } by {
-    bch.empty_check(0, side, row => block_bit([], row, column))
-  }
-}
-
 pub proof fn carried_bits(frame: [u8], payload: [u8]) {
   require payload.size == payload_size, carries(frame, payload)
   claim every row in 0..side {

@@ -1,0 +1,2 @@
+#!/bin/sh
+exec trials/run.sh every_join
