@@ -1,7 +1,10 @@
 // A receiver that's on before the sender, and hears something else first.
 
-import ../stream { Receiver, Report, block_size }
-import ./streams { at, outcome_of, random_bytes, reports_of, stream_of, whole, with_noise }
+import ../stream { Receiver, Report, block_size, frame_size }
+import ./helpers { Noise }
+import ./streams {
+  Distance, at, outcome_of, random_bytes, reports_of, stream_of, whole, with_noise,
+}
 
 fn other_stream(blocks: Size) -> List<u8> {
   stream_of(random_bytes(blocks * block_size, seed: 2), name: 8)
@@ -36,4 +39,57 @@ test "a stream comes out whole and on time after darkness, noise or another feed
 test "so does a feed of one block, after one stray byte" {
   reports = reports_of(concat([[0], stream_of("hello")]))
   expect outcome_of(from_first_block(reports), "hello") == whole(1)
+}
+
+type Earlier = stuck(u8, Distance) | noise(Distance) | other_feed(Distance, Distance)
+type History = List<Earlier> where it.size <= 3
+type Blocks = Int where 0 <= it <= 8
+type ShortDelay = Int where 1 <= it <= 8
+
+fn Earlier.bytes(self) -> List<u8> {
+  match self {
+    :stuck(byte, size) => List.filled(size.bytes(), byte)
+    :noise(size) => random_bytes(size.bytes())
+    :other_feed(from, size) => copy other_stream(3)[from.bytes()..].first_items(size.bytes())
+  }
+}
+
+// Returns the clean blocks that each frame's last byte brings, and expects no others.
+fn timeline(stream: [u8], take receiver: Receiver) -> List<List<Report>> {
+  var blocks = List<List<Report>>(), has_ended = false
+  for frame in stream.chunks(frame_size) {
+    reports = receiver.push(frame[..frame_size - 1])
+    expect not reports.any(report => report is :block(_))
+    last = receiver.push(frame[frame_size - 1..])
+    blocks.push(last.filter(report => report is :block(_)))
+    has_ended |= (reports + last).last() is some(:end(_))
+  }
+
+  expect has_ended
+  blocks
+}
+
+test "whatever came first, a stream gives the same clean blocks at the same bytes" (
+  history: History,
+  blocks: Blocks,
+  delay: ShortDelay,
+  noise: Noise,
+) {
+  set_time_limit(120s)
+  stream = with_noise(stream_of(random_bytes(blocks * block_size)), noise.error_rate)
+  var receiver = Receiver.new(7, delay)
+  _ = receiver.push(with_noise(history.flat_map(earlier => earlier.bytes()), noise.error_rate))
+  expect timeline(stream, receiver) == timeline(stream, Receiver.new(7, delay))
+}
+
+test "so it does after another feed that broke off in or near a marker" {
+  set_time_limit(120s)
+  (other, stream) = (other_stream(2), stream_of("hello"))
+  for frame in 0..3 {
+    for cut in max(at(frame) - 70, 0)..at(frame) + 70 {
+      var receiver = Receiver.new(7, delay: 1)
+      reports = receiver.push(other[..cut]) + receiver.push(stream)
+      expect outcome_of(from_first_block(reports), "hello") == whole(1)
+    }
+  }
 }

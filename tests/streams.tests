@@ -21,6 +21,20 @@ pub fn stream_of(feed: [u8], name: u32 = 7, piece_size: Size = 1 << 40) -> List<
 // Where this frame begins.
 pub fn at(frame: Int) -> Int { frame * frame_size }
 
+type Frames = Int where 0 <= it <= 3
+type Margin = Int where -130 <= it <= 130
+type Offset = Int where 0 <= it < frame_size
+
+// A drawn number of bytes. Most of what can go wrong is within a marker or two of a frame's edge.
+pub type Distance = near_edge(Frames, Margin) | anywhere(Frames, Offset)
+
+pub fn Distance.bytes(self) -> Size {
+  match self {
+    :near_edge(frames, margin) => (at(frames) + margin).abs()
+    :anywhere(frames, offset) => at(frames) + offset
+  }
+}
+
 pub fn spliced(stream: [u8], from: Int, to: Int, instead: [u8] = []) -> List<u8> {
   concat([stream[..from], instead, stream[to..]])
 }
