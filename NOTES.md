@@ -19,6 +19,7 @@
 13. Once a flush returns, every byte that I've given is in a frame that I've been handed.
 14. A feed that I never flush comes out in full blocks, but for its last, and over a fiber with no errors its reports and their timing are those from before there was a flush.
 15. Within README.md's limits, a dropped or repeated frame never gives me a clean block that differs from its frame's payload.
+16. A stream that arrives whole, with no errors, comes out whole, whatever the receiver heard first, short of a forgery or a feed with its name.
 
 ## Other rules
 - Frames needn't interoperate with ITU-T G.709.2, whose code is similar.
@@ -37,7 +38,7 @@
 
 A stream has these too:
 - An alarm waits its turn behind the blocks that are held, so it comes `delay` frames after the bytes that caused it.
-- Bytes that come before a feed's first frame are a mishap like any other, so a receiver that's listening before the sender starts misses the first few blocks.
+- A feed's start is known by its first frame's marker. If that's wiped out, any earlier bytes are a mishap like any other, and cost the first few blocks.
 - A frame whose marker is wiped out is still decoded, if it's in step with the frame before. If its block isn't clean, the alarm is for no frames found.
 - A block that passes the code but not its checksum raises the alarm for a flagged block, with no unresolved checks in its statistics.
 - Another feed is named once one of its blocks is clean, or by its end. Its blocks around a join are reported as flagged.

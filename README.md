@@ -112,6 +112,8 @@ fn main() {
 
 How the bytes are cut into pieces changes nothing. On a sound link, heard from its start, block n comes out with the last byte of frame n + delay, and the rest with the stream's last byte. stream/format.stet describes the format.
 
+**The receiver can be on first.** A stream that's heard from its first byte gives the same clean blocks, at the same bytes of the stream, after darkness, noise, or all or part of a feed with another name. The alarms for those earlier bytes come ahead of block 0. This rests on the first frame's marker, which a burst can wipe out. Noise at the code's limit hides about one in 4 billion.
+
 **Trouble is never silent.** After the first `delay` frames' worth of bytes, each frame's worth brings a report. The receiver has no clock, so if the bytes stop coming, that's for you to notice.
 
 **A mishap costs a few blocks.** Bytes may be dropped, added, repeated, stuck, inverted or replaced by another feed's. At the default settings and error rates up to 0.003, that ordinarily costs at most 4 blocks before the frames that it touches, and 8 after. Of 40,000 random mishaps at 0.003, four cost 4 before, and none cost more than that, or more than 3 after. Blocks are scrambled, so silence and recordings of streams fare like any other feed. A slip of part of a byte raises alarms until the fiber slips back.
@@ -119,7 +121,7 @@ How the bytes are cut into pieces changes nothing. On a sound link, heard from i
 **These can still fool a stream:**
 - **Another feed with the same name.** Its blocks come out as yours, and its end ends your feed, unless their turn has passed. If it's ahead of yours, your blocks' turns count as passed until they catch up.
 - **Errors that fool the code,** if the block also passes its 32-bit checksum, as about one in 4 billion would.
-- **A feed that was worked out to undo the scrambling.** Its frames can show false markers and ends. They do no harm on a sound link that's heard from its start, but after a mishap they can keep the receiver out of step, or end the feed early.
+- **A feed that was worked out to undo the scrambling.** Its frames can show false markers and ends. They do no harm on a sound link that's heard from its start, with nothing before it. But after a mishap or earlier bytes, they can keep the receiver out of step, or end the feed early.
 - **Tampering.** Anyone can make a stream that passes.
 
 **Speed.** Build the benchmark with `stet build bench/stream.stet -o tmp/stream`, and run `tmp/stream 100000`. At best, a block takes this many microseconds, beside the bare calls on the same machine:
@@ -234,6 +236,7 @@ In all these proofs, a codeword is a word whose bits' signatures cancel, by `bch
 - **Both blocks at a join are flagged, no block near it is clean but wrong, and the decoder recovers.** Joins are drawn with random places, payloads, delays, sweep limits and noise. Every gap from 1 to 2,045 frames is tried in four padded, steady and silent feeds, with no noise and at 0.003. In silence, a join between any two of the 2,046 places leaves at least 16 rows that can't be corrected.
 - **An inverted frame is flagged under heavier noise than the proof covers, and the decoder recovers.** Swaps are drawn with random places, lengths, delays, sweep limits and payloads, at error rates up to 0.0046.
 - **A stream comes out whole and on time over a sound link, however it's cut.** That includes feeds that are flushed at drawn places, a feed that was worked out to forge markers and ends, one of 2,000 blocks at an error rate of 0.0046, and one of 4.6 GB at 0.003. A receiver that raised only alarms would pass every proof.
+- **What came before a stream changes none of its clean blocks.** Stuck bytes, noise and parts of another feed are drawn, and another feed is cut at each byte around its markers.
 - **A stream recovers from mishaps, its clean blocks are the sender's, and its end and alarms are the right ones.** Mishaps are drawn with random kinds, places and lengths, singly and several at once. A flushed feed is given a few fixed ones.
 - **A stream is received at least half as fast as bare frames,** at 0.003, in pieces of a frame or of 1,316 bytes.
 - **The simulated fiber.** Nothing is proved of it, including that it doesn't panic.

@@ -2,6 +2,7 @@
 //
 // Every frame goes through the same decoder, even one that's plainly not the feed's. So after the
 // first `delay`, each frame brings a report, and the reports are in the order of their frames.
+// The decoder starts again at any feed's first block, which nothing before it has a bearing on.
 
 import ../code/decoder { Decoder, Delay, SweepLimit }
 import ../code/layout { frame_size, payload_size }
@@ -15,14 +16,19 @@ import ./tally { Tally }
 pub type Follower {
   decoder: Decoder,
 
-  // What was seen to be wrong with each frame that the decoder holds, oldest first.
+  // Blocks that have left the decoder, and wait their turn. It gives up all that it holds when it
+  // starts again, and those are the reports for the frames that it then takes to fill.
+  waiting: List<code.Released>,
+
+  // What was seen to be wrong with the frame of each block that's waiting or held, oldest first.
   causes: List<Alarm?>,
   tally: Tally,
 
   // Whether the feed has ended or been abandoned.
   pub readonly is_over: Bool,
 }
-  claim @causes.size == @decoder.held() and @causes.size <= @decoder.delay
+  claim @causes.size == @waiting.size + @decoder.held() and @causes.size <= @decoder.delay
+  claim every block in @waiting { block.bytes().size == payload_size }
   claim if @is_over { @causes.is_empty() }
 
 pub spec fn Follower.next(self) -> Int { @tally.next() }
@@ -35,6 +41,7 @@ pub fn Follower.new(name: Name, delay: Delay, max_sweeps: SweepLimit) -> Followe
 
   Follower {
     decoder: Decoder.new(delay, max_sweeps),
+    waiting: [],
     causes: [],
     tally: Tally.new(name),
     is_over: false,
@@ -52,19 +59,22 @@ pub fn Follower.push(edit self, frame: Frame) -> List<Report> {
   var cause: Alarm? = if frame.marker is none { :no_frames } else { none }
 
   // A block's marker is believed, since its bytes could be made to look like an end.
-  if frame.marker != :block and read_end(frame.bytes) is some(end) {
+  if frame.marker is none | some(:end) and read_end(frame.bytes) is some(end) {
     if end.name == @tally.name and @try_to_end(frame.bytes, end) is some(reports) { return reports }
 
     cause = if end.name == @tally.name { :turn_passed } else { :other_feed(end.name) }
   }
 
+  if frame.marker == :first_block { @waiting.append(@decoder.abandon()) }
   @causes.push(cause)
   released = @decoder.push(frame.bytes) catch _ {
     prove false  // So this panic is never reached.
     panic("the framer cuts whole frames")
   }
 
-  if take released is some(block) { [@tally.judge(block, @causes.remove(0))] } else { [] }
+  if take released is some(block) { @waiting.push(block) }
+  if @causes.size <= @decoder.delay { return [] }
+  [@tally.judge(@waiting.remove(0), @causes.remove(0))]
 }
 
 // Ends the feed, unless it has had clean blocks that this end doesn't cover. They may still be
@@ -86,9 +96,9 @@ fn Follower.try_to_end(edit self, closing_frame: [u8], end: End) -> List<Report>
     panic("the framer cuts whole frames")
   }
 
-  reports = judge_all(edit tally, blocks, @causes)
+  reports = judge_all(edit tally, @waiting + blocks, @causes)
   if not tally.is_covered_by(end) { return none }
-  self = Follower { decoder, causes: [], tally, is_over: true }
+  self = Follower { decoder, waiting: [], causes: [], tally, is_over: true }
   reports + [:end(end.length)]
 }
 
@@ -98,7 +108,8 @@ pub fn Follower.abandon(edit self) -> List<Report> {
   claim @is_over and not has_end(result) and if old @is_over { result.is_empty() }
 
   @is_over = true
-  judge_all(edit @tally, @decoder.abandon(), replace(edit @causes, []))
+  blocks = replace(edit @waiting, []) + @decoder.abandon()
+  judge_all(edit @tally, blocks, replace(edit @causes, []))
 }
 
 fn judge_all(

@@ -17,7 +17,7 @@ pub const frame_size = marker_size + layout.frame_size
 // code's limit, noise hides one marker in 4 billion. Random bytes pass for one word in 3 billion.
 const most_wrong_bits = 8
 
-// The two kinds begin alike, so that a search tests only one word at most places.
+// All kinds begin alike, so that a search tests only one word at most places.
 const first_word = splitmix.mix(1)
 
 fn marker_word(kind: Kind, n: Int) -> u64 {

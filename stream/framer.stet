@@ -12,10 +12,13 @@ import ./label { Kind }
 // bytes are kept before it, in case some were dropped and it has already begun.
 type Stage = opening(Size) | marked(Kind) | unmarked
 
+// A marker that was cut short can pass for a whole one, with the first bytes of the next. That one
+// is only found once its frame has come, so a marked frame can have a few later bytes behind it.
 pub type Framer { held: List<u8>, stage: Stage }
   claim match @stage {
     :opening(start) => start <= frame_size and start <= @held.size < start + marker_size
-    :marked(_) | :unmarked => marker_size <= @held.size <= frame_size
+    :marked(_) => marker_size <= @held.size < frame_size + marker_size
+    :unmarked => marker_size <= @held.size <= frame_size
   }
 
 // One of the code's frames, and the marker that came before it, if any did.
@@ -29,7 +32,7 @@ pub fn Framer.new() -> Framer {
 
 // The most bytes that it can take to have a whole frame.
 pub spec fn Framer.wanted(self) -> Int {
-  frame_size - @held.size + if @stage is :opening(start) { start } else { 0 }
+  max(frame_size - @held.size + if @stage is :opening(start) { start } else { 0 }, 0)
 }
 
 // Takes bytes until it has a whole frame, and returns how many it took.
@@ -43,8 +46,8 @@ pub fn Framer.fill(edit self, bytes: [u8]) -> Size {
     taken = top_up(edit @held, bytes, start + marker_size)
     if @held.size < start + marker_size { return taken }
 
-    // The search starts at the expected place, and stops short of the last frame's own marker.
-    @stage = lock_on(edit @held, from: max(@held.size - frame_size, 0)) else {
+    // The search starts at the expected place, and stops short of where the last frame began.
+    @stage = lock_on(edit @held, from: max(start + 1 - frame_size, 0)) else {
       @held.remove_range(0, start)
       :unmarked
     }
@@ -58,7 +61,8 @@ pub fn Framer.frame(self) -> Frame? {
   claim (result is not none) == (@wanted() == 0)
 
   if @stage is :opening(_) or @held.size < frame_size { return none }
-  Frame { marker: if @stage is :marked(kind) { kind } else { none }, bytes: @held[marker_size..] }
+  marker: Kind? = if @stage is :marked(kind) { kind } else { none }
+  Frame { marker, bytes: @held[marker_size..frame_size] }
 }
 
 // Goes on from a whole frame to the next.
@@ -88,9 +92,7 @@ fn lock_on(edit held: List<u8>, from: Size) -> Stage? {
 }
 
 fn top_up(edit held: List<u8>, bytes: [u8], size: Size) -> Size {
-  require held.size <= size
-
-  piece = bytes.first_items(size - held.size)
+  piece = bytes.first_items(max(size - held.size, 0))
   held.extend(piece)
   piece.size
 }

@@ -70,3 +70,11 @@ test "a fiber that repeats a marker makes at most two frames for each frame's wo
   bytes = List.filled_by(5 * frame_size, n => unit[n % unit.size])
   expect 5 <= cuts_of(bytes).size <= 10
 }
+
+test "a frame that follows a marker that was cut short is found, and the next is cut on time" {
+  whole = stream(3)
+  bytes = concat([whole[..each(56..=64)], whole[frame_size..]])
+  cuts = cuts_of(bytes)
+  expect cuts.last_items(2).map(cut => cut.number) == [1, 2] and cuts.last()?.at == bytes.size
+  expect cuts_of(bytes, 7) == cuts
+}

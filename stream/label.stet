@@ -17,8 +17,10 @@ pub type Length = Int where it >= 0
 // gives both that block's number and its size. It's 0 before the first block.
 pub type Place = Int where it >= 0
 
-// What a frame carries. Each kind has its own seals, so that one can't pass for the other.
+// What a frame carries. Each kind has its own marker. Blocks and ends have their own seals too, so
+// that one can't pass for the other.
 pub table Kind | salt: u64 {
+  first_block  | 0xa409_3822_299f_31d0
   block        | 0x243f_6a88_85a3_08d3
   end          | 0x1319_8a2e_0370_7344
 }

@@ -142,6 +142,6 @@ fn write_block(
   }
 
   block.clear()
-  write_marker(:block, edit out)
+  write_marker(if number == 0 { :first_block } else { :block }, edit out)
   out.extend(frame)
 }

@@ -26,7 +26,7 @@ test "each frame is a marker and then a frame that the bare decoder finds clean"
   feed = random_bytes(block_size + 5)
   stream = stream_of(feed)
   frames = stream.chunks(frame_size).list()
-  expect frames.map(frame => find_last_marker(frame)) == [(0, :block), (0, :block), (0, :end)]
+  expect frames.map(frame => find_last_marker(frame)) == [(0, :first_block), (0, :block), (0, :end)]
   expect read_end(frames[2][marker_size..]) is some(end)
     and end.name == 7
     and end.length == feed.size
