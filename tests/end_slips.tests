@@ -1,7 +1,9 @@
 // Bytes that are added or dropped in and around a stream's end.
 
 import ../stream { block_size, frame_size }
-import ./streams { at, outcome_of, reports_of, spliced, stream_of }
+import ../stream/format { marker_size }
+import ../stream/label { end_size }
+import ./streams { Distance, at, outcome_of, random_bytes, reports_of, spliced, stream_of }
 
 // The end's frame is frame 10.
 fn silence() -> List<u8> { List.filled(10 * block_size, u8(0)) }
@@ -33,4 +35,59 @@ test "nor does a cut early in the frame before" {
   set_time_limit(120s)
   stream = stream_of(silence())
   for place in at(9)..=at(9) + 300 { expect_end(spliced(stream, place, at(10)), last_clean: 5) }
+}
+
+// Each has a place, and then a size or another place.
+type Slip =
+  | zeros_added(Distance, Distance)
+  | noise_added(Distance, Distance)
+  | dropped(Distance, Distance)
+  | dropped_between(Distance, Distance)
+
+type Slips = List<Slip> where it.size <= 3
+type Row = Int where 0 <= it < 512
+type PieceSize = Int where 20 <= it <= 3000
+
+// Returns the stretch of the stream that it takes out, and what it puts in.
+fn Slip.splice(self) -> (Int, Int, List<u8>) {
+  match self {
+    :zeros_added(place, size) => (place.bytes(), place.bytes(), List.filled(size.bytes(), u8(0)))
+    :noise_added(place, size) => (place.bytes(), place.bytes(), random_bytes(size.bytes()))
+    :dropped(place, size) => (place.bytes(), place.bytes() + size.bytes(), [])
+    :dropped_between(a, b) => (min(a.bytes(), b.bytes()), max(a.bytes(), b.bytes()), [])
+  }
+}
+
+// Where this row's copy of the end is, in a stream of two blocks.
+fn copy_at(row: Int) -> Int { at(2) + marker_size + 64 * row }
+
+test "wherever bytes slip, an undamaged copy is reported once a whole frame's worth has come" (
+  slips: Slips,
+  only_copy: Row?,
+  is_marker_wiped: Bool,
+  piece_size: PieceSize,
+) {
+  set_time_limit(120s)
+  feed = random_bytes(2 * block_size)
+  var sent = stream_of(feed)
+  if is_marker_wiped { sent[at(2)..][..marker_size].fill(0) }
+  rows = List.filled_by(512, row => row).filter(row => only_copy is none or only_copy == row)
+  for row in 0..512 {
+    if not rows.has(row) { sent[copy_at(row) + row % end_size] ^= 1 }
+  }
+
+  // The places are all in the stream as it was sent, so the later slips are made first.
+  var bytes = copy sent, limit = sent.size, dropped_from_end = 0
+  for (start, stop, added) in reverse slips.map(slip => slip.splice()).sorted_by(cut => cut.0) {
+    (from, to) = (min(start, limit), min(stop, limit))
+    bytes = spliced(bytes, from, to, added)
+    dropped_from_end += max(to - max(from, at(2)), 0)
+    limit = from
+  }
+
+  bytes.grow_by(dropped_from_end, 0)
+  reports = reports_of(bytes)
+  has_copy = rows.any(row => bytes.contains(sent[copy_at(row)..][..end_size]))
+  expect outcome_of(reports, feed).has_ended == has_copy
+  expect reports_of(bytes, piece_size: piece_size) == reports
 }
