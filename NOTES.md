@@ -20,6 +20,7 @@
 14. A feed that I never flush comes out in full blocks, but for its last, and over a fiber with no errors its reports and their timing are those from before there was a flush.
 15. Within README.md's limits, a dropped or repeated frame never gives me a clean block that differs from its frame's payload.
 16. A stream that arrives whole, with no errors, comes out whole, whatever the receiver heard first, short of a forgery or a feed with its name.
+17. A slip never loses an end that can be read.
 
 ## Other rules
 - Frames needn't interoperate with ITU-T G.709.2, whose code is similar.
@@ -41,9 +42,10 @@ A stream has these too:
 - A feed's start is known by its first frame's marker. If that's wiped out, any earlier bytes are a mishap like any other, and cost the first few blocks.
 - A frame whose marker is wiped out is still decoded, if it's in step with the frame before. If its block isn't clean, the alarm is for no frames found.
 - A block that passes the code but not its checksum raises the alarm for a flagged block, with no unresolved checks in its statistics.
-- Another feed is named once one of its blocks is clean, or by its end. Its blocks around a join are reported as flagged.
-- An end can be read if any one of its frame's 512 rows has an undamaged copy, once a whole frame's worth of it has come.
-- An end with my feed's name counts only if it covers every clean block: none comes after the end's last block or is a longer one of that number, and their bytes add up to no more than its length. Any other raises the alarm for a turn that has passed. Missed blocks aren't in that sum, since they may have been short.
+- Another feed is named once one of its blocks is clean, or by its end, if that's in step. Its blocks around a join are reported as flagged.
+- An end can be read if any one of its frame's 512 rows has an undamaged copy, wherever bytes were added or dropped. It's reported once a whole frame's worth of it has come. If bytes were lost ahead of the first such copy, that may be sooner: when the rest of its frame has come.
+- An end that's out of step can't protect the last block, so that block is flagged, as when a feed is abandoned.
+- An end with my feed's name counts only if it covers every clean block: none comes after the end's last block or is a longer one of that number, and their bytes add up to no more than its length. Any other raises the alarm for a turn that has passed, if it's in step. Missed blocks aren't in that sum, since they may have been short.
 - Blocks that are lost just before the end aren't counted as missed, since no clean block follows them. The end's length shows how many bytes are missing in all.
 - `missed` counts blocks, short or full. So after a gap in a flushed feed, I can't tell how many bytes were lost there.
 - Abandoning a feed drops a frame that has only partly arrived. The receiver then reports nothing more, as after the end.

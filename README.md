@@ -118,10 +118,13 @@ How the bytes are cut into pieces changes nothing. On a sound link, heard from i
 
 **A mishap costs a few blocks.** Bytes may be dropped, added, repeated, stuck, inverted or replaced by another feed's. At the default settings and error rates up to 0.003, that ordinarily costs at most 4 blocks before the frames that it touches, and 8 after. Of 40,000 random mishaps at 0.003, four cost 4 before, and none cost more than that, or more than 3 after. Blocks are scrambled, so silence and recordings of streams fare like any other feed. A slip of part of a byte raises alarms until the fiber slips back.
 
+**A slip doesn't lose the end.** The end's frame has 512 copies of it. Wherever bytes were added or dropped, one undamaged copy is enough. The end is reported once a whole frame's worth of it has come, after the blocks that were held.
+
 **These can still fool a stream:**
 - **Another feed with the same name.** Its blocks come out as yours, and its end ends your feed, unless their turn has passed. If it's ahead of yours, your blocks' turns count as passed until they catch up.
 - **Errors that fool the code,** if the block also passes its 32-bit checksum, as about one in 4 billion would.
 - **A feed that was worked out to undo the scrambling.** Its frames can show false markers and ends. They do no harm on a sound link that's heard from its start, with nothing before it. But after a mishap or earlier bytes, they can keep the receiver out of step, or end the feed early.
+- **Slips that happen to leave every marker in its place,** with what's left of the end behind a block's marker, and another frame straight after. That passes for a damaged block, so it raises an alarm, but the end may be lost.
 - **Tampering.** Anyone can make a stream that passes.
 
 **Speed.** Build the benchmark with `stet build bench/stream.stet -o tmp/stream`, and run `tmp/stream 100000`. At best, a block takes this many microseconds, beside the bare calls on the same machine:
@@ -132,7 +135,7 @@ How the bytes are cut into pieces changes nothing. On a sound link, heard from i
 | 0.003 | 4.1 | 1.7 | 7.2 | 5.3 | 34 |
 | 0.0046 | 4.1 | 1.8 | 10.5 | 9.5 | 23 |
 
-That's in pieces of a frame, and pieces of 1,316 bytes are about as fast. Each call costs about 8 ns, so pieces under about 100 bytes make receiving at 0.003 less than half as fast as the bare decoder. Searching through an outage takes about 20 microseconds for each frame's worth. A program with both ends stays at about 1 MB through 10 GB of feed, outage or slips. As the end arrives, the receiver briefly holds a second copy of its decoder.
+That's in pieces of a frame, and pieces of 1,316 bytes are about as fast. Each call costs about 10 ns, so pieces under about 100 bytes make receiving at 0.003 less than half as fast as the bare decoder. Searching through an outage takes about 20 microseconds for each frame's worth. A program with both ends stays at about 1 MB through 10 GB of feed, outage or slips. As the end arrives, the receiver briefly holds a second copy of its decoder.
 
 ### Flushing a slow feed
 At 256 kbit/s, a block takes nearly a second to fill. To send it sooner, flush, at any time and as often as you like. Here each 20 ms of sound is 640 bytes:
@@ -238,5 +241,6 @@ In all these proofs, a codeword is a word whose bits' signatures cancel, by `bch
 - **A stream comes out whole and on time over a sound link, however it's cut.** That includes feeds that are flushed at drawn places, a feed that was worked out to forge markers and ends, one of 2,000 blocks at an error rate of 0.0046, and one of 4.6 GB at 0.003. A receiver that raised only alarms would pass every proof.
 - **What came before a stream changes none of its clean blocks.** Stuck bytes, noise and parts of another feed are drawn, and another feed is cut at each byte around its markers.
 - **A stream recovers from mishaps, its clean blocks are the sender's, and its end and alarms are the right ones.** Mishaps are drawn with random kinds, places and lengths, singly and several at once. A flushed feed is given a few fixed ones.
+- **A slip doesn't lose the end.** Up to three slips are drawn around it, with its marker wiped out or not, and with all its copies or only one. A byte is added or dropped at each of its first 301 places, and the frame before is cut at each of its own.
 - **A stream is received at least half as fast as bare frames,** at 0.003, in pieces of a frame or of 1,316 bytes.
 - **The simulated fiber.** Nothing is proved of it, including that it doesn't panic.

@@ -5,7 +5,7 @@
 // The decoder starts again at any feed's first block, which nothing before it has a bearing on.
 
 import ../code/decoder { Decoder, Delay, SweepLimit }
-import ../code/layout { frame_size, payload_size }
+import ../code/layout { payload_size }
 import ../code/report as code
 import ./format { read_end }
 import ./framer { Frame }
@@ -60,7 +60,7 @@ pub fn Follower.push(edit self, frame: Frame) -> List<Report> {
 
   // A block's marker is believed, since its bytes could be made to look like an end.
   if frame.marker is none | some(:end) and read_end(frame.bytes) is some(end) {
-    if end.name == @tally.name and @try_to_end(frame.bytes, end) is some(reports) { return reports }
+    if end.name == @tally.name and @try_to_end(end, frame) is some(reports) { return reports }
 
     cause = if end.name == @tally.name { :turn_passed } else { :other_feed(end.name) }
   }
@@ -78,9 +78,8 @@ pub fn Follower.push(edit self, frame: Frame) -> List<Report> {
 }
 
 // Ends the feed, unless it has had clean blocks that this end doesn't cover. They may still be
-// held, so this works on a copy.
-fn Follower.try_to_end(edit self, closing_frame: [u8], end: End) -> List<Report>? {
-  require closing_frame.size == frame_size
+// held, so this works on a copy. An end that was found out of step has no closing frame.
+pub fn Follower.try_to_end(edit self, end: End, closing_frame: Frame?) -> List<Report>? {
   claim if result is some(reports) {
     are_in_order(reports, (old self).next())
       and @next() == (old self).next() + accounted_for(reports)
@@ -91,9 +90,13 @@ fn Follower.try_to_end(edit self, closing_frame: [u8], end: End) -> List<Report>
   }
 
   var decoder = @decoder, tally = @tally
-  blocks = decoder.finish(closing_frame) catch _ {
-    prove false  // So this panic is never reached.
-    panic("the framer cuts whole frames")
+  blocks = if closing_frame is some(frame) {
+    decoder.finish(frame.bytes) catch _ {
+      prove false  // So this panic is never reached.
+      panic("the framer cuts whole frames")
+    }
+  } else {
+    decoder.abandon()
   }
 
   reports = judge_all(edit tally, @waiting + blocks, @causes)

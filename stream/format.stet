@@ -5,7 +5,7 @@
 
 import splitmix
 import ../code/layout { row_size, side }
-import ./label { End, Kind, end_size }
+import ./label { End, EndCopy, Kind, Name, Row, end_size, end_tag }
 
 const marker_words = 8
 
@@ -39,17 +39,18 @@ pub simd fn find_last_marker(bytes: [u8]) -> (Size, Kind)? {
   for at in reverse 0..bytes.size - marker_size + 1 {
     if not is_near(bytes.load_le64(at), first_word) { continue }
     for kind in Kind.all {
-      if is_marker(bytes[at..at + marker_size], kind) { return (at, kind) }
+      if begins_marker(bytes[at..at + marker_size], kind) { return (at, kind) }
     }
   }
 
   none
 }
 
-fn is_marker(bytes: [u8], kind: Kind) -> Bool {
-  require bytes.size == marker_size
+// Whether these bytes are a marker, or may be one once the rest of it has come.
+pub fn may_be_marker(bytes: [u8]) -> Bool { Kind.all.any(kind => begins_marker(bytes, kind)) }
 
-  for n in 0..marker_words {
+fn begins_marker(bytes: [u8], kind: Kind) -> Bool {
+  for n in 0..min(bytes.size / 8, marker_words) {
     if not is_near(bytes.load_le64(8 * n), marker_word(kind, n)) { return false }
   }
 
@@ -64,9 +65,9 @@ inline fn is_near(word: u64, wanted: u64) -> Bool {
 pub fn write_end(end: End, edit closing_frame: [u8]) {
   require closing_frame.size == layout.frame_size
 
-  var bytes = List<u8>()
-  end.write(edit bytes)
   for row in 0..side {
+    var bytes = List<u8>()
+    EndCopy { end, row }.write(edit bytes)
     closing_frame[row * row_size..row * row_size + end_size].copy_from(bytes)
   }
 }
@@ -77,8 +78,25 @@ pub fn read_end(closing_frame: [u8]) -> End? {
 
   for row in 0..side {
     bytes = closing_frame[row * row_size..row * row_size + end_size]
-    if End.read(bytes) is some(end) { return end }
+    if EndCopy.read(bytes) is some(found) { return found.end }
   }
 
   none
 }
+
+// Returns the first undamaged copy of this feed's end, and where it begins, which may be anywhere.
+pub fn find_end(bytes: [u8], name: Name) -> (Size, EndCopy)? {
+  claim if result is some((at, _)) { at + end_size <= bytes.size }
+
+  var from = 0
+  loop {
+    decreases bytes.size - from
+
+    at = from + try bytes[from..].find_bytes(end_tag(name).le_bytes())
+    if EndCopy.read(try bytes.slice(at, at + end_size)) is some(found) { return (at, found) }
+    from = at + 1
+  }
+}
+
+// How many bytes the end's frame has, from where this row's copy begins.
+pub fn bytes_from_copy(row: Row) -> Size { (side - row) * row_size }

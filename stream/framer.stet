@@ -5,8 +5,9 @@
 // stays in step and cuts a frame anyway. The marker may be all that's damaged, and if not, that
 // frame keeps the decoder's blocks coming out on time.
 
-import ./format { find_last_marker, frame_size, marker_size }
+import ./format { find_last_marker, frame_size, marker_size, may_be_marker }
 import ./label { Kind }
+import ./lookout { Lookout }
 
 // A frame is `opening` until its marker's bytes have come. Until then, the given number of earlier
 // bytes are kept before it, in case some were dropped and it has already begun.
@@ -35,8 +36,9 @@ pub spec fn Framer.wanted(self) -> Int {
   max(frame_size - @held.size + if @stage is :opening(start) { start } else { 0 }, 0)
 }
 
-// Takes bytes until it has a whole frame, and returns how many it took.
-pub fn Framer.fill(edit self, bytes: [u8]) -> Size {
+// Takes bytes until it has a whole frame, and returns how many it took. The lookout is shown them,
+// and told whether the frame lacks a block's marker.
+pub inline fn Framer.fill(edit self, bytes: [u8], edit lookout: Lookout) -> Size {
   claim result <= bytes.size and 0 <= @wanted() <= (old self).wanted() - result
   claim @wanted() == 0 or result == bytes.size
   claim if (old self).wanted() > 0 and bytes.size > 0 { result > 0 }
@@ -44,6 +46,7 @@ pub fn Framer.fill(edit self, bytes: [u8]) -> Size {
   var taken = 0
   if @stage is :opening(start) {
     taken = top_up(edit @held, bytes, start + marker_size)
+    lookout.watch(@held, taken, is_doubtful: not may_be_marker(@held[start..]))
     if @held.size < start + marker_size { return taken }
 
     // The search starts at the expected place, and stops short of where the last frame began.
@@ -53,7 +56,9 @@ pub fn Framer.fill(edit self, bytes: [u8]) -> Size {
     }
   }
 
-  taken + top_up(edit @held, bytes[taken..], frame_size)
+  more = top_up(edit @held, bytes[taken..], frame_size)
+  lookout.watch(@held, more, is_doubtful: @stage is :unmarked | :marked(:end))
+  taken + more
 }
 
 // Returns the frame, once it's whole.

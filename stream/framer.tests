@@ -15,9 +15,9 @@ fn stream(frames: Size) -> List<u8> {
 data Cut { marker: Kind?, number: u8?, at: Int }
 
 fn cuts_of(bytes: [u8], piece_size: Size = 1 << 40) -> List<Cut> {
-  var framer = Framer.new(), cuts = List<Cut>(), at = 0
+  var framer = Framer.new(), lookout = Lookout.new(7, delay: 6), cuts = List<Cut>(), at = 0
   while at < bytes.size {
-    at += framer.fill(bytes[at..].first_items(piece_size))
+    at += framer.fill(bytes[at..].first_items(piece_size), edit lookout)
     frame = framer.frame() else continue
     first = frame.bytes[0]
     number = if frame.bytes.all(byte => byte == first) { some(first) } else { none }

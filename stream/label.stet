@@ -1,8 +1,10 @@
 // Says which feed a frame belongs to, and where in it. A block has a `Label`, and the closing frame
 // has an `End`. Either is written as its three fields and then a seal, which other bytes are very
-// unlikely to match. Each is little-endian.
+// unlikely to match. Each is little-endian. The end is written in every row, and the lowest bits of
+// each copy's seal say which.
 
 import splitmix
+import ../code/layout { side }
 
 pub const label_size = 24
 pub const end_size = 28
@@ -67,38 +69,53 @@ pub fn Label.seal(self) -> u64 {
 // `place` is the last block's. It's more than `length` if an earlier block was short.
 pub data End { name: Name, place: Place, length: Length }
 
-pub spec fn End.is_written_as(self, bytes: [u8]) -> Bool {
+pub type Row = Int where 0 <= it < side
+
+// The copy of the end that's in this row of the closing frame.
+pub data EndCopy { end: End, row: Row }
+
+// What the copies of a feed's end begin with. The name alone would often match a stuck fiber.
+pub fn end_tag(name: Name) -> u32 { name ^ u32.wrap(Kind.end.salt) }
+
+pub spec fn EndCopy.is_written_as(self, bytes: [u8]) -> Bool {
   bytes.size == end_size
-    and bytes.load_le32(0) == @name
-    and bytes.load_le64(4) == @place
-    and bytes.load_le64(12) == @length
+    and bytes.load_le32(0) == end_tag(@end.name)
+    and bytes.load_le64(4) == @end.place
+    and bytes.load_le64(12) == @end.length
     and bytes.load_le64(20) == @seal()
 }
 
-pub fn End.write(self, edit out: List<u8>) {
+pub fn EndCopy.write(self, edit out: List<u8>) {
   claim (old out).is_prefix_of(out) and @is_written_as(out[old out.size..])
 
-  out.put_le32(@name)
-  out.put_le64(u64(@place))
-  out.put_le64(u64(@length))
+  out.put_le32(end_tag(@end.name))
+  out.put_le64(u64(@end.place))
+  out.put_le64(u64(@end.length))
   out.put_le64(@seal())
 }
 
-// Returns none unless the bytes are an end.
-pub fn End.read(bytes: [u8]) -> End? {
+// Returns none unless the bytes are a copy of an end.
+pub fn EndCopy.read(bytes: [u8]) -> EndCopy? {
   require bytes.size == end_size
-  claim every end: End { (result == end) == end.is_written_as(bytes) }
+  claim every written: EndCopy { (result == written) == written.is_written_as(bytes) }
 
+  name = bytes.load_le32(0) ^ u32.wrap(Kind.end.salt)
+  prove every other: Name { (end_tag(other) == bytes.load_le32(0)) == (other == name) } by bits
   end = End {
-    name: bytes.load_le32(0),
+    name,
     place: try Place.of(bytes.load_le64(4)),
     length: try Length.of(bytes.load_le64(12)),
   }
 
-  if end.seal() == bytes.load_le64(20) { end } else { none }
+  seal = bytes.load_le64(20)
+  found = EndCopy { end, row: Row(seal % side) }
+  if found.seal() == seal { found } else { none }
 }
 
-fn End.seal(self) -> u64 {
-  first = splitmix.mix(Kind.end.salt ^ u64(@name))
-  splitmix.mix(splitmix.mix(first ^ u64(@place)) ^ u64(@length))
+fn EndCopy.seal(self) -> u64 {
+  claim result % side == @row
+
+  first = splitmix.mix(Kind.end.salt ^ (u64(@end.name) | (u64(@row) << 32)))
+  mixed = splitmix.mix(splitmix.mix(first ^ u64(@end.place)) ^ u64(@end.length))
+  mixed - mixed % side + u64(@row)
 }

@@ -4,7 +4,7 @@ fn Label.bytes(self) -> List<u8> {
   bytes
 }
 
-fn End.bytes(self) -> List<u8> {
+fn EndCopy.bytes(self) -> List<u8> {
   var bytes = List<u8>()
   @write(edit bytes)
   bytes
@@ -15,11 +15,15 @@ fn flipped(take bytes: List<u8>, bit: Size) -> List<u8> {
   bytes
 }
 
-test "a label or an end reads back, and only as its own kind" (label: Label, end: End, more: u32) {
+test "a label or an end reads back, and only as its own kind" (
+  label: Label,
+  end: EndCopy,
+  more: u32,
+) {
   expect Label.read(label.bytes()) == label
-  expect End.read(end.bytes()) == end
-  expect End.read(concat([label.bytes(), more.le_bytes()])) is none
-  expect End.read(concat([more.le_bytes(), label.bytes()])) is none
+  expect EndCopy.read(end.bytes()) == end
+  expect EndCopy.read(concat([label.bytes(), more.le_bytes()])) is none
+  expect EndCopy.read(concat([more.le_bytes(), label.bytes()])) is none
   expect Label.read(end.bytes().first_items(label_size)) is none
   expect Label.read(end.bytes().last_items(label_size)) is none
 }
@@ -30,12 +34,12 @@ test "a label with any bit flipped isn't read" {
 }
 
 test "an end with any bit flipped isn't read" {
-  bytes = End { name: 7, place: 1000, length: 1000 }.bytes()
-  expect End.read(flipped(bytes, each(0..8 * end_size))) is none
+  bytes = EndCopy { end: End { name: 7, place: 1000, length: 1000 }, row: 5 }.bytes()
+  expect EndCopy.read(flipped(bytes, each(0..8 * end_size))) is none
 }
 
 test "a stuck fiber gives no label and no end" {
   byte = u8(each(0, 255))
   expect Label.read(List.filled(label_size, byte)) is none
-  expect End.read(List.filled(end_size, byte)) is none
+  expect EndCopy.read(List.filled(end_size, byte)) is none
 }

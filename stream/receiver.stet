@@ -3,11 +3,12 @@
 import ../code/decoder { Delay, SweepLimit }
 import ./follower { Follower }
 import ./format { frame_size }
-import ./framer { Framer }
+import ./framer { Frame, Framer }
 import ./label { Name }
+import ./lookout { Lookout }
 import ./report { Report, accounted_for, are_in_order, has_end }
 
-pub type Receiver { framer: Framer, follower: Follower }
+pub type Receiver { framer: Framer, lookout: Lookout, follower: Follower }
   claim 0 < @framer.wanted() <= frame_size
 
 // The lowest number that a clean block can still have.
@@ -24,7 +25,11 @@ pub fn Receiver.new(name: Name, delay: Delay = 6, max_sweeps: SweepLimit = 8) ->
   claim result.next() == 0 and not result.is_over()
   claim result.patience() == (delay + 1) * frame_size
 
-  Receiver { framer: Framer.new(), follower: Follower.new(name, delay, max_sweeps) }
+  Receiver {
+    framer: Framer.new(),
+    lookout: Lookout.new(name, delay),
+    follower: Follower.new(name, delay, max_sweeps),
+  }
 }
 
 // Takes the fiber's next bytes, and returns what they bring. After the feed's end, that's nothing.
@@ -60,13 +65,56 @@ pub fn Receiver.push(edit self, bytes: [u8]) -> List<Report> {
         @follower.room() == 0
       }
 
-    rest = rest[@framer.fill(rest)..]
-    frame = @framer.frame() else break
-    reports.append(@follower.push(frame))
-    @framer.advance()
+    rest = rest[@framer.fill(rest, edit @lookout)..]
+    if @framer.frame() is some(frame) {
+      reports.append(take_frame(edit @follower, edit @lookout, frame))
+      @framer.advance()
+    } else if not @lookout.sightings.is_empty() {
+      reports.append(end_if_due(edit @follower, edit @lookout, bytes_ago: 0))
+    }
   }
 
   reports
+}
+
+// An end that was due before this frame goes first, as it would have if a piece had stopped there.
+// One that's due now goes second, since this may be its closing frame.
+fn take_frame(edit follower: Follower, edit lookout: Lookout, frame: Frame) -> List<Report> {
+  require not follower.is_over
+
+  spec before = old follower
+  claim are_in_order(result, before.next())
+    and follower.next() == before.next() + accounted_for(result)
+  claim follower.is_over == has_end(result)
+  claim follower.is_over
+    or (result.is_empty() == (before.room() > 0) and follower.room() == max(before.room() - 1, 0))
+
+  overdue = end_if_due(edit follower, edit lookout, bytes_ago: 1)
+  if follower.is_over { return overdue }
+  reports = follower.push(frame)
+  if follower.is_over { return reports }
+  if reports is [:block(_)] { lookout.note_clean_block() }
+  reports + end_if_due(edit follower, edit lookout, bytes_ago: 0)
+}
+
+// Ends the feed at the first end that counts, of those that were due at least this long ago.
+fn end_if_due(edit follower: Follower, edit lookout: Lookout, bytes_ago: Size) -> List<Report> {
+  require not follower.is_over
+
+  spec before = old follower
+  claim are_in_order(result, before.next())
+    and follower.next() == before.next() + accounted_for(result)
+  claim follower.is_over == has_end(result)
+  claim follower.is_over or (result.is_empty() and identical(follower, before))
+
+  while lookout.take_due(bytes_ago) is some(end) {
+    decreases lookout.sightings.size
+    invariant identical(follower, before)
+
+    if follower.try_to_end(end, closing_frame: none) is some(reports) { return reports }
+  }
+
+  []
 }
 
 // Gives up on a feed whose end hasn't come, and returns what's still held. The receiver then

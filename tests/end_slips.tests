@@ -37,6 +37,28 @@ test "nor does a cut early in the frame before" {
   for place in at(9)..=at(9) + 300 { expect_end(spliced(stream, place, at(10)), last_clean: 5) }
 }
 
+test "nor do added frames that break off just after a marker" {
+  set_time_limit(120s)
+  place = at(10) + each(1, 60, 80, 91)
+  added = copy stream_of(silence(), name: each(7, 8))[..at(each(0, 1, 9)) + each(63, 64, 70)]
+  expect_end(spliced(stream_of(silence()), place, place, added), last_clean: 6)
+}
+
+test "an end that's out of step is reported with its frame's last byte, and not before" {
+  stream = stream_of(silence())
+  (in_end, in_last) = (at(10) + each(10, 70), at(9) + 99)
+  with_extra = spliced(stream, in_end, in_end, [0])
+  bytes = each(with_extra, spliced(with_extra, in_last, in_last + each(10, 64, 5000)))
+  expect outcome_of(reports_of(bytes), silence()).has_ended
+  expect not outcome_of(reports_of(bytes[..bytes.size - 1]), silence()).has_ended
+}
+
+test "out of step too, an end doesn't count if it's another feed's or leaves out a clean block" {
+  stray = stream_of([0], name: each(7, 8)).last_items(frame_size - 10).list()
+  place = at(4) + each(0, 5000)
+  expect_end(spliced(stream_of(silence()), place, place, stray), last_clean: 1)
+}
+
 // Each has a place, and then a size or another place.
 type Slip =
   | zeros_added(Distance, Distance)

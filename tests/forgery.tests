@@ -4,7 +4,7 @@
 import crc
 import ../stream { block_size, frame_size }
 import ../stream/format { find_last_marker, marker_size, read_end, write_marker }
-import ../stream/label { End, Kind }
+import ../stream/label { End, EndCopy, Kind }
 import ../stream/packing { pack }
 import ./streams { outcome_of, reports_of, stream_of, whole }
 
@@ -25,7 +25,7 @@ fn block_that_shows(wanted: [u8], number: Int) -> List<u8> {
 // falls on two of the marker's words, and often leaves both near enough.
 fn forgeries(kind: Kind) -> List<u8> {
   var bytes = List<u8>(), marker = List<u8>()
-  End { name: 7, place: 1 << 40, length: 1 << 40 }.write(edit bytes)
+  EndCopy { end: End { name: 7, place: 1 << 40, length: 1 << 40 }, row: 0 }.write(edit bytes)
   write_marker(kind, edit marker)
   for row in 1..500 by 2 {
     bytes.grow_to(60 * row + 30, 0)
@@ -46,4 +46,11 @@ test "a feed that forges markers and ends comes out whole over a fiber with no e
   }
 
   expect outcome_of(reports_of(stream), feed) == whole(10)
+}
+
+test "so it does once a block has been clean since a mishap" {
+  plain = List.filled(10 * block_size, u8(0))
+  feed = plain + List.filled_by(3, n => block_that_shows(forgeries(:end), 10 + n)).flatten()
+  outcome = outcome_of(reports_of(concat([[0], stream_of(feed)])), feed)
+  expect outcome.clean == whole(13).clean and outcome.has_ended
 }
