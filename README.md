@@ -243,4 +243,5 @@ In all these proofs, a codeword is a word whose bits' signatures cancel, by `bch
 - **A stream recovers from mishaps, its clean blocks are the sender's, and its end and alarms are the right ones.** Mishaps are drawn with random kinds, places and lengths, singly and several at once. A flushed feed is given a few fixed ones.
 - **A slip doesn't lose the end.** Up to three slips are drawn around it, with its marker wiped out or not, and with all its copies or only one. A byte is added or dropped at each of its first 301 places, and the frame before is cut at each of its own.
 - **A stream is received at least half as fast as bare frames,** at 0.003, in pieces of a frame or of 1,316 bytes.
+- **This page's examples** are built and run by test/readme_examples.sh. slow/as_a_dependency.sh, which the gate doesn't run, also tries them in a project that has added the package.
 - **The simulated fiber.** Nothing is proved of it, including that it doesn't panic.
