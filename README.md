@@ -219,7 +219,7 @@ For a stream, these hold for any bytes, cut into any pieces. Its laws are in str
 - **The sender returns a frame as soon as each block is full,** and one more at the end, after one for any partly filled block. Each block's frame holds the feed's name, the next number and the next of your bytes.
 - **Once a flush returns, every byte that you've given is in a frame that you've been handed.** It returns one frame if any bytes were waiting, and otherwise returns nothing and changes nothing.
 - **The receiver holds at most `delay` blocks between calls,** and a frame and a marker of the fiber's bytes.
-- **`send`, `flush`, `finish`, `push` and `abandon` always end, and don't panic,** unless memory runs out or a count reaches 2^63. So a feed can have 300 trillion blocks, short or full.
+- **`send`, `flush`, `finish`, `push` and `abandon` always end, and don't panic,** unless memory runs out or a count reaches 2^63. So a feed can have 280 trillion blocks, short or full.
 
 **It isn't proved that the bytes you receive from a stream are the bytes you sent.** These steps are only tested:
 - The sender's frames have the right parity and markers, and its end has the right name, last block and length.

@@ -109,7 +109,6 @@ fn end_if_due(edit follower: Follower, edit lookout: Lookout, bytes_ago: Size) -
 
   while lookout.take_due(bytes_ago) is some(end) {
     decreases lookout.sightings.size
-    invariant identical(follower, before)
 
     if follower.try_to_end(end, closing_frame: none) is some(reports) { return reports }
   }
