@@ -1,26 +1,18 @@
 # Notes
 
-## Open questions
-- Is it acceptable that a bare decoder can miss a gap or a replay of an exact multiple of 2,046 frames, or a switch to the same place in a nearly identical feed? A frame has no room for a number or a name, so I took both as limits, which README.md gives. A stream has neither.
-
 ## Rules that must always hold
 1. What I send is what comes out, unless the fiber's noise is more than the code can correct.
-2. Every bit of my feed is protected by a row and by a column.
-3. Blocks come out once each and in order, a fixed number of blocks after they went in.
-4. A block that has come out is never revised: a correction that points into it is rejected.
-5. The decoder's stored checks always match the bits that it holds.
-6. A block that comes out with an unresolved check is flagged.
-7. A fiber that's stuck at zeros or at ones never gives me a clean block.
-8. Whatever my payload holds, it comes out clean and exact over a fiber with no errors.
-9. A fiber that inverts every bit never gives me a clean block from a frame that it inverted.
+2. Over a fiber with no errors, my feed comes out whole, clean and exact, whatever it holds. A stream does so whatever the receiver heard first, short of a forgery or a feed with its name.
+3. Every bit of my feed is protected by a row and by a column.
+4. Blocks come out once each and in order, a fixed number of frames after they went in. In a stream, every block before the latest clean one is either clean or counted as missed.
+5. A block that has come out is never revised: a correction that points into it is rejected.
+6. The decoder's stored checks always match the bits that it holds.
+7. A block that comes out with an unresolved check is flagged.
+8. A frame that's stuck at zeros or at ones, or has every bit inverted, never gives me a clean block.
+9. Within README.md's limits, a dropped or repeated frame never gives me a clean block that differs from its frame's payload.
 10. Short of tampering, or errors that fool the code itself, a stream's clean block is what I sent under that number in the feed that I named.
-11. A stream's clean blocks come out in rising order, never twice, and every block before the latest is either clean or counted as missed.
-12. Whatever my feed holds, it comes out of a stream whole and exact over a fiber with no errors.
-13. Once a flush returns, every byte that I've given is in a frame that I've been handed.
-14. A feed that I never flush comes out in full blocks, but for its last, and over a fiber with no errors its reports and their timing are those from before there was a flush.
-15. Within README.md's limits, a dropped or repeated frame never gives me a clean block that differs from its frame's payload.
-16. A stream that arrives whole, with no errors, comes out whole, whatever the receiver heard first, short of a forgery or a feed with its name.
-17. A slip never loses an end that can be read.
+11. Once a flush returns, every byte that I've given is in a frame that I've been handed. A feed that I never flush comes out in full blocks, but for its last.
+12. A slip never loses an end that can be read.
 
 ## Other rules
 - Frames needn't interoperate with ITU-T G.709.2, whose code is similar.
