@@ -1,7 +1,8 @@
+import crc
 import ../code/layout
 import ../plain/codec { lead_in }
 import ../staircase { Encoder, WrongSize, payload_size }
-import ./helpers { bit_at, random_feed }
+import ./helpers { bit_at, feed_of, padded, random_feed }
 
 fn polynomial_product(factors: [Int]) -> Int {
   var product = 1
@@ -83,4 +84,10 @@ test "a payload of the wrong size is refused, and the feed goes on as if it hadn
   size = each(0, payload_size - 1, payload_size + 1)
   expect encoder.encode(List.filled(size, u8(1))) fails WrongSize { expected: 30_720, .. }
   expect encoder.encode(feed.payloads[1]) == feed.frames[1]
+}
+
+test "a known feed's frames have the bytes that other versions send" {
+  feed = feed_of(List.filled_by(3, n => padded("Points: {n}")))
+  bytes = feed.frames.flatten() + feed.closing_frame
+  expect bytes.size == 131_072 and crc.crc32c(0, bytes) == 0xe69a_c7ed
 }

@@ -2,8 +2,8 @@
 
 import ../staircase { Decoder, SweepLimit, payload_size }
 import ./helpers {
-  Content, Feed, Noise, add_noise, are_exact, are_flagged, decode_to_end, feed_of, feed_with,
-  padded, random_feed, steady_feed,
+  Content, Feed, Noise, add_noise, are_exact, are_flagged, clean_but_wrong, decode_to_end,
+  flagged_indexes, feed_of, feed_with, padded, random_feed, steady_feed,
 }
 
 fn points_feed(blocks: Size = 20) -> Feed {
@@ -74,6 +74,18 @@ test "a join to the same place in a nearly identical feed can pass for noise" {
   (own, other) = (points_feed(), feed_of(points_feed(21).payloads[1..].list()))
   blocks = decode_to_end(own.frames[..1] + other.frames[1..] + [other.closing_frame], Decoder.new())
   expect blocks[0].payload == :clean(padded("Points: 1"))
+}
+
+// README.md warns of this too. The lead-in's noise comes round in that many frames.
+test "a gap of exactly 2,046 frames of silence gets past, and one of 2,047 is flagged" {
+  set_time_limit(120s)
+  feed = steady_feed(2067, 0)
+  for (resumed, count, flagged) in [(2056, 21, List<Int>()), (2057, 20, [9, 10])] {
+    frames = feed.frames[..10] + feed.frames[resumed..] + [feed.closing_frame]
+    blocks = decode_to_end(frames, Decoder.new())
+    expect blocks.size == count and flagged_indexes(blocks) == flagged
+    expect clean_but_wrong(blocks, feed) == []
+  }
 }
 
 const drawn_blocks = 24

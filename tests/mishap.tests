@@ -3,7 +3,8 @@
 import ../stream { Alarm, Receiver, block_size, frame_size }
 import ./flushing { flushed_blocks, send_steps }
 import ./streams {
-  Outcome, at, outcome_of, random_bytes, reports_of, spliced, stream_of, usual_length, with_noise,
+  Gist, Outcome, at, clean_run, gists_of, quiet_feed, reports_in_any_pieces, outcome_of,
+  random_bytes, reports_of, spliced, stream_of, usual_length, with_noise,
 }
 
 // Blocks `first` to `last`.
@@ -150,4 +151,20 @@ test "a flushed feed recovers too, and its short blocks are counted as missed" {
 test "a receiver that tunes in to a flushed feed gets its numbers and its whole length" {
   sent = send_steps(flushed_blocks(20, 640) + [:give(21 * block_size)])
   expect_recovery(sent.outcome_of(reports_of(heard(sent.stream[at(7) + 12_345..]))), [(16, 40)])
+}
+
+// README.md warns of this.
+test "a sender that restarts under the same name is spliced in" {
+  (zeros, ones) = (quiet_feed(), List.filled(306_960, u8(1)))
+  reports = reports_in_any_pieces(stream_of(zeros)[..at(4)] + stream_of(ones))
+  alarms: List<Gist> = [:flagged, :turn_passed, :turn_passed, :turn_passed]
+  expect gists_of(reports) == clean_run(0, 2) + alarms + clean_run(3, 9) + [:end(306_960)]
+  _ = outcome_of(reports, zeros[..3 * block_size] + ones[3 * block_size..])
+}
+
+// README.md warns of this.
+test "a link that fills the time between frames loses every block" {
+  bytes = stream_of(quiet_feed()).chunks(frame_size).map(frame => concat([frame, [0; 100]]))
+  alarms = List.filled_by(20, n => if n % 2 == 0 { Gist.flagged } else { Gist.no_frames })
+  expect gists_of(reports_in_any_pieces(bytes.flatten())) == alarms + [:end(306_960)]
 }

@@ -3,7 +3,8 @@
 import ../stream { Receiver, Report, block_size, frame_size }
 import ./helpers { Noise }
 import ./streams {
-  Distance, at, outcome_of, random_bytes, reports_of, stream_of, whole, with_noise,
+  Distance, Gist, at, clean_run, gists_of, quiet_feed, reports_in_any_pieces, outcome_of,
+  random_bytes, reports_of, stream_of, whole, with_noise,
 }
 
 fn other_stream(blocks: Size) -> List<u8> {
@@ -92,4 +93,13 @@ test "so it does after another feed that broke off in or near a marker" {
       expect outcome_of(from_first_block(reports), "hello") == whole(1)
     }
   }
+}
+
+// README.md warns of this.
+test "if the first marker is wiped out, a stray byte before it costs the first blocks" {
+  var stream = stream_of(quiet_feed())
+  stream[..64].fill(0)
+  start: List<Gist> = [:no_frames, :no_frames, :flagged, :block(2, 2)]
+  expect gists_of(reports_in_any_pieces(concat([[0], stream])))
+    == start + clean_run(3, 9) + [:end(306_960)]
 }

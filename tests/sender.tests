@@ -1,8 +1,9 @@
+import crc
 import ../staircase { Decoder }
 import ../stream { Sender, block_size, frame_size }
 import ../stream/format { find_last_marker, marker_size, read_end }
 import ../stream/packing { Contents, unpack }
-import ./streams { random_bytes, stream_of, usual_length }
+import ./streams { quiet_feed, random_bytes, stream_of, usual_length }
 
 expect block_size == 30_696 and frame_size == 32_832
 
@@ -48,4 +49,13 @@ test "a recording of a stream shows no markers of its own" {
     feed = stream_of(feed)
     for frame in feed.chunks(frame_size) { expect find_last_marker(frame) is some((0, _)) }
   }
+}
+
+test "known streams have the bytes that other versions send" {
+  var sender = Sender.new(7)
+  flushed = sender.send("hello") + sender.flush() + sender.send("world") + sender.finish()
+  expect flushed.size == 98_496 and crc.crc32c(0, flushed) == 0xf002_80ae
+
+  quiet = stream_of(quiet_feed(), piece_size: each(1, 1316, 1 << 40))
+  expect quiet.size == 361_152 and crc.crc32c(0, quiet) == 0x080b_911d
 }

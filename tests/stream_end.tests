@@ -4,7 +4,8 @@ import ../stream { Receiver, block_size, frame_size }
 import ../stream/format { marker_size }
 import ./flushing { flushed_blocks, send_steps }
 import ./streams {
-  Outcome, at, outcome_of, random_bytes, reports_of, spliced, stream_of, with_noise,
+  Outcome, at, clean_run, gists_of, quiet_feed, reports_in_any_pieces, unresolved_in, outcome_of,
+  random_bytes, reports_of, spliced, stream_of, with_noise,
 }
 
 // Its frames are 0 to 9, and then the end.
@@ -75,4 +76,18 @@ test "nor does the end of a feed with more blocks but fewer bytes, or more bytes
   (place, stale_end) = (at(each(7, 15)), copy send_steps(other).stream.last_items(at(1)))
   outcome = sent.outcome_of(reports_of(spliced(sent.stream, place, place, stale_end)))
   expect outcome.has_ended and outcome.clean.has(29) and outcome.alarms.has(:turn_passed)
+}
+
+// README.md warns of this.
+test "one bad byte in the parity of the end's frame loses the last block" {
+  var stream = stream_of(quiet_feed())
+  stream[at(10) + 124] ^= 255
+  reports = reports_in_any_pieces(stream)
+  expect gists_of(reports) == clean_run(0, 8) + [:flagged, :end(306_960)]
+  expect unresolved_in(reports[9]) == (0, 1)
+}
+
+test "blocks that are lost just before the end aren't counted as missed" {
+  reports = reports_in_any_pieces(spliced(stream_of(quiet_feed()), at(7), at(10)))
+  expect gists_of(reports) == clean_run(0, 5) + [:flagged, :end(306_960)]
 }

@@ -12,6 +12,9 @@ pub fn random_bytes(size: Size, seed: Int = 1) -> List<u8> {
   rng.bytes(size)
 }
 
+// Ten blocks of zeros, so the end's frame is frame 10.
+pub fn quiet_feed() -> List<u8> { List.filled(306_960, u8(0)) }
+
 pub fn stream_of(feed: [u8], name: u32 = 7, piece_size: Size = 1 << 40) -> List<u8> {
   var sender = Sender.new(name), out = List<u8>()
   for piece in feed.chunks(piece_size) { out += sender.send(piece) }
@@ -90,4 +93,36 @@ pub fn outcome_for_blocks(reports: [Report], blocks: [List<u8>]) -> Outcome {
 // The outcome of a sound link.
 pub fn whole(blocks: Size) -> Outcome {
   Outcome { clean: List.filled_by(blocks, n => n), has_ended: true }
+}
+
+// A report without its bytes or statistics. A block has its number, and then how many were missed.
+pub type Gist = block(Int, Int) | flagged | no_frames | other_feed(u32) | turn_passed | end(Int)
+
+pub fn gists_of(reports: [Report]) -> List<Gist> {
+  reports.map(report => match report {
+    :block(block) => Gist.block(block.number, block.missed)
+    :alarm(:flagged(_)) => :flagged
+    :alarm(:no_frames) => :no_frames
+    :alarm(:other_feed(name)) => :other_feed(name)
+    :alarm(:turn_passed) => :turn_passed
+    :end(length) => :end(length)
+  })
+}
+
+// Blocks `first` to `last`, with none missed.
+pub fn clean_run(first: Int, last: Int) -> List<Gist> {
+  List.filled_by(last + 1 - first, n => Gist.block(first + n, 0))
+}
+
+// The reports, which have to be the same however the bytes are cut.
+pub fn reports_in_any_pieces(bytes: [u8]) -> List<Report> {
+  reports = reports_of(bytes)
+  for size in [1, 1316] { expect reports_of(bytes, piece_size: size) == reports }
+  reports
+}
+
+// How many rows and columns were unresolved, if this is the alarm for a flagged block.
+pub fn unresolved_in(report: Report) -> (Int, Int)? {
+  :alarm(:flagged(statistics)) = report else return none
+  (statistics.unresolved_rows, statistics.unresolved_columns)
 }
