@@ -7,9 +7,9 @@
 import ../code/decoder { Decoder, Delay, SweepLimit }
 import ../code/layout { payload_size }
 import ../code/report as code
-import ./format { read_end }
+import ./end { End, read_end }
 import ./framer { Frame }
-import ./label { End, Name }
+import ./label { Name }
 import ./report { Alarm, Report, accounted_for, are_in_order, has_end }
 import ./tally { Tally }
 

@@ -1,11 +1,19 @@
 // How a stream is written on the fiber. Each of its frames is a marker and then one of the code's
-// frames. There's one for each block, whose payload is as packing.stet says, and then the closing
-// frame. The decoder ignores that one's payload, so each of its rows begins with a copy of the
-// `End`.
+// frames, and the marker says which of three kinds it is:
+// - The feed's first block has its own marker, so that a receiver can tell where a feed starts.
+// - Each later block has the usual one. packing.stet says what a block's payload holds.
+// - The last frame is the code's closing frame, which carries the feed's end. See end.stet.
 
 import splitmix
-import ../code/layout { row_size, side }
-import ./label { End, EndCopy, Kind, Name, Row, end_size, end_tag }
+import ../code/layout
+
+// A kind's marker is made from its salt. So are the seals of labels and ends, so that one can't
+// pass for the other.
+pub table Kind | salt: u64 {
+  first_block  | 0xa409_3822_299f_31d0
+  block        | 0x243f_6a88_85a3_08d3
+  end          | 0x1319_8a2e_0370_7344
+}
 
 const marker_words = 8
 
@@ -60,43 +68,3 @@ fn begins_marker(bytes: [u8], kind: Kind) -> Bool {
 inline fn is_near(word: u64, wanted: u64) -> Bool {
   (word ^ wanted).count_ones() <= most_wrong_bits
 }
-
-// Puts the end in each row of the code's closing frame.
-pub fn write_end(end: End, edit closing_frame: [u8]) {
-  require closing_frame.size == layout.frame_size
-
-  for row in 0..side {
-    var bytes = List<u8>()
-    EndCopy { end, row }.write(edit bytes)
-    closing_frame[row * row_size..row * row_size + end_size].copy_from(bytes)
-  }
-}
-
-// Returns the end, if any row has an undamaged copy.
-pub fn read_end(closing_frame: [u8]) -> End? {
-  require closing_frame.size == layout.frame_size
-
-  for row in 0..side {
-    bytes = closing_frame[row * row_size..row * row_size + end_size]
-    if EndCopy.read(bytes) is some(found) { return found.end }
-  }
-
-  none
-}
-
-// Returns the first undamaged copy of this feed's end, and where it begins, which may be anywhere.
-pub fn find_end(bytes: [u8], name: Name) -> (Size, EndCopy)? {
-  claim if result is some((at, _)) { at + end_size <= bytes.size }
-
-  var from = 0
-  loop {
-    decreases bytes.size - from
-
-    at = from + try bytes[from..].find_bytes(end_tag(name).le_bytes())
-    if EndCopy.read(try bytes.slice(at, at + end_size)) is some(found) { return (at, found) }
-    from = at + 1
-  }
-}
-
-// How many bytes the end's frame has, from where this row's copy begins.
-pub fn bytes_from_copy(row: Row) -> Size { (side - row) * row_size }

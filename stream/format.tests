@@ -1,5 +1,4 @@
 import random
-import ../fiber { Fiber }
 
 fn marker(kind: Kind) -> List<u8> {
   var bytes = List<u8>()
@@ -30,12 +29,4 @@ test "stuck, random, inverted and partial bytes hold no marker" {
   expect find_last_marker(rng.bytes(frame_size)) is none
   expect find_last_marker(whole.map(byte => ~byte)) is none
   expect find_last_marker(whole[1..]) is none and find_last_marker([]) is none
-}
-
-test "the end is read through noise far past the code's limit" (end: End, seed: Int) {
-  var frame = layout.blank_frame(), fiber = Fiber.new(0.015, seed)
-  expect read_end(frame) is none
-  write_end(end, edit frame)
-  _ = fiber.carry(edit frame)
-  expect read_end(frame) == end
 }

@@ -5,8 +5,7 @@
 // stays in step and cuts a frame anyway. The marker may be all that's damaged, and if not, that
 // frame keeps the decoder's blocks coming out on time.
 
-import ./format { find_last_marker, frame_size, marker_size, may_be_marker }
-import ./label { Kind }
+import ./format { Kind, find_last_marker, frame_size, marker_size, may_be_marker }
 import ./lookout { Lookout }
 
 // A frame is `opening` until its marker's bytes have come. Until then, the given number of earlier

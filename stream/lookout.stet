@@ -6,8 +6,9 @@
 // then hold the rest of an end. It stops when a later block is clean.
 
 import ../code/decoder { Delay }
-import ./format { bytes_from_copy, find_end, frame_size }
-import ./label { End, Length, Name, end_size }
+import ./end { End, Length, bytes_from_copy, end_size, find_end }
+import ./format { frame_size }
+import ./label { Name }
 
 // An end, and how many bytes will have been heard when its frame is over.
 data Sighting { end: End, due: i128 }

@@ -2,8 +2,9 @@
 
 import ../code/encoder { Encoder }
 import ../code/layout { carries }
-import ./format { frame_size, marker_size, write_end, write_marker }
-import ./label { End, Length, Name, Place }
+import ./end { End, Length, write_end }
+import ./format { frame_size, marker_size, write_marker }
+import ./label { Name, Place }
 import ./packing { Contents, block_size, is_payload_for, pack }
 
 // It's unique so that it can't be used once it has finished, which would send a number twice.

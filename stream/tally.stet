@@ -2,7 +2,8 @@
 
 import ../code/layout { payload_size }
 import ../code/report as code
-import ./label { End, Length, Name, Place }
+import ./end { End, Length }
+import ./label { Name, Place }
 import ./packing { Contents, block_size, is_payload_for, unpack }
 import ./report { Alarm, Block, Report, accounted_for, are_in_order }
 

@@ -1,8 +1,8 @@
 // Bytes that are added or dropped in and around a stream's end.
 
 import ../stream { block_size, frame_size }
+import ../stream/end { end_size }
 import ../stream/format { marker_size }
-import ../stream/label { end_size }
 import ./streams { Distance, at, outcome_of, random_bytes, reports_of, spliced, stream_of }
 
 // The end's frame is frame 10.

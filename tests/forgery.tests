@@ -3,8 +3,8 @@
 
 import crc
 import ../stream { block_size, frame_size }
-import ../stream/format { find_last_marker, marker_size, read_end, write_marker }
-import ../stream/label { End, EndCopy, Kind }
+import ../stream/end { End, EndCopy, read_end }
+import ../stream/format { Kind, find_last_marker, marker_size, write_marker }
 import ../stream/packing { pack }
 import ./streams { outcome_of, reports_of, stream_of, whole }
 

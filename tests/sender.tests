@@ -1,7 +1,8 @@
 import crc
 import ../staircase { Decoder }
 import ../stream { Sender, block_size, frame_size }
-import ../stream/format { find_last_marker, marker_size, read_end }
+import ../stream/end { read_end }
+import ../stream/format { find_last_marker, marker_size }
 import ../stream/packing { Contents, unpack }
 import ./streams { quiet_feed, random_bytes, stream_of, usual_length }
 
