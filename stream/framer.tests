@@ -15,9 +15,10 @@ fn stream(frames: Size) -> List<u8> {
 data Cut { marker: Kind?, number: u8?, at: Int }
 
 fn cuts_of(bytes: [u8], piece_size: Size = 1 << 40) -> List<Cut> {
-  var framer = Framer.new(), lookout = Lookout.new(7, delay: 6), cuts = List<Cut>(), at = 0
+  var framer = Framer.new(), cuts = List<Cut>(), at = 0
   while at < bytes.size {
-    at += framer.fill(bytes[at..].first_items(piece_size), edit lookout)
+    at += framer.fill(bytes[at..].first_items(piece_size))
+    _ = framer.open()
     frame = framer.frame() else continue
     first = frame.bytes[0]
     number = if frame.bytes.all(byte => byte == first) { some(first) } else { none }
@@ -77,4 +78,14 @@ test "a frame that follows a marker that was cut short is found, and the next is
   cuts = cuts_of(bytes)
   expect cuts.last_items(2).map(cut => cut.number) == [1, 2] and cuts.last()?.at == bytes.size
   expect cuts_of(bytes, 7) == cuts
+}
+
+test "a marker is known to be missing once a word of it is wrong, and is found once it's read" {
+  var bytes = stream(2), framer = Framer.new()
+  is_damaged = each(false, true)
+  if is_damaged { bytes[8..16].fill(0) }
+  expect framer.fill(bytes[..15]) == 15 and framer.marker() == :awaited and not framer.open()
+  expect framer.fill(bytes[15..]) == marker_size - 15
+  expect framer.marker() == if is_damaged { :missing } else { :awaited }
+  expect framer.open() and framer.marker() == if is_damaged { :missing } else { :found(:block) }
 }

@@ -8,6 +8,7 @@
 import ../code/decoder { Delay }
 import ./end { End, Length, bytes_from_copy, end_size, find_end }
 import ./format { frame_size }
+import ./framer { Framer }
 import ./label { Name }
 
 // An end, and how many bytes will have been heard when its frame is over.
@@ -35,11 +36,11 @@ pub fn Lookout.new(name: Name, delay: Delay) -> Lookout {
   Lookout { name, delay, heard: 0, searched: 0, doubted: none, sightings: [], latest: none }
 }
 
-// `bytes` are the fiber's latest, and the last `count` of them have just come.
-pub inline fn Lookout.watch(edit self, bytes: [u8], count: Size, is_doubtful: Bool) {
+// The framer has just taken `count` more bytes.
+pub inline fn Lookout.watch(edit self, framer: Framer, count: Size) {
   @heard = @heard.checked_add(count) else panic("a fiber gives under 2^63 bytes")
-  if is_doubtful { @doubted = @heard }
-  if @doubted is not none { @search(bytes) }
+  if framer.marker() is :missing | :found(:end) { @doubted = @heard }
+  if @doubted is not none { @search(framer.held) }
 }
 
 // A block that has just come out was `delay` frames behind the fiber.

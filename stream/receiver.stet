@@ -9,7 +9,7 @@ import ./lookout { Lookout }
 import ./report { Report, accounted_for, are_in_order, has_end }
 
 pub type Receiver { framer: Framer, lookout: Lookout, follower: Follower }
-  claim 0 < @framer.wanted() <= frame_size
+  claim 0 < @framer.wanted() <= frame_size and not @framer.can_open()
 
 // The lowest number that a clean block can still have.
 pub spec fn Receiver.next(self) -> Int { @follower.next() }
@@ -65,7 +65,7 @@ pub fn Receiver.push(edit self, bytes: [u8]) -> List<Report> {
         @follower.room() == 0
       }
 
-    rest = rest[@framer.fill(rest, edit @lookout)..]
+    rest = rest[hear(rest, edit @framer, edit @lookout)..]
     if @framer.frame() is some(frame) {
       reports.append(take_frame(edit @follower, edit @lookout, frame))
       @framer.advance()
@@ -75,6 +75,22 @@ pub fn Receiver.push(edit self, bytes: [u8]) -> List<Report> {
   }
 
   reports
+}
+
+// Takes bytes until the framer has a whole frame, and returns how many it took. The lookout has to
+// see a marker's bytes before the frame is opened, which drops those that came earlier.
+inline fn hear(bytes: [u8], edit framer: Framer, edit lookout: Lookout) -> Size {
+  proved require not framer.can_open()
+  claim result <= bytes.size and 0 <= framer.wanted() <= (old framer).wanted() - result
+  claim (framer.wanted() == 0 or result == bytes.size) and not framer.can_open()
+  claim if (old framer).wanted() > 0 and bytes.size > 0 { result > 0 }
+
+  taken = framer.fill(bytes)
+  lookout.watch(framer, taken)
+  if not framer.open() { return taken }
+  more = framer.fill(bytes[taken..])
+  lookout.watch(framer, more)
+  taken + more
 }
 
 // An end that was due before this frame goes first, as it would have if a piece had stopped there.
