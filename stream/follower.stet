@@ -10,7 +10,7 @@ import ../code/report as code
 import ./end { End, read_end }
 import ./framer { Frame }
 import ./label { Name }
-import ./report { Alarm, Report, accounted_for, are_in_order, has_end }
+import ./report { Alarm, Report, are_for_blocks, has_end }
 import ./tally { Tally }
 
 pub type Follower {
@@ -50,8 +50,7 @@ pub fn Follower.new(name: Name, delay: Delay, max_sweeps: SweepLimit) -> Followe
 
 pub fn Follower.push(edit self, frame: Frame) -> List<Report> {
   require not @is_over
-  claim are_in_order(result, (old self).next())
-    and @next() == (old self).next() + accounted_for(result)
+  claim are_for_blocks(result, (old self).next(), @next())
   claim @is_over == has_end(result)
   claim @is_over
     or (result.is_empty() == ((old self).room() > 0) and @room() == max((old self).room() - 1, 0))
@@ -81,10 +80,7 @@ pub fn Follower.push(edit self, frame: Frame) -> List<Report> {
 // held, so this works on a copy. An end that was found out of step has no closing frame.
 pub fn Follower.try_to_end(edit self, end: End, closing_frame: Frame?) -> List<Report>? {
   claim if result is some(reports) {
-    are_in_order(reports, (old self).next())
-      and @next() == (old self).next() + accounted_for(reports)
-      and has_end(reports)
-      and @is_over
+    are_for_blocks(reports, (old self).next(), @next()) and has_end(reports) and @is_over
   } else {
     identical(self, old self)
   }
@@ -106,8 +102,7 @@ pub fn Follower.try_to_end(edit self, end: End, closing_frame: Frame?) -> List<R
 }
 
 pub fn Follower.abandon(edit self) -> List<Report> {
-  claim are_in_order(result, (old self).next())
-    and @next() == (old self).next() + accounted_for(result)
+  claim are_for_blocks(result, (old self).next(), @next())
   claim @is_over and not has_end(result) and if old @is_over { result.is_empty() }
 
   @is_over = true
@@ -122,14 +117,13 @@ fn judge_all(
 ) -> List<Report> {
   require blocks.size == causes.size
   proved require every block in blocks { block.bytes().size == payload_size }
-  claim are_in_order(result, (old tally).next())
-    and tally.next() == (old tally).next() + accounted_for(result)
+  claim are_for_blocks(result, (old tally).next(), tally.next())
   claim result.size == causes.size and not has_end(result)
 
   var reports = List<Report>()
   spec first = tally.next()
   for n, block in take blocks {
-    invariant are_in_order(reports, first) and tally.next() == first + accounted_for(reports)
+    invariant are_for_blocks(reports, first, tally.next())
     invariant reports.size == n and not has_end(reports)
 
     reports.push(tally.judge(block, causes[n]))

@@ -2,7 +2,7 @@
 // import it.
 
 import ../stream { Delay, Receiver, Report, SweepLimit, frame_size }
-import ./report { accounted_for, are_in_order, has_end }
+import ./report { accounted_for, are_for_blocks, are_in_order, has_end }
 
 // Whatever the fiber gives, and however it's cut, each block before the latest is clean or counted
 // as missed, and nothing follows the end.
@@ -23,7 +23,7 @@ pub fn receive_stream(
 
   var receiver = Receiver.new(name, delay, max_sweeps), reports = List<Report>()
   for piece in pieces {
-    invariant are_in_order(reports, 0) and receiver.next() == accounted_for(reports)
+    invariant are_for_blocks(reports, 0, receiver.next())
     invariant receiver.is_over() == has_end(reports)
 
     reports += receiver.push(piece)

@@ -6,7 +6,7 @@ import ./format { frame_size }
 import ./framer { Frame, Framer }
 import ./label { Name }
 import ./lookout { Lookout }
-import ./report { Report, accounted_for, are_in_order, has_end }
+import ./report { Report, are_for_blocks, has_end }
 
 pub type Receiver { framer: Framer, lookout: Lookout, follower: Follower }
   claim 0 < @framer.wanted() <= frame_size and not @framer.can_open()
@@ -36,7 +36,7 @@ pub fn Receiver.new(name: Name, delay: Delay = 6, max_sweeps: SweepLimit = 8) ->
 pub fn Receiver.push(edit self, bytes: [u8]) -> List<Report> {
   spec before = old self
   claim terminates
-  claim are_in_order(result, before.next()) and @next() == before.next() + accounted_for(result)
+  claim are_for_blocks(result, before.next(), @next())
   claim if before.is_over() {
     result.is_empty() and @is_over()
   } else {
@@ -50,8 +50,7 @@ pub fn Receiver.push(edit self, bytes: [u8]) -> List<Report> {
   var reports = List<Report>(), rest = bytes
   while not rest.is_empty() and not @follower.is_over {
     decreases rest.size
-    invariant are_in_order(reports, before.next())
-      and @follower.next() == before.next() + accounted_for(reports)
+    invariant are_for_blocks(reports, before.next(), @follower.next())
     invariant if before.is_over() {
       reports.is_empty() and @follower.is_over
     } else {
@@ -99,8 +98,7 @@ fn take_frame(edit follower: Follower, edit lookout: Lookout, frame: Frame) -> L
   require not follower.is_over
 
   spec before = old follower
-  claim are_in_order(result, before.next())
-    and follower.next() == before.next() + accounted_for(result)
+  claim are_for_blocks(result, before.next(), follower.next())
   claim follower.is_over == has_end(result)
   claim follower.is_over
     or (result.is_empty() == (before.room() > 0) and follower.room() == max(before.room() - 1, 0))
@@ -118,8 +116,7 @@ fn end_if_due(edit follower: Follower, edit lookout: Lookout, bytes_ago: Size) -
   require not follower.is_over
 
   spec before = old follower
-  claim are_in_order(result, before.next())
-    and follower.next() == before.next() + accounted_for(result)
+  claim are_for_blocks(result, before.next(), follower.next())
   claim follower.is_over == has_end(result)
   claim follower.is_over or (result.is_empty() and identical(follower, before))
 
@@ -136,8 +133,7 @@ fn end_if_due(edit follower: Follower, edit lookout: Lookout, bytes_ago: Size) -
 // reports nothing more.
 pub fn Receiver.abandon(edit self) -> List<Report> {
   claim terminates
-  claim are_in_order(result, (old self).next())
-    and @next() == (old self).next() + accounted_for(result)
+  claim are_for_blocks(result, (old self).next(), @next())
   claim @is_over() and not has_end(result) and if (old self).is_over() { result.is_empty() }
 
   @follower.abandon()

@@ -31,4 +31,9 @@ pub spec fn are_in_order(reports: [Report], first: Int) -> Bool {
   }
 }
 
+// Whether these reports take a feed from block `first` up to block `next`, in order.
+pub spec fn are_for_blocks(reports: [Report], first: Int, next: Int) -> Bool {
+  are_in_order(reports, first) and next == first + accounted_for(reports)
+}
+
 pub spec fn has_end(reports: [Report]) -> Bool { reports.last() is some(:end(_)) }

@@ -5,7 +5,7 @@ import ../code/report as code
 import ./end { End, Length }
 import ./label { Name, Place }
 import ./packing { Contents, block_size, is_payload_for, unpack }
-import ./report { Alarm, Block, Report, accounted_for, are_in_order }
+import ./report { Alarm, Block, Report, are_for_blocks }
 
 // `place` is the latest clean block's, and `clean_bytes` counts the bytes in all the clean blocks.
 pub type Tally { pub readonly name: Name, place: Place, clean_bytes: Length }
@@ -27,8 +27,7 @@ pub fn Tally.is_covered_by(self, end: End) -> Bool {
 internal fn Tally.judge(edit self, take released: code.Released, cause: Alarm?) -> Report {
   proved require released.bytes().size == payload_size
   claim @name == old @name and result is not :end(_)
-  claim are_in_order([result], (old self).next())
-    and @next() == (old self).next() + accounted_for([result])
+  claim are_for_blocks([result], (old self).next(), @next())
 
   // A clean block is one that the code passed, with the followed feed's name and its own number.
   claim if result is :block(block) {
