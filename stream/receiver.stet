@@ -136,5 +136,5 @@ pub fn Receiver.abandon(edit self) -> List<Report> {
   claim are_for_blocks(result, (old self).next(), @next())
   claim @is_over() and not has_end(result) and if (old self).is_over() { result.is_empty() }
 
-  @follower.abandon()
+  @follower.close(closing_frame: none)
 }
