@@ -4,7 +4,6 @@
 // first `delay`, each frame brings a report, and the reports are in the order of their frames.
 
 import ../code/decoder { Delay, SweepLimit }
-import ./end { End, read_end }
 import ./framer { Frame }
 import ./label { Name }
 import ./queue { Queue }
@@ -13,7 +12,7 @@ import ./tally { Tally }
 
 pub type Follower {
   queue: Queue,
-  tally: Tally,
+  pub readonly tally: Tally,
 
   // Whether the feed has ended or been abandoned.
   pub readonly is_over: Bool,
@@ -31,40 +30,24 @@ pub fn Follower.new(name: Name, delay: Delay, max_sweeps: SweepLimit) -> Followe
   Follower { queue: Queue.new(delay, max_sweeps), tally: Tally.new(name), is_over: false }
 }
 
-pub fn Follower.push(edit self, frame: Frame) -> List<Report> {
+// Whether an earlier follower could have become this one, with these reports, by taking one frame
+// or none.
+pub spec fn Follower.has_taken(self, has_frame: Bool, before: Follower, reports: [Report]) -> Bool {
+  if has_frame {
+    reports.is_empty() == (before.room() > 0) and @room() == max(before.room() - 1, 0)
+  } else {
+    reports.is_empty() and identical(self, before)
+  }
+}
+
+// `cause` is the alarm to raise when this frame's turn comes, if its block can't be read.
+pub fn Follower.push(edit self, frame: Frame, cause: Alarm?) -> List<Report> {
   require not @is_over
   claim are_for_blocks(result, (old self).next(), @next())
-  claim @is_over == has_end(result)
-  claim @is_over
-    or (result.is_empty() == ((old self).room() > 0) and @room() == max((old self).room() - 1, 0))
-
-  var cause: Alarm? = if frame.marker is none { :no_frames } else { none }
-
-  // A block's marker is believed, since its bytes could be made to look like an end.
-  if frame.marker is none | some(:end) and read_end(frame.bytes) is some(end) {
-    if end.name == @tally.name and @try_to_end(end, frame) is some(reports) { return reports }
-
-    cause = if end.name == @tally.name { :turn_passed } else { :other_feed(end.name) }
-  }
+  claim not @is_over and not has_end(result) and @has_taken(true, old self, result)
 
   decoded = @queue.push(frame, cause) else return []
   [@tally.judge(take decoded.block, decoded.cause)]
-}
-
-// Ends the feed, unless it has had clean blocks that this end doesn't cover. They may still be
-// held, so this works on a copy. An end that was found out of step has no closing frame.
-pub fn Follower.try_to_end(edit self, end: End, closing_frame: Frame?) -> List<Report>? {
-  claim if result is some(reports) {
-    are_for_blocks(reports, (old self).next(), @next()) and has_end(reports) and @is_over
-  } else {
-    identical(self, old self)
-  }
-
-  var closed = self
-  reports = closed.close(closing_frame)
-  if not closed.tally.is_covered_by(end) { return none }
-  self = closed
-  reports + [:end(end.length)]
 }
 
 // Stops following the feed, and returns the reports that were still to come.

@@ -55,7 +55,7 @@ pub fn Queue.push(edit self, frame: Frame, cause: Alarm?) -> Decoded? {
     panic("the framer cuts whole frames")
   }
 
-  if take released is some(block) { put_in_turn(block, edit @turns, @offset) }
+  if take released is some(block) { @turns[@offset + block.index].block = block }
   if @turns.size <= @decoder.delay { return none }
   @offset -= 1
   @turns.remove(0).into_decoded()
@@ -85,13 +85,14 @@ fn Queue.empty_decoder(edit self, closing_frame: Frame?) {
     @decoder.abandon()
   }
 
-  for block in take blocks { put_in_turn(block, edit @turns, @offset) }
-  @offset = @turns.size
-}
+  spec ready = @offset + old @decoder.released
+  for done, block in take blocks {
+    invariant every n in 0..ready + done { @turns[n].is_ready() }
 
-inline fn put_in_turn(take block: code.Released, edit turns: [Turn], offset: Int) {
-  at = offset + block.index
-  turns[at].block = block
+    @turns[@offset + block.index].block = block
+  }
+
+  @offset = @turns.size
 }
 
 fn Turn.into_decoded(take self) -> Decoded {

@@ -1,9 +1,10 @@
-// The receiving end of a stream.
+// The receiving end of a stream. The framer cuts the fiber's bytes into frames, the lookout decides
+// when the feed ends, and until then the follower turns each frame into a report.
 
 import ../code/decoder { Delay, SweepLimit }
 import ./follower { Follower }
 import ./format { frame_size }
-import ./framer { Frame, Framer }
+import ./framer { Framer }
 import ./label { Name }
 import ./lookout { Lookout }
 import ./report { Report, are_for_blocks, has_end }
@@ -65,12 +66,10 @@ pub fn Receiver.push(edit self, bytes: [u8]) -> List<Report> {
       }
 
     rest = rest[hear(rest, edit @framer, edit @lookout)..]
-    if @framer.frame() is some(frame) {
-      reports.append(take_frame(edit @follower, edit @lookout, frame))
-      @framer.advance()
-    } else if not @lookout.sightings.is_empty() {
-      reports.append(end_if_due(edit @follower, edit @lookout, bytes_ago: 0))
-    }
+    frame = @framer.frame()
+    if frame is none and @lookout.sightings.is_empty() { continue }
+    reports.append(@lookout.deliver(frame, edit @follower))
+    if frame is not none { @framer.advance() }
   }
 
   reports
@@ -90,43 +89,6 @@ inline fn hear(bytes: [u8], edit framer: Framer, edit lookout: Lookout) -> Size 
   more = framer.fill(bytes[taken..])
   lookout.watch(framer, more)
   taken + more
-}
-
-// An end that was due before this frame goes first, as it would have if a piece had stopped there.
-// One that's due now goes second, since this may be its closing frame.
-fn take_frame(edit follower: Follower, edit lookout: Lookout, frame: Frame) -> List<Report> {
-  require not follower.is_over
-
-  spec before = old follower
-  claim are_for_blocks(result, before.next(), follower.next())
-  claim follower.is_over == has_end(result)
-  claim follower.is_over
-    or (result.is_empty() == (before.room() > 0) and follower.room() == max(before.room() - 1, 0))
-
-  overdue = end_if_due(edit follower, edit lookout, bytes_ago: 1)
-  if follower.is_over { return overdue }
-  reports = follower.push(frame)
-  if follower.is_over { return reports }
-  if reports is [:block(_)] { lookout.note_clean_block() }
-  reports + end_if_due(edit follower, edit lookout, bytes_ago: 0)
-}
-
-// Ends the feed at the first end that counts, of those that were due at least this long ago.
-fn end_if_due(edit follower: Follower, edit lookout: Lookout, bytes_ago: Size) -> List<Report> {
-  require not follower.is_over
-
-  spec before = old follower
-  claim are_for_blocks(result, before.next(), follower.next())
-  claim follower.is_over == has_end(result)
-  claim follower.is_over or (result.is_empty() and identical(follower, before))
-
-  while lookout.take_due(bytes_ago) is some(end) {
-    decreases lookout.sightings.size
-
-    if follower.try_to_end(end, closing_frame: none) is some(reports) { return reports }
-  }
-
-  []
 }
 
 // Gives up on a feed whose end hasn't come, and returns what's still held. The receiver then

@@ -2,25 +2,19 @@
 
 import ../code/layout { payload_size }
 import ../code/report as code
-import ./end { End, Length }
+import ./end { Length }
 import ./label { Name, Place }
 import ./packing { Contents, block_size, is_payload_for, unpack }
 import ./report { Alarm, Block, Report, are_for_blocks }
 
 // `place` is the latest clean block's, and `clean_bytes` counts the bytes in all the clean blocks.
-pub type Tally { pub readonly name: Name, place: Place, clean_bytes: Length }
+pub type Tally { name: Name, pub readonly place: Place, pub readonly clean_bytes: Length }
   claim @clean_bytes <= @place
 
 pub fn Tally.new(name: Name) -> Tally { Tally { name, place: 0, clean_bytes: 0 } }
 
 // The lowest number whose turn hasn't passed.
 pub fn Tally.next(self) -> Int { @place.ceil_div(block_size) }
-
-// Whether a feed with this end could have had all the clean blocks. If blocks can be short, a feed
-// with more of them may have fewer bytes, so neither test implies the other.
-pub fn Tally.is_covered_by(self, end: End) -> Bool {
-  @place <= end.place and @clean_bytes <= end.length
-}
 
 // `cause` is what was seen to be wrong with the block's frame as it arrived, if anything. It only
 // matters if the block can't be read.
