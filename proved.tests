@@ -1,7 +1,7 @@
 // A proof says nothing of a call that doesn't return, so these run the laws' functions.
 
 import ./staircase { Payload, frame_size }
-import ./tests/helpers { flagged_indexes, random_feed }
+import ./tests/helpers/feeds { flagged_indexes, random_feed }
 
 test "the law about a fiber with no errors is about real feeds" {
   payloads = random_feed(1, each(0, 1, 9)).payloads

@@ -1,5 +1,5 @@
 import random
-import ../tests/helpers { flip }
+import ../tests/helpers/feeds { flip }
 
 // Returns a row and a crossing for each time that the log flips a bit.
 pub fn flips_in(log: Log) -> List<(Int, Int)> {

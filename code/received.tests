@@ -1,5 +1,5 @@
 import random
-import ../tests/helpers { bit_at, blank_block, flip, masked }
+import ../tests/helpers/feeds { bit_at, blank_block, flip, masked }
 
 type Index = Int where 0 <= it < side
 

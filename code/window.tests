@@ -1,6 +1,6 @@
 import random
 import ../plain/codec { lead_in }
-import ../tests/helpers { flip, masked }
+import ../tests/helpers/feeds { flip, masked }
 import ./corrections { flips_in, is_folded, next_rows, own_rows }
 import ./encoder { Encoder }
 

@@ -1,6 +1,6 @@
 // A proof says nothing of a call that doesn't return, so these run the laws' functions.
 
-import ../tests/streams { outcome_of, random_bytes, stream_of, whole }
+import ../tests/helpers/streams { outcome_of, random_bytes, stream_of, whole }
 
 test "the law about order is about real streams" {
   feed = random_bytes(100_000)

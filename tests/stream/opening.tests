@@ -1,8 +1,8 @@
 // A receiver that's on before the sender, and hears something else first.
 
-import ../stream { Receiver, Report, block_size, frame_size }
-import ./helpers { Noise }
-import ./streams {
+import ../../stream { Receiver, Report, block_size, frame_size }
+import ../helpers/feeds { Noise }
+import ../helpers/streams {
   Distance, Gist, at, clean_run, gists_of, quiet_feed, reports_in_any_pieces, outcome_of,
   random_bytes, reports_of, stream_of, whole, with_noise,
 }

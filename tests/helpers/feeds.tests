@@ -1,7 +1,7 @@
 import random
-import ../code/layout
-import ../fiber { Fiber }
-import ../staircase { Decoder, Encoder, Released, payload_size }
+import ../../code/layout
+import ../../fiber { Fiber }
+import ../../staircase { Decoder, Encoder, Released, payload_size }
 
 pub data Feed { payloads: List<List<u8>>, frames: List<List<u8>>, closing_frame: List<u8> }
 

@@ -2,8 +2,8 @@
 // them however many there are.
 
 import random
-import ../code/bch
-import ./helpers { decode, flagged_indexes, flip_grid, random_feed }
+import ../../code/bch
+import ../helpers/feeds { decode, flagged_indexes, flip_grid, random_feed }
 
 // The share of a row's bits that are wrong.
 table Density | share: F64 {

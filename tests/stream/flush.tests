@@ -1,8 +1,8 @@
 // Feeds that are flushed, on a sound link.
 
-import ../stream { Receiver, Statistics, block_size, frame_size }
-import ./flushing { Step, flushed_blocks, send_steps }
-import ./streams { random_bytes, reports_of, stream_of, usual_length, whole, with_noise }
+import ../../stream { Receiver, Statistics, block_size, frame_size }
+import ../helpers/steps { Step, flushed_blocks, send_steps }
+import ../helpers/streams { random_bytes, reports_of, stream_of, usual_length, whole, with_noise }
 
 // A few bytes more or less than some whole blocks, or any number up to a block.
 type Blocks = Int where 0 <= it <= 2
@@ -90,7 +90,7 @@ test "a feed comes out whole, wherever it's flushed" (drawn: DrawnSteps, is_sile
   expect sent.outcome_of(reports_of(sent.stream)) == whole(sent.blocks.size)
 }
 
-// tests/receiver.tests checks such a feed's numbers, bytes and timing.
+// sound_link.tests checks such a feed's numbers, bytes and timing.
 test "a feed that's never flushed has nothing to count in its statistics" {
   reports = reports_of(stream_of(random_bytes(usual_length)))
   expect reports.count(report => report is :block(block) and block.statistics == Statistics {})

@@ -1,6 +1,6 @@
 // Helpers for the tests of flushed feeds.
 
-import ../stream { Report, Sender, block_size, frame_size }
+import ../../stream { Report, Sender, block_size, frame_size }
 import ./streams { Outcome, outcome_for_blocks, random_bytes }
 
 pub type Step = give(Size) | flush

@@ -1,6 +1,6 @@
-import ../fiber { Fiber }
-import ../staircase { Decoder, Encoder, WrongSize }
-import ./helpers { add_noise, flagged_indexes, flip_grid, push_all, random_feed }
+import ../../fiber { Fiber }
+import ../../staircase { Decoder, Encoder, WrongSize }
+import ../helpers/feeds { add_noise, flagged_indexes, flip_grid, push_all, random_feed }
 
 test "a noisy feed of any length comes out whole" {
   var feed = random_feed(1, each(0, 1, 5, 6, 7, 20)), fiber = Fiber.new(0.004, seed: 1)

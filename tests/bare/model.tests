@@ -3,8 +3,8 @@
 // the real decoder may mistake five for three others.
 
 import random
-import ../staircase { Decoder, Released }
-import ./helpers { flip, push_all, random_feed }
+import ../../staircase { Decoder, Released }
+import ../helpers/feeds { flip, push_all, random_feed }
 
 const feed_size = 6
 

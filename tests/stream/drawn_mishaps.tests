@@ -1,8 +1,10 @@
 // Mishaps of drawn kinds, places and lengths.
 
 import random
-import ../stream { Receiver, Report, block_size, frame_size }
-import ./streams { at, outcome_of, random_bytes, reports_of, spliced, stream_of, with_noise }
+import ../../stream { Receiver, Report, block_size, frame_size }
+import ../helpers/streams {
+  at, outcome_of, random_bytes, reports_of, spliced, stream_of, with_noise,
+}
 
 const blocks = 24
 

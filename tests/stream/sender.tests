@@ -1,10 +1,10 @@
 import crc
-import ../staircase { Decoder }
-import ../stream { Sender, block_size, frame_size }
-import ../stream/end { read_end }
-import ../stream/format { find_last_marker, marker_size }
-import ../stream/packing { Contents, unpack }
-import ./streams { quiet_feed, random_bytes, stream_of, usual_length }
+import ../../staircase { Decoder }
+import ../../stream { Sender, block_size, frame_size }
+import ../../stream/end { read_end }
+import ../../stream/format { find_last_marker, marker_size }
+import ../../stream/packing { Contents, unpack }
+import ../helpers/streams { quiet_feed, random_bytes, stream_of, usual_length }
 
 expect block_size == 30_696 and frame_size == 32_832
 

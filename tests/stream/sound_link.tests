@@ -1,7 +1,7 @@
 // A stream on a sound link, heard from its start.
 
-import ../stream { Receiver, block_size, frame_size }
-import ./streams {
+import ../../stream { Receiver, block_size, frame_size }
+import ../helpers/streams {
   outcome_of, random_bytes, reports_of, stream_of, usual_length, whole, with_noise,
 }
 

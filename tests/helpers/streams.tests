@@ -1,8 +1,8 @@
 // Helpers for the tests of streams.
 
 import random
-import ../fiber { Fiber }
-import ../stream { Alarm, Receiver, Report, Sender, block_size, frame_size }
+import ../../fiber { Fiber }
+import ../../stream { Alarm, Receiver, Report, Sender, block_size, frame_size }
 
 // Its blocks are 0 to 40.
 pub const usual_length = 40 * block_size + 1000

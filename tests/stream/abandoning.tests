@@ -1,7 +1,7 @@
 // Giving up on a stream whose end hasn't come.
 
-import ../stream { Receiver, Report, Sender }
-import ./streams { at, gists_of, quiet_feed, stream_of, unresolved_in }
+import ../../stream { Receiver, Report, Sender }
+import ../helpers/streams { at, gists_of, quiet_feed, stream_of, unresolved_in }
 
 // Expects the bytes to bring no report, however they're cut, and returns what abandoning gives.
 fn abandoned_after(bytes: [u8]) -> List<Report> {

@@ -1,14 +1,14 @@
 // A link whose pair is swapped inverts every bit.
 
 import random
-import ../fiber { Fiber }
-import ../plain/comparison { invert }
-import ../staircase { Decoder, Encoder, Released, SweepLimit, payload_size }
-import ./helpers {
+import ../../fiber { Fiber }
+import ../../plain/comparison { invert }
+import ../../staircase { Decoder, Encoder, Released, SweepLimit, payload_size }
+import ../helpers/feeds {
   Content, Feed, Noise, add_noise, are_exact, are_flagged, clean_but_wrong, counting_feed,
   decode_to_end, feed_of, feed_with, flip_grid, random_feed, steady_feed,
 }
-import ./mimic { mimic_index, payloads_that_hide_inversion }
+import ../helpers/mimic { mimic_index, payloads_that_hide_inversion }
 
 // Returns a feed's frames, and then its closing one, with those in `first..end` inverted.
 fn swapped(feed: Feed, first: Int, end: Int, error_rate: F64 = 0.0) -> List<List<u8>> {

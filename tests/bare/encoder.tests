@@ -1,8 +1,8 @@
 import crc
-import ../code/layout
-import ../plain/codec { lead_in }
-import ../staircase { Encoder, WrongSize, payload_size }
-import ./helpers { bit_at, feed_of, padded, random_feed }
+import ../../code/layout
+import ../../plain/codec { lead_in }
+import ../../staircase { Encoder, WrongSize, payload_size }
+import ../helpers/feeds { bit_at, feed_of, padded, random_feed }
 
 fn polynomial_product(factors: [Int]) -> Int {
   var product = 1

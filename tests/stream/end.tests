@@ -1,9 +1,9 @@
 // When a stream's end counts, and when it doesn't.
 
-import ../stream { Receiver, block_size, frame_size }
-import ../stream/format { marker_size }
-import ./flushing { flushed_blocks, send_steps }
-import ./streams {
+import ../../stream { Receiver, block_size, frame_size }
+import ../../stream/format { marker_size }
+import ../helpers/steps { flushed_blocks, send_steps }
+import ../helpers/streams {
   Outcome, at, clean_run, gists_of, quiet_feed, reports_in_any_pieces, unresolved_in, outcome_of,
   random_bytes, reports_of, spliced, stream_of, with_noise,
 }

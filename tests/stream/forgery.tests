@@ -2,11 +2,11 @@
 // markers and ends on the fiber.
 
 import crc
-import ../stream { block_size, frame_size }
-import ../stream/end { End, EndCopy, read_end }
-import ../stream/format { Kind, find_last_marker, marker_size, write_marker }
-import ../stream/packing { pack }
-import ./streams { outcome_of, reports_of, stream_of, whole }
+import ../../stream { block_size, frame_size }
+import ../../stream/end { End, EndCopy, read_end }
+import ../../stream/format { Kind, find_last_marker, marker_size, write_marker }
+import ../../stream/packing { pack }
+import ../helpers/streams { outcome_of, reports_of, stream_of, whole }
 
 // Bytes that end with their own checksum all have the same one, and so are scrambled alike.
 fn with_own_checksum(bytes: [u8]) -> List<u8> {

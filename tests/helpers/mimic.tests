@@ -2,10 +2,10 @@
 // sending a frame that's as near to a stuck fiber as a frame can be, or one that hides a swap.
 
 import random
-import ../code/bch { Check }
-import ../code/layout { side }
-import ../plain/codec as plain
-import ./helpers { blank_block, flip, masked, steady_feed }
+import ../../code/bch { Check }
+import ../../code/layout { side }
+import ../../plain/codec as plain
+import ./feeds { blank_block, flip, masked, steady_feed }
 
 // It takes this many blocks to steer the encoder from its start.
 pub const mimic_index = 63

@@ -1,11 +1,11 @@
 // A fiber that has lost its light gives all zeros, and a receiver that's stuck may give all ones.
 
-import ../staircase { Decoder, Released, frame_size }
-import ./helpers {
+import ../../staircase { Decoder, Released, frame_size }
+import ../helpers/feeds {
   Content, Feed, Noise, add_noise, are_exact, are_flagged, clean_but_wrong, counting_feed, decode,
   decode_to_end, feed_of, feed_with, flagged_indexes, random_feed, steady_feed,
 }
-import ./mimic { mimic_index, payloads_that_mimic }
+import ../helpers/mimic { mimic_index, payloads_that_mimic }
 
 // Frames `first..end` arrive with every byte set to `level`. The closing frame comes last.
 data Outage { first: Int, end: Int, level: u8 }

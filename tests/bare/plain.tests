@@ -1,4 +1,4 @@
-import ../plain/comparison { Broadcast, Comparison, Event }
+import ../../plain/comparison { Broadcast, Comparison, Event }
 
 table Noise | error_rate: F64 {
   quiet     | 0.0

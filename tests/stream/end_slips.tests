@@ -1,9 +1,9 @@
 // Bytes that are added or dropped in and around a stream's end.
 
-import ../stream { block_size, frame_size }
-import ../stream/end { end_size }
-import ../stream/format { marker_size }
-import ./streams { Distance, at, outcome_of, random_bytes, reports_of, spliced, stream_of }
+import ../../stream { block_size, frame_size }
+import ../../stream/end { end_size }
+import ../../stream/format { marker_size }
+import ../helpers/streams { Distance, at, outcome_of, random_bytes, reports_of, spliced, stream_of }
 
 // The end's frame is frame 10.
 fn silence() -> List<u8> { List.filled(10 * block_size, u8(0)) }

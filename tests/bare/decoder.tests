@@ -1,5 +1,5 @@
-import ../staircase { Decoder, WrongSize, frame_size }
-import ./helpers { add_noise, decode, flagged_indexes, flip_grid, push_all, random_feed }
+import ../../staircase { Decoder, WrongSize, frame_size }
+import ../helpers/feeds { add_noise, decode, flagged_indexes, flip_grid, push_all, random_feed }
 
 test "blocks leave in order, after exactly the delay" {
   delay = each(1, 2, 6)

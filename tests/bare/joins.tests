@@ -1,7 +1,7 @@
 // A join is where a frame isn't the one that was sent after the frame before it.
 
-import ../staircase { Decoder, SweepLimit, payload_size }
-import ./helpers {
+import ../../staircase { Decoder, SweepLimit, payload_size }
+import ../helpers/feeds {
   Content, Feed, Noise, add_noise, are_exact, are_flagged, clean_but_wrong, decode_to_end,
   flagged_indexes, feed_of, feed_with, padded, random_feed, steady_feed,
 }

@@ -1,6 +1,6 @@
-import ../code/bch
-import ../staircase { Decoder, Released, Statistics, payload_size }
-import ./helpers {
+import ../../code/bch
+import ../../staircase { Decoder, Released, Statistics, payload_size }
+import ../helpers/feeds {
   Feed, add_noise, decode, feed_of, flagged_indexes, flip, flip_grid, push_all, random_feed,
 }
 
