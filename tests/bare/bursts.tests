@@ -1,9 +1,42 @@
-// Errors in three rows of a block leave no column with more than three, so the code can correct
-// them however many there are.
+// Errors that crowd into a few rows or columns. Those in three rows of a block leave no column with
+// more than three, so the code can correct them however many there are. A row with over three can
+// be misleading, and pass for one with a few others.
 
 import random
 import ../../code/bch
-import ../helpers/feeds { decode, flagged_indexes, flip_grid, random_feed }
+import ../helpers/feeds {
+  Index, are_exact, decode, flagged_indexes, flip_grid, random_feed, steady_feed,
+}
+
+test "three whole rows are corrected by their columns" {
+  var feed = random_feed(3, 8)
+  flip_grid(edit feed.frames[2], [100, 101, 102], List.filled_by(512, n => n))
+  expect are_exact(decode(feed.frames, delay: 3), feed)
+}
+
+// Each row passes for one with errors in columns 299, 334 and 423.
+test "so are three rows that are all wrongly corrected as they arrive" {
+  var feed = random_feed(3, 11)
+  flip_grid(edit feed.frames[2], [100, 101, 102], [0, 1, 2, 4, 155])
+  blocks = decode(feed.frames, delay: 6)
+  expect flagged_indexes(blocks) == []
+  expect are_exact(blocks, feed)
+}
+
+// The first row is wrongly corrected. No column has more than three errors.
+test "so is a burst of 140 bytes of ones during silence" {
+  var feed = steady_feed(11, 0)
+  feed.frames[2][11..151].fill(255)
+  blocks = decode(feed.frames, delay: 6)
+  expect flagged_indexes(blocks) == []
+  expect are_exact(blocks, feed)
+}
+
+test "three whole columns are corrected by their rows" {
+  var feed = random_feed(4, 8)
+  flip_grid(edit feed.frames[2], List.filled_by(512, n => n), [0, 255, 511])
+  expect are_exact(decode(feed.frames, delay: 3), feed)
+}
 
 // The share of a row's bits that are wrong.
 table Density | share: F64 {
@@ -14,8 +47,7 @@ table Density | share: F64 {
 
 // Only about one bad row in 200 is misleading, so those have to be searched for.
 type Pattern = any | misleading | same_as_last
-type Index = Int where 0 <= it < 512
-type Wait = Int where 1 <= it <= 6
+type ShortWait = Int where 1 <= it <= 6
 
 fn any_columns(density: Density, edit rng: random.Rng) -> List<Int> {
   var columns = List<Int>()
@@ -26,22 +58,27 @@ fn any_columns(density: Density, edit rng: random.Rng) -> List<Int> {
   columns
 }
 
+// The positions that a row with errors in these columns would correct.
+fn guess_for(columns: [Int]) -> List<bch.Position>? {
+  var check: bch.Check = 0
+  for column in columns { check ^= bch.signature(512 + column) }
+  guess = try bch.locate(check)
+  copy guess.positions[..guess.count]
+}
+
 // Returns the columns of errors that pass for a few others in the same row.
 fn misleading_columns(density: Density, edit rng: random.Rng) -> List<Int> {
   loop {
     columns = any_columns(density, edit rng)
-    var check: bch.Check = 0
-    for column in columns { check ^= bch.signature(512 + column) }
-    guess = bch.locate(check) else continue
-    is_in_row = guess.positions[..guess.count].all(position => position >= 512)
-    if columns.size > 3 and is_in_row { return columns }
+    guess = guess_for(columns) else continue
+    if columns.size > 3 and guess.all(position => position >= 512) { return columns }
   }
 }
 
 test "errors in three rows are corrected, whichever of the rows are misleading" (
   rows: [(Index, Pattern); 3],
   density: Density,
-  delay: Wait,
+  delay: ShortWait,
   seed: u16,
 ) {
   var feed = random_feed(1, delay + 3), rng = random.new(seed)
@@ -61,6 +98,18 @@ test "errors in three rows are corrected, whichever of the rows are misleading" 
 
   // At a delay of 1, block 0 leaves before anything can correct the rows that check its columns.
   expect flagged_indexes(blocks[if delay == 1 { 1 } else { 0 }..]) == []
+}
+
+test "a row that passes for having three errors doesn't spoil rows that are right" {
+  // These pass for three others, at least one of them in the previous block.
+  columns = [0, 1, 2, 3, 9]
+  expect guess_for(columns) is some(guess) and guess.any(position => position < 512)
+
+  var feed = random_feed(12, 12)
+  flip_grid(edit feed.frames[2], [1, 2, 3, 4, 5], columns)
+  blocks = decode(feed.frames, delay: 6)
+  expect blocks.all(block => block.statistics.corrected_bits == 0)
+  expect blocks.map(block => block.statistics.rows_decoded) == [0, 0, 5, 5, 0, 0]
 }
 
 // The first five of each pass for the other three.

@@ -1,5 +1,5 @@
 import ../../staircase { Decoder, WrongSize, frame_size }
-import ../helpers/feeds { add_noise, decode, flagged_indexes, flip_grid, push_all, random_feed }
+import ../helpers/feeds { decode, flagged_indexes, flip_grid, random_feed }
 
 test "blocks leave in order, after exactly the delay" {
   delay = each(1, 2, 6)
@@ -32,23 +32,4 @@ test "a block with unresolved checks is flagged, as are the neighbors that share
   expect flagged_indexes(blocks) == [1, 2, 3]
   expect blocks[1..4].map(block => block.statistics.unresolved_rows) == [0, 4, 4]
   expect blocks[1..4].map(block => block.statistics.unresolved_columns) == [4, 4, 0]
-}
-
-table Noise | error_rate: F64 {
-  usual     | 0.003
-  heavy     | 0.0046
-  too_heavy | 0.0055
-  hopeless  | 0.02
-}
-
-test "on any fiber, the decoder stops long before a high sweep limit" (noise: Noise, seed: u16) {
-  var feed = random_feed(1, 4)
-  _ = add_noise(edit feed.frames, noise.error_rate, seed)
-  outcomes = [200, 2000].map(max_sweeps => {
-    var decoder = Decoder.new(3, max_sweeps)
-    blocks = push_all(edit decoder, feed.frames) + decoder.finish(feed.closing_frame)
-    blocks.map(block => block.statistics)
-  })
-
-  expect outcomes[1] == outcomes[0]
 }

@@ -56,14 +56,12 @@ test "the mask is the output of xorshift32, in each row's parity" {
 
 test "every frame has an odd number of ones, so none is all zeros or all ones" (seed: u8) {
   feed = random_feed(seed, 3)
-  for frame in feed.frames + [feed.closing_frame] {
-    expect frame.sum(byte => byte.count_ones()) % 2 == 1
-  }
+  for frame in feed.with_closing() { expect frame.sum(byte => byte.count_ones()) % 2 == 1 }
 }
 
 test "each row makes a codeword with a column of the block before" {
   feed = random_feed(1, 3)
-  frames = [lead_in] + (feed.frames + [feed.closing_frame]).map(unmasked)
+  frames = [lead_in] + feed.with_closing().map(unmasked)
   for n in 1..frames.size {
     for row in 0..512 { expect is_codeword(frames[n - 1], frames[n], row) }
   }

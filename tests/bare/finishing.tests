@@ -1,6 +1,7 @@
 import ../../fiber { Fiber }
 import ../../staircase { Decoder, Encoder, WrongSize }
-import ../helpers/feeds { add_noise, flagged_indexes, flip_grid, push_all, random_feed }
+import ../helpers/feeds { flagged_indexes, flip_grid, push_all, random_feed }
+import ../helpers/noise { add_noise }
 
 test "a noisy feed of any length comes out whole" {
   var feed = random_feed(1, each(0, 1, 5, 6, 7, 20)), fiber = Fiber.new(0.004, seed: 1)

@@ -2,9 +2,10 @@
 
 import ../../staircase { Decoder, SweepLimit, payload_size }
 import ../helpers/feeds {
-  Content, Feed, Noise, add_noise, are_exact, are_flagged, clean_but_wrong, decode_to_end,
-  flagged_indexes, feed_of, feed_with, padded, random_feed, steady_feed,
+  Content, Feed, Wait, are_exact, are_flagged, clean_but_wrong, counting_feed, decode,
+  decode_to_end, feed_of, feed_with, flagged_indexes, padded, random_feed, steady_feed,
 }
+import ../helpers/noise { CorrectableNoise, add_noise }
 
 fn points_feed(blocks: Size = 20) -> Feed {
   feed_of(List.filled_by(blocks, n => padded("Points: {n}")))
@@ -23,7 +24,7 @@ fn span(first: Int, end: Int) -> List<Int> { List.filled_by(end - first, n => fi
 fn expect_flags(feed: Feed, arrivals: [Int], flagged: [Int], error_rate: F64 = 0.0) {
   var frames = arrivals.map(n => feed.frames[n]) + [feed.closing_frame]
   _ = add_noise(edit frames, error_rate, seed: 1)
-  for n, block in decode_to_end(frames, Decoder.new()) {
+  for n, block in decode_to_end(frames) {
     match block.payload {
       :clean(bytes) => expect not flagged.has(n) and bytes == feed.payloads[arrivals[n]]
       :flagged(_) => expect flagged.any(named => (n - named).abs() <= 4)
@@ -40,6 +41,23 @@ test "dropped or replayed frames of padded payloads are flagged" {
   expect_flags(points_feed(), arrivals, flagged, each(0.0, 0.003))
 }
 
+test "a frame that never arrives flags the blocks around the gap" {
+  feed = random_feed(13, 12)
+  blocks = decode(feed.frames[..4] + feed.frames[5..], delay: 3)
+  expect flagged_indexes(blocks) == [3, 4]
+  expect are_exact(blocks[..3], feed)
+  for block in blocks[5..] {
+    expect block.payload == :clean(feed.payloads[block.index + 1])
+  }
+}
+
+test "a frame that's missing from silence shows, even if the feed has always been silent" {
+  sound = each(0, 2)
+  frames = feed_of(random_feed(1, sound).payloads + steady_feed(20, 0).payloads).frames
+  blocks = decode(frames[..10] + frames[11..], delay: 6)
+  expect flagged_indexes(blocks) == [9, 10]
+}
+
 test "a gap of up to 100 frames is flagged, in silence too" {
   set_time_limit(120s)
   gap = each(1..101)
@@ -54,25 +72,52 @@ test "a repeated frame is flagged, whether or not it takes another's place" {
   expect_flags(points_feed(), span(0, 8) + span(7, 20), [7, 8], error_rate)
 }
 
+test "a frame of silence that's repeated is flagged throughout" {
+  var feed = counting_feed(20)
+  for n in 5..15 { feed.frames[n] = steady_feed(1, 0).frames[0] }
+  expect are_flagged(decode_to_end(feed.with_closing())[4..16])
+}
+
 test "with nothing lost, those feeds come out clean and need no correction" {
   feed = each(points_feed(), click_feed(), steady_feed(20, 0))
-  blocks = decode_to_end(feed.frames + [feed.closing_frame], Decoder.new())
+  blocks = decode_to_end(feed.with_closing())
   expect are_exact(blocks, feed) and blocks.all(block => block.statistics.corrected_bits == 0)
+}
+
+test "a receiver can tune in partway through a feed" {
+  var feed = random_feed(11, 16)
+  _ = add_noise(edit feed.frames, 0.002, seed: 5)
+  blocks = decode(feed.frames[4..], delay: 6)
+  expect flagged_indexes(blocks) == [0, 1]
+  for block in blocks[2..] {
+    expect block.payload == :clean(feed.payloads[block.index + 4])
+  }
 }
 
 test "a decoder can tune in partway through padded payloads" {
   feed = points_feed()
-  blocks = decode_to_end(feed.frames[7..] + [feed.closing_frame], Decoder.new())
+  blocks = decode_to_end(feed.frames[7..] + [feed.closing_frame])
   expect are_flagged(blocks[..1])
   for n in 3..=12 {
     expect blocks[n].payload == :clean(padded("Points: {n + 7}"))
   }
 }
 
+// README.md warns of this. Nothing in a frame says which feed it's from.
+// Blocks 6 and 13 go either way, depending on whether a row at the join is wrongly corrected.
+test "another feed's frames are only flagged at the joins" {
+  var feed = counting_feed(20)
+  other = each(random_feed(1, 20), steady_feed(20, 0)).frames
+  for n in 5..15 { feed.frames[n] = other[n] }
+  blocks = decode_to_end(feed.with_closing())
+  expect are_flagged(blocks[4..6]) and are_flagged(blocks[14..16])
+  expect clean_but_wrong(blocks[7..13], feed) == [7, 8, 9, 10, 11, 12]
+}
+
 // README.md warns of this. Every feed has the same lead-in.
 test "a join to the same place in a nearly identical feed can pass for noise" {
   (own, other) = (points_feed(), feed_of(points_feed(21).payloads[1..].list()))
-  blocks = decode_to_end(own.frames[..1] + other.frames[1..] + [other.closing_frame], Decoder.new())
+  blocks = decode_to_end(own.frames[..1] + other.frames[1..] + [other.closing_frame])
   expect blocks[0].payload == :clean(padded("Points: 1"))
 }
 
@@ -82,7 +127,7 @@ test "a gap of exactly 2,046 frames of silence gets past, and one of 2,047 is fl
   feed = steady_feed(2067, 0)
   for (resumed, count, flagged) in [(2056, 21, List<Int>()), (2057, 20, [9, 10])] {
     frames = feed.frames[..10] + feed.frames[resumed..] + [feed.closing_frame]
-    blocks = decode_to_end(frames, Decoder.new())
+    blocks = decode_to_end(frames)
     expect blocks.size == count and flagged_indexes(blocks) == flagged
     expect clean_but_wrong(blocks, feed) == []
   }
@@ -103,7 +148,6 @@ fn Program.feed(self, seed: Int) -> Feed {
 }
 
 type Frames = Int where 0 <= it <= drawn_blocks / 2
-type Wait = Int where 1 <= it <= 10
 
 // Frames that arrive in the order that they were sent.
 data Run { first: Frames, length: Frames }
@@ -113,11 +157,11 @@ test "wherever frames are joined, both blocks are flagged and no block is clean 
   runs: [Run; 3],
   delay: Wait,
   max_sweeps: SweepLimit,
-  noise: Noise,
+  noise: CorrectableNoise,
   seed: u8,
 ) {
   feed = program.feed(seed)
-  sent = feed.frames + [feed.closing_frame]
+  sent = feed.with_closing()
   arrivals = runs.flat_map(run => span(run.first, run.first + run.length)) + [drawn_blocks]
   var frames = arrivals.map(n => sent[n])
   _ = add_noise(edit frames, noise.error_rate, seed)

@@ -1,18 +1,14 @@
 import ../../plain/comparison { Broadcast, Comparison, Event }
+import ../helpers/noise { Noise }
 
-table Noise | error_rate: F64 {
-  quiet     | 0.0
-  light     | 0.0001
-  usual     | 0.003
-  heavy     | 0.0046
-  too_heavy | 0.0055
-}
+const compared_noise: List<Noise> = [:quiet, :slight, :usual, :heavy, :too_heavy]
 
+type ComparedNoise = Noise where compared_noise.has(it)
 type Small = Int where 1 <= it <= 8
 
 test "any feed gives the plain codec's frames, blocks and statistics" (
   events: [Event; 6],
-  noise: Noise,
+  noise: ComparedNoise,
   is_abandoned: Bool,
   delay: Small,
   max_sweeps: Small,
@@ -25,12 +21,12 @@ test "any feed gives the plain codec's frames, blocks and statistics" (
 test "so does a feed whose polarity is swapped" {
   var comparison = Comparison.new(delay: 2, max_sweeps: 8, seed: 1)
   events: List<Event> = [:ordinary, :inverted, :inverted, :ordinary, :ordinary, :inverted]
-  comparison.send(Broadcast { events, error_rate: each(Noise.all).error_rate })
+  comparison.send(Broadcast { events, error_rate: each(compared_noise).error_rate })
 }
 
 test "so does a longer feed at the default delay, and the next feed after it" {
   var comparison = Comparison.new(delay: 6, max_sweeps: 8, seed: 1)
-  error_rate = each(Noise.all).error_rate
+  error_rate = each(compared_noise).error_rate
   comparison.send(Broadcast { events: List.filled(12, Event.ordinary), error_rate })
   comparison.send(Broadcast { events: [:ordinary, :ordinary], error_rate })
 }

@@ -5,38 +5,35 @@ import ../../fiber { Fiber }
 import ../../plain/comparison { invert }
 import ../../staircase { Decoder, Encoder, Released, SweepLimit, payload_size }
 import ../helpers/feeds {
-  Content, Feed, Noise, add_noise, are_exact, are_flagged, clean_but_wrong, counting_feed,
-  decode_to_end, feed_of, feed_with, flip_grid, random_feed, steady_feed,
+  Content, Feed, Wait, are_exact, are_flagged, clean_but_wrong, counting_feed, decode_to_end,
+  feed_of, feed_with, flip_grid, random_feed, steady_feed,
 }
 import ../helpers/mimic { mimic_index, payloads_that_hide_inversion }
+import ../helpers/noise { CorrectableNoise, add_noise }
 
 // Returns a feed's frames, and then its closing one, with those in `first..end` inverted.
 fn swapped(feed: Feed, first: Int, end: Int, error_rate: F64 = 0.0) -> List<List<u8>> {
-  var frames = feed.frames + [feed.closing_frame]
+  var frames = feed.with_closing()
   for edit frame in frames[first..end] { invert(edit frame) }
   _ = add_noise(edit frames, error_rate, seed: 1)
   frames
 }
 
-fn receive(frames: [List<u8>], delay: Int = 6) -> List<Released> {
-  decode_to_end(frames, Decoder.new(delay))
-}
-
 test "a feed that's inverted from end to end is flagged" {
-  expect are_flagged(receive(swapped(counting_feed(40), 0, 41), delay: each(1, 6, 20)))
+  expect are_flagged(decode_to_end(swapped(counting_feed(40), 0, 41), Decoder.new(each(1, 6, 20))))
 }
 
 test "so is one with noise on top" {
-  expect are_flagged(receive(swapped(counting_feed(40), 0, 41, each(0.0001, 0.003))))
+  expect are_flagged(decode_to_end(swapped(counting_feed(40), 0, 41, each(0.0001, 0.003))))
 }
 
 test "so is one of all zeros or all ones" {
-  expect are_flagged(receive(swapped(steady_feed(40, each(0, 255)), 0, 41)))
+  expect are_flagged(decode_to_end(swapped(steady_feed(40, each(0, 255)), 0, 41)))
 }
 
 test "an inverted stretch is flagged, and the decoder recovers" {
   feed = counting_feed(40)
-  blocks = receive(swapped(feed, 15, 25))
+  blocks = decode_to_end(swapped(feed, 15, 25))
   expect clean_but_wrong(blocks, feed) == []
   expect are_flagged(blocks[15..25])
   expect are_exact(blocks[..12], feed) and are_exact(blocks[28..], feed)
@@ -44,7 +41,7 @@ test "an inverted stretch is flagged, and the decoder recovers" {
 
 test "so is a stretch with noise on top" {
   feed = counting_feed(40)
-  blocks = receive(swapped(feed, 15, 25, each(0.0001, 0.003)))
+  blocks = decode_to_end(swapped(feed, 15, 25, each(0.0001, 0.003)))
   expect clean_but_wrong(blocks, feed) == []
   expect are_flagged(blocks[15..25])
   expect are_exact(blocks[..9], feed) and are_exact(blocks[32..39], feed)
@@ -52,7 +49,7 @@ test "so is a stretch with noise on top" {
 
 test "so is a single frame" {
   feed = counting_feed(40)
-  blocks = receive(swapped(feed, 15, 16))
+  blocks = decode_to_end(swapped(feed, 15, 16))
   expect clean_but_wrong(blocks, feed) == []
   expect blocks[15].payload is :flagged(_)
   expect are_exact(blocks[..12], feed) and are_exact(blocks[19..], feed)
@@ -60,9 +57,9 @@ test "so is a single frame" {
 
 test "a receiver that tunes in partway can tell which way up the feed is" {
   feed = counting_feed(40)
-  expect are_flagged(receive(swapped(feed, 0, 41)[7..]))
+  expect are_flagged(decode_to_end(swapped(feed, 0, 41)[7..]))
 
-  upright = receive(swapped(feed, 0, 0)[7..])
+  upright = decode_to_end(swapped(feed, 0, 0)[7..])
   for n in 3..33 { expect upright[n].payload == :clean(feed.payloads[n + 7]) }
 }
 
@@ -71,7 +68,7 @@ test "an inverted frame is flagged even where the payloads hide it" {
   first = mimic_index + 1
   frames = swapped(feed, first, first + 1)[first..].list()
   for delay in [1, 2, 6] {
-    block = receive(frames, delay)[0]
+    block = decode_to_end(frames, Decoder.new(delay))[0]
     expect block.statistics.corrected_bits > 1000
     expect are_flagged([block])
   }
@@ -85,7 +82,7 @@ test "payloads that really are the inverses of others come out clean" {
   )
 
   feed = feed_of(levels.map(level => List.filled(payload_size, level)))
-  blocks = receive(swapped(feed, 0, 0))
+  blocks = decode_to_end(swapped(feed, 0, 0))
   expect are_exact(blocks, feed)
   expect blocks.all(block => block.statistics.corrected_bits == 0)
 }
@@ -95,14 +92,14 @@ test "three whole rows, after three whole columns, are corrected and not taken f
   all = List.filled_by(512, n => n)
   flip_grid(edit feed.frames[1], all, [0, 255, 511])
   flip_grid(edit feed.frames[2], [100, 101, 102], all)
-  expect are_exact(receive(feed.frames + [feed.closing_frame]), feed)
+  expect are_exact(decode_to_end(feed.with_closing()), feed)
 }
 
 test "seven inverted rows count as a swap, which fails every check that the frame arrived with" {
   rows = each(6, 7)
   var feed = random_feed(1, 3)
   invert(edit feed.frames[1][..64 * rows])
-  blocks = receive(feed.frames + [feed.closing_frame], delay: 1)
+  blocks = decode_to_end(feed.with_closing(), Decoder.new(delay: 1))
   expect blocks[0].statistics.unresolved_columns == if rows == 7 { 512 } else { 6 }
   expect blocks[1].statistics.unresolved_rows == if rows == 7 { 512 } else { 6 }
 }
@@ -125,7 +122,6 @@ test "an upright feed near the fiber's limit is never taken for an inverted one"
 }
 
 type Frames = Int where 0 <= it <= 5
-type Wait = Int where 1 <= it <= 10
 
 // The link is upright, swapped, upright and swapped again. Any of those can last for no frames, and
 // the last frame of all is the closing one.
@@ -135,7 +131,7 @@ test "wherever frames are inverted, their blocks are flagged and no block is cle
   missed: Frames,
   delay: Wait,
   max_sweeps: SweepLimit,
-  noise: Noise,
+  noise: CorrectableNoise,
   seed: u8,
 ) {
   var is_inverted = List<Bool>()
@@ -143,7 +139,7 @@ test "wherever frames are inverted, their blocks are flagged and no block is cle
   is_inverted.grow_to(missed + 1, true)
 
   feed = feed_with(content, is_inverted.size - 1, seed)
-  var frames = feed.frames + [feed.closing_frame]
+  var frames = feed.with_closing()
   for n, edit frame in frames {
     if is_inverted[n] { invert(edit frame) }
   }
@@ -168,5 +164,5 @@ test "at any delay and sweep limit, the decoder recovers when the polarity is pu
   feed = feed_with(content, end + 4, seed)
   blocks = decode_to_end(swapped(feed, first, end), Decoder.new(delay, max_sweeps))
   expect are_flagged(blocks[first..end])
-  expect are_exact(blocks[..max(first - 1, 0)], feed) and are_exact(blocks[end + 1..], feed)
+  expect are_exact(blocks[..max(first - 1, 0)] + blocks[end + 1..], feed)
 }

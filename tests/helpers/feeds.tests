@@ -1,9 +1,18 @@
+// Helpers for the tests of the bare encoder and decoder.
+
 import random
 import ../../code/layout
-import ../../fiber { Fiber }
 import ../../staircase { Decoder, Encoder, Released, payload_size }
 
+// A row or a column of a block.
+pub type Index = Int where 0 <= it < 512
+
+// A drawn delay.
+pub type Wait = Int where 1 <= it <= 10
+
 pub data Feed { payloads: List<List<u8>>, frames: List<List<u8>>, closing_frame: List<u8> }
+
+pub fn Feed.with_closing(self) -> List<List<u8>> { @frames + [@closing_frame] }
 
 pub fn feed_of(take payloads: List<List<u8>>) -> Feed {
   var encoder = Encoder.new()
@@ -69,21 +78,6 @@ pub fn flip_grid(edit frame: [u8], rows: [Int], columns: [Int]) {
   }
 }
 
-pub table Noise | error_rate: F64 {
-  quiet         | 0.0
-  faint         | 0.00001
-  light         | 0.001
-  usual         | 0.003
-  heavy         | 0.0046
-}
-
-// Sends the frames down a fiber, and returns how many bits of each it flipped.
-pub fn add_noise(edit frames: [List<u8>], error_rate: F64, seed: Int) -> List<Int> {
-  var fiber = Fiber.new(error_rate, seed), flipped = List<Int>()
-  for edit frame in frames { flipped.push(fiber.carry(edit frame)) }
-  flipped
-}
-
 pub fn push_all(edit decoder: Decoder, frames: [List<u8>]) -> List<Released> {
   frames.filter_map(frame => decoder.push(frame))
 }
@@ -94,7 +88,7 @@ pub fn decode(frames: [List<u8>], delay: Int) -> List<Released> {
 }
 
 // The last frame is the closing one. Every block has to come out once, and in order.
-pub fn decode_to_end(frames: [List<u8>], take decoder: Decoder) -> List<Released> {
+pub fn decode_to_end(frames: [List<u8>], take decoder: Decoder = Decoder.new()) -> List<Released> {
   count = frames.size - 1
   blocks = push_all(edit decoder, frames[..count]) + decoder.finish(frames[count])
   expect blocks.map(block => block.index) == List.filled_by(count, n => n)
@@ -107,8 +101,9 @@ pub fn flagged_indexes(blocks: [Released]) -> List<Int> {
 
 pub fn are_flagged(blocks: [Released]) -> Bool { blocks.all(block => block.payload is :flagged(_)) }
 
+// Whether there are some blocks, and each is clean and has its own payload.
 pub fn are_exact(blocks: [Released], feed: Feed) -> Bool {
-  blocks.all(block => block.payload == :clean(feed.payloads[block.index]))
+  not blocks.is_empty() and blocks.all(block => block.payload == :clean(feed.payloads[block.index]))
 }
 
 pub fn clean_but_wrong(blocks: [Released], feed: Feed) -> List<Int> {

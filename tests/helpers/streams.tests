@@ -1,7 +1,6 @@
 // Helpers for the tests of streams.
 
 import random
-import ../../fiber { Fiber }
 import ../../stream { Alarm, Receiver, Report, Sender, block_size, frame_size }
 
 // Its blocks are 0 to 40.
@@ -40,12 +39,6 @@ pub fn Distance.bytes(self) -> Size {
 
 pub fn spliced(stream: [u8], from: Int, to: Int, instead: [u8] = []) -> List<u8> {
   concat([stream[..from], instead, stream[to..]])
-}
-
-pub fn with_noise(take bytes: List<u8>, error_rate: F64, seed: Int = 1) -> List<u8> {
-  var fiber = Fiber.new(error_rate, seed)
-  _ = fiber.carry(edit bytes)
-  bytes
 }
 
 pub fn reports_of(

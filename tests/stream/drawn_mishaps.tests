@@ -2,9 +2,8 @@
 
 import random
 import ../../stream { Receiver, Report, block_size, frame_size }
-import ../helpers/streams {
-  at, outcome_of, random_bytes, reports_of, spliced, stream_of, with_noise,
-}
+import ../helpers/noise { with_noise }
+import ../helpers/streams { at, outcome_of, random_bytes, reports_of, spliced, stream_of }
 
 const blocks = 24
 

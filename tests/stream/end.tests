@@ -2,10 +2,11 @@
 
 import ../../stream { Receiver, block_size, frame_size }
 import ../../stream/format { marker_size }
+import ../helpers/noise { with_noise }
 import ../helpers/steps { flushed_blocks, send_steps }
 import ../helpers/streams {
-  Outcome, at, clean_run, gists_of, quiet_feed, reports_in_any_pieces, unresolved_in, outcome_of,
-  random_bytes, reports_of, spliced, stream_of, with_noise,
+  Outcome, at, clean_run, gists_of, outcome_of, quiet_feed, random_bytes, reports_in_any_pieces,
+  reports_of, spliced, stream_of, unresolved_in,
 }
 
 // Its frames are 0 to 9, and then the end.

@@ -1,8 +1,9 @@
 // Feeds that are flushed, on a sound link.
 
 import ../../stream { Receiver, Statistics, block_size, frame_size }
+import ../helpers/noise { with_noise }
 import ../helpers/steps { Step, flushed_blocks, send_steps }
-import ../helpers/streams { random_bytes, reports_of, stream_of, usual_length, whole, with_noise }
+import ../helpers/streams { random_bytes, reports_of, stream_of, usual_length, whole }
 
 // A few bytes more or less than some whole blocks, or any number up to a block.
 type Blocks = Int where 0 <= it <= 2

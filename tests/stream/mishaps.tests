@@ -1,10 +1,11 @@
 // The mishaps that a stream has to recover from, each with no noise and with the usual noise.
 
 import ../../stream { Alarm, Receiver, block_size, frame_size }
+import ../helpers/noise { with_noise }
 import ../helpers/steps { flushed_blocks, send_steps }
 import ../helpers/streams {
-  Gist, Outcome, at, clean_run, gists_of, quiet_feed, reports_in_any_pieces, outcome_of,
-  random_bytes, reports_of, spliced, stream_of, usual_length, with_noise,
+  Gist, Outcome, at, clean_run, gists_of, outcome_of, quiet_feed, random_bytes,
+  reports_in_any_pieces, reports_of, spliced, stream_of, usual_length,
 }
 
 // Blocks `first` to `last`.

@@ -1,10 +1,10 @@
 // A receiver that's on before the sender, and hears something else first.
 
 import ../../stream { Receiver, Report, block_size, frame_size }
-import ../helpers/feeds { Noise }
+import ../helpers/noise { CorrectableNoise, with_noise }
 import ../helpers/streams {
-  Distance, Gist, at, clean_run, gists_of, quiet_feed, reports_in_any_pieces, outcome_of,
-  random_bytes, reports_of, stream_of, whole, with_noise,
+  Distance, Gist, at, clean_run, gists_of, outcome_of, quiet_feed, random_bytes,
+  reports_in_any_pieces, reports_of, stream_of, whole,
 }
 
 fn other_stream(blocks: Size) -> List<u8> {
@@ -74,7 +74,7 @@ test "whatever came first, a stream gives the same clean blocks at the same byte
   history: History,
   blocks: Blocks,
   delay: ShortDelay,
-  noise: Noise,
+  noise: CorrectableNoise,
 ) {
   set_time_limit(120s)
   stream = with_noise(stream_of(random_bytes(blocks * block_size)), noise.error_rate)

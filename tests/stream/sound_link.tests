@@ -1,9 +1,8 @@
 // A stream on a sound link, heard from its start.
 
 import ../../stream { Receiver, block_size, frame_size }
-import ../helpers/streams {
-  outcome_of, random_bytes, reports_of, stream_of, usual_length, whole, with_noise,
-}
+import ../helpers/noise { with_noise }
+import ../helpers/streams { outcome_of, random_bytes, reports_of, stream_of, usual_length, whole }
 
 test "a feed of any length comes out whole, however the stream is cut" {
   (length, blocks) = each(
