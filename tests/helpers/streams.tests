@@ -23,6 +23,9 @@ pub fn stream_of(feed: [u8], name: u32 = 7, piece_size: Size = 1 << 40) -> List<
 // Where this frame begins.
 pub fn at(frame: Int) -> Int { frame * frame_size }
 
+// A drawn delay.
+pub type ShortDelay = Int where 1 <= it <= 8
+
 type Frames = Int where 0 <= it <= 3
 type Margin = Int where -130 <= it <= 130
 type Offset = Int where 0 <= it < frame_size
@@ -48,6 +51,21 @@ pub fn reports_of(
 ) -> List<Report> {
   var reports = List<Report>()
   for piece in bytes.chunks(piece_size) { reports += receiver.push(piece) }
+  reports
+}
+
+// For a sound link. Expects block n's report with the last byte of frame n + delay, and all the
+// rest with the stream's last byte. A delay of 6 is left to the receiver's default.
+pub fn reports_on_time(stream: [u8], delay: Int) -> List<Report> {
+  var receiver = if delay == 6 { Receiver.new(7) } else { Receiver.new(7, delay) }
+  var reports = List<Report>()
+  last = stream.size / frame_size - 1
+  for n, frame in stream.chunks(frame_size).list() {
+    expect receiver.push(frame[..frame_size - 1]).is_empty()
+    reports += receiver.push(frame[frame_size - 1..])
+    expect reports.size == if n == last { last + 1 } else { max(n + 1 - delay, 0) }
+  }
+
   reports
 }
 

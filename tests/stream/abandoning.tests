@@ -1,7 +1,21 @@
 // Giving up on a stream whose end hasn't come.
 
-import ../../stream { Receiver, Report, Sender }
-import ../helpers/streams { at, gists_of, quiet_feed, stream_of, unresolved_in }
+import ../../stream { Receiver, Report, Sender, frame_size }
+import ../helpers/noise { with_noise }
+import ../helpers/streams {
+  at, gists_of, outcome_of, quiet_feed, random_bytes, stream_of, unresolved_in, usual_length,
+}
+
+test "a feed that breaks off is abandoned, with no end" {
+  feed = random_bytes(usual_length)
+  (bytes, break_off) = (with_noise(stream_of(feed), each(0.0, 0.003)), at(30) + frame_size / 2)
+  var receiver = Receiver.new(7)
+  outcome = outcome_of(receiver.push(bytes[..break_off]) + receiver.abandon(), feed)
+  for number in 0..=25 { expect outcome.clean.has(number) }
+  expect outcome.clean.all(number => number < 30) and not outcome.has_ended
+  expect outcome.clean.size + outcome.alarms.size == 30
+  expect receiver.push(bytes[break_off..]).is_empty() and receiver.abandon().is_empty()
+}
 
 // Expects the bytes to bring no report, however they're cut, and returns what abandoning gives.
 fn abandoned_after(bytes: [u8]) -> List<Report> {

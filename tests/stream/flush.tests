@@ -1,9 +1,11 @@
 // Feeds that are flushed, on a sound link.
 
-import ../../stream { Receiver, Statistics, block_size, frame_size }
+import ../../stream { Receiver, block_size, frame_size }
 import ../helpers/noise { with_noise }
 import ../helpers/steps { Step, flushed_blocks, send_steps }
-import ../helpers/streams { random_bytes, reports_of, stream_of, usual_length, whole }
+import ../helpers/streams {
+  random_bytes, reports_of, reports_on_time, stream_of, usual_length, whole,
+}
 
 // A few bytes more or less than some whole blocks, or any number up to a block.
 type Blocks = Int where 0 <= it <= 2
@@ -57,14 +59,7 @@ test "short blocks come out after the usual delay in frames, however the stream 
   expect sent.blocks.map(block => block.size) == List.filled(40, 640)
 
   delay = each(1, 6)
-  var receiver = if delay == 6 { Receiver.new(7) } else { Receiver.new(7, delay) }
-  var reports = reports_of([])
-  for n, frame in sent.stream.chunks(frame_size).list() {
-    expect receiver.push(frame[..frame_size - 1]).is_empty()
-    reports += receiver.push(frame[frame_size - 1..])
-    expect reports.size == if n == 40 { 41 } else { max(n + 1 - delay, 0) }
-  }
-
+  reports = reports_on_time(sent.stream, delay)
   expect sent.outcome_of(reports) == whole(40) and reports.last() == :end(25_600)
   expect reports_of(sent.stream, Receiver.new(7, delay), each(1, 1316, 1 << 40)) == reports
 }
@@ -89,11 +84,4 @@ test "a flush just before the finish changes nothing" {
 test "a feed comes out whole, wherever it's flushed" (drawn: DrawnSteps, is_silent: Bool) {
   sent = send_steps(drawn.map(step => step.step()), is_silent)
   expect sent.outcome_of(reports_of(sent.stream)) == whole(sent.blocks.size)
-}
-
-// sound_link.tests checks such a feed's numbers, bytes and timing.
-test "a feed that's never flushed has nothing to count in its statistics" {
-  reports = reports_of(stream_of(random_bytes(usual_length)))
-  expect reports.count(report => report is :block(block) and block.statistics == Statistics {})
-    == 41
 }

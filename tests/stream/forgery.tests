@@ -6,7 +6,7 @@ import ../../stream { block_size, frame_size }
 import ../../stream/end { End, EndCopy, read_end }
 import ../../stream/format { Kind, find_last_marker, marker_size, write_marker }
 import ../../stream/packing { pack }
-import ../helpers/streams { outcome_of, reports_of, stream_of, whole }
+import ../helpers/streams { outcome_of, quiet_feed, reports_of, stream_of, whole }
 
 // Bytes that end with their own checksum all have the same one, and so are scrambled alike.
 fn with_own_checksum(bytes: [u8]) -> List<u8> {
@@ -49,8 +49,8 @@ test "a feed that forges markers and ends comes out whole over a fiber with no e
 }
 
 test "so it does once a block has been clean since a mishap" {
-  plain = List.filled(10 * block_size, u8(0))
-  feed = plain + List.filled_by(3, n => block_that_shows(forgeries(:end), 10 + n)).flatten()
+  forged = List.filled_by(3, n => block_that_shows(forgeries(:end), 10 + n))
+  feed = quiet_feed() + forged.flatten()
   outcome = outcome_of(reports_of(concat([[0], stream_of(feed)])), feed)
   expect outcome.clean == whole(13).clean and outcome.has_ended
 }

@@ -3,7 +3,7 @@
 import ../../stream { Receiver, Report, block_size, frame_size }
 import ../helpers/noise { CorrectableNoise, with_noise }
 import ../helpers/streams {
-  Distance, Gist, at, clean_run, gists_of, outcome_of, quiet_feed, random_bytes,
+  Distance, Gist, ShortDelay, at, clean_run, gists_of, outcome_of, quiet_feed, random_bytes,
   reports_in_any_pieces, reports_of, stream_of, whole,
 }
 
@@ -23,7 +23,7 @@ test "a stream comes out whole and on time after darkness, noise or another feed
     other_stream(10),
     copy other_stream(10)[..114_912],
   )
-  feed = List.filled(10 * block_size, u8(0))
+  feed = quiet_feed()
   bytes = with_noise(earlier + stream_of(feed), each(0.0, 0.003))
 
   due = earlier.size + at(7)
@@ -45,7 +45,6 @@ test "so does a feed of one block, after one stray byte" {
 type Earlier = stuck(u8, Distance) | noise(Distance) | other_feed(Distance, Distance)
 type History = List<Earlier> where it.size <= 3
 type Blocks = Int where 0 <= it <= 8
-type ShortDelay = Int where 1 <= it <= 8
 
 fn Earlier.bytes(self) -> List<u8> {
   match self {

@@ -1,8 +1,10 @@
 // A stream on a sound link, heard from its start.
 
-import ../../stream { Receiver, block_size, frame_size }
+import ../../stream { Receiver, Statistics, block_size, frame_size }
 import ../helpers/noise { with_noise }
-import ../helpers/streams { outcome_of, random_bytes, reports_of, stream_of, usual_length, whole }
+import ../helpers/streams {
+  outcome_of, random_bytes, reports_of, reports_on_time, stream_of, usual_length, whole,
+}
 
 test "a feed of any length comes out whole, however the stream is cut" {
   (length, blocks) = each(
@@ -22,15 +24,9 @@ test "a feed of any length comes out whole, however the stream is cut" {
 
 test "block n comes out with the last byte of frame n + delay, and the rest with the last of all" {
   feed = random_bytes(usual_length)
-  delay = each(1, 6, 40, 41, Int.max_value())
-  var receiver = if delay == 6 { Receiver.new(7) } else { Receiver.new(7, delay) }
-  var reports = reports_of([])
-  for n, frame in stream_of(feed).chunks(frame_size).list() {
-    expect receiver.push(frame[..frame_size - 1]).is_empty()
-    reports += receiver.push(frame[frame_size - 1..])
-    expect reports.size == if n == 41 { 42 } else { max(n + 1 - delay, 0) }
-  }
-
+  stream = stream_of(feed)
+  expect stream.size == 42 * frame_size
+  reports = reports_on_time(stream, delay: each(1, 6, 40, 41, Int.max_value()))
   expect outcome_of(reports, feed) == whole(41)
 }
 
@@ -47,6 +43,12 @@ test "nothing is reported after the end" {
 test "any bytes come out whole, under any name" (feed: List<u8>, name: u32) {
   reports = reports_of(stream_of(feed, name), Receiver.new(name))
   expect outcome_of(reports, feed) == whole(feed.size.ceil_div(block_size))
+}
+
+test "a stream with no errors has nothing to count in its statistics" {
+  reports = reports_of(stream_of(random_bytes(usual_length)))
+  expect reports.count(report => report is :block(block) and block.statistics == Statistics {})
+    == 41
 }
 
 test "a block's statistics count the bits that were corrected" {
