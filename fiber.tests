@@ -39,7 +39,7 @@ test "any calls get the plain fiber's errors" (seed: Int, calls: [(ErrorRate, u8
   expect fibers_agree(seed, calls.map(((error_rate, size)) => (error_rate, Size(size))))
 }
 
-test "so do whole frames, down to rates that are too low to estimate" {
+test "whole frames get the plain fiber's errors, down to rates that are too low to estimate" {
   error_rate: ErrorRate = each(1.0, 0.5, 0.0046, 0.0001, 2.7e-6, 2.6e-6, 1e-300)
   size = if error_rate < 0.0001 { 2_000_000 } else { 32_768 }
   expect fibers_agree(1, [(error_rate, size), (0.5, 1), (error_rate, size), (0.5, 100)])

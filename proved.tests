@@ -9,13 +9,13 @@ test "the law about a fiber with no errors is about real feeds" {
   expect blocks.map(block => block.payload) == payloads.map(payload => Payload.clean(payload))
 }
 
-test "so is the law about any frames, with or without a closing one" {
+test "the law about any frames is about real feeds, with or without a closing frame" {
   feed = random_feed(2, 5)
   expect flagged_indexes(receive_feed(feed.frames, feed.closing_frame, 2, 8).blocks) == []
   expect flagged_indexes(receive_feed(feed.frames, none, 2, 8).blocks) == [4]
 }
 
-test "so is the law about inverted frames" {
+test "the law about inverted frames is about real feeds" {
   errors = List.filled_by(10, n => List.filled(frame_size, u8(if 3 <= n < 7 { 255 } else { 0 })))
   blocks = send_with_errors(
     random_feed(3, 9).payloads,

@@ -16,9 +16,11 @@ fn compare_subsets(errors: [bch.Position; 4]) {
   })
 }
 
-test "so are up to four errors" (errors: [bch.Position; 4]) { compare_subsets(errors) }
+test "up to four errors are located as the plain version does" (errors: [bch.Position; 4]) {
+  compare_subsets(errors)
+}
 
-test "so are position 0, locators that add up to 0, and the cube roots of 1" {
+test "a batch locates position 0, locators that add up to 0, and the cube roots of 1" {
   compare_subsets([0, 1013, 1020, 1023])
   compare_subsets([0, 341, 682, 1023])
 }

@@ -17,7 +17,7 @@ test "a correction that cancels its row's check is made" {
   expect checks.all(check => check == 0)
 }
 
-test "any other leaves the check unresolved" {
+test "a correction that doesn't cancel its row's check is dropped" {
   var checks = checks_with_two_errors(), statistics = Statistics {}
   var standings = [Standing.uncorrected; 3 * side]
   second: Crossing = each(9, next_rows + 8, own_rows + 7)

@@ -111,7 +111,7 @@ test "after any step, the checks match the bits and the released block is as it 
   _ = run_steps(seed, steps)
 }
 
-test "the same holds through a long feed" {
+test "the checks match the bits through a long feed" {
   set_time_limit(120s)
   var rng = random.new(1), steps: List<Step> = [:admit(:heavy), :admit(:heavy), :admit(:heavy)]
   for _ in 0..100 {
@@ -121,18 +121,18 @@ test "the same holds through a long feed" {
   _ = run_steps(1, steps)
 }
 
-test "and when a log is nearly full as its block leaves" {
+test "the checks match the bits when a log is nearly full as its block leaves" {
   _ = run_steps(205, [:admit(:light), :admit(:light), :sweep, :sweep, :sweep, :sweep, :release])
 }
 
-test "and through a feed's end, however noisy its closing frame is" {
+test "the checks match the bits through a feed's end, however noisy its closing frame is" {
   sweeps = List.filled(3, Step.sweep)
   start: List<Step> = [:admit(:heavy), :admit(:heavy), :close(each(Noise.all))]
   window = run_steps(1, start + sweeps + [:release] + sweeps + [:release])
   expect window.size() == 1
 }
 
-test "and once the logs have been folded" {
+test "the checks match the bits once the logs have been folded" {
   set_time_limit(120s)
   start: List<Step> = [:admit(:light), :dispute]
   steps = start + List.filled(each(6, 11), Step.sweep)

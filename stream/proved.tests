@@ -8,7 +8,7 @@ test "the law about order is about real streams" {
   expect outcome_of(receive_stream(pieces, 7, 2, 8), feed) == whole(4)
 }
 
-test "so is the law about silence, and its bound is exact" {
+test "the law about silence is about real streams, and its bound is exact" {
   earlier = [random_bytes(2 * frame_size)]
   expect is_never_silent(earlier, [random_bytes(frame_size)], 7, 2, 8)
   expect not is_never_silent(earlier, [random_bytes(frame_size - 1)], 7, 2, 8)

@@ -15,7 +15,7 @@ test "three whole rows are corrected by their columns" {
 }
 
 // Each row passes for one with errors in columns 299, 334 and 423.
-test "so are three rows that are all wrongly corrected as they arrive" {
+test "three rows that are all wrongly corrected as they arrive are put right by their columns" {
   var feed = random_feed(3, 11)
   flip_grid(edit feed.frames[2], [100, 101, 102], [0, 1, 2, 4, 155])
   blocks = decode(feed.frames, delay: 6)
@@ -24,7 +24,7 @@ test "so are three rows that are all wrongly corrected as they arrive" {
 }
 
 // The first row is wrongly corrected. No column has more than three errors.
-test "so is a burst of 140 bytes of ones during silence" {
+test "a burst of 140 bytes of ones during silence is corrected" {
   var feed = steady_feed(11, 0)
   feed.frames[2][11..151].fill(255)
   blocks = decode(feed.frames, delay: 6)

@@ -78,7 +78,7 @@ test "a frame of silence that's repeated is flagged throughout" {
   expect are_flagged(decode_to_end(feed.with_closing())[4..16])
 }
 
-test "with nothing lost, those feeds come out clean and need no correction" {
+test "with no join, padded and silent feeds come out clean and need no correction" {
   feed = each(points_feed(), click_feed(), steady_feed(20, 0))
   blocks = decode_to_end(feed.with_closing())
   expect are_exact(blocks, feed) and blocks.all(block => block.statistics.corrected_bits == 0)

@@ -18,13 +18,13 @@ test "any feed gives the plain codec's frames, blocks and statistics" (
   comparison.send(Broadcast { events: events.list(), error_rate: noise.error_rate, is_abandoned })
 }
 
-test "so does a feed whose polarity is swapped" {
+test "a feed whose polarity is swapped gives the plain codec's answers" {
   var comparison = Comparison.new(delay: 2, max_sweeps: 8, seed: 1)
   events: List<Event> = [:ordinary, :inverted, :inverted, :ordinary, :ordinary, :inverted]
   comparison.send(Broadcast { events, error_rate: each(compared_noise).error_rate })
 }
 
-test "so does a longer feed at the default delay, and the next feed after it" {
+test "a longer feed at the default delay, and the one after it, give the plain codec's answers" {
   var comparison = Comparison.new(delay: 6, max_sweeps: 8, seed: 1)
   error_rate = each(compared_noise).error_rate
   comparison.send(Broadcast { events: List.filled(12, Event.ordinary), error_rate })

@@ -23,11 +23,11 @@ test "a feed that's inverted from end to end is flagged" {
   expect are_flagged(decode_to_end(swapped(counting_feed(40), 0, 41), Decoder.new(each(1, 6, 20))))
 }
 
-test "so is one with noise on top" {
+test "a feed that's inverted from end to end is flagged with noise on top" {
   expect are_flagged(decode_to_end(swapped(counting_feed(40), 0, 41, each(0.0001, 0.003))))
 }
 
-test "so is one of all zeros or all ones" {
+test "an inverted feed of all zeros or all ones is flagged" {
   expect are_flagged(decode_to_end(swapped(steady_feed(40, each(0, 255)), 0, 41)))
 }
 
@@ -39,7 +39,7 @@ test "an inverted stretch is flagged, and the decoder recovers" {
   expect are_exact(blocks[..12], feed) and are_exact(blocks[28..], feed)
 }
 
-test "so is a stretch with noise on top" {
+test "an inverted stretch with noise on top is flagged, and the decoder recovers" {
   feed = counting_feed(40)
   blocks = decode_to_end(swapped(feed, 15, 25, each(0.0001, 0.003)))
   expect clean_but_wrong(blocks, feed) == []
@@ -47,7 +47,7 @@ test "so is a stretch with noise on top" {
   expect are_exact(blocks[..9], feed) and are_exact(blocks[32..39], feed)
 }
 
-test "so is a single frame" {
+test "a single inverted frame is flagged, and the decoder recovers" {
   feed = counting_feed(40)
   blocks = decode_to_end(swapped(feed, 15, 16))
   expect clean_but_wrong(blocks, feed) == []

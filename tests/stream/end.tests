@@ -68,7 +68,7 @@ test "the end of a shorter feed of the same name doesn't count, even if no block
   expect outcome.has_ended and outcome.clean.has(29) and outcome.alarms.has(:turn_passed)
 }
 
-test "nor does the end of a feed with more blocks but fewer bytes, or more bytes but fewer blocks" {
+test "an end doesn't count if it has more blocks but fewer bytes, or more bytes but fewer blocks" {
   (own, other) = each(
     (flushed_blocks(30, block_size), flushed_blocks(40, 640)),
     (flushed_blocks(30, 640), flushed_blocks(40, 1)),
@@ -102,7 +102,7 @@ fn expect_end(bytes: [u8], last_clean: Int) {
   expect reports_of(bytes, piece_size: 61) == reports
 }
 
-test "a byte that's added early in the end's frame doesn't lose it" {
+test "a byte that's added early in the end's frame doesn't lose the end" {
   set_time_limit(120s)
   stream = stream_of(quiet_feed())
   for place in at(10)..=at(10) + 300 {
@@ -110,7 +110,7 @@ test "a byte that's added early in the end's frame doesn't lose it" {
   }
 }
 
-test "nor does one that's dropped, once a whole frame's worth has come" {
+test "a byte that's dropped early in the end's frame doesn't lose the end, once another has come" {
   set_time_limit(120s)
   stream = stream_of(quiet_feed()) + List.filled(frame_size, u8(0))
   for place in at(10)..=at(10) + 300 {
@@ -118,13 +118,13 @@ test "nor does one that's dropped, once a whole frame's worth has come" {
   }
 }
 
-test "nor does a cut early in the frame before" {
+test "a cut early in the last block's frame doesn't lose the end" {
   set_time_limit(120s)
   stream = stream_of(quiet_feed())
   for place in at(9)..=at(9) + 300 { expect_end(spliced(stream, place, at(10)), last_clean: 5) }
 }
 
-test "nor do added frames that break off just after a marker" {
+test "added frames that break off just after a marker don't lose the end" {
   set_time_limit(120s)
   place = at(10) + each(1, 60, 80, 91)
   added = copy stream_of(quiet_feed(), name: each(7, 8))[..at(each(0, 1, 9)) + each(63, 64, 70)]
@@ -140,7 +140,7 @@ test "an end that's out of step is reported with its frame's last byte, and not 
   expect not outcome_of(reports_of(bytes[..bytes.size - 1]), quiet_feed()).has_ended
 }
 
-test "out of step too, an end doesn't count if it's another feed's or leaves out a clean block" {
+test "an end that's out of step doesn't count if it's another feed's or leaves out a clean block" {
   stray = stream_of([0], name: each(7, 8)).last_items(frame_size - 10).list()
   place = at(4) + each(0, 5000)
   expect_end(spliced(stream_of(quiet_feed()), place, place, stray), last_clean: 1)

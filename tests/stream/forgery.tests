@@ -48,7 +48,7 @@ test "a feed that forges markers and ends comes out whole over a fiber with no e
   expect outcome_of(reports_of(stream), feed) == whole(10)
 }
 
-test "so it does once a block has been clean since a mishap" {
+test "forged ends do no harm once a block has been clean since a mishap" {
   forged = List.filled_by(3, n => block_that_shows(forgeries(:end), 10 + n))
   feed = quiet_feed() + forged.flatten()
   outcome = outcome_of(reports_of(concat([[0], stream_of(feed)])), feed)

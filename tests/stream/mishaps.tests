@@ -125,7 +125,7 @@ test "slips of part of a byte raise alarms" {
   expect not outcome.has_ended
 }
 
-test "a flushed feed recovers too, and its short blocks are counted as missed" {
+test "a flushed feed recovers from mishaps, and its short blocks are counted as missed" {
   sent = send_steps(flushed_blocks(41, each(1, 640)), is_silent: each(false, true))
   (stream, place) = (sent.stream, at(15) + 99)
   bytes = each(
@@ -231,7 +231,7 @@ test "a mishap costs at most 4 blocks before it and 8 after" (mishap: Mishap, is
   for error_rate in [0.0, 0.003] { expect_small_cost(mishap, is_silent, error_rate) }
 }
 
-test "noise can flag the last block too, as it does for the bare calls" {
+test "noise in the end's frame can flag a stream's last block, far from any mishap" {
   expect_small_cost(Mishap { harm: :dropped, place: (0, 0), size: (13, 29_205) }, false, 0.003)
 }
 

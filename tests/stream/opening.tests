@@ -37,7 +37,7 @@ test "a stream comes out whole and on time after darkness, noise or another feed
   expect reports_of(bytes, piece_size: 1316) == alarms + rest
 }
 
-test "so does a feed of one block, after one stray byte" {
+test "a feed of one block comes out whole after one stray byte" {
   reports = reports_of(concat([[0], stream_of("hello")]))
   expect outcome_of(from_first_block(reports), "hello") == whole(1)
 }
@@ -82,7 +82,7 @@ test "whatever came first, a stream gives the same clean blocks at the same byte
   expect timeline(stream, receiver) == timeline(stream, Receiver.new(7, delay))
 }
 
-test "so it does after another feed that broke off in or near a marker" {
+test "a stream comes out whole after another feed that broke off in or near a marker" {
   set_time_limit(120s)
   (other, stream) = (other_stream(2), stream_of("hello"))
   for frame in 0..3 {
