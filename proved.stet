@@ -135,7 +135,7 @@ pub fn send_with_errors(
   // So are seven of its rows', unless the receiver missed the frame before.
   claim succeeds and every n, block in result {
     if (n > 0 or first == 0)
-        and spared_rows(frame_before(errors, first + n), errors[first + n]) >= 7 {
+        and spared_rows(flips_before(errors, first + n), errors[first + n]) >= 7 {
       block.payload is :flagged(_)
     }
   }
@@ -175,7 +175,7 @@ pub fn send_with_errors(
 
   prove every n, block in blocks {
     if (n > 0 or first == 0)
-        and spared_rows(frame_before(errors, first + n), errors[first + n]) >= 7 {
+        and spared_rows(flips_before(errors, first + n), errors[first + n]) >= 7 {
       block.payload is :flagged(_)
     }
   } by {
@@ -183,10 +183,19 @@ pub fn send_with_errors(
     history.swapped_block_is_flagged(reception.history, n, block)
     if n > 0 or first == 0 {
       prove heard[n] == arrived[at] and frame_before(heard, n) == frame_before(arrived, at)
+      prove are_flipped(
+        frame_before(arrived, at),
+        frame_before(sent, at),
+        flips_before(errors, at),
+      ) by {
+        cases at == 0
+      }
+
+      prove are_linked(frame_before(sent, at), sent[at])
       polarity.rows_show_swap(
         Transit {
           sent: frame_before(sent, at),
-          flips: frame_before(errors, at),
+          flips: flips_before(errors, at),
           arrived: frame_before(arrived, at),
         },
         Transit { sent: sent[at], flips: errors[at], arrived: arrived[at] },
@@ -203,6 +212,11 @@ pub fn send_with_errors(
   }
 
   reception.blocks
+}
+
+// The lead-in isn't sent, so the fiber flips none of its bits.
+spec fn flips_before(errors: [List<u8>], n: Int) -> [u8] {
+  errors.get(n - 1) else repeated_byte(0, frame_size)
 }
 
 // Returns a feed's frames, and then its closing one.

@@ -24,7 +24,7 @@ pub type Encoder { parities: [u32; side], last_frame: ProofOnly<List<u8>> }
   }
   claim weight.is_even(@last_frame)
 
-// It's empty at the start of a feed.
+// At the start of a feed, it's the lead-in's.
 pub spec fn last_frame_of(encoder: Encoder) -> [u8] { encoder.last_frame }
 
 // Whether a frame has this payload, and each of its rows makes a codeword with a column of the one
@@ -37,10 +37,10 @@ pub spec fn is_frame_for(frame: [u8], payload: [u8], previous: [u8]) -> Bool {
 }
 
 pub fn Encoder.new() -> Encoder {
-  claim result.last_frame.is_empty()
+  claim result.last_frame == lead_in.frame()
 
   proof weight.lead_in_is_even()
-  Encoder { parities: lead_in.columns.parities, last_frame: proof_only([]) }
+  Encoder { parities: lead_in.columns.parities, last_frame: proof_only(lead_in.frame()) }
 }
 
 // Returns the frame to send for the feed's next `payload_size` bytes.
@@ -65,7 +65,7 @@ pub fn Encoder.encode(edit self, payload: [u8]) -> List<u8> fails layout.WrongSi
 // block. Its payload is all zeros. The encoder is then ready for a new feed.
 pub fn Encoder.finish(edit self) -> List<u8> {
   claim is_frame_for(result, repeated_byte(0, payload_size), old @last_frame)
-    and @last_frame.is_empty()
+    and @last_frame == lead_in.frame()
 
   closing_frame = @frame_of(List.filled(payload_size, u8(0)))
   self = Encoder.new()

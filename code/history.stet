@@ -5,6 +5,7 @@ part proofs/history
 import ./bch { Check }
 import ./blocks { Block, are_linked, check_of_codeword }
 import ./layout { distance_from_stuck, payload_bit, payload_columns, payload_size, side }
+import ./lead_in
 import ./polarity { is_swapped }
 import ./report { Released }
 
@@ -50,7 +51,7 @@ pub spec fn History.block(self, index: Int) -> Block {
   if 0 <= index < @gone.size {
     @gone[index].block
   } else {
-    Block { frame: [], by_rows: [], by_columns: [] }
+    Block { frame: lead_in.frame(), by_rows: [], by_columns: [] }
   }
 }
 
@@ -91,7 +92,9 @@ pub spec fn are_flawless(frames: [List<u8>]) -> Bool {
   every n, frame in frames { are_linked(frame_before(frames, n), frame) }
 }
 
-pub spec fn frame_before(frames: [List<u8>], n: Int) -> [u8] { frames.get(n - 1) else [] }
+pub spec fn frame_before(frames: [List<u8>], n: Int) -> [u8] {
+  frames.get(n - 1) else lead_in.frame()
+}
 
 // Whether no correction had been made in or beside any block that has left.
 pub spec fn History.is_uncorrected(self) -> Bool {

@@ -6,10 +6,7 @@
 // parity is XORed with a mask. The mask is the same for every frame, so that a receiver can tune in
 // anywhere.
 //
-// Before a feed's first block comes the lead-in, which is never sent. Its payload is zeros, and its
-// parity is noise. The last 32 rows of each block make codewords with the parity of the one before,
-// so that noise is handed on for ever, and takes 2,046 frames to come round. However alike the
-// payloads are, a frame that's out of its place then fails those rows by far too much to correct.
+// The block before a feed's first is the lead-in, which is never sent. See lead_in.stet.
 
 part proofs/layout
 
@@ -23,10 +20,9 @@ pub const row_payload_size = row_size - bch.parity_bits / 8
 pub const frame_size = side * row_size
 pub const payload_size = side * row_payload_size
 
-// What's XORed with the parity of each row, and the parity of each row of the lead-in. The masks
-// have to have an odd number of ones in all, and the lead-in an even number. See weight.stet.
+// What's XORed with the parity of each row. These have to have an odd number of ones in all. See
+// weight.stet.
 pub const masks = list_noise(2_463_534_242)
-pub const lead_in = list_noise(88_675_123)
 
 // A payload or a frame had `actual` bytes.
 pub data WrongSize { expected: Size, actual: Size }
@@ -54,13 +50,8 @@ pub spec fn mask_bit(row: Int, column: Int) -> Bool {
   0 <= row < side and has_bit(masks[row], column - payload_columns)
 }
 
-// A bit of a frame's block, which is what's left when the mask is taken off. An empty frame stands
-// for the lead-in.
+// A bit of a frame's block, which is what's left when the mask is taken off.
 pub spec fn block_bit(frame: [u8], row: Int, column: Int) -> Bool {
-  if frame.is_empty() {
-    return 0 <= row < side and has_bit(lead_in[row], column - payload_columns)
-  }
-
   frame_bit(frame, row, column) != mask_bit(row, column)
 }
 
@@ -139,8 +130,8 @@ fn blank_byte(row: Int, n: Int) -> u8 {
   if n < row_payload_size { 0 } else { u8.wrap(masks[row] >> (8 * (n - row_payload_size))) }
 }
 
-// Marsaglia's xorshift32. Both seeds are his own.
-fn list_noise(seed: u32) -> [u32; side] {
+// A word for each row, from Marsaglia's xorshift32. The seeds that it's given are his own.
+pub fn list_noise(seed: u32) -> [u32; side] {
   var listed = [u32(0); side], state = seed
   for row in 0..side {
     state ^= state <<% 13

@@ -12,10 +12,10 @@ import ./lead_in
 pub spec fn is_even(frame: [u8]) -> Bool { not is_odd_by_rows(frame, side, side) }
 
 pub proof fn lead_in_is_even() {
-  claim is_even([])
+  claim is_even(lead_in.frame())
 
-  rows_or_columns([], side)
-  prove not lead_in_weight.is_odd
+  rows_or_columns(lead_in.frame(), side)
+  prove not weights.is_lead_in_odd
 }
 
 pub proof fn next_is_even(previous: [u8], frame: [u8]) {
@@ -26,7 +26,7 @@ pub proof fn next_is_even(previous: [u8], frame: [u8]) {
   rows_or_columns(previous, side)
   if is_stuck(frame) {
     stuck_weight(frame, side)
-    prove mask_weight.is_odd
+    prove weights.are_masks_odd
   }
 }
 
@@ -47,6 +47,33 @@ spec fn is_odd_by_columns(frame: [u8], columns: Int) -> Bool {
 
   columns > 0
     and is_odd_by_columns(frame, columns - 1) != is_odd(check_of_column(frame, columns - 1))
+}
+
+spec fn are_masks_odd(count: Int) -> Bool {
+  require 0 <= count <= side
+
+  count > 0 and are_masks_odd(count - 1) != (masks[count - 1].count_ones() % 2 == 1)
+}
+
+// The argument starts from two facts about particular noise, which only a count can show. That's
+// too long a sum for the prover, but it can read a constant's value. So the build counts, and this
+// type's claims say that it counted the right things. With a bad seed, a `prove` above fails.
+type Weights { is_lead_in_odd: Bool, are_masks_odd: Bool }
+  claim @is_lead_in_odd == is_odd_by_columns(lead_in.frame(), side)
+  claim @are_masks_odd == are_masks_odd(side)
+
+const weights = Weights.new()
+
+fn Weights.new() -> Weights {
+  var in_lead_in = false, in_masks = false
+  for n, check in lead_in.columns.checks {
+    invariant in_lead_in == is_odd_by_columns(lead_in.frame(), n) and in_masks == are_masks_odd(n)
+
+    in_lead_in = in_lead_in != ((check >> 30) & 1 != check >> 31)
+    in_masks = in_masks != (masks[n].count_ones() % 2 == 1)
+  }
+
+  Weights { is_lead_in_odd: in_lead_in, are_masks_odd: in_masks }
 }
 
 proof fn signature_is_odd(check: Check, position: bch.Position) {
@@ -86,23 +113,6 @@ proof fn rows_or_columns(frame: [u8], columns: Int) {
   }
 }
 
-// The build counts the lead-in's ones.
-type LeadInWeight { is_odd: Bool }
-  claim @is_odd == is_odd_by_columns([], side)
-
-const lead_in_weight = weigh_lead_in()
-
-fn weigh_lead_in() -> LeadInWeight {
-  var is_odd_so_far = false
-  for column, check in lead_in.columns.checks {
-    invariant is_odd_so_far == is_odd_by_columns([], column)
-
-    is_odd_so_far = is_odd_so_far != ((check >> 30) & 1 != check >> 31)
-  }
-
-  LeadInWeight { is_odd: is_odd_so_far }
-}
-
 proof fn linked_weights(previous: [u8], frame: [u8], count: Int) {
   require 0 <= count <= side, are_linked(previous, frame)
   decreases count
@@ -113,29 +123,6 @@ proof fn linked_weights(previous: [u8], frame: [u8], count: Int) {
     prove blocks.check_on_arrival(previous, frame, count - 1) == 0
     prove check_of_row(frame, count - 1) == check_of_column(previous, count - 1)
   }
-}
-
-spec fn are_masks_odd(count: Int) -> Bool {
-  require 0 <= count <= side
-
-  count > 0 and are_masks_odd(count - 1) != (masks[count - 1].count_ones() % 2 == 1)
-}
-
-// The build counts the mask's ones.
-type MaskWeight { is_odd: Bool }
-  claim @is_odd == are_masks_odd(side)
-
-const mask_weight = weigh_masks()
-
-fn weigh_masks() -> MaskWeight {
-  var is_odd_so_far = false
-  for row in 0..side {
-    invariant is_odd_so_far == are_masks_odd(row)
-
-    is_odd_so_far = is_odd_so_far != (masks[row].count_ones() % 2 == 1)
-  }
-
-  MaskWeight { is_odd: is_odd_so_far }
 }
 
 proof fn weigh_mask(check: Check, mask: u32) {

@@ -52,7 +52,7 @@ proof fn cancel_padding(own: bch.Check, wanted: bch.Check, mask: bch.Check) {
 
 // Changing a row's parity by its remainder makes its check 0, whatever that parity was before.
 proof fn row_has_check(frame: [u8], row: Int, padded: Words, parity: u32, change: u32) {
-  require 0 <= row < side, not frame.is_empty()
+  require 0 <= row < side
 
   spec own = rows.check_of_bits(padded)
 

@@ -204,9 +204,7 @@ proof fn remainder_is_right(row: Words) {
 }
 
 pub proof fn take_mask_off(frame: [u8], row: Int, bits: Words) {
-  require 0 <= row < 512,
-    not frame.is_empty(),
-    every n in 0..512 { bit_in(bits, n) == frame_bit(frame, row, n) }
+  require 0 <= row < 512, every n in 0..512 { bit_in(bits, n) == frame_bit(frame, row, n) }
   claim bch.check_of_parity(bch.parity_for(check_of_bits(bits)) ^ layout.masks[row])
     == layout.check_of_row(frame, row)
 
