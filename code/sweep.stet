@@ -1,4 +1,4 @@
-// Visits the touched rows of one block.
+// Visits the touched rows of one block. corrections.stet says what becomes of their corrections.
 
 part proofs/sweep
 
@@ -8,9 +8,10 @@ import cpu/simd512
 import ./batch
 import ./bch { Check, max_errors }
 import ./corrections {
-  Crossing, Log, Proposal, Proposals, Row, is_a_bit, is_flipped, next_rows, own_rows,
+  Crossing, Proposal, Proposals, Row, is_a_bit, is_flipped, next_rows, own_rows,
 }
 import ./layout { side }
+import ./log { Log }
 import ./report { Statistics }
 import ./vectors { append_chosen, half_of_mask, load_shorts, shorts }
 

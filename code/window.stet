@@ -6,10 +6,12 @@ import masks
 import cpu/simd512
 import ./bch { Check }
 import ./blocks { Block, check_of_codeword, running_check }
-import ./corrections { Flips, Log, Proposal, is_flipped, next_rows, own_rows }
+import ./corrections { Proposal, is_flipped, next_rows, own_rows }
+import ./flips { Flips }
 import ./history { Departure, History, are_flawless, checks_between }
 import ./layout { side }
 import ./lead_in
+import ./log { Log }
 import ./polarity
 import ./received { Received }
 import ./report { Released, Statistics }

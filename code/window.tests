@@ -1,8 +1,9 @@
 import random
 import ../plain/codec { lead_in }
 import ../tests/helpers/feeds { flip, masked }
-import ./corrections { flips_in, is_folded, next_rows, own_rows }
+import ./corrections { next_rows, own_rows }
 import ./encoder { Encoder }
+import ./log { flips_in, is_folded }
 
 // Makes a log's flips, in its own block and the one before.
 fn make_flips(log: Log, edit previous: [u8], edit bits: [u8]) {

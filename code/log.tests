@@ -1,5 +1,8 @@
 import random
 import ../tests/helpers/feeds { flip }
+import ./corrections { Row }
+import ./flips { Flips }
+import ./layout { frame_size, payload_size }
 
 // Returns a row and a crossing for each time that the log flips a bit.
 pub fn flips_in(log: Log) -> List<(Int, Int)> {
