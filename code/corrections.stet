@@ -9,8 +9,6 @@
 //    one's.
 // 4. flips.stet gathers the `Flips` from those two logs as the block leaves, and makes them.
 
-part proofs/corrections
-
 import masks
 import ./batch
 import ./bch { max_errors }
@@ -48,7 +46,16 @@ pub spec fn is_flipped(made: [Proposal], row: Int, crossing: Int) -> Bool {
   is_flipped(made[..last], row, crossing) != made[last].flips(row, crossing)
 }
 
-// A batch of those, one to a lane.
+pub proof fn join_made(made: [Proposal], more: [Proposal], row: Int, crossing: Int) {
+  decreases more.size
+  claim is_flipped(made + more, row, crossing)
+    == (is_flipped(made, row, crossing) != is_flipped(more, row, crossing))
+
+  last = more.size - 1
+  if last >= 0 { join_made(made, more[..last], row, crossing) }
+}
+
+// A batch of proposals, one to a lane.
 pub data Proposals { rows: [Row; batch.size], crossings: [[Crossing; batch.size]; max_errors] }
 
 pub inline fn Proposals.at(self, k: masks.Lane64) -> Proposal {

@@ -13,17 +13,6 @@ pub spec fn is_odd(rows: [u16], columns: [u16], row: Int, column: Int) -> Bool {
     != (rows[last] == row and columns[last] == column)
 }
 
-pub proof fn add_one(rows: [u16], columns: [u16], n: Int) {
-  require rows.size == columns.size, 0 <= n < rows.size
-  claim every row in 0..side {
-    every column in 0..3 * side {
-      is_odd(rows[..n + 1], columns[..n + 1], row, column)
-        == (is_odd(rows[..n], columns[..n], row, column)
-          != (rows[n] == row and columns[n] == column))
-    }
-  }
-}
-
 pub proof fn join(
   rows: [u16],
   columns: [u16],
