@@ -3,6 +3,7 @@
 
 import ../fiber { ErrorRate }
 import ../staircase { Decoder, payload_size }
+import ./command
 import ./trial { Trial, run_trial }
 
 const error_rates: List<ErrorRate> = [
@@ -25,9 +26,8 @@ fn print_row(cells: [Text]) {
 }
 
 fn main() -> u8 {
-  arguments = Env.args()
-  numbers = arguments.filter_map(argument => argument.to_int()).filter(n => 1 <= n <= 1 << 32)
-  if numbers.size != arguments.size or not 1 <= numbers.size <= 3 {
+  numbers = command.numbers() else []
+  if not 1 <= numbers.size <= 3 {
     Log.line("usage: bench BLOCKS [DELAY [MAX_SWEEPS]]")
     return 2
   }

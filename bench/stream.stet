@@ -4,13 +4,13 @@
 
 import ../staircase { Decoder }
 import ../stream { frame_size }
+import ./command
 import ./stream_trial { run_stream_trial }
 import ./trial { run_trial }
 
 fn main() -> u8 {
-  arguments = Env.args()
-  numbers = arguments.filter_map(argument => argument.to_int()).filter(n => 1 <= n <= 1 << 32)
-  if numbers.size != arguments.size or not 1 <= numbers.size <= 2 {
+  numbers = command.numbers() else []
+  if not 1 <= numbers.size <= 2 {
     Log.line("usage: stream BLOCKS [PIECE_SIZE]")
     return 2
   }
@@ -19,13 +19,14 @@ fn main() -> u8 {
   for error_rate in [0.0, 0.003, 0.0046] {
     bare = run_trial(blocks, error_rate, Decoder.new())
     trial = run_stream_trial(blocks, error_rate, piece_size)
-    times = [
+    stages = [
       ("send", trial.sending),
       ("encode", bare.encoding),
       ("receive", trial.receiving),
       ("decode", bare.decoding),
-    ].map(((stage, time)) => "{stage} {(F64(time.micros()) / F64(blocks)).to_fixed(2)}")
-    Console.print("{error_rate}: {times.join(", ")}; {trial.alarms} alarms, {trial.wrong} wrong")
+    ]
+    times = command.times_per_block(stages, blocks)
+    Console.print("{error_rate}: {times}; {trial.alarms} alarms, {trial.wrong} wrong")
   }
 
   0

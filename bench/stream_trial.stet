@@ -1,12 +1,8 @@
 // Sends a feed down one simulated fiber as a stream, and counts and times what comes out.
 
-import random
 import ../fiber { ErrorRate, Fiber }
 import ../stream { Receiver, Report, Sender, block_size }
-
-// Each block starts at a different place in one stretch of random bytes, so that making the feed
-// takes no time.
-const distinct_blocks = 200_003
+import ./source { Source }
 
 pub data StreamTrial {
   clean: Int = 0,
@@ -19,13 +15,13 @@ pub data StreamTrial {
 }
 
 pub fn run_stream_trial(blocks: Size, error_rate: ErrorRate, piece_size: Size) -> StreamTrial {
-  var rng = random.new(1), fiber = Fiber.new(error_rate, seed: 2), trial = StreamTrial {}
+  var fiber = Fiber.new(error_rate, seed: 2), trial = StreamTrial {}
   var sender = Sender.new(7), receiver = Receiver.new(7)
-  source = rng.bytes(distinct_blocks + block_size)
+  source = Source.new(block_size)
   for n in 0..blocks {
     sent_at = Clock.monotonic()
     var frame = List<u8>()
-    for piece in block_at(n, source).chunks(piece_size) { frame = sender.send(piece) }
+    for piece in source.block(n).chunks(piece_size) { frame = sender.send(piece) }
     trial.sending += Clock.monotonic() - sent_at
     _ = fiber.carry(edit frame)
     trial.receive(edit receiver, frame, piece_size, source)
@@ -37,17 +33,12 @@ pub fn run_stream_trial(blocks: Size, error_rate: ErrorRate, piece_size: Size) -
   trial
 }
 
-fn block_at(number: Int, source: [u8]) -> [u8] {
-  start = number * block_size % distinct_blocks
-  source[start..start + block_size]
-}
-
 fn StreamTrial.receive(
   edit self,
   edit receiver: Receiver,
   bytes: [u8],
   piece_size: Size,
-  source: [u8],
+  source: Source,
 ) {
   received_at = Clock.monotonic()
   var reports = List<Report>()
@@ -58,7 +49,7 @@ fn StreamTrial.receive(
       :block(block) => {
         @clean += 1
         @missed += block.missed
-        if block.bytes != block_at(block.number, source) { @wrong += 1 }
+        if block.bytes != source.block(block.number) { @wrong += 1 }
       }
       :alarm(_) => @alarms += 1
       :end(length) => @end = length

@@ -2,6 +2,7 @@
 // many microseconds each stage took for a block. An argument sets another number of blocks.
 
 import ../staircase { Decoder }
+import ./command
 import ./trial { run_trial }
 
 fn main() -> u8 {
@@ -12,20 +13,19 @@ fn main() -> u8 {
 
   for error_rate in [0.0001, 0.003, 0.0046] {
     trial = run_trial(blocks, error_rate, Decoder.new())
-    times = [("encode", trial.encoding), ("carry", trial.carrying), ("decode", trial.decoding)].map(
-      ((stage, time)) => "{stage} {(F64(time.micros()) / F64(blocks)).to_fixed(2)}"
-    )
+    stages = [("encode", trial.encoding), ("carry", trial.carrying), ("decode", trial.decoding)]
+    times = command.times_per_block(stages, blocks)
     outcome = "{trial.flagged} flagged, {trial.wrong_but_clean} wrong but clean"
-    Console.print("{error_rate}: {times.join(", ")}; {outcome}")
+    Console.print("{error_rate}: {times}; {outcome}")
   }
 
   0
 }
 
 fn block_count() -> Size? {
-  match Env.args() {
+  match try command.numbers(smallest: 0, largest: 1 << 56) {
     [] => 200_000
-    [argument] => Size.of(try argument.to_int())
+    [blocks] => blocks
     else => none
   }
 }

@@ -1,12 +1,8 @@
 // Sends a feed down one simulated fiber, and counts and times what comes out.
 
-import random
 import ../fiber { ErrorRate, Fiber }
 import ../staircase { Decoder, Encoder, Released, payload_size }
-
-// Each payload starts at a different place in one stretch of random bytes, so that making the feed
-// takes no time.
-const distinct_payloads = 200_003
+import ./source { Source }
 
 pub data Trial {
   blocks: Int = 0,
@@ -19,12 +15,12 @@ pub data Trial {
 }
 
 pub fn run_trial(blocks: Size, error_rate: ErrorRate, take decoder: Decoder) -> Trial {
-  var rng = random.new(1), encoder = Encoder.new(), fiber = Fiber.new(error_rate, seed: 2)
-  source = rng.bytes(distinct_payloads + payload_size)
+  var encoder = Encoder.new(), fiber = Fiber.new(error_rate, seed: 2)
+  source = Source.new(payload_size)
   var trial = Trial {}
   for n in 0..blocks {
     sent_at = Clock.monotonic()
-    var frame = encoder.encode(payload_at(n, source))
+    var frame = encoder.encode(source.block(n))
     encoded_at = Clock.monotonic()
     _ = fiber.carry(edit frame)
     received_at = Clock.monotonic()
@@ -41,13 +37,8 @@ pub fn run_trial(blocks: Size, error_rate: ErrorRate, take decoder: Decoder) -> 
   trial
 }
 
-fn payload_at(index: Int, source: [u8]) -> [u8] {
-  start = index * payload_size % distinct_payloads
-  source[start..start + payload_size]
-}
-
-fn Trial.record(edit self, block: Released, source: [u8]) {
-  sent = payload_at(block.index, source)
+fn Trial.record(edit self, block: Released, source: Source) {
+  sent = source.block(block.index)
   @blocks += 1
   match block.payload {
     :clean(bytes) => if bytes != sent { @wrong_but_clean += 1 }
