@@ -69,7 +69,6 @@ pub fn receive_feed(
     if is_stuck(frame) { blocks[n].payload is :flagged(_) }
   } by {
     layout.stuck_is_no_distance(frame)
-    unfold last_feed_of(receiver).gone[n].explains(blocks[n])
   }
 
   prove every n, block in blocks {
@@ -165,10 +164,8 @@ pub fn send_with_errors(
     previous = Transit { sent: sent[at], flips: errors[at], arrived: arrived[at] }
     next = Transit { sent: sent[at + 1], flips: errors[at + 1], arrived: arrived[at + 1] }
     if at + 1 < end {
-      prove heard[n + 1] == arrived[at + 1]
       polarity.columns_show_swap(previous, next)
     } else if not is_abandoned {
-      prove heard[n + 1] == without_payload(arrived[at + 1])
       polarity.closing_frame_shows_swap(previous, next)
     }
   }
@@ -191,7 +188,6 @@ pub fn send_with_errors(
         cases at == 0
       }
 
-      prove are_linked(frame_before(sent, at), sent[at])
       polarity.rows_show_swap(
         Transit {
           sent: frame_before(sent, at),

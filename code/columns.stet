@@ -119,7 +119,6 @@ inline fn divide(frame: [u8], band: Size, sum: Int, edit quotient: [Words]) {
 
   var ring = [[u64(0); 8]; 10]
   for n in 0..10 { ring[n] = quotient[n] }
-  prove turned(ring, 0) == quotient
   for row in 0..band_rows {
     // The ring has the last ten bits of the quotient of the rows so far.
     invariant is_quotient(turned(ring, row), sum, frame, band * band_rows + row)

@@ -32,7 +32,7 @@ proof fn bit_is_noise(row: Int, column: Int) {
   require 0 <= row < side, 0 <= column < side
   claim block_bit(frame(), row, column) == has_bit(noise[row], column - payload_columns)
 
-  prove frame()[row * row_size + column / 8] == byte_at(row, column / 8) by { unfold frame() }
+  prove frame()[row * row_size + column / 8] == byte_at(row, column / 8)
 }
 
 pub const columns = Columns.new()
@@ -47,11 +47,6 @@ pub type Columns { pub readonly checks: [Check; side], pub readonly parities: [u
 fn Columns.new() -> Columns {
   var checks = [Check(0); side], parities = [u32(0); side]
   for column in 0..side {
-    invariant every done in 0..column {
-      checks[done] == check_of_column(frame(), done)
-        and parities[done] == bch.parity_for(checks[done])
-    }
-
     checks[column] = check_of(column)
     parities[column] = bch.parity_for(checks[column])
   }

@@ -136,10 +136,7 @@ proof fn stuck_row(frame: [u8], row: Int, count: Int) {
   claim is_odd(bch.check_of(side, count, n => frame_bit(frame, row, n)))
     == (frame[0] == 255 and count % 2 == 1)
 
-  if count > 0 {
-    stuck_row(frame, row, count - 1)
-    prove frame_bit(frame, row, count - 1) == (frame[0] == 255)
-  }
+  if count > 0 { stuck_row(frame, row, count - 1) }
 }
 
 proof fn stuck_weight(frame: [u8], rows: Int) {

@@ -59,6 +59,7 @@ pub fn Follower.close(edit self, closing_frame: Frame?) -> List<Report> {
   blocks = @queue.drain(closing_frame)
   @is_over = true
   for n, decoded in take blocks {
+    // The tally has moved on by just the blocks in these reports.
     invariant are_for_blocks(reports, (old self).next(), @tally.next())
     invariant reports.size == n and not has_end(reports)
 

@@ -30,7 +30,6 @@ pub fn receive_stream(
   }
 
   held = receiver.abandon()
-  proof join(reports, held, 0)
   reports += held
   prove every j in 0..reports.size {
     every i in 0..j {
@@ -75,13 +74,6 @@ pub fn is_never_silent(
 }
 
 spec fn size_of(pieces: [List<u8>]) -> Int { pieces.sum(piece => piece.size) }
-
-proof fn join(early: [Report], late: [Report], first: Int) {
-  require are_in_order(early, first), are_in_order(late, first + accounted_for(early))
-  require late.is_empty() or not has_end(early)
-  claim are_in_order(early + late, first)
-  claim accounted_for(early + late) == accounted_for(early) + accounted_for(late)
-}
 
 proof fn numbers_rise(reports: [Report], i: Int, j: Int) {
   require are_in_order(reports, 0), 0 <= i < j < reports.size

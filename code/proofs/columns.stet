@@ -210,7 +210,6 @@ proof fn add_to_parity(before: [Words; 2], after: [Words; 2], frame: [u8], row: 
     bit_in(after[0], column) == parity_so_far(frame, column, 30, row + 1)
       and bit_in(after[1], column) == parity_so_far(frame, column, 31, row + 1)
   } by {
-    check_one_more(frame, column, row)
     parities_of_signature(check_so_far(frame, column, row), row)
   }
 }

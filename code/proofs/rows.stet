@@ -176,25 +176,7 @@ proof fn words_are_right(row: Words, count: Int) {
   }
 }
 
-proof fn reorder(w: Words) {
-  claim ((w[0] ^ w[1]) ^ (w[4] ^ w[5])) ^ ((w[2] ^ w[3]) ^ (w[6] ^ w[7]))
-    == w[0] ^ w[1] ^ w[2] ^ w[3] ^ w[4] ^ w[5] ^ w[6] ^ w[7] by bits
-}
-
-proof fn total_is_sum(row: Words, half: Half) {
-  claim total_of(row, half) == sum_of(row, 8, half)
-
-  reorder([
-    weighed(row[0], 0, half),
-    weighed(row[1], 1, half),
-    weighed(row[2], 2, half),
-    weighed(row[3], 3, half),
-    weighed(row[4], 4, half),
-    weighed(row[5], 5, half),
-    weighed(row[6], 6, half),
-    weighed(row[7], 7, half),
-  ])
-}
+proof fn total_is_sum(row: Words, half: Half) { claim total_of(row, half) == sum_of(row, 8, half) }
 
 proof fn remainder_is_right(row: Words) {
   claim reduced(total_of(row, 0), total_of(row, 1)) == bch.parity_for(check_of_bits(row))
