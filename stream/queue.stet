@@ -22,7 +22,7 @@ spec fn Turn.is_ready(self) -> Bool { @block is some(block) and block.bytes().si
 
 pub type Queue {
   // Oldest first.
-  turns: List<Turn>,
+  turns: Deque<Turn>,
   decoder: Decoder,
 
   // The decoder's block n belongs in `turns[offset + n]`.
@@ -40,7 +40,7 @@ pub spec fn Queue.room(self) -> Int { @decoder.delay - @turns.size }
 pub fn Queue.new(delay: Delay, max_sweeps: SweepLimit) -> Queue {
   claim result.size() == 0 and result.room() == delay
 
-  Queue { turns: [], decoder: Decoder.new(delay, max_sweeps), offset: 0 }
+  Queue { turns: Deque(), decoder: Decoder.new(delay, max_sweeps), offset: 0 }
 }
 
 // Adds a frame, and returns the block whose turn has come, if the queue was full.
@@ -49,16 +49,31 @@ pub fn Queue.push(edit self, frame: Frame, cause: Alarm?) -> Decoded? {
   claim if result is some(decoded) { decoded.is_whole() }
 
   if frame.marker == :first_block { @empty_decoder(closing_frame: none) }
-  @turns.push(Turn { block: none, cause })
+  spec (before, ready) = (@turns, @offset + @decoder.released)
+  @turns.push_back(Turn { block: none, cause })
+  prove every n in 0..ready { @turns[n].is_ready() } by { prove identical(@turns[n], before[n]) }
   released = @decoder.push(frame.bytes) catch _ {
     prove false  // So this panic is never reached.
     panic("the framer cuts whole frames")
   }
 
-  if take released is some(block) { @turns[@offset + block.index].block = block }
+  if take released is some(block) {
+    prove @offset + block.index == ready and block.bytes().size == payload_size
+    @turns[@offset + block.index].block = block
+  }
+
+  prove every n in 0..@offset + @decoder.released { @turns[n].is_ready() }
   if @turns.size <= @decoder.delay { return none }
   @offset -= 1
-  @turns.remove(0).into_decoded()
+  spec full = @turns
+  prove full[0].is_ready()
+  oldest = @turns.remove(0)
+  prove identical(oldest, full[0])
+  prove every n in 0..@offset + @decoder.released { @turns[n].is_ready() } by {
+    prove identical(@turns[n], full[n + 1])
+  }
+
+  oldest.into_decoded()
 }
 
 // Returns all the blocks, in their turns. Without a closing frame, the last is flagged.
@@ -69,7 +84,10 @@ pub fn Queue.drain(edit self, closing_frame: Frame?) -> List<Decoded> {
   @empty_decoder(closing_frame)
   @offset = 0
   var blocks = List<Decoded>()
-  for turn in take replace(edit @turns, []) { blocks.push(turn.into_decoded()) }
+  spec waiting = @turns
+  turns = replace(edit @turns, Deque()).into_list()
+  prove every n, turn in turns { turn.is_ready() } by { prove identical(turn, waiting[n]) }
+  for turn in take turns { blocks.push(turn.into_decoded()) }
   blocks
 }
 
