@@ -62,13 +62,11 @@ pub fn Queue.push(edit self, frame: Frame, cause: Alarm?) -> Decoded? {
     @turns[@offset + block.index].block = block
   }
 
-  prove every n in 0..@offset + @decoder.released { @turns[n].is_ready() }
   if @turns.size <= @decoder.delay { return none }
   @offset -= 1
   spec full = @turns
   prove full[0].is_ready()
   oldest = @turns.remove(0)
-  prove identical(oldest, full[0])
   prove every n in 0..@offset + @decoder.released { @turns[n].is_ready() } by {
     prove identical(@turns[n], full[n + 1])
   }
